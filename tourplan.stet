@@ -1,0 +1,1 @@
+// Plans a tour truck's driving, breaks and rests. C calls each `export fn`.
