@@ -1,0 +1,35 @@
+// Short ways to write tours in tests.
+import ./tour { Ferry, Leg, Place, Sailing, Show, Tour }
+
+// Two stopping places, which also serve as halls and ports.
+pub const truck_stop = 0
+pub const lay_by = 1
+
+pub fn tour_of(take shows: List<Show>) -> Tour {
+  Tour { places: [Place { allows_rest: true }, Place { allows_rest: false }], shows }
+}
+
+// Day 0 is a Monday.
+pub fn at(day: Int, hour: Int, minute: Int = 0) -> Int { (day * 24 + hour) * 60 + minute }
+
+pub fn road(minutes: Int, to: Size = truck_stop) -> Leg { Leg { to, way: :road(minutes) } }
+
+pub fn ferry(take sailings: List<Sailing>, to: Size = truck_stop) -> Leg {
+  Leg { to, way: :ferry(Ferry { boarding: 30, landing: 15, sailings }) }
+}
+
+pub fn sailing(departs: Int, minutes: Int, has_cabin: Bool = false) -> Sailing {
+  Sailing { departs, arrives: departs + minutes, has_cabin }
+}
+
+// A show that unloads from 09:00 to 10:00, and loads from 23:30 to 00:30.
+pub fn show_on(day: Int, take route: List<Leg> = []) -> Show {
+  Show {
+    hall: route.last()?.to else truck_stop,
+    route,
+    crew_arrives: at(day, 9),
+    unloading: 60,
+    load_out: at(day, 23, 30),
+    loading: 60,
+  }
+}
