@@ -1,5 +1,20 @@
 // Short ways to write tours in tests.
+import ./timeline { Limits }
 import ./tour { Ferry, Leg, Place, Sailing, Show, Tour }
+
+pub const european = Limits {
+  driving_between_breaks: 270,
+  full_break: 45,
+  driving_per_shift: 9 * 60,
+  shift: 13 * 60,
+  daily_rest: 11 * 60,
+  crew_shift: 21 * 60,
+  crew_daily_rest: 9 * 60,
+  weekly_rest: 45 * 60,
+  between_weekly_rests: 6 * 24 * 60,
+  driving_per_week: 56 * 60,
+  driving_per_two_weeks: 90 * 60,
+}
 
 // Two stopping places, which also serve as halls and ports.
 pub const truck_stop = 0

@@ -1,0 +1,93 @@
+// Counts a driver's hours as a tachograph does, and refuses whatever would break a limit.
+import ./timeline { Limits, Span, minutes_per_week }
+
+// The defaults are those of a driver who has just joined the tour.
+pub data Hours {
+  // How long the driver has now been neither driving nor working.
+  pause: Int = 0,
+  driven_since_break: Int = 0,
+  driven_in_shift: Int = 0,
+  shift: Int = 0,
+  // Whether any of the shift was without a second driver.
+  was_alone: Bool = false,
+  since_weekly_rest: Int = 0,
+  weeks: Weeks = Weeks {},
+}
+
+// The driving in the latest calendar week that had any, and in the week before it.
+pub data Weeks { latest: Int = 0, in_latest: Int = 0, in_previous: Int = 0 }
+
+// Returns the hours at the end of the driver's next span, or none if that span breaks a limit.
+pub fn Hours.after(self, span: Span, limits: Limits) -> Hours? {
+  minutes = span.minutes()
+  var next = self
+  next.since_weekly_rest += minutes
+  next.pause = if span.activity is :on_break | :rest { @pause + minutes } else { 0 }
+  if next.pause >= limits.full_break { next.driven_since_break = 0 }
+
+  if span.activity is :rest {
+    if minutes < @shortest_rest(limits) { return none }
+    if minutes >= limits.weekly_rest { next.since_weekly_rest = 0 }
+    (next.shift, next.driven_in_shift, next.was_alone) = (0, 0, false)
+  } else {
+    next.shift += minutes
+    next.was_alone = @was_alone or not span.has_co_driver
+  }
+
+  if span.activity is :driving {
+    if minutes > limits.driving_between_breaks - @driven_since_break { return none }
+    next.driven_since_break += minutes
+    next.driven_in_shift += minutes
+    next.weeks = try @weeks.after_driving(span, limits)
+  }
+
+  is_within = next.driven_in_shift <= limits.driving_per_shift
+    and next.shift <= next.longest_shift(limits)
+    and next.since_weekly_rest <= limits.between_weekly_rests
+  if is_within { next } else { none }
+}
+
+// How long a rest has to be if it starts now.
+pub fn Hours.shortest_rest(self, limits: Limits) -> Int {
+  if @is_crew_shift() { min(limits.daily_rest, limits.crew_daily_rest) } else { limits.daily_rest }
+}
+
+fn Hours.longest_shift(self, limits: Limits) -> Int {
+  if @is_crew_shift() { max(limits.shift, limits.crew_shift) } else { limits.shift }
+}
+
+fn Hours.is_crew_shift(self) -> Bool { @shift > 0 and not @was_alone }
+
+// The driving in a week, which can't be earlier than the one before the latest.
+pub fn Weeks.driven_in(self, week: Int) -> Int {
+  if week == @latest { @in_latest } else if week == @latest - 1 { @in_previous } else { 0 }
+}
+
+// A drive through Sunday's midnight is shared between the two weeks.
+fn Weeks.after_driving(self, span: Span, limits: Limits) -> Weeks? {
+  week = span.start / minutes_per_week
+  next_monday = (week + 1) * minutes_per_week
+  weeks = try @after_adding(week, min(span.end, next_monday) - span.start, limits)
+  if span.end <= next_monday { return weeks }
+  weeks.after_adding(week + 1, span.end - next_monday, limits)
+}
+
+fn Weeks.after_adding(self, week: Int, minutes: Int, limits: Limits) -> Weeks? {
+  in_latest = @driven_in(week) + minutes
+  in_previous = @driven_in(week - 1)
+  if in_latest > limits.driving_per_week { return none }
+  if in_previous + in_latest > limits.driving_per_two_weeks { return none }
+  Weeks { latest: week, in_latest, in_previous }
+}
+
+// Whether each span starts as the one before it ends, and none of them breaks a limit.
+pub fn is_legal(spans: [Span], limits: Limits) -> Bool {
+  var hours = Hours {}
+  for index, span in spans {
+    if not 0 <= span.start < span.end { return false }
+    if index > 0 and span.start != spans[index - 1].end { return false }
+    hours = hours.after(span, limits) else return false
+  }
+
+  true
+}
