@@ -1,4 +1,7 @@
 // Counts a driver's hours as a tachograph does, and refuses whatever would break a limit.
+part proofs/hours
+
+import ./law
 import ./timeline { Limits, Span, minutes_per_week }
 
 // The defaults are those of a driver who has just joined the tour.
@@ -82,11 +85,31 @@ fn Weeks.after_adding(self, week: Int, minutes: Int, limits: Limits) -> Weeks? {
 
 // Whether each span starts as the one before it ends, and none of them breaks a limit.
 pub fn is_legal(spans: [Span], limits: Limits) -> Bool {
+  claim if result { law.is_seamless(spans) }
+  claim if result { law.keeps_limits(spans, limits) }
+
   var hours = Hours {}
   for index, span in spans {
+    invariant law.is_seamless(spans[..index])
+    invariant is_within(hours, limits)
+    invariant covers_all(hours, spans[..index], limits)
+    invariant keeps_stretches(spans[..index], limits)
+    invariant if hours.shift > 0 { index > 0 and spans[index - 1].activity is not :rest }
+    invariant law.rests_long_enough(spans[..index], limits)
+    invariant 0
+      <= hours.weeks.latest * minutes_per_week
+      <= if index == 0 { 0 } else { spans[index - 1].end }
+    invariant weeks_cover(hours.weeks, spans[..index])
+    invariant law.limits_weeks(spans[..index], limits)
+
     if not 0 <= span.start < span.end { return false }
     if index > 0 and span.start != spans[index - 1].end { return false }
-    hours = hours.after(span, limits) else return false
+    next = hours.after(span, limits) else return false
+    prove spans[..index + 1][..index] == spans[..index]
+    proof stretches_step(hours, spans[..index + 1], next, limits)
+    proof rests_step(hours, spans[..index + 1], limits)
+    proof weeks_step(hours.weeks, spans[..index + 1], next.weeks, limits)
+    hours = next
   }
 
   true
