@@ -1,0 +1,183 @@
+// What the truck does, step by step. The report on each show is read back from those steps and the
+// tour, so a mistake in the search can't make a late truck look punctual.
+import ./tour { Ferry, Leg, Show, Tour }
+
+pub type Job = waiting | unloading | loading | road | boarding | crossing | landing
+
+// The minutes from `start` up to, but not including, `end`.
+pub data Step {
+  start: Int,
+  end: Int,
+  job: Job,
+  // Indexes in the tour's places. They're the same unless the job is a road or a crossing.
+  from: Size,
+  to: Size,
+  // Set for a wait at a place that allows rest, and for a crossing with a cabin.
+  allows_rest: Bool,
+  // An index in the plan's drivers. On a road, this one is at the wheel. It's only none while the
+  // truck waits at a hall to be taken over.
+  driver: Size?,
+  co_driver: Size?,
+}
+
+// How the truck meets one show.
+pub data Visit {
+  arrives: Int,
+  // This is later than both the truck and the crew if the drivers have to rest first.
+  unloading_starts: Int,
+  // How many minutes the crew is kept waiting, which is 0 if the truck is on time.
+  late_by: Int,
+  // This is the show's load-out, unless unloading is still going on then.
+  loading_starts: Int,
+  // Whether the truck needs a second driver to get here from the previous show.
+  has_second_driver: Bool,
+}
+
+// The steps don't make the tour, and this is the first that's wrong or missing.
+pub data Mismatch { step: Size }
+
+// Returns a visit for each show. It fails unless the steps are the whole of the tour, in order,
+// each at its place and for its full time, with nothing but waits between them.
+pub fn read_visits(tour: Tour, steps: [Step]) -> List<Visit> fails Mismatch {
+  claim if succeeds { are_true_to(tour, steps, result) }
+
+  var reader = Reader { place: tour.shows.first()?.hall else 0 }
+  var visits = List<Visit>(), run_starts = 0
+  for index, show in tour.shows {
+    invariant visits.size == index
+    invariant every done in 0..index { is_true_to(tour.shows[done], steps, visits[done]) }
+    invariant every done in 1..index { allows_for_route(tour, visits, done) }
+    invariant if index > 0 {
+      reader.now == visits[index - 1].loading_starts + tour.shows[index - 1].loading
+    }
+
+    arrives = if index == 0 { show.crew_arrives } else { reader.travel(tour, steps, show.route) }
+    unloading_starts = reader.work(tour, steps, :unloading, show.unloading, show.crew_arrives)
+    has_second_driver = steps[run_starts..reader.next].any(
+      step => step.job is not :waiting and step.co_driver is not none
+    )
+    run_starts = reader.next
+    loading_starts = reader.work(tour, steps, :loading, show.loading, show.load_out)
+    if loading_starts != max(show.load_out, unloading_starts + show.unloading) { reader.refuse() }
+
+    late_by = unloading_starts - show.crew_arrives
+    visits.push(Visit { arrives, unloading_starts, late_by, loading_starts, has_second_driver })
+  }
+
+  if reader.next != steps.size { reader.refuse() }
+  visits
+}
+
+pub spec fn are_true_to(tour: Tour, steps: [Step], visits: [Visit]) -> Bool {
+  visits.size == tour.shows.size
+    and (every index, show in tour.shows { is_true_to(show, steps, visits[index]) })
+    and every index in 1..visits.size { allows_for_route(tour, visits, index) }
+}
+
+// The crew waits just as long as `late_by` says, and never less than the truck is late.
+pub spec fn is_true_to(show: Show, steps: [Step], visit: Visit) -> Bool {
+  visit.late_by >= max(0, visit.arrives - show.crew_arrives)
+    and visit.unloading_starts == show.crew_arrives + visit.late_by
+    and visit.loading_starts == max(show.load_out, visit.unloading_starts + show.unloading)
+    and has_work(steps, :unloading, visit.unloading_starts, show.unloading)
+    and has_work(steps, :loading, visit.loading_starts, show.loading)
+}
+
+pub spec fn has_work(steps: [Step], job: Job, start: Int, minutes: Int) -> Bool {
+  minutes == 0 or any step in steps {
+    step.job == job and step.start == start and step.end == start + minutes
+  }
+}
+
+// The truck doesn't arrive sooner than it could be loaded and driven there.
+pub spec fn allows_for_route(tour: Tour, visits: [Visit], index: Int) -> Bool {
+  loaded = visits[index - 1].loading_starts + tour.shows[index - 1].loading
+  visits[index].arrives >= loaded + road_minutes(tour.shows[index].route)
+}
+
+pub spec fn road_minutes(route: [Leg]) -> Int {
+  route.sum(leg => if leg.way is :road(minutes) { minutes } else { 0 })
+}
+
+// How far the steps have been read, and where the truck is then. No work can start before `now`.
+type Reader { next: Size = 0, now: Int = 0, place: Size }
+
+fn Reader.refuse(self) -> never fails Mismatch { fail Mismatch { step: @next } }
+
+// Returns when the truck gets to the end of the route.
+fn Reader.travel(edit self, tour: Tour, steps: [Step], route: [Leg]) -> Int {
+  claim if succeeds { result == @now and @now >= old @now + road_minutes(route) }
+
+  for index, leg in route {
+    invariant @now >= old @now + road_minutes(route[..index])
+
+    match leg.way {
+      :road(minutes) => {
+        step = @read_step(tour, steps, :road, leg.to)
+        if step.end - step.start != minutes { @refuse() }
+      }
+      :ferry(ferry) => @cross(tour, steps, ferry, leg.to)
+    }
+  }
+
+  @now
+}
+
+fn Reader.cross(edit self, tour: Tour, steps: [Step], ferry: Ferry, to: Size) {
+  claim if succeeds { @now >= old @now }
+
+  boards = @work(tour, steps, :boarding, ferry.boarding, @now)
+  crossing = @read_step(tour, steps, :crossing, to)
+  if ferry.boarding > 0 and crossing.start != boards + ferry.boarding { @refuse() }
+
+  is_scheduled = ferry.sailings.any(
+    sailing => sailing.departs == crossing.start
+      and sailing.arrives == crossing.end
+      and sailing.has_cabin == crossing.allows_rest
+  )
+  lands = @work(tour, steps, :landing, ferry.landing, @now)
+  if not is_scheduled or lands != crossing.end { @refuse() }
+}
+
+// Returns when the work starts. Work that takes no time has no step.
+fn Reader.work(edit self, tour: Tour, steps: [Step], job: Job, minutes: Int, earliest: Int) -> Int {
+  claim if succeeds {
+    result >= max(old @now, earliest) and @now == result + minutes
+  }
+
+  claim if succeeds { has_work(steps, job, result, minutes) }
+
+  @now = max(@now, earliest)
+  if minutes == 0 { return @now }
+  step = @read_step(tour, steps, job, @place)
+  if step.end - step.start != minutes { @refuse() }
+  step.start
+}
+
+// Reads the next piece of work, and any wait before it.
+fn Reader.read_step(edit self, tour: Tour, steps: [Step], job: Job, to: Size) -> Step {
+  claim if succeeds { result.job == job and steps.has(result) }
+  claim if succeeds { old @now <= result.start < result.end and @now == result.end }
+
+  if steps.get(@next) is some(wait) and wait.job is :waiting {
+    if not @goes_on(steps, @place) { @refuse() }
+    if wait.allows_rest != tour.places[@place].allows_rest { @refuse() }
+    @next += 1
+  }
+
+  step = steps.get(@next) else @refuse()
+  if step.job != job or step.start < @now or step.driver is none { @refuse() }
+  if not @goes_on(steps, to) or (step.allows_rest and job is not :crossing) { @refuse() }
+  (@next, @now, @place) = (@next + 1, step.end, to)
+  step
+}
+
+// Whether the next step starts when and where the last one ended, and takes the truck to `to`.
+fn Reader.goes_on(self, steps: [Step], to: Size) -> Bool {
+  step = steps[@next]
+  step.start < step.end
+    and (@next == 0 or step.start == steps[@next - 1].end)
+    and step.from == @place
+    and step.to == to
+    and (step.co_driver is none or (step.driver is not none and step.driver != step.co_driver))
+}
