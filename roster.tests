@@ -1,0 +1,62 @@
+import ./itinerary { Job }
+import ./samples { european }
+
+// Each job has its minutes, a driver and a co-driver.
+fn steps_of(jobs: List<(Job, Int, Size?, Size?)>, allows_rest: Bool = true) -> List<Step> {
+  var steps = List<Step>()
+  for (job, minutes, driver, co_driver) in jobs {
+    start = steps.last()?.end else 0
+    steps.push(Step {
+      start,
+      end: start + minutes,
+      job,
+      from: 0,
+      to: 0,
+      allows_rest,
+      driver,
+      co_driver,
+    })
+  }
+
+  steps
+}
+
+fn activities(timeline: Timeline) -> List<Activity> { timeline.spans.map(span => span.activity) }
+
+test "two drivers both load, and the one who rides along is on a break" {
+  steps = steps_of([
+    (:waiting, 660, 0, none),
+    (:loading, 60, 0, 1),
+    (:road, 270, 0, 1),
+    (:road, 270, 1, 0),
+    (:waiting, 540, 0, none),
+  ])
+  timelines = draw_up(steps, [:regular, :second_driver], european)
+  expect activities(timelines[0]) == [:rest, :other_work, :driving, :on_break, :rest]
+  expect activities(timelines[1]) == [:other_work, :on_break, :driving]
+  expect timelines[1].first_step == 1
+}
+
+fn activity_in(job: Job, minutes: Int, allows_rest: Bool) -> Activity {
+  steps = steps_of([(job, minutes, 0, none)], allows_rest)
+  draw_up(steps, [:regular], european)[0].spans[0].activity
+}
+
+test activity_in {
+  :waiting, 660, true   => :rest
+  :waiting, 659, true   => :on_break
+  :waiting, 660, false  => :on_break
+  :crossing, 660, true  => :rest
+  :crossing, 660, false => :on_break
+  :loading, 660, true   => :other_work
+  :unloading, 660, true => :other_work
+}
+
+test "a driver can't break a limit, be unknown, or vanish for a while" {
+  roles = [Role.regular, :takes_over]
+  expect draw_up(steps_of([(:road, 271, 1, none)]), roles, european) fails UnfitDriver { driver: 1 }
+  expect draw_up(steps_of([(:road, 1, 0, 2)]), roles, european) fails UnfitDriver { driver: 2 }
+
+  steps = steps_of([(:road, 1, 0, none), (:road, 1, 1, none), (:road, 1, 0, none)])
+  expect draw_up(steps, roles, european) fails UnfitDriver { driver: 0 }
+}
