@@ -15,7 +15,7 @@ pub data Step {
   // Set for a wait at a place that allows rest, and for a crossing with a cabin.
   allows_rest: Bool,
   // An index in the plan's drivers. On a road, this one is at the wheel. It's only none while the
-  // truck waits at a hall to be taken over.
+  // truck waits at a hall for a driver to join it.
   driver: Size?,
   co_driver: Size?,
 }

@@ -1,0 +1,96 @@
+// The truck and its drivers between two tasks, and how a task changes them.
+import ./course { Task }
+import ./hours { Hours }
+import ./itinerary { Job, Step }
+import ./roster
+import ./timeline { Limits }
+import ./tour { Sailing }
+
+// A driver's timeline begins with their first work, so a wait before that isn't theirs.
+pub data Driver { id: Size, hours: Hours = Hours {}, has_started: Bool = false }
+
+pub data Truck {
+  // When its last step ended.
+  free_at: Int,
+  // The earliest that its next task can start. This is later than `free_at` after a show at which
+  // the drivers have no work, since that doesn't interrupt their rest.
+  ready_at: Int,
+  lead: Driver,
+  second: Driver? = none,
+}
+
+// One way to do a task. `second_drives` is only for a road, and `sailing` is only for a ferry.
+pub data Move { start: Int, second_drives: Bool = false, sailing: Sailing? = none }
+
+// Returns the truck after the task, or none if doing it that way breaks a driver's limits.
+pub fn Truck.after(self, task: Task, move: Move, limits: Limits) -> Truck? {
+  var next = self
+  var is_legal = true
+  @each_step(task, move, step => { is_legal = is_legal and next.take_step(step, limits) })
+  next.ready_at = max(next.free_at, move.start)
+  if is_legal { next } else { none }
+}
+
+// Visits the steps that a move is made of, starting with any wait before it.
+pub fn Truck.each_step(self, task: Task, move: Move, visit: fn(Step)) {
+  require move.start >= max(@ready_at, task.earliest)
+
+  if task.work is :loading(0) | :unloading(0) { return }
+  if move.start > @free_at { visit(@wait_for(task, move.start)) }
+
+  work = Step {
+    start: move.start,
+    end: move.start,
+    job: :waiting,
+    from: task.from,
+    to: task.to,
+    allows_rest: false,
+    driver: if move.second_drives { @second?.id } else { @lead.id },
+    co_driver: if move.second_drives { @lead.id } else { @second?.id },
+  }
+
+  match task.work {
+    :unloading(minutes) => visit(Step { ..work, job: :unloading, end: move.start + minutes })
+    :loading(minutes) => visit(Step { ..work, job: :loading, end: move.start + minutes })
+    :road(minutes) => visit(Step { ..work, job: :road, end: move.start + minutes })
+    :ferry(ferry) => {
+      Sailing { departs, arrives, has_cabin } = move.sailing else panic("a ferry needs a sailing")
+      landed = arrives + ferry.landing
+      if departs > move.start {
+        visit(Step { ..work, job: :boarding, end: departs, to: task.from })
+      }
+
+      visit(Step { ..work, job: :crossing, start: departs, end: arrives, allows_rest: has_cabin })
+      if landed > arrives {
+        visit(Step { ..work, job: :landing, start: arrives, end: landed, from: task.to })
+      }
+    }
+  }
+}
+
+fn Truck.wait_for(self, task: Task, end: Int) -> Step {
+  Step {
+    start: @free_at,
+    end,
+    job: :waiting,
+    from: task.from,
+    to: task.from,
+    allows_rest: task.allows_rest,
+    driver: if @lead.has_started { @lead.id } else { none },
+    co_driver: if @second is some(second) and second.has_started { second.id } else { none },
+  }
+}
+
+// Returns false if the step breaks a limit.
+fn Truck.take_step(edit self, step: Step, limits: Limits) -> Bool {
+  @free_at = step.end
+  if edit @second is some(second) and not second.take_step(step, limits) { return false }
+  @lead.take_step(step, limits)
+}
+
+fn Driver.take_step(edit self, step: Step, limits: Limits) -> Bool {
+  if step.driver != @id and step.co_driver != @id { return true }
+  @has_started = true
+  @hours = @hours.after(roster.span_of(step, @id, @hours, limits), limits) else return false
+  true
+}
