@@ -3,7 +3,7 @@ import ./course { Task }
 import ./hours { Hours }
 import ./itinerary { Job, Step }
 import ./roster
-import ./timeline { Limits }
+import ./timeline { Limits, minutes_per_week }
 import ./tour { Sailing }
 
 // A driver's timeline begins with their first work, so a wait before that isn't theirs.
@@ -93,4 +93,53 @@ fn Driver.take_step(edit self, step: Step, limits: Limits) -> Bool {
   @has_started = true
   @hours = @hours.after(roster.span_of(step, @id, @hours, limits), limits) else return false
   true
+}
+
+// Whether this truck is as well placed as another at the same point of the tour, give or take
+// `slack` minutes on each count. It only guides the search, so being wrong can't break a limit.
+pub fn Truck.covers(self, other: Truck, slack: Int) -> Bool {
+  head_start = other.free_at - @free_at
+  if head_start < -slack { return false }
+
+  // A shift that can't be moved runs on while an early truck waits for a ferry or a stage crew.
+  margin = Margin { slack, shift: slack - head_start, week: @week(), other_week: other.week() }
+  match (@second, other.second) {
+    (none, none) => margin.allows(@lead.hours, other.lead.hours)
+    (some(mine), some(theirs)) => {
+      margin.allows(@lead.hours, other.lead.hours) and margin.allows(mine.hours, theirs.hours)
+    }
+    else => false
+  }
+}
+
+fn Truck.week(self) -> Int { @free_at / minutes_per_week }
+
+// How much more tired one driver may be than another, and which calendar week each is in.
+data Margin { slack: Int, shift: Int, week: Int, other_week: Int }
+
+fn Margin.allows(self, hours: Hours, other: Hours) -> Bool {
+  (weeks, other_weeks) = (hours.weeks, other.weeks)
+  hours.driven_in_shift <= other.driven_in_shift + @slack
+    and hours.driven_since_break <= other.driven_since_break + @slack
+    and hours.shift <= other.shift + @shift
+    and hours.since_weekly_rest <= other.since_weekly_rest + @slack
+    and weeks.driven_in(@week) <= other_weeks.driven_in(@other_week) + @slack
+    and weeks.driven_in(@week - 1) <= other_weeks.driven_in(@other_week - 1) + @slack
+    and (hours.driven_since_break == 0 or hours.pause + @slack >= other.pause)
+    and (other.was_alone or not hours.was_alone or hours.shift <= @slack)
+}
+
+// A rough total of the drivers' hours, which puts a truck ahead of those that it covers.
+pub fn Truck.strain(self) -> Int {
+  week = @week()
+  @lead.strain(week) + if @second is some(second) { second.strain(week) } else { 0 }
+}
+
+fn Driver.strain(self, week: Int) -> Int {
+  @hours.driven_since_break
+    + @hours.driven_in_shift
+    + @hours.shift
+    + @hours.since_weekly_rest
+    + @hours.weeks.driven_in(week)
+    + @hours.weeks.driven_in(week - 1)
 }

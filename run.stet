@@ -1,0 +1,166 @@
+// Searches for the ways that one crew can do one run: where it waits, who drives, and which ferry
+// it takes. The search goes a task at a time, and keeps a shortlist of trucks after each.
+import ./course { Task }
+import ./hours { Hours }
+import ./shortlist
+import ./timeline { Limits, minutes_per_week }
+import ./tour { Ferry, Sailing }
+import ./truck { Move, Truck }
+
+// How many trucks are kept after each task.
+const width = 32
+
+// A way through the whole run, with a move for each task.
+pub data Way { truck: Truck, moves: List<Move>, stops: Int }
+
+// There's at least one way, or else this is the index of the task that nothing got past.
+pub type Outcome = found(List<Way>) | stuck(Size)
+
+// The truck after `done` tasks, of which the last was `move` from the node at `parent`.
+data Node {
+  truck: Truck,
+  done: Size = 0,
+  move: Move = Move { start: 0 },
+  parent: Size = 0,
+  // Its waits and changes at the wheel. Among equal plans, the one with the fewest is chosen.
+  stops: Int = 0,
+}
+
+type Search {
+  tasks: [Task],
+  limits: Limits,
+  // The nodes that were ever on a shortlist. Each comes after its parent.
+  nodes: List<Node>,
+}
+
+// Finds ways in which the last task starts by `deadline`.
+pub fn search(start: Truck, tasks: [Task], deadline: Int, limits: Limits) -> Outcome {
+  var state = Search { tasks, limits, nodes: [Node { truck: start }] }
+  var frontier: List<Size> = [0]
+  var latest_start = deadline - tasks[..tasks.size - 1].sum(task => least_minutes(task))
+  for index, task in tasks {
+    var reached = List<Node>()
+    for parent in frontier { state.expand(parent, latest_start, edit reached) }
+    if reached.is_empty() { return :stuck(index) }
+
+    frontier = state.keep_best(reached)
+    latest_start += least_minutes(task)
+  }
+
+  :found(frontier.map(end => state.way_to(end)))
+}
+
+fn least_minutes(task: Task) -> Int {
+  match task.work {
+    :unloading(minutes) | :loading(minutes) | :road(minutes) => minutes
+    :ferry(ferry) => {
+      crossing = ferry.sailings.map(sailing => sailing.arrives - sailing.departs).min() else 0
+      ferry.boarding + crossing + ferry.landing
+    }
+  }
+}
+
+// Adds each legal way for a node to do its next task.
+fn Search.expand(self, parent: Size, latest_start: Int, edit reached: List<Node>) {
+  truck = @nodes[parent].truck
+  for move in moves_for(truck, @tasks[@nodes[parent].done], @limits) {
+    if move.start <= latest_start and @child(parent, move) is some(node) { reached.push(node) }
+  }
+}
+
+fn Search.child(self, parent: Size, move: Move) -> Node? {
+  before = @nodes[parent]
+  truck = try before.truck.after(@tasks[before.done], move, @limits)
+  var stops = before.stops
+  if move.start > before.truck.ready_at { stops += 1 }
+  if move.second_drives != before.move.second_drives { stops += 1 }
+  Node { truck, done: before.done + 1, move, parent, stops }
+}
+
+fn moves_for(truck: Truck, task: Task, limits: Limits) -> List<Move> {
+  now = max(truck.ready_at, task.earliest)
+  match task.work {
+    // The stage crew is there for the load-out, so it's never put off.
+    :loading(_) | :unloading(0) => [Move { start: now }]
+    :unloading(_) => starts_for(truck, task, limits).map(start => Move { start })
+    :road(_) => {
+      var moves = List<Move>()
+      for start in starts_for(truck, task, limits) {
+        moves.push(Move { start })
+        if truck.second is not none { moves.push(Move { start, second_drives: true }) }
+      }
+
+      moves
+    }
+    :ferry(ferry) => sailings_for(ferry, now, limits)
+      .map(sailing => Move { start: sailing.departs - ferry.boarding, sailing })
+  }
+}
+
+// The times worth starting at: at once, or as soon as some count of hours has been reset.
+fn starts_for(truck: Truck, task: Task, limits: Limits) -> List<Int> {
+  var starts: List<Int> = [truck.free_at]
+  add_resets(edit starts, truck.lead.hours, truck.free_at, task, limits)
+  if truck.second is some(second) {
+    add_resets(edit starts, second.hours, truck.free_at, task, limits)
+  }
+
+  for edit start in starts { start = max(start, max(truck.ready_at, task.earliest)) }
+  starts.sort()
+  starts.dedup()
+  starts
+}
+
+fn add_resets(edit starts: List<Int>, hours: Hours, now: Int, task: Task, limits: Limits) {
+  if hours.driven_since_break > 0 { starts.push(now + limits.full_break - hours.pause) }
+
+  // A new calendar week may allow more driving, even after a wait that isn't a rest.
+  week = now / minutes_per_week
+  if hours.weeks.driven_in(week) + hours.weeks.driven_in(week - 1) > 0 {
+    starts.push((week + 1) * minutes_per_week)
+    starts.push((week + 2) * minutes_per_week)
+  }
+
+  if task.allows_rest {
+    starts.push(now + hours.shortest_rest(limits))
+    starts.push(now + max(hours.shortest_rest(limits), limits.weekly_rest))
+  }
+}
+
+// The sailings that can be caught. Once there's been time for a weekly rest, a longer wait is only
+// worth trying for a different kind of crossing, which keeps a long timetable cheap.
+fn sailings_for(ferry: Ferry, now: Int, limits: Limits) -> List<Sailing> {
+  var sailings = List<Sailing>(), kinds = Set<(Int, Bool)>()
+  for sailing in ferry.sailings {
+    wait = sailing.departs - ferry.boarding - now
+    kind = (sailing.arrives - sailing.departs, sailing.has_cabin)
+    if wait < 0 or kinds.has(kind) { continue }
+    if wait >= max(limits.weekly_rest, limits.daily_rest) { kinds.add(kind) }
+    sailings.push(sailing)
+  }
+
+  sailings
+}
+
+// Stores the shortlist, and returns where it is in `nodes`. The earliest truck is always on it.
+fn Search.keep_best(edit self, take reached: List<Node>) -> List<Size> {
+  reached.sort_by(node => (node.truck.free_at, node.stops, node.truck.strain()))
+  kept = shortlist.choose(reached.size, width, (a, b, slack) => {
+    reached[a].truck.covers(reached[b].truck, slack)
+  })
+
+  first = @nodes.size
+  for index in kept { @nodes.push(reached[index]) }
+  List.filled_by(kept.size, index => Size(first + index))
+}
+
+fn Search.way_to(self, end: Size) -> Way {
+  var moves = List<Move>(), at = end
+  while @nodes[at].done > 0 {
+    moves.push(@nodes[at].move)
+    at = @nodes[at].parent
+  }
+
+  moves.reverse()
+  Way { truck: @nodes[end].truck, moves, stops: @nodes[end].stops }
+}

@@ -1,0 +1,22 @@
+// Keeps a search small, by dropping each candidate that an earlier one is about as good as.
+
+// The first slack to try after none, in minutes.
+const first_slack = 10
+
+// Returns the indexes of at most `width` of `count` candidates, which are in order of preference.
+// `covers(a, b, slack)` says that a is no worse than b by more than that many minutes on any count.
+// The slack grows until few enough are left, so those that differ most are kept. The first always
+// is. With enough slack, any `width + 1` candidates must include one that covers a later one.
+pub fn choose(count: Size, width: Size, covers: fn(Size, Size, Int) -> Bool) -> List<Size> {
+  var kept = List.filled_by(count, index => Size(index)), slack = 0
+  loop {
+    var fewer = List<Size>()
+    for candidate in kept {
+      if not fewer.any(earlier => covers(earlier, candidate, slack)) { fewer.push(candidate) }
+    }
+
+    if fewer.size <= width { return fewer }
+    kept = fewer
+    slack = max(first_slack, slack * 2)
+  }
+}

@@ -1,0 +1,10 @@
+fn choose_low(costs: List<Int>, width: Size) -> List<Int> {
+  choose(costs.size, width, (a, b, slack) => costs[a] <= costs[b] + slack).map(at => costs[at])
+}
+
+test choose_low {
+  [], 3                       => []
+  [100, 100, 200, 99], 3      => [100, 99]
+  [100, 99, 98, 50, 49, 0], 3 => [100, 50, 0]
+  [100, 99, 98, 50, 49, 0], 1 => [100]
+}
