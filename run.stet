@@ -24,12 +24,15 @@ data Node {
   parent: Size = 0,
   // Its waits and changes at the wheel. Among equal plans, the one with the fewest is chosen.
   stops: Int = 0,
+  // How many of the latest moves are a shift of nothing but roads, which could all be made later by
+  // resting longer. It's 0 once the shift has something with a set time, such as a ferry.
+  movable: Size = 0,
 }
 
 type Search {
   tasks: [Task],
   limits: Limits,
-  // The nodes that were ever on a shortlist. Each comes after its parent.
+  // The nodes that may lead to a way. Each comes after its parent.
   nodes: List<Node>,
 }
 
@@ -61,20 +64,63 @@ fn least_minutes(task: Task) -> Int {
 }
 
 // Adds each legal way for a node to do its next task.
-fn Search.expand(self, parent: Size, latest_start: Int, edit reached: List<Node>) {
-  truck = @nodes[parent].truck
-  for move in moves_for(truck, @tasks[@nodes[parent].done], @limits) {
-    if move.start <= latest_start and @child(parent, move) is some(node) { reached.push(node) }
+fn Search.expand(edit self, parent: Size, latest_start: Int, edit reached: List<Node>) {
+  before = @nodes[parent]
+  task = @tasks[before.done]
+  for move in moves_for(before.truck, task, @limits) {
+    if move.start > latest_start { continue }
+    if @child(parent, move) is some(node) { reached.push(node) }
+
+    // Time that would be spent waiting for a ferry or a stage crew can be spent resting instead.
+    has_set_time = task.work is :ferry(_) or move.start == task.earliest
+    wait = move.start - before.truck.free_at
+    if has_set_time and wait > 0 and @postpone(parent, wait) is some(later) {
+      if @child(later, move) is some(node) { reached.push(node) }
+    }
   }
 }
 
 fn Search.child(self, parent: Size, move: Move) -> Node? {
   before = @nodes[parent]
-  truck = try before.truck.after(@tasks[before.done], move, @limits)
+  task = @tasks[before.done]
+  truck = try before.truck.after(task, move, @limits)
+
   var stops = before.stops
   if move.start > before.truck.ready_at { stops += 1 }
   if move.second_drives != before.move.second_drives { stops += 1 }
-  Node { truck, done: before.done + 1, move, parent, stops }
+
+  var movable = 0
+  if task.work is :road(minutes) {
+    if before.movable > 0 { movable = before.movable + 1 }
+    if truck.lead.hours.shift == minutes { movable = 1 }
+  }
+
+  Node { truck, done: before.done + 1, move, parent, stops, movable }
+}
+
+// Makes a node's shift again, `delay` minutes later, and returns the node that it then ends in.
+fn Search.postpone(edit self, end: Size, delay: Int) -> Size? {
+  if @nodes[end].movable == 0 { return none }
+
+  var (at, moves) = @trace_back(end, @nodes[end].movable)
+  for move in moves {
+    @nodes.push(try @child(at, Move { ..move, start: move.start + delay }))
+    at = @nodes.size - 1
+  }
+
+  at
+}
+
+// Returns the node that's `count` moves before `end`, and those moves.
+fn Search.trace_back(self, end: Size, count: Size) -> (Size, List<Move>) {
+  var moves = List<Move>(), at = end
+  for _ in 0..count {
+    moves.push(@nodes[at].move)
+    at = @nodes[at].parent
+  }
+
+  moves.reverse()
+  (at, moves)
 }
 
 fn moves_for(truck: Truck, task: Task, limits: Limits) -> List<Move> {
@@ -146,7 +192,7 @@ fn sailings_for(ferry: Ferry, now: Int, limits: Limits) -> List<Sailing> {
 fn Search.keep_best(edit self, take reached: List<Node>) -> List<Size> {
   reached.sort_by(node => (node.truck.free_at, node.stops, node.truck.strain()))
   kept = shortlist.choose(reached.size, width, (a, b, slack) => {
-    reached[a].truck.covers(reached[b].truck, slack)
+    reached[a].truck.covers(reached[b].truck, slack, is_movable: reached[a].movable > 0)
   })
 
   first = @nodes.size
@@ -155,12 +201,6 @@ fn Search.keep_best(edit self, take reached: List<Node>) -> List<Size> {
 }
 
 fn Search.way_to(self, end: Size) -> Way {
-  var moves = List<Move>(), at = end
-  while @nodes[at].done > 0 {
-    moves.push(@nodes[at].move)
-    at = @nodes[at].parent
-  }
-
-  moves.reverse()
+  (_, moves) = @trace_back(end, @nodes[end].done)
   Way { truck: @nodes[end].truck, moves, stops: @nodes[end].stops }
 }

@@ -68,3 +68,13 @@ test "a long crossing needs a cabin" {
   sailings = [sailing(loaded + 30, 900), sailing(at(20, 0), 900), sailing(at(30, 0), 900, true)]
   expect minutes_for([ferry(sailings)]) == at(30, 0) + 900 + 15 - loaded
 }
+
+test "a rest is stretched so that the truck doesn't wait where it can't rest" {
+  // The hall has no rest, and its crew arrives on the third morning.
+  way = earliest([road(200), road(200, lay_by)], 3) else panic("there's a way")
+  expect way.moves.map(move => move.start)[1..] == [loaded, at(3, 9) - 200, at(3, 9)]
+
+  // Nor has the port, and the only ferry is on the second evening.
+  route = [road(200), road(200, lay_by), ferry([sailing(at(2, 20), 60)])]
+  expect minutes_for(route) == at(2, 21, 15) - loaded
+}

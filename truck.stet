@@ -97,12 +97,13 @@ fn Driver.take_step(edit self, step: Step, limits: Limits) -> Bool {
 
 // Whether this truck is as well placed as another at the same point of the tour, give or take
 // `slack` minutes on each count. It only guides the search, so being wrong can't break a limit.
-pub fn Truck.covers(self, other: Truck, slack: Int) -> Bool {
+pub fn Truck.covers(self, other: Truck, slack: Int, is_movable: Bool = false) -> Bool {
   head_start = other.free_at - @free_at
   if head_start < -slack { return false }
 
   // A shift that can't be moved runs on while an early truck waits for a ferry or a stage crew.
-  margin = Margin { slack, shift: slack - head_start, week: @week(), other_week: other.week() }
+  shift = if is_movable { slack } else { slack - head_start }
+  margin = Margin { slack, shift, week: @week(), other_week: other.week() }
   match (@second, other.second) {
     (none, none) => margin.allows(@lead.hours, other.lead.hours)
     (some(mine), some(theirs)) => {
