@@ -52,11 +52,9 @@ pub fn runs_of(tour: Tour) -> List<List<Task>> {
   runs
 }
 
-// A ferry's sailings are put in order of departure.
 fn work_on(leg: Leg) -> Work {
   match leg.way {
     :road(minutes) => :road(minutes)
-    :ferry(ferry) =>
-      :ferry(Ferry { ..ferry, sailings: ferry.sailings.sorted_by(each => each.departs) })
+    :ferry(ferry) => :ferry(ferry)
   }
 }

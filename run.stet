@@ -4,7 +4,6 @@ import ./course { Task }
 import ./hours { Hours }
 import ./shortlist
 import ./timeline { Limits, minutes_per_week }
-import ./tour { Ferry, Sailing }
 import ./truck { Move, Truck }
 
 // How many trucks are kept after each task.
@@ -13,8 +12,14 @@ const width = 32
 // A way through the whole run, with a move for each task.
 pub data Way { truck: Truck, moves: List<Move>, stops: Int }
 
-// There's at least one way, or else this is the index of the task that nothing got past.
-pub type Outcome = found(List<Way>) | stuck(Size)
+fn Way.last_start(self) -> Int { @moves[@moves.size - 1].start }
+
+// No way was found past the task at this index, however late.
+pub data Stuck { task: Size }
+
+// `found` has at least one way. `too_late` means that a later deadline might have one, and `stuck`
+// that none would.
+type Outcome = found(List<Way>) | too_late | stuck(Size)
 
 // The truck after `done` tasks, of which the last was `move` from the node at `parent`.
 data Node {
@@ -34,17 +39,47 @@ type Search {
   limits: Limits,
   // The nodes that may lead to a way. Each comes after its parent.
   nodes: List<Node>,
+  // Whether the deadline has ruled out any move.
+  was_hurried: Bool = false,
+}
+
+// Finds the ways to start a run's last task soonest, from any of several trucks. Returns each with
+// the index of its truck, or fails with the furthest task that any of them got stuck at.
+pub fn soonest(trucks: [Truck], tasks: [Task], limits: Limits) -> List<(Size, Way)> fails Stuck {
+  // Lateness is allowed a little at a time, so that hopeless ways don't crowd the shortlists.
+  var allowance = 0
+  loop {
+    deadline = tasks[tasks.size - 1].earliest + allowance
+    var found = List<(Size, Way)>(), furthest: Size = 0, is_hopeless = true
+    for index, truck in trucks {
+      match take search(truck, tasks, deadline, limits) {
+        :found(ways) => for way in take ways { found.push((index, way)) }
+        :too_late => is_hopeless = false
+        :stuck(task) => furthest = max(furthest, task)
+      }
+    }
+
+    if found.map(((_, way)) => way.last_start()).min() is some(best) {
+      found.retain(((_, way)) => way.last_start() == best)
+      return found
+    }
+
+    if is_hopeless { fail Stuck { task: furthest } }
+    allowance = max(60, allowance * 3)
+  }
 }
 
 // Finds ways in which the last task starts by `deadline`.
-pub fn search(start: Truck, tasks: [Task], deadline: Int, limits: Limits) -> Outcome {
+fn search(start: Truck, tasks: [Task], deadline: Int, limits: Limits) -> Outcome {
   var state = Search { tasks, limits, nodes: [Node { truck: start }] }
   var frontier: List<Size> = [0]
   var latest_start = deadline - tasks[..tasks.size - 1].sum(task => least_minutes(task))
   for index, task in tasks {
     var reached = List<Node>()
     for parent in frontier { state.expand(parent, latest_start, edit reached) }
-    if reached.is_empty() { return :stuck(index) }
+    if reached.is_empty() {
+      return if state.was_hurried { :too_late } else { :stuck(index) }
+    }
 
     frontier = state.keep_best(reached)
     latest_start += least_minutes(task)
@@ -68,7 +103,11 @@ fn Search.expand(edit self, parent: Size, latest_start: Int, edit reached: List<
   before = @nodes[parent]
   task = @tasks[before.done]
   for move in moves_for(before.truck, task, @limits) {
-    if move.start > latest_start { continue }
+    if move.start > latest_start {
+      @was_hurried = true
+      continue
+    }
+
     if @child(parent, move) is some(node) { reached.push(node) }
 
     // Time that would be spent waiting for a ferry or a stage crew can be spent resting instead.
@@ -138,7 +177,8 @@ fn moves_for(truck: Truck, task: Task, limits: Limits) -> List<Move> {
 
       moves
     }
-    :ferry(ferry) => sailings_for(ferry, now, limits)
+    :ferry(ferry) => ferry.sailings
+      .filter(sailing => sailing.departs - ferry.boarding >= now)
       .map(sailing => Move { start: sailing.departs - ferry.boarding, sailing })
   }
 }
@@ -171,21 +211,6 @@ fn add_resets(edit starts: List<Int>, hours: Hours, now: Int, task: Task, limits
     starts.push(now + hours.shortest_rest(limits))
     starts.push(now + max(hours.shortest_rest(limits), limits.weekly_rest))
   }
-}
-
-// The sailings that can be caught. Once there's been time for a weekly rest, a longer wait is only
-// worth trying for a different kind of crossing, which keeps a long timetable cheap.
-fn sailings_for(ferry: Ferry, now: Int, limits: Limits) -> List<Sailing> {
-  var sailings = List<Sailing>(), kinds = Set<(Int, Bool)>()
-  for sailing in ferry.sailings {
-    wait = sailing.departs - ferry.boarding - now
-    kind = (sailing.arrives - sailing.departs, sailing.has_cabin)
-    if wait < 0 or kinds.has(kind) { continue }
-    if wait >= max(limits.weekly_rest, limits.daily_rest) { kinds.add(kind) }
-    sailings.push(sailing)
-  }
-
-  sailings
 }
 
 // Stores the shortlist, and returns where it is in `nodes`. The earliest truck is always on it.

@@ -10,14 +10,14 @@ fn earliest(route: List<Leg>, day: Int, drivers: Int = 1, limits: Limits = europ
   tasks = course.runs_of(tour_of([show_on(0), show_on(day, route)]))[1]
   second = if drivers == 2 { some(Driver { id: 1 }) } else { none }
   start = Truck { free_at: 0, ready_at: 0, lead: Driver { id: 0 }, second }
-  :found(ways) = search(start, tasks, at(100, 0), limits) else return none
-  ways.min_by(way => way.moves[way.moves.size - 1].start)
+  ways = soonest([start], tasks, limits) catch _ { return none }
+  ways[0].1
 }
 
 // How long after leaving the truck can first unload, for a stage crew that's already waiting.
 fn minutes_for(route: List<Leg>, drivers: Int = 1, limits: Limits = european) -> Int? {
   way = try earliest(route, 0, drivers, limits)
-  way.moves[way.moves.size - 1].start - loaded
+  way.last_start() - loaded
 }
 
 test "one driver takes only the breaks and rests that are due" {
@@ -77,4 +77,10 @@ test "a rest is stretched so that the truck doesn't wait where it can't rest" {
   // Nor has the port, and the only ferry is on the second evening.
   route = [road(200), road(200, lay_by), ferry([sailing(at(2, 20), 60)])]
   expect minutes_for(route) == at(2, 21, 15) - loaded
+}
+
+test "a late ferry is taken if there's nowhere to rest after it" {
+  daily = List.filled_by(20, day => sailing(at(day, 6), 60))
+  way = earliest([ferry(daily, lay_by)], 6) else panic("there's a way")
+  expect way.moves[1].sailing == sailing(at(6, 6), 60) and way.last_start() == at(6, 9)
 }

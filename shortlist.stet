@@ -8,15 +8,23 @@ const first_slack = 10
 // The slack grows until few enough are left, so those that differ most are kept. The first always
 // is. With enough slack, any `width + 1` candidates must include one that covers a later one.
 pub fn choose(count: Size, width: Size, covers: fn(Size, Size, Int) -> Bool) -> List<Size> {
-  var kept = List.filled_by(count, index => Size(index)), slack = 0
-  loop {
-    var fewer = List<Size>()
-    for candidate in kept {
-      if not fewer.any(earlier => covers(earlier, candidate, slack)) { fewer.push(candidate) }
+  var kept = List<Size>(), slack = 0
+  for candidate in 0..count {
+    add_unless_covered(edit kept, candidate, slack, covers)
+    while kept.size > width {
+      slack = max(first_slack, slack * 2)
+      for again in replace(edit kept, []) { add_unless_covered(edit kept, again, slack, covers) }
     }
-
-    if fewer.size <= width { return fewer }
-    kept = fewer
-    slack = max(first_slack, slack * 2)
   }
+
+  kept
+}
+
+fn add_unless_covered(
+  edit kept: List<Size>,
+  candidate: Size,
+  slack: Int,
+  covers: fn(Size, Size, Int) -> Bool,
+) {
+  if not kept.any(earlier => covers(earlier, candidate, slack)) { kept.push(candidate) }
 }
