@@ -54,6 +54,8 @@ pub table Reason   | message: Str {
   out_of_order     | "its crew arrives before the previous show's"
   early_load_out   | "its load-out starts before unloading can end"
   backward_sailing | "a sailing doesn't arrive after it departs"
+  no_sailing       | "no sailing can be caught within the limits"
+  beyond_limits    | "no way was found to do it within the limits"
 }
 
 // Why there's no plan. `show` is an index in the shows, and `leg` is one in that show's route.
