@@ -1,7 +1,9 @@
-// Joins runs into a whole tour. Several ways are carried from each hall to the next, since the
-// hours that one run leaves decide what later runs can do.
+// Joins runs into a whole tour, with the least lateness and then the least relief. Several ways are
+// carried from each hall to the next, since the hours that one run leaves decide what later runs
+// can do.
 import ./course { Task }
 import ./itinerary { Step }
+import ./relief { Crewing }
 import ./roster { Role }
 import ./run { Way }
 import ./shortlist
@@ -15,13 +17,15 @@ const width = 8
 // The steps name each driver by an index in `roles`.
 pub data Schedule { steps: List<Step>, roles: List<Role> }
 
-// The truck as a run begins, and the record of the run before it.
-data Start { truck: Truck, stops: Int = 0, previous: Size? = none }
+// The truck and its drivers as a run begins, and the record of the run before it.
+data Start { crewing: Crewing, stops: Int = 0, previous: Size? = none }
 
 // One way through a run.
 data Record { start: Start, way: Way }
 
 fn Record.stops(self) -> Int { @start.stops + @way.stops }
+
+fn Record.crewing(self) -> Crewing { Crewing { ..@start.crewing, truck: @way.truck } }
 
 // The tour has to be valid.
 pub fn propose(tour: Tour, limits: Limits) -> Schedule fails Problem {
@@ -31,20 +35,24 @@ pub fn propose(tour: Tour, limits: Limits) -> Schedule fails Problem {
 
   var records = List<Record>()
   truck = Truck { free_at: begins, ready_at: begins, lead: Driver { id: 0 } }
-  var starts: List<Start> = [Start { truck }]
+  var starts: List<Start> = [Start { crewing: Crewing { truck } }]
   for index, tasks in runs[..runs.size - 1] {
     finishes = finish_run(starts, tasks, limits)
-    starts = next_starts(finishes, runs[index + 1][0], limits, edit records)
+    starts = next_starts(finishes, runs[index + 1], limits, edit records)
   }
 
   finishes = finish_run(starts, runs[runs.size - 1], limits)
-  best = finishes.min_by(finish => finish.stops()) else panic("a run that's finished has a way")
-  replay(history_of(best, records), runs, limits)
+  replay(history_of(finishes[cheapest(finishes)], records), runs, limits)
+}
+
+fn cheapest(finishes: [Record]) -> Size {
+  finishes.find_min_by(finish => (finish.start.crewing.cost, finish.stops()))
+    else panic("a run that's finished has a way")
 }
 
 // Returns the ways through a run that keep the stage crew waiting least.
 fn finish_run(starts: [Start], tasks: [Task], limits: Limits) -> List<Record> fails Problem {
-  ways = run.soonest(starts.map(start => start.truck), tasks, limits) catch stuck {
+  ways = run.soonest(starts.map(start => start.crewing.truck), tasks, limits) catch stuck {
     task = tasks[stuck.task]
     reason = if task.work is :ferry(_) { Reason.no_sailing } else { :beyond_limits }
     fail Problem { reason, show: task.show, leg: task.leg }
@@ -53,38 +61,59 @@ fn finish_run(starts: [Start], tasks: [Task], limits: Limits) -> List<Record> fa
   ways.map(((index, way)) => Record { start: starts[index], way })
 }
 
-// A start to consider, from the finish at that index. Starts are compared once they're loaded, as
-// the day at the hall makes many of them alike.
-data Candidate { finish: Size, start: Start, loaded: Truck }
+// A way to crew the next run, after the finish at that index. Candidates are compared once they're
+// loaded, since the day at the hall makes many of them alike.
+data Candidate { finish: Size, crewing: Crewing, loaded: Truck }
 
-// Chooses the starts for the next run, and records the finishes that they follow.
+// Chooses the starts for the run that has `tasks`, and records the finishes that they follow.
 fn next_starts(
   finishes: [Record],
-  loading: Task,
+  tasks: [Task],
   limits: Limits,
   edit records: List<Record>,
 ) -> List<Start> {
-  var candidates = List<Candidate>()
+  travels = tasks.any(task => task.leg is not none)
+  best = cheapest(finishes)
+  takeovers = finishes[best].crewing()
+    .taken_over(travels)
+    .filter_map(crewing => candidate(best, crewing, tasks[0], limits))
+
+  var candidates = copy takeovers
   for index, finish in finishes {
-    start = Start { truck: finish.way.truck, stops: finish.stops() }
-    move = Move { start: max(start.truck.ready_at, loading.earliest) }
-    if start.truck.after(loading, move, limits) is some(loaded) {
-      candidates.push(Candidate { finish: index, start, loaded })
+    for crewing in finish.crewing().keeping_lead(travels) {
+      if candidate(index, crewing, tasks[0], limits) is some(each) { candidates.push(each) }
     }
   }
 
-  candidates.sort_by(each => (each.loaded.strain(), each.start.stops))
-  kept = shortlist.choose(candidates.size, width, (a, b, slack) => {
-    candidates[a].loaded.covers(candidates[b].loaded, slack)
-  })
+  candidates.sort_by(
+    each => (each.crewing.cost, each.loaded.strain(), finishes[each.finish].stops())
+  )
+  var kept = shortlist
+    .choose(candidates.size, width, (a, b, slack) => {
+      candidates[a].loaded.covers(candidates[b].loaded, slack)
+    })
+    .map(index => candidates[index])
+
+  // New drivers can do whatever others can, so with them on the list, the run is only late or
+  // impossible if relief can't help it.
+  for takeover in takeovers {
+    if not kept.any(each => each.loaded.covers(takeover.loaded, 0)) { kept.push(takeover) }
+  }
 
   var starts = List<Start>()
-  for index in kept {
-    starts.push(Start { ..candidates[index].start, previous: records.size })
-    records.push(finishes[candidates[index].finish])
+  for each in kept {
+    finish = finishes[each.finish]
+    starts.push(Start { crewing: each.crewing, stops: finish.stops(), previous: records.size })
+    records.push(finish)
   }
 
   starts
+}
+
+// Returns none if these drivers can't do the loading.
+fn candidate(finish: Size, crewing: Crewing, loading: Task, limits: Limits) -> Candidate? {
+  move = Move { start: max(crewing.truck.ready_at, loading.earliest) }
+  Candidate { finish, crewing, loaded: try crewing.truck.after(loading, move, limits) }
 }
 
 // Returns a record for each run, from the first to `last`.
@@ -96,14 +125,17 @@ fn history_of(last: Record, records: [Record]) -> List<Record> {
 }
 
 fn replay(history: [Record], runs: [List<Task>], limits: Limits) -> Schedule {
-  var steps = List<Step>()
+  var steps = List<Step>(), roles: List<Role> = [:regular]
   for index, record in history {
-    var truck = record.start.truck
+    var truck = record.start.crewing.truck
+    if truck.lead.id == roles.size { roles.push(:takes_over) }
+    if truck.second?.id == roles.size { roles.push(:second_driver) }
+
     for at, move in record.way.moves {
       truck.each_step(runs[index][at], move, step => steps.push(step))
       truck = truck.after(runs[index][at], move, limits) else panic("the search made this move")
     }
   }
 
-  Schedule { steps, roles: [:regular] }
+  Schedule { steps, roles }
 }

@@ -83,3 +83,58 @@ test "a tour with no legal way says where it's stuck" {
 
   expect plan_for([show_on(1), show_on(0)]) fails Problem { reason: :out_of_order, .. }
 }
+
+fn roles(planned: Plan) -> List<roster.Role> { planned.drivers.map(timeline => timeline.role) }
+
+fn doubled(planned: Plan) -> List<Bool> { planned.visits.map(visit => visit.has_second_driver) }
+
+test "a second driver is added at the minute that one would be late" {
+  // There are 510 minutes from leaving to the stage crew, and one driver needs 45 for a break.
+  alone = plan_for([show_on(0), show_on(1, [road(270), road(195)])])
+  expect roles(alone) == [:regular] and lateness(alone) == [0, 0]
+
+  pair = plan_for([show_on(0), show_on(1, [road(270), road(196)]), show_on(2, [road(60)])])
+  expect roles(pair) == [:regular, :second_driver] and lateness(pair) == [0, 0, 0]
+  expect doubled(pair) == [false, true, false]
+
+  spans = pair.drivers[1].spans
+  expect spans[0].start == at(0, 23, 30) and spans[spans.size - 1].end == at(1, 10)
+}
+
+test "a second driver stays on for the next night" {
+  long = [road(250), road(250)].map(leg => leg)
+  planned = plan_for([show_on(0), show_on(1, long), show_on(2, long)])
+  expect roles(planned) == [:regular, :second_driver] and doubled(planned) == [false, true, true]
+}
+
+test "relief makes a late truck less late, but isn't added if it can't" {
+  far = plan_for([show_on(0), show_on(1, [road(270), road(270)])])
+  expect lateness(far) == [0, 30] and roles(far) == [:regular, :second_driver]
+
+  boat = plan_for([show_on(0), show_on(1, [ferry([sailing(at(1, 9), 60)])])])
+  expect lateness(boat) == [0, 75] and roles(boat) == [:regular]
+}
+
+test "a truck that's there, with drivers who have to rest before unloading, is late" {
+  // Even two drivers have only a minute of their shift left.
+  route = [ferry([sailing(at(1, 1), 19 * 60 + 14)])]
+  planned = plan_for([show_on(0), Show { ..show_on(1, route), crew_arrives: at(1, 21) }])
+  expect planned.visits[1].arrives == at(1, 20, 29)
+  expect lateness(planned) == [0, 9 * 60 - 31]
+}
+
+test "a relief driver takes over when a weekly rest falls due among nightly shows" {
+  shows = List.filled_by(9, day => show_on(day, if day == 0 { [] } else { [road(200)] }))
+  planned = plan_for(shows)
+  expect roles(planned) == [:regular, :takes_over] and lateness(planned).sum() == 0
+  expect planned.drivers[0].spans.last()?.end == at(5, 10)
+  expect planned.drivers[1].spans[0].start == at(5, 23, 30)
+}
+
+test "a second driver who makes room for a weekly rest saves a takeover" {
+  // One driver would arrive in time, but too late for 45 hours of rest before the nightly shows.
+  var shows: List<Show> = [show_on(0), show_on(3, List.filled(3, road(230)))]
+  for day in 4..=8 { shows.push(show_on(day, [road(60)])) }
+  planned = plan_for(shows)
+  expect roles(planned) == [:regular, :second_driver] and doubled(planned).count(it => it) == 1
+}

@@ -1,0 +1,47 @@
+// The relief that can be added at a load-out, and what it costs.
+import ./truck { Driver, Truck }
+
+// The relief that's been added so far. Costs are compared by their first field, then the next.
+pub data Cost { takeovers: Int = 0, runs_with_two: Int = 0, hired: Size = 0 }
+
+Cost is Ordered
+
+// The truck with the drivers for its next run.
+pub data Crewing { truck: Truck, cost: Cost = Cost {} }
+
+// The choices that keep the lead driver: alone, with the same second driver, or with a new one. A
+// second driver is only for a run in which the truck `travels`.
+pub fn Crewing.keeping_lead(self, travels: Bool) -> List<Crewing> {
+  alone = Crewing { ..self, truck: Truck { ..@truck, second: none } }
+  var choices: List<Crewing> = [alone]
+  if not travels { return choices }
+
+  if @truck.second is not none { choices.push(@counting_run_with_two()) }
+  choices.push(alone.with_new_second())
+  choices
+}
+
+// The choices in which a new driver takes the truck over, alone or with a new second driver.
+pub fn Crewing.taken_over(self, travels: Bool) -> List<Crewing> {
+  var alone = self
+  alone.cost.takeovers += 1
+  alone.truck.lead = alone.hire()
+  alone.truck.second = none
+  alone.keeping_lead(travels)
+}
+
+fn Crewing.with_new_second(self) -> Crewing {
+  var pair = @counting_run_with_two()
+  pair.truck.second = pair.hire()
+  pair
+}
+
+fn Crewing.counting_run_with_two(self) -> Crewing {
+  Crewing { ..self, cost: Cost { ..@cost, runs_with_two: @cost.runs_with_two + 1 } }
+}
+
+// The regular driver is number 0, so relief is numbered from 1 in the order that it's hired.
+fn Crewing.hire(edit self) -> Driver {
+  @cost.hired += 1
+  Driver { id: @cost.hired }
+}
