@@ -66,6 +66,11 @@ pub fn Weeks.driven_in(self, week: Int) -> Int {
   if week == @latest { @in_latest } else if week == @latest - 1 { @in_previous } else { 0 }
 }
 
+pub fn Weeks.driving_left(self, week: Int, limits: Limits) -> Int {
+  allowed = min(limits.driving_per_week, limits.driving_per_two_weeks - @driven_in(week - 1))
+  allowed - @driven_in(week)
+}
+
 // A drive through Sunday's midnight is shared between the two weeks.
 fn Weeks.after_driving(self, span: Span, limits: Limits) -> Weeks? {
   week = span.start / minutes_per_week

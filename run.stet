@@ -6,8 +6,10 @@ import ./shortlist
 import ./timeline { Limits, minutes_per_week }
 import ./truck { Move, Truck }
 
-// How many trucks are kept after each task.
-const width = 32
+// How many trucks are kept after each task. The search looks harder before it settles for being
+// late.
+const usual_width = 32
+const late_width = 96
 
 // A way through the whole run, with a move for each task.
 pub data Way { truck: Truck, moves: List<Move>, stops: Int }
@@ -50,9 +52,10 @@ pub fn soonest(trucks: [Truck], tasks: [Task], limits: Limits) -> List<(Size, Wa
   var allowance = 0
   loop {
     deadline = tasks[tasks.size - 1].earliest + allowance
+    width = if allowance == 0 { usual_width } else { late_width }
     var found = List<(Size, Way)>(), furthest: Size = 0, is_hopeless = true
     for index, truck in trucks {
-      match take search(truck, tasks, deadline, limits) {
+      match take search(truck, tasks, deadline, width, limits) {
         :found(ways) => for way in take ways { found.push((index, way)) }
         :too_late => is_hopeless = false
         :stuck(task) => furthest = max(furthest, task)
@@ -64,13 +67,13 @@ pub fn soonest(trucks: [Truck], tasks: [Task], limits: Limits) -> List<(Size, Wa
       return found
     }
 
-    if is_hopeless { fail Stuck { task: furthest } }
+    if is_hopeless and allowance > 0 { fail Stuck { task: furthest } }
     allowance = max(60, allowance * 3)
   }
 }
 
 // Finds ways in which the last task starts by `deadline`.
-fn search(start: Truck, tasks: [Task], deadline: Int, limits: Limits) -> Outcome {
+fn search(start: Truck, tasks: [Task], deadline: Int, width: Size, limits: Limits) -> Outcome {
   var state = Search { tasks, limits, nodes: [Node { truck: start }] }
   var frontier: List<Size> = [0]
   var latest_start = deadline - tasks[..tasks.size - 1].sum(task => least_minutes(task))
@@ -81,7 +84,7 @@ fn search(start: Truck, tasks: [Task], deadline: Int, limits: Limits) -> Outcome
       return if state.was_hurried { :too_late } else { :stuck(index) }
     }
 
-    frontier = state.keep_best(reached)
+    frontier = state.keep_best(reached, width)
     latest_start += least_minutes(task)
   }
 
@@ -110,11 +113,16 @@ fn Search.expand(edit self, parent: Size, latest_start: Int, edit reached: List<
 
     if @child(parent, move) is some(node) { reached.push(node) }
 
-    // Time that would be spent waiting for a ferry or a stage crew can be spent resting instead.
-    has_set_time = task.work is :ferry(_) or move.start == task.earliest
+    // Time that would be spent waiting for a ferry or a stage crew can lengthen the last rest
+    // instead. That's all of it, or all but enough for another rest.
+    if task.work is not :ferry(_) and move.start != task.earliest { continue }
     wait = move.start - before.truck.free_at
-    if has_set_time and wait > 0 and @postpone(parent, wait) is some(later) {
-      if @child(later, move) is some(node) { reached.push(node) }
+    for delay in [wait, wait - before.truck.lead.hours.shortest_rest(@limits)] {
+      if delay > 0
+          and @postpone(parent, delay) is some(later)
+          and @child(later, move) is some(node) {
+        reached.push(node)
+      }
     }
   }
 }
@@ -131,7 +139,8 @@ fn Search.child(self, parent: Size, move: Move) -> Node? {
   var movable = 0
   if task.work is :road(minutes) {
     if before.movable > 0 { movable = before.movable + 1 }
-    if truck.lead.hours.shift == minutes { movable = 1 }
+    has_waited = move.start > before.truck.free_at or not before.truck.lead.has_started
+    if has_waited and truck.lead.hours.shift == minutes { movable = 1 }
   }
 
   Node { truck, done: before.done + 1, move, parent, stops, movable }
@@ -200,11 +209,14 @@ fn starts_for(truck: Truck, task: Task, limits: Limits) -> List<Int> {
 fn add_resets(edit starts: List<Int>, hours: Hours, now: Int, task: Task, limits: Limits) {
   if hours.driven_since_break > 0 { starts.push(now + limits.full_break - hours.pause) }
 
-  // A new calendar week may allow more driving, even after a wait that isn't a rest.
+  // To save what's left of a week's driving, a road can end in the next week, or start in it, or
+  // in the one after if the two-week limit takes that.
   week = now / minutes_per_week
+  monday = (week + 1) * minutes_per_week
+  left = hours.weeks.driving_left(week, limits)
+  if task.work is :road(minutes) and left < minutes { starts.push(monday - left) }
   if hours.weeks.driven_in(week) + hours.weeks.driven_in(week - 1) > 0 {
-    starts.push((week + 1) * minutes_per_week)
-    starts.push((week + 2) * minutes_per_week)
+    starts.extend([monday, monday + minutes_per_week])
   }
 
   if task.allows_rest {
@@ -214,7 +226,7 @@ fn add_resets(edit starts: List<Int>, hours: Hours, now: Int, task: Task, limits
 }
 
 // Stores the shortlist, and returns where it is in `nodes`. The earliest truck is always on it.
-fn Search.keep_best(edit self, take reached: List<Node>) -> List<Size> {
+fn Search.keep_best(edit self, take reached: List<Node>, width: Size) -> List<Size> {
   reached.sort_by(node => (node.truck.free_at, node.stops, node.truck.strain()))
   kept = shortlist.choose(reached.size, width, (a, b, slack) => {
     reached[a].truck.covers(reached[b].truck, slack, is_movable: reached[a].movable > 0)

@@ -52,7 +52,10 @@ test "a long haul has a weekly rest" {
 
 test "a driver who has used up the week waits for Monday" {
   limits = Limits { ..european, driving_per_week: 300 }
-  expect minutes_for([road(200), road(200)], 1, limits) == at(7, 0) + 200 - loaded
+  expect minutes_for([road(150), road(150), road(200)], 1, limits) == at(7, 0) + 200 - loaded
+
+  // The 100 minutes that are left are driven just before midnight.
+  expect minutes_for([road(200), road(200)], 1, limits) == at(7, 0) + 100 - loaded
   expect minutes_for([road(200), road(200)], 1, Limits { ..limits, driving_per_two_weeks: 300 })
     == at(14, 0) + 200 - loaded
 }

@@ -12,7 +12,7 @@ import ./tour { Problem, Reason, Tour }
 import ./truck { Driver, Move, Truck }
 
 // How many trucks are carried into each run.
-const width = 8
+const width = 16
 
 // The steps name each driver by an index in `roles`.
 pub data Schedule { steps: List<Step>, roles: List<Role> }

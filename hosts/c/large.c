@@ -1,0 +1,101 @@
+// Plans tours far larger than a band's, and prints how long each takes.
+#include <inttypes.h>
+#include <stdio.h>
+#include <stdlib.h>
+#include <time.h>
+#include "touring.h"
+
+static tourplan_Place places[] = {{.allows_rest = true}, {.allows_rest = false}};
+
+// The same numbers on every machine.
+static int64_t between(int64_t low, int64_t high) {
+  static uint64_t state = 1;
+  state = state * 6364136223846793005u + 1442695040888963407u;
+  return low + (int64_t)(state >> 33) % (high - low + 1);
+}
+
+static void *zeroed(size_t count, size_t size) {
+  void *memory = calloc(count, size);
+  if (!memory) abort();
+  return memory;
+}
+
+typedef struct {
+  const char *name;
+  int shows;
+  int most_legs;
+  int most_days_apart;
+  // Each route has a ferry if this isn't 0. They share one timetable, with a sailing each hour.
+  int sailings;
+} Shape;
+
+static void plan_tour(Shape shape) {
+  tourplan_Show *shows = zeroed(shape.shows, sizeof *shows);
+  tourplan_Leg *legs = zeroed((size_t)shape.shows * shape.most_legs, sizeof *legs);
+  tourplan_Sailing *sailings = zeroed(shape.sailings + 1, sizeof *sailings);
+  for (int i = 0; i < shape.sailings; i++) {
+    sailings[i] = (tourplan_Sailing){.departs = HOURS(i), .arrives = HOURS(i) + 90};
+  }
+
+  size_t used = 0;
+  int64_t day = 0, road_minutes = 0;
+  for (int i = 0; i < shape.shows; i++, day += between(1, shape.most_days_apart)) {
+    size_t count = i == 0 ? 0 : between((shape.most_legs + 1) / 2, shape.most_legs);
+    shows[i] = (tourplan_Show){SHOW(0, day, 9), .route = {&legs[used], count, 0}};
+    for (size_t leg = 0; leg < count; leg++, used++) {
+      bool is_last = leg + 1 == count;
+      legs[used] = (tourplan_Leg)ROAD(is_last ? 0 : between(0, 1), between(15, 75));
+      if (shape.sailings > 0 && leg == count / 2) {
+        tourplan_Ferry ferry = {.boarding = 30, .landing = 15, .sailings = {sailings, shape.sailings, 0}};
+        legs[used].way = (tourplan_Way){.kind = tourplan_Way_ferry, .ferry = ferry};
+      } else {
+        road_minutes += legs[used].way.road;
+      }
+    }
+  }
+
+  tourplan_Tour tour = {.places = LIST(places), .shows = {shows, shape.shows, 0}};
+  clock_t began = clock();
+  tourplan_PlanOrProblem result = tourplan_plan(&tour, &european);
+  double seconds = (double)(clock() - began) / CLOCKS_PER_SEC;
+  if (result.kind != tourplan_PlanOrProblem_ok) {
+    fprintf(stderr, "%s: no plan, at show %" PRId64 "\n", shape.name, result.failed.show);
+    exit(1);
+  }
+
+  int late = 0, doubled = 0;
+  for (size_t i = 0; i < result.ok.visits.size; i++) {
+    late += result.ok.visits.data[i].late_by > 0;
+    doubled += result.ok.visits.data[i].has_second_driver;
+  }
+
+  int takeovers = 0;
+  for (size_t i = 0; i < result.ok.drivers.size; i++) {
+    const tourplan_Timeline *timeline = &result.ok.drivers.data[i];
+    takeovers += timeline->role == tourplan_Role_takes_over;
+    for (size_t at = 0; at < timeline->spans.size; at++) {
+      const tourplan_Span *span = &timeline->spans.data[at];
+      if (span->activity == tourplan_Activity_driving) road_minutes -= span->end - span->start;
+    }
+  }
+
+  if (road_minutes != 0) {
+    fprintf(stderr, "%s: the driving doesn't add up to the roads\n", shape.name);
+    exit(1);
+  }
+
+  printf("%s: %d shows and %zu legs in %.2f s; %d late, %d with two drivers, %d takeovers\n",
+         shape.name, shape.shows, used, seconds, late, doubled, takeovers);
+  tourplan_drop_Plan(&result.ok);
+  free(shows);
+  free(legs);
+  free(sailings);
+}
+
+int main(void) {
+  plan_tour((Shape){"a season", .shows = 60, .most_legs = 14, .most_days_apart = 3});
+  plan_tour((Shape){"five years", .shows = 1000, .most_legs = 14, .most_days_apart = 3});
+  plan_tour((Shape){"long hauls", .shows = 30, .most_legs = 80, .most_days_apart = 10});
+  plan_tour((Shape){"hopelessly late", .shows = 3, .most_legs = 1000, .most_days_apart = 1});
+  plan_tour((Shape){"ferries", .shows = 60, .most_legs = 10, .most_days_apart = 5, .sailings = 8760});
+}
