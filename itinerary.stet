@@ -40,11 +40,13 @@ pub data Mismatch { step: Size }
 // each at its place and for its full time, with nothing but waits between them.
 pub fn read_visits(tour: Tour, steps: [Step]) -> List<Visit> fails Mismatch {
   claim if succeeds { are_true_to(tour, steps, result) }
+  claim if succeeds { are_sound(tour, steps, steps.size) }
 
   var reader = Reader { place: tour.shows.first()?.hall else 0 }
   var visits = List<Visit>(), run_starts = 0
   for index, show in tour.shows {
     invariant visits.size == index
+    invariant reader.is_sound(tour, steps)
     invariant every done in 0..index { is_true_to(tour.shows[done], steps, visits[done]) }
     invariant every done in 1..index { allows_for_route(tour, visits, done) }
     invariant if index > 0 {
@@ -66,6 +68,26 @@ pub fn read_visits(tour: Tour, steps: [Step]) -> List<Visit> fails Mismatch {
 
   if reader.next != steps.size { reader.refuse() }
   visits
+}
+
+// The first `count` steps follow on from each other, and only offer rest where the tour does.
+pub spec fn are_sound(tour: Tour, steps: [Step], count: Int) -> Bool {
+  0 <= count <= steps.size
+    and (every index in 0..count { is_sound(tour, steps[index]) })
+    and every index in 1..count {
+      steps[index].start == steps[index - 1].end and steps[index].from == steps[index - 1].to
+    }
+}
+
+pub spec fn is_sound(tour: Tour, step: Step) -> Bool {
+  step.start < step.end
+    and (step.driver is not none or step.job is :waiting)
+    and (step.co_driver is none or (step.driver is not none and step.driver != step.co_driver))
+    and if step.job is :waiting and step.allows_rest { is_at_rest_place(tour, step) }
+}
+
+pub spec fn is_at_rest_place(tour: Tour, step: Step) -> Bool {
+  step.from == step.to and step.from < tour.places.size and tour.places[step.from].allows_rest
 }
 
 pub spec fn are_true_to(tour: Tour, steps: [Step], visits: [Visit]) -> Bool {
@@ -102,13 +124,19 @@ pub spec fn road_minutes(route: [Leg]) -> Int {
 // How far the steps have been read, and where the truck is then. No work can start before `now`.
 type Reader { next: Size = 0, now: Int = 0, place: Size }
 
+spec fn Reader.is_sound(self, tour: Tour, steps: [Step]) -> Bool {
+  are_sound(tour, steps, @next) and (@next == 0 or steps[@next - 1].to == @place)
+}
+
 fn Reader.refuse(self) -> never fails Mismatch { fail Mismatch { step: @next } }
 
 // Returns when the truck gets to the end of the route.
 fn Reader.travel(edit self, tour: Tour, steps: [Step], route: [Leg]) -> Int {
+  claim if succeeds and (old self).is_sound(tour, steps) { @is_sound(tour, steps) }
   claim if succeeds { result == @now and @now >= old @now + road_minutes(route) }
 
   for index, leg in route {
+    invariant if (old self).is_sound(tour, steps) { @is_sound(tour, steps) }
     invariant @now >= old @now + road_minutes(route[..index])
 
     match leg.way {
@@ -124,6 +152,7 @@ fn Reader.travel(edit self, tour: Tour, steps: [Step], route: [Leg]) -> Int {
 }
 
 fn Reader.cross(edit self, tour: Tour, steps: [Step], ferry: Ferry, to: Size) {
+  claim if succeeds and (old self).is_sound(tour, steps) { @is_sound(tour, steps) }
   claim if succeeds { @now >= old @now }
 
   boards = @work(tour, steps, :boarding, ferry.boarding, @now)
@@ -156,6 +185,7 @@ fn Reader.work(edit self, tour: Tour, steps: [Step], job: Job, minutes: Int, ear
 
 // Reads the next piece of work, and any wait before it.
 fn Reader.read_step(edit self, tour: Tour, steps: [Step], job: Job, to: Size) -> Step {
+  claim if succeeds and (old self).is_sound(tour, steps) { @is_sound(tour, steps) }
   claim if succeeds { result.job == job and steps.has(result) }
   claim if succeeds { old @now <= result.start < result.end and @now == result.end }
 

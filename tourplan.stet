@@ -1,9 +1,11 @@
 // Plans a tour truck's driving, breaks and rests. C calls each `export fn`.
+part proofs/tourplan
+
 import ./itinerary { Step, Visit }
 import ./law
 import ./roster { Timeline }
 import ./schedule
-import ./timeline { Limits }
+import ./timeline { Limits, Span }
 import ./tour { Problem, Tour }
 
 pub data Plan {
@@ -18,13 +20,25 @@ pub data Plan {
 // Plans one truck's tour. A truck that can't be on time still gets a plan, whose visits say how
 // late it is. This fails if the tour contradicts itself, or if no legal way is found at all.
 export fn plan(tour: Tour, limits: Limits) -> Plan fails Problem {
-  claim if succeeds { itinerary.are_true_to(tour, result.steps, result.visits) }
-  claim if succeeds { roster.records_all(result.steps, result.drivers) }
+  // The timelines and the visits tell the truth about the steps, and keep the limits.
+  claim if succeeds {
+    itinerary.are_sound(tour, result.steps, result.steps.size)
+      and itinerary.are_true_to(tour, result.steps, result.visits)
+      and roster.records_all(result.steps, result.drivers)
+  }
+
   claim if succeeds {
     every driver, timeline in result.drivers {
-      roster.follows(result.steps, driver, timeline)
-        and law.is_seamless(timeline.spans)
-        and law.keeps_limits(timeline.spans, limits)
+      roster.follows(result.steps, driver, timeline) and law.keeps_limits(timeline.spans, limits)
+    }
+  }
+
+  // What a driver relies on, said directly.
+  claim if succeeds {
+    every timeline in result.drivers {
+      has_each_minute_once(timeline.spans)
+        and works_while_loading(tour, result.visits, timeline.spans)
+        and rests_where_permitted(tour, result.steps, timeline)
     }
   }
 
@@ -40,7 +54,44 @@ export fn plan(tour: Tour, limits: Limits) -> Plan fails Problem {
     panic("the search gave driver {unfit.driver} an illegal timeline")
   }
 
+  prove every driver, timeline in drivers {
+    has_each_minute_once(timeline.spans) and works_while_loading(tour, visits, timeline.spans)
+  } by {
+    minutes_are_in_one_span(timeline.spans)
+    loading_is_work(tour, proposal.steps, visits, driver, timeline)
+  }
+
   Plan { steps: proposal.steps, drivers, visits }
+}
+
+spec fn has_each_minute_once(spans: [Span]) -> Bool {
+  spans.is_empty() or every minute in spans[0].start..spans[spans.size - 1].end {
+    spans.count(span => span.start <= minute < span.end) == 1
+  }
+}
+
+// Any span that shares a minute with a show's unloading or loading is other work.
+spec fn works_while_loading(tour: Tour, visits: [Visit], spans: [Span]) -> Bool {
+  visits.size == tour.shows.size and every index, show in tour.shows {
+    works_during(spans, visits[index].unloading_starts, show.unloading)
+      and works_during(spans, visits[index].loading_starts, show.loading)
+  }
+}
+
+spec fn works_during(spans: [Span], start: Int, minutes: Int) -> Bool {
+  every span in spans {
+    span.activity is :other_work or min(span.end, start + minutes) <= max(span.start, start)
+  }
+}
+
+// A crossing's `allows_rest` is its sailing's `has_cabin`. That's checked, but not claimed.
+spec fn rests_where_permitted(tour: Tour, steps: [Step], timeline: Timeline) -> Bool {
+  timeline.first_step + timeline.spans.size <= steps.size and every index, span in timeline.spans {
+    step = steps[timeline.first_step + index]
+    span.activity is not :rest
+      or (step.job is :waiting and itinerary.is_at_rest_place(tour, step))
+      or (step.job is :crossing and step.allows_rest)
+  }
 }
 
 // Says what's wrong in English, with the indexes of the show and the leg.
