@@ -81,3 +81,11 @@ test "loading starts at the load-out" {
   tour.shows[0].load_out += each(-1, 1)
   expect read_visits(tour, island_steps()) fails Mismatch { .. }
 }
+
+test "boarding ends as the ferry departs" {
+  var steps = island_steps()
+  steps.swap(4, 5)
+  (steps[4].start, steps[4].end) = (at(1, 2, 30), at(1, 3))
+  (steps[5].start, steps[5].end) = (at(1, 3), at(1, 4))
+  expect read_visits(island_tour(), steps) fails Mismatch { .. }
+}

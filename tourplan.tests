@@ -138,3 +138,20 @@ test "a second driver who makes room for a weekly rest saves a takeover" {
   planned = plan_for(shows)
   expect roles(planned) == [:regular, :second_driver] and doubled(planned).count(it => it) == 1
 }
+
+test "shows may be at the same time, or at the last minute that a time can be" {
+  tied = plan_for([show_on(0), show_on(0, [road(60)])])
+  expect lateness(tied) == [0, 16 * 60 + 30]
+
+  last = 1_000_000_000
+  far = Show { ..show_on(0, [road(60)]), crew_arrives: last - 60, load_out: last }
+  planned = plan_for([show_on(0), far])
+  expect lateness(planned) == [0, 0] and roles(planned) == [:regular]
+  expect planned.steps.last()?.end == last + 60
+}
+
+test "a ferry with no sailings can't be caught" {
+  problem = Problem { reason: :no_sailing, show: 1, leg: 0 }
+  expect plan_for([show_on(0), show_on(1, [ferry([])])]) fails Problem { reason: :no_sailing, .. }
+  expect describe(problem) == "show 1, leg 0: no sailing can be caught within the limits"
+}

@@ -3,6 +3,7 @@
 import random { Rng }
 
 import ./model { Card, tick }
+import ../samples { european }
 import ../timeline { Limits }
 import ../tour { Ferry, Leg, Place, Sailing, Show, Tour }
 import ../tourplan { Plan }
@@ -174,5 +175,33 @@ test "a late truck is as early as any one or two drivers could make it" {
     late = try_plan(tour, limits).map(plan => plan.visits[1].late_by)
     expect (seed, if late is some(minutes) and minutes <= patience { late } else { none })
       == (seed, best.min())
+  }
+}
+
+// Unlike the tours above, these have any times and limits that the types allow, however absurd.
+test "any valid tour is planned or refused without a panic" (
+  shows: List<Show>,
+  limits: Limits,
+  is_european: Bool,
+) {
+  var tour = Tour { places: [Place { allows_rest: true }, Place { allows_rest: false }], shows: [] }
+  for given in shows.sorted_by(show => show.crew_arrives).first_items(5) {
+    var show = given
+    show.route.truncate(if tour.shows.is_empty() { 0 } else { 5 })
+    for edit leg in show.route {
+      leg.to %= 2
+      if edit leg.way is :ferry(ferry) {
+        ferry.sailings.retain(each => each.departs < each.arrives)
+      }
+    }
+
+    show.hall = show.route.last()?.to else tour.shows.last()?.hall else 0
+    show.load_out = max(show.load_out, show.crew_arrives)
+    show.unloading = min(show.unloading, show.load_out - show.crew_arrives)
+    tour.shows.push(show)
+  }
+
+  if try_plan(tour, if is_european { european } else { limits }) is some(plan) {
+    expect plan.visits.size == tour.shows.size
   }
 }
