@@ -95,22 +95,12 @@ pub fn is_legal(spans: [Span], limits: Limits) -> Bool {
 
   var hours = Hours {}
   for index, span in spans {
-    invariant law.is_seamless(spans[..index])
-    invariant is_within(hours, limits)
-    invariant covers_all(hours, spans[..index], limits)
-    invariant keeps_stretches(spans[..index], limits)
-    invariant if hours.shift > 0 { index > 0 and spans[index - 1].activity is not :rest }
-    invariant law.rests_long_enough(spans[..index], limits)
-    invariant 0
-      <= hours.weeks.latest * minutes_per_week
-      <= if index == 0 { 0 } else { spans[index - 1].end }
-    invariant weeks_cover(hours.weeks, spans[..index])
-    invariant law.limits_weeks(spans[..index], limits)
+    // The counts are within the limits, and no stretch that ends here has more than they say.
+    invariant is_within(hours, limits) and covers_all(hours, spans[..index], limits)
 
     if not 0 <= span.start < span.end { return false }
     if index > 0 and span.start != spans[index - 1].end { return false }
     next = hours.after(span, limits) else return false
-    prove spans[..index + 1][..index] == spans[..index]
     proof stretches_step(hours, spans[..index + 1], next, limits)
     proof rests_step(hours, spans[..index + 1], limits)
     proof weeks_step(hours.weeks, spans[..index + 1], next.weeks, limits)

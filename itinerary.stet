@@ -45,10 +45,7 @@ pub fn read_visits(tour: Tour, steps: [Step]) -> List<Visit> fails Mismatch {
   var reader = Reader { place: tour.shows.first()?.hall else 0 }
   var visits = List<Visit>(), run_starts = 0
   for index, show in tour.shows {
-    invariant visits.size == index
     invariant reader.is_sound(tour, steps)
-    invariant every done in 0..index { is_true_to(tour.shows[done], steps, visits[done]) }
-    invariant every done in 1..index { allows_for_route(tour, visits, done) }
     invariant if index > 0 {
       reader.now == visits[index - 1].loading_starts + tour.shows[index - 1].loading
     }
@@ -135,10 +132,7 @@ fn Reader.travel(edit self, tour: Tour, steps: [Step], route: [Leg]) -> Int {
   claim if succeeds and (old self).is_sound(tour, steps) { @is_sound(tour, steps) }
   claim if succeeds { result == @now and @now >= old @now + road_minutes(route) }
 
-  for index, leg in route {
-    invariant if (old self).is_sound(tour, steps) { @is_sound(tour, steps) }
-    invariant @now >= old @now + road_minutes(route[..index])
-
+  for leg in route {
     match leg.way {
       :road(minutes) => {
         step = @read_step(tour, steps, :road, leg.to)

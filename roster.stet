@@ -37,9 +37,6 @@ pub fn draw_up(steps: [Step], roles: [Role], limits: Limits) -> List<Timeline> f
     }
 
     invariant every done, timeline in timelines { follows(steps, done, timeline) }
-    invariant every timeline in timelines {
-      law.is_seamless(timeline.spans) and law.keeps_limits(timeline.spans, limits)
-    }
 
     spans = spans_during(steps[stay.first..stay.end], driver, limits)
     if not hours.is_legal(spans, limits) { fail UnfitDriver { driver } }

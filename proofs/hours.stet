@@ -1,4 +1,4 @@
-// Why the running counts enforce the limits as law.stet states them. Each `counts_` function says
+// Why the running counts enforce the limits as law.stet states them. Each `cover` function says
 // what a count knows about every stretch that ends now, and a lemma carries that over one more
 // span.
 part of hours
@@ -59,9 +59,6 @@ proof fn one_more_span(hours: Hours, stretch: [Span], next: Hours, limits: Limit
   require is_next(hours, stretch[stretch.size - 1], next, limits)
   require covers(hours, stretch[..stretch.size - 1], limits)
   claim covers(next, stretch, limits)
-  prove break_counts_cover(next, stretch, limits)
-  prove shift_counts_cover(next, stretch)
-  prove weekly_count_covers(next, stretch, limits)
 }
 
 spec fn covers_all(hours: Hours, spans: [Span], limits: Limits) -> Bool {
@@ -107,9 +104,6 @@ proof fn rests_step(hours: Hours, spans: [Span], limits: Limits) {
   require if span.activity is :rest { span.end - span.start >= hours.shortest_rest(limits) }
 
   claim law.rests_long_enough(spans, limits)
-
-  prove every index in 0..done.size { spans[..index] == done[..index] }
-  prove every from in 0..=done.size { shift_counts_cover(hours, done[from..]) }
 }
 
 spec fn counted(weeks: Weeks, week: Int) -> Int {

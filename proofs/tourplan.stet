@@ -23,13 +23,6 @@ proof fn minutes_are_in_one_span(spans: [Span]) {
   }
 }
 
-proof fn steps_are_in_order(tour: Tour, steps: [Step], earlier: Int, later: Int) {
-  require itinerary.are_sound(tour, steps, steps.size), 0 <= earlier < later < steps.size
-  claim steps[earlier].end <= steps[later].start
-
-  if earlier + 1 < later { steps_are_in_order(tour, steps, earlier, later - 1) }
-}
-
 proof fn loading_is_work(
   tour: Tour,
   steps: [Step],
@@ -43,7 +36,5 @@ proof fn loading_is_work(
 
   prove every later in 0..steps.size {
     every earlier in 0..later { steps[earlier].end <= steps[later].start }
-  } by {
-    steps_are_in_order(tour, steps, earlier, later)
   }
 }
