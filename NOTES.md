@@ -24,3 +24,23 @@ SPEC.md is a brief, so these were decided without the owner.
 6. The truck really makes the tour: each leg takes its full time, each ferry is one in the
    timetable, and all of the driving is on somebody's timeline.
 7. Relief is only added to keep the truck from running late, or where there's no legal way without.
+
+## Other rules
+- Loading starts at the load-out, or as soon as unloading ends if that's later. It's never put off
+  for a driver's rest: if the driver can't legally do it, a relief driver takes over.
+- Every driver who is with the truck works through all of its loading, unloading, boarding and
+  landing. Boarding ends as the ferry departs, and landing starts as it arrives.
+- Riding beside the other driver is a break, and never a rest. So is any wait or crossing that's too
+  short for a rest, or where rest isn't allowed. Breaks in a row add up to a full break.
+- A wait and a crossing don't add up to one rest. Each has to be long enough by itself.
+- The truck only stops, and drivers only change seats, between legs. So a road that's longer than
+  the most driving between breaks can't be planned, and has to be split at a stopping place.
+- A truck has at most two drivers. Relief joins and leaves only at halls, and there's no second
+  driver between two shows that have no route between them.
+- A timeline runs from the driver's first work to the last. The rest that follows isn't in it.
+- The truck is already at the first hall when its crew arrives. For a depot, give a show with no
+  unloading.
+- A second driver may be added to a drive that one could make on time, if that makes room for the
+  rest or saves the hours that keep a later show from needing more relief.
+- Times run from 0 to 1,000,000,000 minutes. Each limit is at least a minute, and the driving between
+  breaks is at most a week.

@@ -1,3 +1,83 @@
 # tourplan
 
 A library for C programs that lays out a tour truck's driving, breaks and sleep between concerts.
+You give it the shows, road legs, stopping places, ferry times and limits on drivers' hours. It
+returns each driver's timeline, adds relief drivers where the truck would be late, and says how late
+the truck still is at each show. Maps and hotel bookings stay with you.
+
+## Try it
+
+    stet release tourplan.stet --lib c -o dist/c
+    cc -O2 -iquote dist/c hosts/c/demo.c dist/c/tourplan_rt.c dist/c/tourplan_try.c \
+      dist/c/libtourplan.a -pthread -o dist/demo
+    dist/demo
+
+It prints this, and then [the timelines](hosts/c/demo.txt):
+
+    Shows
+      Amsterdam  arrives Mon 09:00
+      Hamburg    arrives Tue 07:25
+      Munich     arrives Wed 09:50, with a second driver
+      Oslo       arrives Mon 10:50
+      Stockholm  arrives Tue 10:00, LATE by 60 minutes, with a second driver
+
+## Calling it
+
+Start from [hosts/c/demo.c](hosts/c/demo.c). The generated header, dist/c/tourplan.h, describes
+every field.
+
+1. Fill in a `tourplan_Tour` and a `tourplan_Limits`. All times are minutes, **counted from the
+   midnight that starts a Monday,** since driving is limited by the calendar week. Use one clock for
+   the whole tour. Mark a hall `allows_rest` if the driver can sleep there or in a hotel by it.
+2. Call `tourplan_try_plan`. A status other than `tourplan_RETURNED` means that a number was out of
+   range, that memory ran out, or that the library found a fault of its own. The plain
+   `tourplan_plan` aborts the process for those.
+3. If the result is `failed`, it names the show and the leg at fault, and `tourplan_describe` puts
+   that in words. Being late isn't a failure, so **look at each visit's `late_by`.**
+4. Read `drivers` for the timelines, `visits` for lateness and second drivers, and `steps` for where
+   the truck is. Then free the plan with its heap, or by `tourplan_drop_Plan` if it had none.
+
+The library keeps no state, so threads can plan at once. A tour of 60 shows and 630 legs takes about
+0.4 s, and one of 1,000 shows about 6 s.
+
+## How it chooses
+
+It keeps each stage crew waiting as little as it can, in the order of the shows. Then it prefers
+the fewest takeovers, then the fewest drives with two drivers, and then the fewest people hired. A
+second driver joins at a load-out, and leaves after a later unloading. [NOTES.md](NOTES.md) has what
+the plan assumes, such as that every driver joins fully rested.
+
+## What's proved
+
+The search for a plan isn't proved. Its answer is **checked on every call,** and the call stops
+rather than return a plan that fails. It's proved that in any plan that's returned:
+
+- Each minute of a driver's timeline is in exactly one span of driving, other work, break or rest.
+- No span that overlaps a show's loading or unloading is anything but other work.
+- Each rest is a wait at a place that allows rest, or a crossing that's marked as having a cabin.
+- No stretch of any timeline breaks any of the limits, as [law.stet](law.stet) states them.
+- Each of the truck's steps, waits aside, is on its driver's timeline, and a road is driving there.
+- `late_by` is exactly how long after the crew's arrival unloading starts, and is never less than the
+  truck's arrival is late. No arrival is sooner than the previous loading and the roads allow.
+
+It's checked on every call, by code that's only tested, that the steps follow the route leg by leg,
+and that each crossing and its cabin are in the timetable.
+
+It's only tested that a plan is found, that its check passes, and that it has little lateness and
+relief. The search isn't exhaustive. Among some 7,000 small generated tours that one driver could
+make on time, it added needless relief to 2. On 15,000 single drives, it was never later than an
+exhaustive search. Refusing contradictory tours and calling from C are only tested too.
+
+## The files
+
+| File | What it has |
+|-|-|
+| tourplan.stet | The exports, and the claims about a plan |
+| tour.stet, timeline.stet | The tour, the limits and a timeline's spans |
+| law.stet, hours.stet | What the limits mean, and the counts that enforce them |
+| itinerary.stet, roster.stet | The checks, which read visits and timelines from the truck's steps |
+| course.stet, truck.stet | The tour as tasks, and what one does to the drivers' hours |
+| run.stet, schedule.stet, relief.stet, shortlist.stet | The search, between two halls and across the tour |
+| proofs/ | Lemmas |
+| tests/ | Generated tours, and the exhaustive model that they're compared with |
+| hosts/c/ | The demo, the C tests and the large tours, which test/hosts.sh runs |
