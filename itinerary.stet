@@ -1,5 +1,8 @@
 // What the truck does, step by step. The report on each show is read back from those steps and the
 // tour, so a mistake in the search can't make a late truck look punctual.
+part proofs/itinerary
+
+import ./journey
 import ./tour { Ferry, Leg, Show, Tour }
 
 pub type Job = waiting | unloading | loading | road | boarding | crossing | landing
@@ -41,16 +44,21 @@ pub data Mismatch { step: Size }
 pub fn read_visits(tour: Tour, steps: [Step]) -> List<Visit> fails Mismatch {
   claim if succeeds { are_true_to(tour, steps, result) }
   claim if succeeds { are_sound(tour, steps, steps.size) }
+  claim if succeeds { journey.makes_tour(tour, steps) }
 
   var reader = Reader { place: tour.shows.first()?.hall else 0 }
   var visits = List<Visit>(), run_starts = 0
   for index, show in tour.shows {
     invariant reader.is_sound(tour, steps)
+    invariant work_before(steps, reader.next) == journey.shows_size(tour.shows[..index])
+    invariant journey.makes_shows(tour.shows[..index], journey.work_in(steps))
     invariant if index > 0 {
       reader.now == visits[index - 1].loading_starts + tour.shows[index - 1].loading
     }
 
-    arrives = if index == 0 { show.crew_arrives } else { reader.travel(tour, steps, show.route) }
+    reader.travel(tour, steps, show.route)
+    if reader.place != show.hall { reader.refuse() }
+    arrives = if index == 0 { show.crew_arrives } else { reader.now }
     unloading_starts = reader.work(tour, steps, :unloading, show.unloading, show.crew_arrives)
     has_second_driver = steps[run_starts..reader.next].any(
       step => step.job is not :waiting and step.co_driver is not none
@@ -61,6 +69,7 @@ pub fn read_visits(tour: Tour, steps: [Step]) -> List<Visit> fails Mismatch {
 
     late_by = unloading_starts - show.crew_arrives
     visits.push(Visit { arrives, unloading_starts, late_by, loading_starts, has_second_driver })
+    proof one_more_show(tour.shows, index, journey.work_in(steps))
   }
 
   if reader.next != steps.size { reader.refuse() }
@@ -78,7 +87,7 @@ pub spec fn are_sound(tour: Tour, steps: [Step], count: Int) -> Bool {
 
 pub spec fn is_sound(tour: Tour, step: Step) -> Bool {
   step.start < step.end
-    and (step.driver is not none or step.job is :waiting)
+    and (if step.job is :waiting { step.from == step.to } else { step.driver is not none })
     and (step.co_driver is none or (step.driver is not none and step.driver != step.co_driver))
     and if step.job is :waiting and step.allows_rest { is_at_rest_place(tour, step) }
 }
@@ -122,17 +131,28 @@ pub spec fn road_minutes(route: [Leg]) -> Int {
 type Reader { next: Size = 0, now: Int = 0, place: Size }
 
 spec fn Reader.is_sound(self, tour: Tour, steps: [Step]) -> Bool {
-  are_sound(tour, steps, @next) and (@next == 0 or steps[@next - 1].to == @place)
+  are_sound(tour, steps, @next)
+    and (@next == 0 or steps[@next - 1].to == @place)
+    and if tour.shows.size > 0 {
+      tour.shows[0].hall == if @next == 0 { @place } else { steps[0].from }
+    }
 }
 
 fn Reader.refuse(self) -> never fails Mismatch { fail Mismatch { step: @next } }
 
-// Returns when the truck gets to the end of the route.
-fn Reader.travel(edit self, tour: Tour, steps: [Step], route: [Leg]) -> Int {
-  claim if succeeds and (old self).is_sound(tour, steps) { @is_sound(tour, steps) }
-  claim if succeeds { result == @now and @now >= old @now + road_minutes(route) }
+fn Reader.travel(edit self, tour: Tour, steps: [Step], route: [Leg]) {
+  spec work = journey.work_in(steps)
+  spec at = work_before(steps, old @next)
 
-  for leg in route {
+  claim if succeeds and (old self).is_sound(tour, steps) { @is_sound(tour, steps) }
+  claim if succeeds { @now >= old @now + road_minutes(route) }
+  claim if succeeds { work_before(steps, @next) == at + journey.route_size(route) }
+  claim if succeeds { journey.follows_route(route, work, at) }
+
+  for index, leg in route {
+    invariant work_before(steps, @next) == at + journey.route_size(route[..index])
+    invariant journey.follows_route(route[..index], work, at)
+
     match leg.way {
       :road(minutes) => {
         step = @read_step(tour, steps, :road, leg.to)
@@ -140,14 +160,21 @@ fn Reader.travel(edit self, tour: Tour, steps: [Step], route: [Leg]) -> Int {
       }
       :ferry(ferry) => @cross(tour, steps, ferry, leg.to)
     }
-  }
 
-  @now
+    proof one_more_leg(route, index, work, at)
+  }
 }
 
 fn Reader.cross(edit self, tour: Tour, steps: [Step], ferry: Ferry, to: Size) {
+  spec at = work_before(steps, old @next) + journey.work_size(ferry.boarding)
+
   claim if succeeds and (old self).is_sound(tour, steps) { @is_sound(tour, steps) }
   claim if succeeds { @now >= old @now }
+  claim if succeeds {
+    work_before(steps, @next) == at + 1 + journey.work_size(ferry.landing)
+  }
+
+  claim if succeeds { journey.takes_ferry(ferry, to, journey.work_in(steps), at) }
 
   boards = @work(tour, steps, :boarding, ferry.boarding, @now)
   crossing = @read_step(tour, steps, :crossing, to)
@@ -164,11 +191,24 @@ fn Reader.cross(edit self, tour: Tour, steps: [Step], ferry: Ferry, to: Size) {
 
 // Returns when the work starts. Work that takes no time has no step.
 fn Reader.work(edit self, tour: Tour, steps: [Step], job: Job, minutes: Int, earliest: Int) -> Int {
+  spec work = journey.work_in(steps)
+  spec at = work_before(steps, old @next)
+
+  proved require job is not :waiting
+
   claim if succeeds {
     result >= max(old @now, earliest) and @now == result + minutes
   }
 
   claim if succeeds { has_work(steps, job, result, minutes) }
+  claim if succeeds { work_before(steps, @next) == at + journey.work_size(minutes) }
+  claim if succeeds {
+    @place == old @place and journey.works_at(@place, job, minutes, work, at)
+  }
+
+  claim if succeeds {
+    result == if minutes == 0 { max(old @now, earliest) } else { work[at].start }
+  }
 
   @now = max(@now, earliest)
   if minutes == 0 { return @now }
@@ -179,19 +219,32 @@ fn Reader.work(edit self, tour: Tour, steps: [Step], job: Job, minutes: Int, ear
 
 // Reads the next piece of work, and any wait before it.
 fn Reader.read_step(edit self, tour: Tour, steps: [Step], job: Job, to: Size) -> Step {
+  spec work = journey.work_in(steps)
+  spec at = work_before(steps, old @next)
+
+  proved require job is not :waiting
+
   claim if succeeds and (old self).is_sound(tour, steps) { @is_sound(tour, steps) }
   claim if succeeds { result.job == job and steps.has(result) }
   claim if succeeds { old @now <= result.start < result.end and @now == result.end }
+  claim if succeeds {
+    result.from == old @place and result.to == to and @place == to
+  }
+
+  claim if succeeds { work_before(steps, @next) == at + 1 }
+  claim if succeeds { 0 <= at < work.size and work[at] == result }
 
   if steps.get(@next) is some(wait) and wait.job is :waiting {
     if not @goes_on(steps, @place) { @refuse() }
     if wait.allows_rest != tour.places[@place].allows_rest { @refuse() }
+    proof one_more_step(steps, @next)
     @next += 1
   }
 
   step = steps.get(@next) else @refuse()
   if step.job != job or step.start < @now or step.driver is none { @refuse() }
   if not @goes_on(steps, to) or (step.allows_rest and job is not :crossing) { @refuse() }
+  proof one_more_step(steps, @next)
   (@next, @now, @place) = (@next + 1, step.end, to)
   step
 }

@@ -89,3 +89,16 @@ test "boarding ends as the ferry departs" {
   (steps[5].start, steps[5].end) = (at(1, 3), at(1, 4))
   expect read_visits(island_tour(), steps) fails Mismatch { .. }
 }
+
+test "landing starts as the ferry arrives" {
+  var steps = island_steps()
+  steps.insert(7, Step { ..steps[7], job: :waiting, end: at(1, 9, 1), allows_rest: true })
+  for edit step in steps[8..] { (step.start, step.end) = (step.start + 1, step.end + 1) }
+  expect read_visits(island_tour(), steps) fails Mismatch { .. }
+}
+
+test "the truck unloads at the show's own hall" {
+  var tour = island_tour()
+  tour.shows[1].hall = lay_by
+  expect read_visits(tour, island_steps()) fails Mismatch { step: 8 }
+}

@@ -2,6 +2,7 @@
 part proofs/tourplan
 
 import ./itinerary { Step, Visit }
+import ./journey
 import ./law
 import ./roster { Timeline }
 import ./schedule
@@ -20,6 +21,9 @@ pub data Plan {
 // Plans one truck's tour. A truck that can't be on time still gets a plan, whose visits say how
 // late it is. This fails if the tour contradicts itself, or if no legal way is found at all.
 export fn plan(tour: Tour, limits: Limits) -> Plan fails Problem {
+  // The steps follow the route leg by leg, and each crossing is in its leg's timetable.
+  claim if succeeds { journey.makes_tour(tour, result.steps) }
+
   // The timelines and the visits tell the truth about the steps, and keep the limits.
   claim if succeeds {
     itinerary.are_sound(tour, result.steps, result.steps.size)

@@ -1,0 +1,85 @@
+// What it means for the truck to make a tour, for claims. Waits aside, the tour fixes how many
+// steps there are and what each is for. So each leg and show is compared with the steps at its own
+// position in that `work`, which is counted from the tour alone.
+import ./itinerary { Job, Step }
+import ./tour { Ferry, Leg, Show, Tour }
+
+pub spec fn work_in(steps: [Step]) -> [Step] { steps.filter(step => step.job is not :waiting) }
+
+// The truck starts at the first hall, and does all of the tour in order, and nothing else.
+pub spec fn makes_tour(tour: Tour, steps: [Step]) -> Bool {
+  work_in(steps).size == shows_size(tour.shows)
+    and makes_shows(tour.shows, work_in(steps))
+    and (steps.is_empty() or (tour.shows.size > 0 and steps[0].from == tour.shows[0].hall))
+}
+
+pub spec fn makes_shows(shows: [Show], work: [Step]) -> Bool {
+  every index, show in shows { makes_show(show, work, shows_size(shows[..index])) }
+}
+
+pub spec fn makes_show(show: Show, work: [Step], at: Int) -> Bool {
+  unloading = at + route_size(show.route)
+  follows_route(show.route, work, at)
+    and works_at(show.hall, :unloading, show.unloading, work, unloading)
+    and works_at(show.hall, :loading, show.loading, work, unloading + work_size(show.unloading))
+}
+
+pub spec fn follows_route(route: [Leg], work: [Step], at: Int) -> Bool {
+  every index, leg in route { follows_leg(leg, work, at + route_size(route[..index])) }
+}
+
+pub spec fn follows_leg(leg: Leg, work: [Step], at: Int) -> Bool {
+  match leg.way {
+    :road(minutes) => lasts(:road, minutes, work, at) and work[at].to == leg.to
+    :ferry(ferry) => takes_ferry(ferry, leg.to, work, at + work_size(ferry.boarding))
+  }
+}
+
+// The crossing is at `at`, with its boarding just before it and its landing just after.
+pub spec fn takes_ferry(ferry: Ferry, to: Int, work: [Step], at: Int) -> Bool {
+  crossing = work.get(at) else return false
+  crossing.job is :crossing
+    and crossing.to == to
+    and is_in_timetable(ferry, crossing)
+    and works_at(crossing.from, :boarding, ferry.boarding, work, at - 1)
+    and works_at(to, :landing, ferry.landing, work, at + 1)
+    and (ferry.boarding == 0 or work[at - 1].end == crossing.start)
+    and (ferry.landing == 0 or work[at + 1].start == crossing.end)
+}
+
+pub spec fn is_in_timetable(ferry: Ferry, crossing: Step) -> Bool {
+  any sailing in ferry.sailings {
+    sailing.departs == crossing.start
+      and sailing.arrives == crossing.end
+      and sailing.has_cabin == crossing.allows_rest
+  }
+}
+
+pub spec fn works_at(place: Int, job: Job, minutes: Int, work: [Step], at: Int) -> Bool {
+  minutes == 0
+    or (lasts(job, minutes, work, at) and work[at].from == place and work[at].to == place)
+}
+
+pub spec fn lasts(job: Job, minutes: Int, work: [Step], at: Int) -> Bool {
+  0 <= at < work.size and work[at].job == job and work[at].end - work[at].start == minutes
+}
+
+// How many steps each part of a tour has. Work that takes no time has none.
+pub spec fn work_size(minutes: Int) -> Int {
+  if minutes == 0 { 0 } else { 1 }
+}
+
+pub spec fn leg_size(leg: Leg) -> Int {
+  match leg.way {
+    :road(_) => 1
+    :ferry(ferry) => work_size(ferry.boarding) + 1 + work_size(ferry.landing)
+  }
+}
+
+pub spec fn route_size(route: [Leg]) -> Int { route.sum(leg => leg_size(leg)) }
+
+pub spec fn show_size(show: Show) -> Int {
+  route_size(show.route) + work_size(show.unloading) + work_size(show.loading)
+}
+
+pub spec fn shows_size(shows: [Show]) -> Int { shows.sum(show => show_size(show)) }
