@@ -83,3 +83,17 @@ pub spec fn show_size(show: Show) -> Int {
 }
 
 pub spec fn shows_size(shows: [Show]) -> Int { shows.sum(show => show_size(show)) }
+
+// The caller's timetable has this crossing, on a leg to the same port, and says that it has a
+// cabin.
+pub spec fn has_cabin(tour: Tour, crossing: Step) -> Bool {
+  any show in tour.shows {
+    any leg in show.route { offers_cabin(leg, crossing) }
+  }
+}
+
+pub spec fn offers_cabin(leg: Leg, crossing: Step) -> Bool {
+  leg.to == crossing.to and leg.way is :ferry(ferry) and any sailing in ferry.sailings {
+    sailing.has_cabin and sailing.departs == crossing.start and sailing.arrives == crossing.end
+  }
+}

@@ -7,7 +7,7 @@ import ./law
 import ./roster { Timeline }
 import ./schedule
 import ./timeline { Limits, Span }
-import ./tour { Problem, Tour }
+import ./tour { Leg, Problem, Show, Tour }
 
 pub data Plan {
   // What the truck does, with no gaps.
@@ -58,6 +58,7 @@ export fn plan(tour: Tour, limits: Limits) -> Plan fails Problem {
     panic("the search gave driver {unfit.driver} an illegal timeline")
   }
 
+  proof cabins_are_in_timetable(tour, proposal.steps)
   prove every driver, timeline in drivers {
     has_each_minute_once(timeline.spans) and works_while_loading(tour, visits, timeline.spans)
   } by {
@@ -88,13 +89,13 @@ spec fn works_during(spans: [Span], start: Int, minutes: Int) -> Bool {
   }
 }
 
-// A crossing's `allows_rest` is its sailing's `has_cabin`. That's checked, but not claimed.
+// This goes by the caller's places and timetables, and not by what a step says of itself.
 spec fn rests_where_permitted(tour: Tour, steps: [Step], timeline: Timeline) -> Bool {
   timeline.first_step + timeline.spans.size <= steps.size and every index, span in timeline.spans {
     step = steps[timeline.first_step + index]
     span.activity is not :rest
       or (step.job is :waiting and itinerary.is_at_rest_place(tour, step))
-      or (step.job is :crossing and step.allows_rest)
+      or (step.job is :crossing and journey.has_cabin(tour, step))
   }
 }
 

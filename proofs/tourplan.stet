@@ -1,4 +1,4 @@
-// Steps and spans that follow on from each other never overlap.
+// Why the checks on the steps and the timelines give what a driver relies on.
 part of tourplan
 
 proof fn count_of_minute(spans: [Span], minute: Int) {
@@ -36,5 +36,52 @@ proof fn loading_is_work(
 
   prove every later in 0..steps.size {
     every earlier in 0..later { steps[earlier].end <= steps[later].start }
+  }
+}
+
+// A crossing can only be at a ferry leg's position, where it's compared with that leg's timetable.
+proof fn cabin_is_on_route(route: [Leg], work: [Step], first: Int, at: Int) {
+  require journey.follows_route(route, work, first), first <= at < first + journey.route_size(route)
+  require 0 <= at < work.size, work[at].job is :crossing, work[at].allows_rest
+  claim any leg in route { journey.offers_cabin(leg, work[at]) }
+
+  earlier = route[..route.size - 1]
+  if at < first + journey.route_size(earlier) {
+    prove every index in 0..earlier.size { earlier[..index] == route[..index] }
+    cabin_is_on_route(earlier, work, first, at)
+  } else {
+    prove journey.follows_leg(route[earlier.size], work, first + journey.route_size(earlier))
+    prove journey.offers_cabin(route[earlier.size], work[at])
+  }
+}
+
+proof fn cabin_is_in_shows(shows: [Show], work: [Step], at: Int) {
+  require journey.makes_shows(shows, work), at < journey.shows_size(shows)
+  require 0 <= at < work.size, work[at].job is :crossing, work[at].allows_rest
+  claim any show in shows {
+    any leg in show.route { journey.offers_cabin(leg, work[at]) }
+  }
+
+  earlier = shows[..shows.size - 1]
+  if at < journey.shows_size(earlier) {
+    prove every index in 0..earlier.size { earlier[..index] == shows[..index] }
+    cabin_is_in_shows(earlier, work, at)
+  } else {
+    prove journey.makes_show(shows[earlier.size], work, journey.shows_size(earlier))
+    cabin_is_on_route(shows[earlier.size].route, work, journey.shows_size(earlier), at)
+  }
+}
+
+proof fn cabins_are_in_timetable(tour: Tour, steps: [Step]) {
+  require journey.makes_tour(tour, steps)
+  claim every step in steps {
+    if step.job is :crossing and step.allows_rest { journey.has_cabin(tour, step) }
+  }
+
+  work = journey.work_in(steps)
+  prove every at, step in work {
+    if step.job is :crossing and step.allows_rest { journey.has_cabin(tour, step) }
+  } by {
+    cabin_is_in_shows(tour.shows, work, at)
   }
 }
