@@ -45,6 +45,9 @@ pub fn read_visits(tour: Tour, steps: [Step]) -> List<Visit> fails Mismatch {
   claim if succeeds { are_true_to(tour, steps, result) }
   claim if succeeds { are_sound(tour, steps, steps.size) }
   claim if succeeds { journey.makes_tour(tour, steps) }
+  claim if succeeds {
+    journey.reports_shows(tour.shows, journey.work_in(steps), result)
+  }
 
   var reader = Reader { place: tour.shows.first()?.hall else 0 }
   var visits = List<Visit>(), run_starts = 0
@@ -52,17 +55,22 @@ pub fn read_visits(tour: Tour, steps: [Step]) -> List<Visit> fails Mismatch {
     invariant reader.is_sound(tour, steps)
     invariant work_before(steps, reader.next) == journey.shows_size(tour.shows[..index])
     invariant journey.makes_shows(tour.shows[..index], journey.work_in(steps))
+    invariant visits.size == index
+      and journey.reports_shows(tour.shows, journey.work_in(steps), visits)
+    invariant 0 <= run_starts <= reader.next
+      and work_before(steps, run_starts)
+        == work_before(steps, reader.next)
+          - if index == 0 { 0 } else { journey.work_size(tour.shows[index - 1].loading) }
+    invariant if index == 0 { reader.now == 0 }
     invariant if index > 0 {
       reader.now == visits[index - 1].loading_starts + tour.shows[index - 1].loading
     }
 
     reader.travel(tour, steps, show.route)
-    if reader.place != show.hall { reader.refuse() }
+    if reader.place != show.hall or (index == 0 and not show.route.is_empty()) { reader.refuse() }
     arrives = if index == 0 { show.crew_arrives } else { reader.now }
     unloading_starts = reader.work(tour, steps, :unloading, show.unloading, show.crew_arrives)
-    has_second_driver = steps[run_starts..reader.next].any(
-      step => step.job is not :waiting and step.co_driver is not none
-    )
+    has_second_driver = reader.has_second_driver(steps, run_starts)
     run_starts = reader.next
     loading_starts = reader.work(tour, steps, :loading, show.loading, show.load_out)
     if loading_starts != max(show.load_out, unloading_starts + show.unloading) { reader.refuse() }
@@ -73,6 +81,10 @@ pub fn read_visits(tour: Tour, steps: [Step]) -> List<Visit> fails Mismatch {
   }
 
   if reader.next != steps.size { reader.refuse() }
+
+  // The loop has covered every show, and the reader all of the work.
+  prove tour.shows[..tour.shows.size] == tour.shows
+    and work_before(steps, steps.size) == journey.work_in(steps).size
   visits
 }
 
@@ -140,6 +152,24 @@ spec fn Reader.is_sound(self, tour: Tour, steps: [Step]) -> Bool {
 
 fn Reader.refuse(self) -> never fails Mismatch { fail Mismatch { step: @next } }
 
+// Whether the work since the step at `first` had a second driver, who can't join or leave partway.
+fn Reader.has_second_driver(self, steps: [Step], first: Size) -> Bool {
+  spec from = work_before(steps, first)
+  spec to = work_before(steps, @next)
+
+  claim if succeeds {
+    journey.has_co_driver_throughout(journey.work_in(steps), from, to, result)
+  }
+
+  claim if succeeds { from < to or not result }
+
+  work = steps[first..@next].filter(step => step.job is not :waiting)
+  proof work_between(steps, first, @next)
+  has_two = work.any(step => step.co_driver is not none)
+  if has_two and work.any(step => step.co_driver is none) { @refuse() }
+  has_two
+}
+
 fn Reader.travel(edit self, tour: Tour, steps: [Step], route: [Leg]) {
   spec work = journey.work_in(steps)
   spec at = work_before(steps, old @next)
@@ -148,10 +178,22 @@ fn Reader.travel(edit self, tour: Tour, steps: [Step], route: [Leg]) {
   claim if succeeds { @now >= old @now + road_minutes(route) }
   claim if succeeds { work_before(steps, @next) == at + journey.route_size(route) }
   claim if succeeds { journey.follows_route(route, work, at) }
+  claim if succeeds {
+    if route.is_empty() {
+      @now == old @now
+    } else {
+      journey.ends_at(@now, work, work_before(steps, @next) - 1)
+    }
+  }
 
   for index, leg in route {
     invariant work_before(steps, @next) == at + journey.route_size(route[..index])
     invariant journey.follows_route(route[..index], work, at)
+    invariant if index == 0 {
+      @now == old @now
+    } else {
+      journey.ends_at(@now, work, work_before(steps, @next) - 1)
+    }
 
     match leg.way {
       :road(minutes) => {
@@ -175,6 +217,9 @@ fn Reader.cross(edit self, tour: Tour, steps: [Step], ferry: Ferry, to: Size) {
   }
 
   claim if succeeds { journey.takes_ferry(ferry, to, journey.work_in(steps), at) }
+  claim if succeeds {
+    journey.ends_at(@now, journey.work_in(steps), work_before(steps, @next) - 1)
+  }
 
   boards = @work(tour, steps, :boarding, ferry.boarding, @now)
   crossing = @read_step(tour, steps, :crossing, to)

@@ -102,3 +102,13 @@ test "the truck unloads at the show's own hall" {
   tour.shows[1].hall = lay_by
   expect read_visits(tour, island_steps()) fails Mismatch { step: 8 }
 }
+
+test "a second driver is reported for the show that the truck is loaded for" {
+  var steps = island_steps()
+  for edit step in steps[2..] { step.co_driver = 1 }
+  expect read_visits(island_tour(), steps).map(visit => visit.has_second_driver) == [false, true]
+
+  // The second driver can't miss any of that run's work.
+  steps[each(2, 3, 5, 6, 7, 8)].co_driver = none
+  expect read_visits(island_tour(), steps) fails Mismatch { .. }
+}

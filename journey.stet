@@ -1,7 +1,7 @@
 // What it means for the truck to make a tour, for claims. Waits aside, the tour fixes how many
 // steps there are and what each is for. So each leg and show is compared with the steps at its own
 // position in that `work`, which is counted from the tour alone.
-import ./itinerary { Job, Step }
+import ./itinerary { Job, Step, Visit }
 import ./tour { Ferry, Leg, Show, Tour }
 
 pub spec fn work_in(steps: [Step]) -> [Step] { steps.filter(step => step.job is not :waiting) }
@@ -62,6 +62,66 @@ pub spec fn works_at(place: Int, job: Job, minutes: Int, work: [Step], at: Int) 
 
 pub spec fn lasts(job: Job, minutes: Int, work: [Step], at: Int) -> Bool {
   0 <= at < work.size and work[at].job == job and work[at].end - work[at].start == minutes
+}
+
+pub spec fn reports_shows(shows: [Show], work: [Step], visits: [Visit]) -> Bool {
+  visits.size <= shows.size and every index, visit in visits {
+    at = shows_size(shows[..index])
+    previous_loading = if index == 0 { 0 } else { shows[index - 1].loading }
+    loaded = if index == 0 {
+      shows[0].crew_arrives
+    } else {
+      visits[index - 1].loading_starts + previous_loading
+    }
+
+    reports_times(shows[index], work, at, loaded, visit)
+      and reports_second_driver(shows[index], work, at, previous_loading, visit)
+  }
+}
+
+// The truck arrives as its route's last step ends. With no route, it's there once it's `loaded`.
+pub spec fn reports_times(show: Show, work: [Step], at: Int, loaded: Int, visit: Visit) -> Bool {
+  unloading = at + route_size(show.route)
+  loading = unloading + work_size(show.unloading)
+  (if show.route.is_empty() {
+    visit.arrives == loaded
+  } else {
+    ends_at(visit.arrives, work, unloading - 1)
+  })
+    and (if show.unloading == 0 {
+      visit.unloading_starts == max(visit.arrives, show.crew_arrives)
+    } else {
+      starts_at(visit.unloading_starts, work, unloading)
+    })
+    and (show.loading == 0 or starts_at(visit.loading_starts, work, loading))
+}
+
+// A second driver is there for all of the work from the previous show's loading to this one's
+// unloading, or for none of it.
+pub spec fn reports_second_driver(
+  show: Show,
+  work: [Step],
+  at: Int,
+  previous_loading: Int,
+  visit: Visit,
+) -> Bool {
+  first = at - work_size(previous_loading)
+  end = at + route_size(show.route) + work_size(show.unloading)
+  (first < end or not visit.has_second_driver)
+    and has_co_driver_throughout(work, first, end, visit.has_second_driver)
+}
+
+pub spec fn has_co_driver_throughout(work: [Step], first: Int, end: Int, has_one: Bool) -> Bool {
+  0 <= first <= end <= work.size
+    and every step in work[first..end] { (step.co_driver is not none) == has_one }
+}
+
+pub spec fn starts_at(time: Int, work: [Step], at: Int) -> Bool {
+  0 <= at < work.size and work[at].start == time
+}
+
+pub spec fn ends_at(time: Int, work: [Step], at: Int) -> Bool {
+  0 <= at < work.size and work[at].end == time
 }
 
 // How many steps each part of a tour has. Work that takes no time has none.

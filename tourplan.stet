@@ -24,6 +24,11 @@ export fn plan(tour: Tour, limits: Limits) -> Plan fails Problem {
   // The steps follow the route leg by leg, and each crossing is in its leg's timetable.
   claim if succeeds { journey.makes_tour(tour, result.steps) }
 
+  // Each visit's times, and whether it has a second driver, are those of its own show's steps.
+  claim if succeeds {
+    journey.reports_shows(tour.shows, journey.work_in(result.steps), result.visits)
+  }
+
   // The timelines and the visits tell the truth about the steps, and keep the limits.
   claim if succeeds {
     itinerary.are_sound(tour, result.steps, result.steps.size)

@@ -23,6 +23,22 @@ proof fn one_more_step(steps: [Step], at: Int) {
     == journey.work_in(steps[..at + 1]) + journey.work_in(steps[at + 1..])
 }
 
+proof fn work_between(steps: [Step], first: Int, end: Int) {
+  require 0 <= first <= end <= steps.size
+
+  spec from = work_before(steps, first)
+  spec to = work_before(steps, end)
+
+  claim 0 <= from <= to <= journey.work_in(steps).size
+    and journey.work_in(steps)[from..to] == journey.work_in(steps[first..end])
+
+  prove steps[..end] == steps[..first] + steps[first..end]
+  prove steps == steps[..end] + steps[end..]
+  prove journey.work_in(steps[..end])
+    == journey.work_in(steps[..first]) + journey.work_in(steps[first..end])
+  prove journey.work_in(steps) == journey.work_in(steps[..end]) + journey.work_in(steps[end..])
+}
+
 proof fn one_more_leg(route: [Leg], index: Int, work: [Step], at: Int) {
   require 0 <= index < route.size, journey.follows_route(route[..index], work, at)
   require journey.follows_leg(route[index], work, at + journey.route_size(route[..index]))
