@@ -2,7 +2,8 @@
 // model's.
 import random { Rng }
 
-import ./model { Card, tick }
+import ./judge
+import ./model { tick }
 import ../samples { european }
 import ../timeline { Limits }
 import ../tour { Ferry, Leg, Place, Sailing, Show, Tour }
@@ -81,51 +82,13 @@ fn any_ferry(edit rng: Rng, around: Int, to: Size) -> Leg {
 }
 
 fn try_plan(tour: Tour, limits: Limits) -> Plan? {
-  tourplan.plan(tour, limits) catch problem {
+  plan = tourplan.plan(tour, limits) catch problem {
     expect problem.reason is :no_sailing | :beyond_limits
     return none
   }
-}
 
-fn judge(tour: Tour, limits: Limits, plan: Plan) {
-  var driven = 0
-  for timeline in plan.drivers {
-    expect timeline.role is :regular or not timeline.spans.is_empty()
-
-    var card = Card {}
-    for index, span in timeline.spans {
-      step = plan.steps[timeline.first_step + index]
-      expect index == 0 or span.start == timeline.spans[index - 1].end
-      card = card.after(span.activity, span.start, span.end, step.co_driver is none, limits)
-        else panic("a limit is broken")
-      if span.activity is :driving { driven += span.end - span.start }
-      if span.activity is :rest and step.job is not :crossing {
-        expect step.from == step.to and tour.places[step.from].allows_rest
-      }
-
-      for at, show in tour.shows {
-        visit = plan.visits[at]
-        for (start, minutes) in [
-          (visit.unloading_starts, show.unloading),
-          (visit.loading_starts, show.loading),
-        ] {
-          expect span.activity is :other_work
-            or min(span.end, start + minutes) <= max(span.start, start)
-        }
-      }
-    }
-
-    // Drivers only come and go at halls.
-    if not timeline.spans.is_empty() {
-      joins = plan.steps[timeline.first_step]
-      leaves = plan.steps[timeline.first_step + timeline.spans.size - 1]
-      expect tour.shows.any(show => show.hall == joins.from)
-        and tour.shows.any(show => show.hall == leaves.to)
-    }
-  }
-
-  legs = tour.shows.flat_map(show => show.route)
-  expect driven == legs.sum(leg => if leg.way is :road(minutes) { minutes } else { 0 })
+  judge.judge(tour, limits, plan)
+  plan
 }
 
 test "every plan keeps the rules" (seed: u32) {
@@ -133,7 +96,7 @@ test "every plan keeps the rules" (seed: u32) {
   for _ in 0..5 {
     limits = any_limits(edit rng)
     tour = any_tour(edit rng, 1 + rng.below(8), 0)
-    if try_plan(tour, limits) is some(plan) { judge(tour, limits, plan) }
+    _ = try_plan(tour, limits)
   }
 }
 
@@ -201,7 +164,5 @@ test "any valid tour is planned or refused without a panic" (
     tour.shows.push(show)
   }
 
-  if try_plan(tour, if is_european { european } else { limits }) is some(plan) {
-    expect plan.visits.size == tour.shows.size
-  }
+  _ = try_plan(tour, if is_european { european } else { limits })
 }

@@ -1,5 +1,5 @@
 // A slow, plain planner to compare the library with. It tries every start time for every piece of
-// work, and counts hours one tick at a time. It calls none of the library's code.
+// work. It calls none of the library's code.
 import ../timeline { Activity, Limits }
 import ../tour { Leg, Tour }
 
@@ -13,7 +13,7 @@ pub data Card {
   stint: Int = 0,
   driven: Int = 0,
   on_duty: Int = 0,
-  alone: Int = 0,
+  was_alone: Bool = false,
   since_weekly: Int = 0,
   this_week: Int = 0,
   last_week: Int = 0,
@@ -31,35 +31,38 @@ pub fn Card.after(
   var card = self
   if activity is :rest and not @can_rest(end - start, limits) { return none }
 
-  for now in start..end by tick {
+  card.since_weekly += end - start
+  card.on_duty += end - start
+  card.was_alone = @was_alone or is_alone
+  card.paused = if activity is :driving | :other_work { 0 } else { @paused + end - start }
+  if card.paused >= limits.full_break { card.stint = 0 }
+
+  var now = start
+  while now < end {
+    until = min(end, (now / week + 1) * week)
     if now % week == 0 { (card.last_week, card.this_week) = (card.this_week, 0) }
-    card.since_weekly += tick
-    card.on_duty += tick
-    if is_alone { card.alone += tick }
-    card.paused = if activity is :driving | :other_work { 0 } else { card.paused + tick }
-    if card.paused >= limits.full_break { card.stint = 0 }
     if activity is :driving {
-      card.stint += tick
-      card.driven += tick
-      card.this_week += tick
+      card.stint += until - now
+      card.driven += until - now
+      card.this_week += until - now
     }
 
     if card.this_week > limits.driving_per_week { return none }
     if card.this_week + card.last_week > limits.driving_per_two_weeks { return none }
+    now = until
   }
 
   if activity is :rest {
-    (card.driven, card.on_duty, card.alone) = (0, 0, 0)
+    (card.driven, card.on_duty, card.was_alone) = (0, 0, false)
     if end - start >= limits.weekly_rest { card.since_weekly = 0 }
   }
 
   card.paused = min(card.paused, limits.full_break)
-  card.alone = min(card.alone, tick)
   if card.stint > limits.driving_between_breaks or card.driven > limits.driving_per_shift {
     return none
   }
 
-  if card.on_duty > limits.shift and (card.alone > 0 or card.on_duty > limits.crew_shift) {
+  if card.on_duty > limits.shift and (card.was_alone or card.on_duty > limits.crew_shift) {
     return none
   }
 
@@ -68,7 +71,7 @@ pub fn Card.after(
 
 fn Card.can_rest(self, minutes: Int, limits: Limits) -> Bool {
   minutes >= limits.daily_rest
-    or (@on_duty > 0 and @alone == 0 and minutes >= limits.crew_daily_rest)
+    or (@on_duty > 0 and not @was_alone and minutes >= limits.crew_daily_rest)
 }
 
 // The drivers' cards, which are empty until the first work, and when the last work ended.
