@@ -1,144 +1,94 @@
 // Plans generated tours, judges each plan by the rules in NOTES.md, and compares it with the
 // model's.
-import random { Rng }
-
+import ./dice { Dice }
 import ./judge
-import ./model { tick }
+import ./model { Relief, Verdict }
 import ../samples { european }
 import ../timeline { Limits }
-import ../tour { Ferry, Leg, Place, Sailing, Show, Tour }
-import ../tourplan { Plan }
+import ../tour { Place, Problem, Show, Tour }
+import ../tourplan
 
-fn ticks(edit rng: Rng, low: Int, high: Int) -> Int { (low + rng.below(high - low + 1)) * tick }
+const six_hours = 6 * 60
 
-fn any_limits(edit rng: Rng) -> Limits {
-  Limits {
-    driving_between_breaks: ticks(edit rng, 2, 4),
-    full_break: ticks(edit rng, 1, 2),
-    driving_per_shift: ticks(edit rng, 3, 6),
-    shift: ticks(edit rng, 6, 9),
-    daily_rest: ticks(edit rng, 3, 4),
-    crew_shift: ticks(edit rng, 7, 13),
-    crew_daily_rest: ticks(edit rng, 2, 4),
-    weekly_rest: ticks(edit rng, 5, 8),
-    between_weekly_rests: ticks(edit rng, 14, 30),
-    driving_per_week: ticks(edit rng, 5, 14),
-    driving_per_two_weeks: ticks(edit rng, 8, 20),
-  }
-}
-
-// Places 0 to 2 allow rest, and place 3 doesn't. Each show has at least `least_work` ticks of
-// unloading and of loading.
-fn any_tour(edit rng: Rng, shows: Int, least_work: Int) -> Tour {
-  var tour = Tour {
-    places: List.filled_by(4, index => Place { allows_rest: index < 3 }),
-    shows: [],
-  }
-
-  var now = ticks(edit rng, 0, 27), hall = 0
-  for index in 0..shows {
-    var route = List<Leg>()
-    for _ in 0..if index == 0 { 0 } else { rng.below(6) } {
-      hall = rng.below(4)
-      route.push(
-        if rng.below(6) == 0 {
-          any_ferry(edit rng, now, hall)
-        } else {
-          Leg { to: hall, way: :road(ticks(edit rng, 1, 2)) }
-        }
-      )
-      now += ticks(edit rng, 1, 5)
-    }
-
-    unloading = ticks(edit rng, least_work, 2)
-    loading = ticks(edit rng, least_work, 1)
-    load_out = now + unloading + ticks(edit rng, 2, 7)
-    tour.shows.push(Show { hall, route, crew_arrives: now, unloading, load_out, loading })
-    now = load_out + loading
-  }
-
-  tour
-}
-
-fn any_ferry(edit rng: Rng, around: Int, to: Size) -> Leg {
-  var sailings = List<Sailing>()
-  for _ in 0..4 {
-    departs = max(0, around + ticks(edit rng, -3, 12))
-    sailings.push(Sailing {
-      departs,
-      arrives: departs + ticks(edit rng, 1, 4),
-      has_cabin: rng.below(2) == 0,
-    })
-  }
-
-  Leg {
-    to,
-    way: :ferry(Ferry {
-      boarding: ticks(edit rng, 0, 1),
-      landing: ticks(edit rng, 0, 1),
-      sailings,
-    }),
-  }
-}
-
-fn try_plan(tour: Tour, limits: Limits) -> Plan? {
+// Plans a tour, and judges the plan.
+fn verdict_on(tour: Tour, limits: Limits) -> Verdict {
   plan = tourplan.plan(tour, limits) catch problem {
-    expect problem.reason is :no_sailing | :beyond_limits
-    return none
+    return :stuck(run_at_fault(tour, limits, problem))
   }
 
   judge.judge(tour, limits, plan)
-  plan
+  relief = Relief {
+    takeovers: plan.drivers.count(timeline => timeline.role is :takes_over),
+    runs_with_two: plan.visits.count(visit => visit.has_second_driver),
+    hired: plan.drivers.size - 1,
+  }
+
+  :planned(plan.visits.map(visit => visit.late_by), relief)
+}
+
+// A problem names a show, whose loading is part of the next run.
+fn run_at_fault(tour: Tour, limits: Limits, problem: Problem) -> Int {
+  is_ferry = problem.leg is some(leg) and tour.shows[problem.show].route[leg].way is :ferry(_)
+  expect problem.reason == if is_ferry { :no_sailing } else { :beyond_limits }
+  if problem.leg is not none { return problem.show }
+
+  var unloaded = Tour { ..tour, shows: tour.shows[..problem.show + 1] }
+  unloaded.shows[problem.show].loading = 0
+  _ = tourplan.plan(unloaded, limits) catch _ { return problem.show }
+  problem.show + 1
+}
+
+// Expects the model's refusal, or else its lateness at every show, and no relief if it has none.
+// Returns whether the plan also has as little relief as the model's.
+fn has_least_relief(seed: Int, tour: Tour, limits: Limits, tick: Int) -> Bool {
+  found = verdict_on(tour, limits)
+  best = model.best(tour, limits, tick)
+  if (found, best) is (:planned(lateness, relief), :planned(least_lateness, least))
+      and least.hired > 0 {
+    expect (seed, lateness) == (seed, least_lateness)
+    expect (seed, relief.rank()) >= (seed, least.rank())
+  } else {
+    expect (seed, found) == (seed, best)
+  }
+
+  found == best
 }
 
 test "every plan keeps the rules" (seed: u32) {
-  var rng = random.new(seed)
+  var dice = Dice(seed, six_hours)
   for _ in 0..5 {
-    limits = any_limits(edit rng)
-    tour = any_tour(edit rng, 1 + rng.below(8), 0)
-    _ = try_plan(tour, limits)
+    limits = dice.limits()
+    _ = verdict_on(dice.tour(dice.between(1, 8), 0), limits)
   }
 }
 
-fn is_unaided(plan: Plan?) -> Bool {
-  plan is some(found) and found.drivers.size == 1 and found.visits.all(visit => visit.late_by == 0)
+// The search isn't exhaustive, so these comparisons have fixed seeds, and each lists exactly those
+// whose plans have more relief than they need. The `known` ones once showed a fault in the search.
+fn seeds(count: Size, known: List<Int> = []) -> List<Int> {
+  List.filled_by(count, seed => seed) + known
 }
 
-// The search only tries a few lengths for each wait, so about one such tour in several thousand has
-// a better plan than it finds. These comparisons therefore have fixed seeds. Those in the lists
-// once showed a fault in the search.
-fn seeds_with(known: [Int]) -> List<Int> { List.filled_by(1000, seed => seed) + known }
-
-test "there's no relief or lateness if one driver can be on time" {
+test "a short tour has the least lateness, and then the least relief" {
   set_time_limit(120s)
-  for seed in seeds_with([2637, 4848, 17039, 18565, 19030, 27280]) {
-    var rng = random.new(seed)
-    limits = any_limits(edit rng)
-    tour = any_tour(edit rng, 2 + rng.below(3), 1)
-    is_possible = model.least_lateness(tour, limits, 1, 0, whole_tour: true) == 0
-    expect (seed, is_unaided(try_plan(tour, limits))) == (seed, is_possible)
-  }
+  costlier = seeds(1000, [2637, 4848, 17039, 18565, 19030, 27280]).filter(seed => {
+    var dice = Dice(seed, six_hours)
+    limits = dice.limits()
+    not has_least_relief(seed, dice.tour(dice.between(2, 4), 1), limits, dice.tick)
+  })
+
+  expect costlier == [132]
 }
 
 test "a late truck is as early as any one or two drivers could make it" {
   set_time_limit(120s)
-  for seed in seeds_with([2553, 9602, 9661, 13727]) {
-    var rng = random.new(seed)
-    limits = any_limits(edit rng)
-    _ = any_tour(edit rng, 2 + rng.below(3), 1)  // The test above has this one.
-    tour = any_tour(edit rng, 2, 1)
+  costlier = seeds(1000, [2553, 9602, 9661, 13727]).filter(seed => {
+    var dice = Dice(seed, six_hours)
+    limits = dice.limits()
+    _ = dice.tour(dice.between(2, 4), 1)  // The test above has this one.
+    not has_least_relief(seed, dice.tour(2, 1), limits, dice.tick)
+  })
 
-    patience = 10 * tick
-    var best = List<Int>()
-    for drivers in 1..=if tour.shows[1].route.is_empty() { 1 } else { 2 } {
-      least = model.least_lateness(tour, limits, drivers, patience, whole_tour: false)
-      if least is some(minutes) { best.push(minutes) }
-    }
-
-    late = try_plan(tour, limits).map(plan => plan.visits[1].late_by)
-    expect (seed, if late is some(minutes) and minutes <= patience { late } else { none })
-      == (seed, best.min())
-  }
+  expect costlier == []
 }
 
 // Unlike the tours above, these have any times and limits that the types allow, however absurd.
@@ -164,5 +114,5 @@ test "any valid tour is planned or refused without a panic" (
     tour.shows.push(show)
   }
 
-  _ = try_plan(tour, if is_european { european } else { limits })
+  _ = verdict_on(tour, if is_european { european } else { limits })
 }

@@ -1,6 +1,6 @@
 // Judges a plan by the rules in NOTES.md, from the caller's side. It calls none of the library's
 // code.
-import ./model { Card }
+import ./card { Card }
 import ../itinerary { Job, Step }
 import ../timeline { Limits }
 import ../tour { Leg, Tour }

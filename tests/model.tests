@@ -1,146 +1,150 @@
-// A slow, plain planner to compare the library with. It tries every start time for every piece of
-// work. It calls none of the library's code.
+// A slow, plain planner to compare the library with. It tries every crew at every load-out, and
+// every start time for every piece of work. It calls none of the library's code.
+import ./card { Card, week }
 import ../timeline { Activity, Limits }
-import ../tour { Leg, Tour }
+import ../tour { Leg, Show, Tour }
 
-// Every time in a generated tour is a whole number of ticks. They're long, so that a short tour
-// reaches into a second week.
-pub const tick = 6 * 60
-const week = 7 * 24 * 60
+pub data Relief { takeovers: Int = 0, runs_with_two: Int = 0, hired: Int = 0 }
 
-pub data Card {
-  paused: Int = 0,
-  stint: Int = 0,
-  driven: Int = 0,
-  on_duty: Int = 0,
-  was_alone: Bool = false,
-  since_weekly: Int = 0,
-  this_week: Int = 0,
-  last_week: Int = 0,
+// This is the order of preference that README.md gives.
+pub fn Relief.rank(self) -> (Int, Int, Int) { (@takeovers, @runs_with_two, @hired) }
+
+// How late each show is and the relief that it takes, or else the first run with no legal way.
+// Run i ends with show i's unloading.
+pub type Verdict = planned(List<Int>, Relief) | stuck(Int)
+
+// `now` is when the last work ended. A driver who hasn't worked yet has no card.
+data State {
+  now: Int = 0,
+  lead: Card? = none,
+  second: Card? = none,
+  has_second: Bool = false,
+  relief: Relief = Relief {},
 }
 
-// Returns none if the activity breaks a limit.
-pub fn Card.after(
-  self,
-  activity: Activity,
-  start: Int,
-  end: Int,
-  is_alone: Bool,
-  limits: Limits,
-) -> Card? {
-  var card = self
-  if activity is :rest and not @can_rest(end - start, limits) { return none }
+type Doing = work | lead_drives | second_drives | idle(Bool)
 
-  card.since_weekly += end - start
-  card.on_duty += end - start
-  card.was_alone = @was_alone or is_alone
-  card.paused = if activity is :driving | :other_work { 0 } else { @paused + end - start }
-  if card.paused >= limits.full_break { card.stint = 0 }
+data Model { tour: Tour, limits: Limits, tick: Int }
 
-  var now = start
-  while now < end {
-    until = min(end, (now / week + 1) * week)
-    if now % week == 0 { (card.last_week, card.this_week) = (card.this_week, 0) }
-    if activity is :driving {
-      card.stint += until - now
-      card.driven += until - now
-      card.this_week += until - now
-    }
-
-    if card.this_week > limits.driving_per_week { return none }
-    if card.this_week + card.last_week > limits.driving_per_two_weeks { return none }
-    now = until
-  }
-
-  if activity is :rest {
-    (card.driven, card.on_duty, card.was_alone) = (0, 0, false)
-    if end - start >= limits.weekly_rest { card.since_weekly = 0 }
-  }
-
-  card.paused = min(card.paused, limits.full_break)
-  if card.stint > limits.driving_between_breaks or card.driven > limits.driving_per_shift {
-    return none
-  }
-
-  if card.on_duty > limits.shift and (card.was_alone or card.on_duty > limits.crew_shift) {
-    return none
-  }
-
-  if card.since_weekly > limits.between_weekly_rests { none } else { card }
-}
-
-fn Card.can_rest(self, minutes: Int, limits: Limits) -> Bool {
-  minutes >= limits.daily_rest
-    or (@on_duty > 0 and not @was_alone and minutes >= limits.crew_daily_rest)
-}
-
-// The drivers' cards, which are empty until the first work, and when the last work ended.
-data State { now: Int, cards: List<Card> }
-
-type Doing = work | wheel(Int) | idle(Bool)
-
-data Model { tour: Tour, limits: Limits, drivers: Int, states: Set<State> }
-
-// Returns the least lateness at the last show, for drivers who stay from the first show's load-out
-// to the last one's unloading and are never late before that. It looks no later than `patience`.
-// With `whole_tour`, they do the first unloading and the last loading too.
-pub fn least_lateness(
-  tour: Tour,
-  limits: Limits,
-  drivers: Int,
-  patience: Int,
-  whole_tour: Bool,
-) -> Int? {
-  var model = Model { tour, limits, drivers, states: Set.of([State { now: 0, cards: [] }]) }
+// Returns the best plan's verdict, if each time in the tour and the limits is a whole number of
+// ticks, and so is a week. Otherwise the plan is still legal, but there may be a better one.
+pub fn best(tour: Tour, limits: Limits, tick: Int) -> Verdict {
+  model = Model { tour, limits, tick }
+  var states: List<State> = [State {}], lateness = List<Int>(), loaded = 0
   for index, show in tour.shows {
-    is_last = index == tour.shows.size - 1
-    var place = if index == 0 { show.hall } else { tour.shows[index - 1].hall }
-    for leg in show.route {
-      model.states =
-        model.after_leg(leg, place, show.crew_arrives + if is_last { patience } else { 0 })
-      place = leg.to
-    }
+    (start, unloaded) = model.unload_soonest(states, index, loaded) else return :stuck(index)
+    lateness.push(start - show.crew_arrives)
 
-    if is_last and not whole_tour {
-      for late in 0..=patience by tick {
-        if not model.after_work(place, show.crew_arrives + late, show.unloading).is_empty() {
-          return late
-        }
-      }
-
-      return none
-    }
-
-    if index > 0 or whole_tour {
-      model.states = model.after_work(place, show.crew_arrives, show.unloading)
-    }
-
-    model.states = model.after_work(place, show.load_out, show.loading)
+    travels = tour.shows.get(index + 1) is some(next) and not next.route.is_empty()
+    states = unloaded.flat_map(state => state.crews(travels))
+    load_out = max(show.load_out, start + show.unloading)
+    loaded = load_out + show.loading
+    states = model.after_work(states, show.hall, load_out, show.loading)
   }
 
-  if model.states.is_empty() { none } else { 0 }
+  cheapest = states.min_by(state => state.relief.rank()) else return :stuck(tour.shows.size)
+  :planned(lateness, cheapest.relief)
 }
 
-fn Model.after_work(self, place: Size, start: Int, minutes: Int) -> Set<State> {
-  Set.of(@states.filter_map(state => @spend(try @wait(state, place, start), :work, minutes)))
+fn State.crews(self, travels: Bool) -> List<State> {
+  alone = State { ..self, second: none, has_second: false }
+  relief = Relief { ..@relief, takeovers: @relief.takeovers + 1, hired: @relief.hired + 1 }
+  taken_over = State { relief }
+
+  var crews: List<State> = [alone, taken_over]
+  if travels {
+    crews.extend([alone.with_second(), taken_over.with_second()])
+  }
+
+  if travels and @has_second { crews.push(@with_second()) }
+  crews
 }
 
-fn Model.after_leg(self, leg: Leg, place: Size, horizon: Int) -> Set<State> {
-  var next = Set<State>()
-  for state in @states {
-    match leg.way {
-      :road(minutes) => for start in state.now..=horizon - minutes by tick {
-        ready = @wait(state, place, start) else continue
-        for driver in 0..@drivers {
-          if @spend(ready, :wheel(driver), minutes) is some(done) { next.add(done) }
+fn State.with_second(self) -> State {
+  var pair = State { ..self, has_second: true }
+  pair.relief.runs_with_two += 1
+  if not @has_second { pair.relief.hired += 1 }
+  pair
+}
+
+// Returns the first time that any of the crews can start a show's unloading, and the states after
+// it. They can leave the previous hall once it's `loaded`.
+fn Model.unload_soonest(self, crews: [State], index: Size, loaded: Int) -> (Int, List<State>)? {
+  show = @tour.shows[index]
+  first = max(show.crew_arrives, loaded)
+  var start = first
+  while start <= @horizon(show, first) {
+    deadline = start + (start - first)
+    arrived = @after_route(crews, index, loaded, deadline)
+    while start <= deadline {
+      unloaded = @after_work(arrived, show.hall, start, show.unloading)
+      if not unloaded.is_empty() { return (start, unloaded) }
+      start += @tick
+    }
+  }
+
+  none
+}
+
+// A run that can be made at all can be made by then. After the last ferry, no wait need be longer
+// than it takes to clear every count, and the calendar only holds up new drivers on a long route.
+fn Model.horizon(self, show: Show, earliest: Int) -> Int {
+  var last_set_time = earliest
+  for leg in show.route {
+    :ferry(ferry) = leg.way else continue
+    for sailing in ferry.sailings {
+      last_set_time = max(last_set_time, sailing.arrives + ferry.landing)
+    }
+  }
+
+  driving = driving_on(show.route)
+  var wait: Int = max(@limits.full_break, max(@limits.daily_rest, @limits.weekly_rest))
+  if driving > min(@limits.driving_per_week, @limits.driving_per_two_weeks) { wait += 2 * week }
+  last_set_time + driving + (show.route.size + 1) * wait
+}
+
+fn driving_on(route: [Leg]) -> Int {
+  route.sum(leg => if leg.way is :road(minutes) { minutes } else { 0 })
+}
+
+fn Model.after_route(self, crews: [State], index: Size, loaded: Int, deadline: Int) -> List<State> {
+  route = @tour.shows[index].route
+  var states = copy crews
+  for at, leg in route {
+    place = if at == 0 { @tour.shows[index - 1].hall } else { route[at - 1].to }
+    states = @after_leg(states, leg, place, loaded, deadline - driving_on(route[at..]))
+  }
+
+  states
+}
+
+// The leg may start at any time from `first` to `last`.
+fn Model.after_leg(
+  self,
+  states: [State],
+  leg: Leg,
+  place: Size,
+  first: Int,
+  last: Int,
+) -> List<State> {
+  var next = List<State>()
+  match leg.way {
+    :road(minutes) => for ticks in 0..=(last - first).floor_div(@tick) {
+      for ready in @ready_at(states, place, first + ticks * @tick) {
+        if @spend(ready, :lead_drives, minutes) is some(done) { next.push(done) }
+        if ready.has_second and @spend(ready, :second_drives, minutes) is some(done) {
+          next.push(done)
         }
       }
-      :ferry(ferry) => for sailing in ferry.sailings {
-        ready = @wait(state, place, sailing.departs - ferry.boarding) else continue
-        aboard = @spend(ready, :work, ferry.boarding) else continue
-        across =
-          @spend(aboard, :idle(sailing.has_cabin), sailing.arrives - sailing.departs) else continue
-        if @spend(across, :work, ferry.landing) is some(done) { next.add(done) }
+    }
+    :ferry(ferry) => for sailing in ferry.sailings {
+      start = sailing.departs - ferry.boarding
+      if not first <= start <= last { continue }
+      for aboard in @ready_at(states, place, start)
+          .filter_map(ready => @spend(ready, :work, ferry.boarding)) {
+        minutes = sailing.arrives - sailing.departs
+        across = @spend(aboard, :idle(sailing.has_cabin), minutes) else continue
+        if @spend(across, :work, ferry.landing) is some(done) { next.push(done) }
       }
     }
   }
@@ -148,32 +152,59 @@ fn Model.after_leg(self, leg: Leg, place: Size, horizon: Int) -> Set<State> {
   next
 }
 
-fn Model.wait(self, state: State, place: Size, until: Int) -> State? {
-  if state.cards.is_empty() {
-    return State { now: until, cards: List.filled(@drivers, Card {}) }
+// Work of no minutes only needs the truck to be there, and doesn't end a wait.
+fn Model.after_work(self, states: [State], place: Size, start: Int, minutes: Int) -> List<State> {
+  if minutes == 0 { return states.filter(state => state.now <= start) }
+  @ready_at(states, place, start).filter_map(ready => @spend(ready, :work, minutes))
+}
+
+// Returns the states after waiting until `start`, when any new drivers join. It leaves out only
+// those that another one matches or beats on every count.
+fn Model.ready_at(self, states: [State], place: Size, start: Int) -> List<State> {
+  var kept = List<State>()
+  for state in states {
+    if state.now > start { continue }
+    var ready =
+      @spend(state, :idle(@tour.places[place].allows_rest), start - state.now) else continue
+    ready.lead = ready.lead else Card {}
+    if ready.has_second { ready.second = ready.second else Card {} }
+
+    if kept.any(other => other.is_as_good_as(ready)) { continue }
+    kept.retain(other => not ready.is_as_good_as(other))
+    kept.push(ready)
   }
 
-  if until < state.now { return none }
-  @spend(state, :idle(@tour.places[place].allows_rest), until - state.now)
+  kept
+}
+
+fn State.is_as_good_as(self, other: State) -> Bool {
+  @has_second == other.has_second
+    and (@lead else Card {}).is_as_fresh_as(other.lead else Card {})
+    and (@second else Card {}).is_as_fresh_as(other.second else Card {})
+    and @relief.rank() <= other.relief.rank()
 }
 
 fn Model.spend(self, state: State, doing: Doing, minutes: Int) -> State? {
   if minutes == 0 { return state }
 
-  var cards = List<Card>()
-  for driver, card in state.cards {
-    activity: Activity = match doing {
-      :work => :other_work
-      :wheel(who) => if who == driver { :driving } else { :on_break }
-      :idle(may_rest) => if may_rest and card.can_rest(minutes, @limits) {
-        :rest
-      } else {
-        :on_break
-      }
-    }
-
-    cards.push(try card.after(activity, state.now, state.now + minutes, @drivers == 1, @limits))
+  var next = State { ..state, now: state.now + minutes }
+  if state.lead is some(card) {
+    activity = @activity(card, doing, doing is :lead_drives, minutes)
+    next.lead = try card.after(activity, state.now, next.now, state.second is none, @limits)
   }
 
-  State { now: state.now + minutes, cards }
+  if state.second is some(card) {
+    activity = @activity(card, doing, doing is :second_drives, minutes)
+    next.second = try card.after(activity, state.now, next.now, false, @limits)
+  }
+
+  next
+}
+
+fn Model.activity(self, card: Card, doing: Doing, has_wheel: Bool, minutes: Int) -> Activity {
+  match doing {
+    :work => :other_work
+    :idle(true) if card.can_rest(minutes, @limits) => :rest
+    else => if has_wheel { :driving } else { :on_break }
+  }
 }

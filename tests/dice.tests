@@ -1,0 +1,82 @@
+// Draws tours and limits that are small enough for the model.
+import random { Rng }
+
+import ./card { week }
+import ../timeline { Limits }
+import ../tour { Ferry, Leg, Place, Sailing, Show, Tour }
+
+// Every time that's drawn is a whole number of ticks, which have to divide a week.
+pub type Dice { rng: Rng, pub readonly tick: Int }
+
+pub fn Dice.new(seed: Int, tick: Int) -> Dice { Dice { rng: random.new(seed), tick } }
+
+pub fn Dice.between(edit self, low: Int, high: Int) -> Int { low + @rng.below(high - low + 1) }
+
+fn Dice.ticks(edit self, low: Int, high: Int) -> Int { @between(low, high) * @tick }
+
+pub fn Dice.limits(edit self) -> Limits {
+  // With short ticks, a week allows any one route, since the model can't wait for weeks by the
+  // minute.
+  is_short = @tick < 6 * 60
+  Limits {
+    driving_between_breaks: @ticks(2, 4),
+    full_break: @ticks(1, 2),
+    driving_per_shift: @ticks(3, 6),
+    shift: @ticks(6, 9),
+    daily_rest: @ticks(3, 4),
+    crew_shift: @ticks(7, 13),
+    crew_daily_rest: @ticks(2, 4),
+    weekly_rest: @ticks(5, 8),
+    between_weekly_rests: @ticks(14, 30),
+    driving_per_week: @ticks(if is_short { 10 } else { 5 }, 14),
+    driving_per_two_weeks: @ticks(if is_short { 10 } else { 8 }, 20),
+  }
+}
+
+// Places 0 to 2 allow rest, and place 3 doesn't. Each show has at least `least_work` ticks of
+// unloading and of loading.
+pub fn Dice.tour(edit self, shows: Int, least_work: Int) -> Tour {
+  var tour = Tour {
+    places: List.filled_by(4, index => Place { allows_rest: index < 3 }),
+    shows: [],
+  }
+
+  // However short the ticks are, a tour is likely to run through Sunday's midnight.
+  var now = week + @ticks(-28, -1), hall = 0
+  for index in 0..shows {
+    var route = List<Leg>()
+    for _ in 0..if index == 0 { 0 } else { @rng.below(6) } {
+      hall = @rng.below(4)
+      route.push(
+        if @rng.below(6) == 0 {
+          @ferry(now, hall)
+        } else {
+          Leg { to: hall, way: :road(@ticks(1, 2)) }
+        }
+      )
+      now += @ticks(1, 5)
+    }
+
+    unloading = @ticks(least_work, 2)
+    loading = @ticks(least_work, 1)
+    load_out = now + unloading + @ticks(2, 7)
+    tour.shows.push(Show { hall, route, crew_arrives: now, unloading, load_out, loading })
+    now = load_out + loading
+  }
+
+  tour
+}
+
+fn Dice.ferry(edit self, around: Int, to: Size) -> Leg {
+  var sailings = List<Sailing>()
+  for _ in 0..4 {
+    departs = max(0, around + @ticks(-3, 12))
+    sailings.push(Sailing {
+      departs,
+      arrives: departs + @ticks(1, 4),
+      has_cabin: @rng.below(2) == 0,
+    })
+  }
+
+  Leg { to, way: :ferry(Ferry { boarding: @ticks(0, 1), landing: @ticks(0, 1), sailings }) }
+}
