@@ -34,6 +34,9 @@ data Node {
   // How many of the latest moves are a shift of nothing but roads, which could all be made later by
   // resting longer. It's 0 once the shift has something with a set time, such as a ferry.
   movable: Size = 0,
+  // The same for all of the moves since the driver joined or took a weekly rest. Making those later
+  // also puts off when the next weekly rest is due.
+  movable_in_week: Size = 0,
 }
 
 type Search {
@@ -118,11 +121,13 @@ fn Search.expand(edit self, parent: Size, latest_start: Int, edit reached: List<
     if task.work is not :ferry(_) and move.start != task.earliest { continue }
     wait = move.start - before.truck.free_at
     for delay in [wait, wait - before.truck.lead.hours.shortest_rest(@limits)] {
-      if delay > 0
-          and @postpone(parent, delay) is some(later)
-          and @child(later, move) is some(node) {
-        reached.push(node)
-      }
+      if @postpone(parent, before.movable, delay, move) is some(node) { reached.push(node) }
+    }
+
+    // Or it can lengthen the last weekly rest, if there's been a daily one since.
+    if before.movable_in_week > before.movable
+        and @postpone(parent, before.movable_in_week, wait, move) is some(node) {
+      reached.push(node)
     }
   }
 }
@@ -136,27 +141,29 @@ fn Search.child(self, parent: Size, move: Move) -> Node? {
   if move.start > before.truck.ready_at { stops += 1 }
   if move.second_drives != before.move.second_drives { stops += 1 }
 
-  var movable = 0
+  var movable = 0, movable_in_week = 0
   if task.work is :road(minutes) {
     if before.movable > 0 { movable = before.movable + 1 }
+    if before.movable_in_week > 0 { movable_in_week = before.movable_in_week + 1 }
     has_waited = move.start > before.truck.free_at or not before.truck.lead.has_started
     if has_waited and truck.lead.hours.shift == minutes { movable = 1 }
+    if has_waited and truck.lead.hours.since_weekly_rest == minutes { movable_in_week = 1 }
   }
 
-  Node { truck, done: before.done + 1, move, parent, stops, movable }
+  Node { truck, done: before.done + 1, move, parent, stops, movable, movable_in_week }
 }
 
-// Makes a node's shift again, `delay` minutes later, and returns the node that it then ends in.
-fn Search.postpone(edit self, end: Size, delay: Int) -> Size? {
-  if @nodes[end].movable == 0 { return none }
+// Makes a node's last `count` moves again, `delay` minutes later, and then `next` at its own time.
+fn Search.postpone(edit self, end: Size, count: Size, delay: Int, next: Move) -> Node? {
+  if count == 0 or delay <= 0 { return none }
 
-  var (at, moves) = @trace_back(end, @nodes[end].movable)
+  var (at, moves) = @trace_back(end, count)
   for move in moves {
     @nodes.push(try @child(at, Move { ..move, start: move.start + delay }))
     at = @nodes.size - 1
   }
 
-  at
+  @child(at, next)
 }
 
 // Returns the node that's `count` moves before `end`, and those moves.

@@ -155,3 +155,10 @@ test "a ferry with no sailings can't be caught" {
   expect plan_for([show_on(0), show_on(1, [ferry([])])]) fails Problem { reason: :no_sailing, .. }
   expect describe(problem) == "show 1, leg 0: no sailing can be caught within the limits"
 }
+
+test "one driver leaves the depot later, rather than need a second to fit in a weekly rest" {
+  // Unloading ends 146 hours after the truck could leave, and the drive takes 113 and a half.
+  depot = Show { ..show_on(0), crew_arrives: 0, unloading: 0, load_out: at(0, 8), loading: 0 }
+  planned = plan_for([depot, Show { ..show_on(6, List.filled(12, road(270))), loading: 0 }])
+  expect roles(planned) == [:regular] and lateness(planned) == [0, 0]
+}

@@ -1,0 +1,53 @@
+// Tours on which the model once beat the search, cut down to the shows that matter. Their numbers
+// are ticks of six hours, so a week is 28 of them.
+import ./judge
+import ../samples { lay_by, road, tour_of, truck_stop }
+import ../timeline { Limits }
+import ../tour { Leg, Show }
+import ../tourplan
+
+const tick = 6 * 60
+
+// The numbers are in the order of the fields.
+fn limits_of(ticks: [Int; 11]) -> Limits {
+  Limits {
+    driving_between_breaks: ticks[0] * tick,
+    full_break: ticks[1] * tick,
+    driving_per_shift: ticks[2] * tick,
+    shift: ticks[3] * tick,
+    daily_rest: ticks[4] * tick,
+    crew_shift: ticks[5] * tick,
+    crew_daily_rest: ticks[6] * tick,
+    weekly_rest: ticks[7] * tick,
+    between_weekly_rests: ticks[8] * tick,
+    driving_per_week: ticks[9] * tick,
+    driving_per_two_weeks: ticks[10] * tick,
+  }
+}
+
+fn drive(ticks: Int, to: Size = truck_stop) -> Leg { road(ticks * tick, to) }
+
+// The unloading and the loading each have a start and a length.
+fn show(take route: List<Leg>, unloading: (Int, Int), loading: (Int, Int)) -> Show {
+  Show {
+    hall: route.last()?.to else truck_stop,
+    route,
+    crew_arrives: unloading.0 * tick,
+    unloading: unloading.1 * tick,
+    load_out: loading.0 * tick,
+    loading: loading.1 * tick,
+  }
+}
+
+// Returns the minutes of lateness in all, and the number of drivers.
+fn outcome(shows: List<Show>, limits: Limits) -> (Int, Int) {
+  plan = tourplan.plan(tour_of(shows), limits)
+  judge.judge(tour_of(shows), limits, plan)
+  (plan.visits.sum(visit => visit.late_by), plan.drivers.size)
+}
+
+test "a long haul starts later, so that no weekly rest falls due on it" {
+  limits = limits_of([2, 2, 3, 9, 4, 12, 3, 8, 14, 14, 8])
+  route = [drive(2, lay_by), drive(2), drive(1), drive(2), drive(1)]
+  expect outcome([show([], (5, 0), (11, 0)), show(route, (25, 2), (31, 0))], limits) == (0, 2)
+}
