@@ -116,9 +116,9 @@ fn Search.expand(edit self, parent: Size, latest_start: Int, edit reached: List<
 
     if @child(parent, move) is some(node) { reached.push(node) }
 
-    // Time that would be spent waiting for a ferry or a stage crew can lengthen the last rest
-    // instead. That's all of it, or all but enough for another rest.
-    if task.work is not :ferry(_) and move.start != task.earliest { continue }
+    // Time that would be spent waiting for a set time can lengthen the last rest instead. That's
+    // all of it, or all but enough for another rest.
+    if not has_set_time(before.truck, task, move, @limits) { continue }
     wait = move.start - before.truck.free_at
     for delay in [wait, wait - before.truck.lead.hours.shortest_rest(@limits)] {
       if @postpone(parent, before.movable, delay, move) is some(node) { reached.push(node) }
@@ -128,6 +128,20 @@ fn Search.expand(edit self, parent: Size, latest_start: Int, edit reached: List<
     if before.movable_in_week > before.movable
         and @postpone(parent, before.movable_in_week, wait, move) is some(node) {
       reached.push(node)
+    }
+  }
+}
+
+// Whether a move waits for a ferry, for a stage crew, or for the next week's driving hours.
+fn has_set_time(truck: Truck, task: Task, move: Move, limits: Limits) -> Bool {
+  match task.work {
+    :ferry(_) => true
+    :unloading(_) | :loading(_) => move.start == task.earliest
+    :road(minutes) => {
+      driver = if move.second_drives and truck.second is some(second) { second } else { truck.lead }
+      week = truck.free_at / minutes_per_week
+      driver.hours.weeks.driving_left(week, limits) < minutes
+        and move.start + minutes > (week + 1) * minutes_per_week
     }
   }
 }

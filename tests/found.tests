@@ -51,3 +51,10 @@ test "a long haul starts later, so that no weekly rest falls due on it" {
   route = [drive(2, lay_by), drive(2), drive(1), drive(2), drive(1)]
   expect outcome([show([], (5, 0), (11, 0)), show(route, (25, 2), (31, 0))], limits) == (0, 2)
 }
+
+test "the last of a week's driving is done just before Monday, over several roads" {
+  limits = limits_of([4, 1, 4, 9, 3, 8, 3, 5, 14, 5, 15])
+  route = [drive(2), drive(2), drive(2, lay_by), drive(2, lay_by), drive(2)]
+  shows = [show([], (25, 1), (33, 1)), show(route, (47, 0), (51, 0))]
+  expect outcome(shows, limits) == (10 * tick, 2)
+}
