@@ -250,7 +250,12 @@ fn add_resets(edit starts: List<Int>, hours: Hours, now: Int, task: Task, limits
 fn Search.keep_best(edit self, take reached: List<Node>, width: Size) -> List<Size> {
   reached.sort_by(node => (node.truck.free_at, node.stops, node.truck.strain()))
   kept = shortlist.choose(reached.size, width, (a, b, slack) => {
-    reached[a].truck.covers(reached[b].truck, slack, is_movable: reached[a].movable > 0)
+    reached[a].truck.covers(
+      reached[b].truck,
+      slack,
+      is_movable: reached[a].movable > 0,
+      is_week_movable: reached[a].movable_in_week > 0,
+    )
   })
 
   first = @nodes.size

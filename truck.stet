@@ -97,13 +97,21 @@ fn Driver.take_step(edit self, step: Step, limits: Limits) -> Bool {
 
 // Whether this truck is as well placed as another at the same point of the tour, give or take
 // `slack` minutes on each count. It only guides the search, so being wrong can't break a limit.
-pub fn Truck.covers(self, other: Truck, slack: Int, is_movable: Bool = false) -> Bool {
+pub fn Truck.covers(
+  self,
+  other: Truck,
+  slack: Int,
+  is_movable: Bool = false,
+  is_week_movable: Bool = false,
+) -> Bool {
   head_start = other.free_at - @free_at
   if head_start < -slack { return false }
 
   // A shift that can't be moved runs on while an early truck waits for a ferry or a stage crew.
+  // So does the time since a weekly rest.
   shift = if is_movable { slack } else { slack - head_start }
-  margin = Margin { slack, shift, week: @week(), other_week: other.week() }
+  since_weekly_rest = if is_week_movable { slack } else { slack - head_start }
+  margin = Margin { slack, shift, since_weekly_rest, week: @week(), other_week: other.week() }
   match (@second, other.second) {
     (none, none) => margin.allows(@lead.hours, other.lead.hours)
     (some(mine), some(theirs)) => {
@@ -116,14 +124,14 @@ pub fn Truck.covers(self, other: Truck, slack: Int, is_movable: Bool = false) ->
 fn Truck.week(self) -> Int { @free_at / minutes_per_week }
 
 // How much more tired one driver may be than another, and which calendar week each is in.
-data Margin { slack: Int, shift: Int, week: Int, other_week: Int }
+data Margin { slack: Int, shift: Int, since_weekly_rest: Int, week: Int, other_week: Int }
 
 fn Margin.allows(self, hours: Hours, other: Hours) -> Bool {
   (weeks, other_weeks) = (hours.weeks, other.weeks)
   hours.driven_in_shift <= other.driven_in_shift + @slack
     and hours.driven_since_break <= other.driven_since_break + @slack
     and hours.shift <= other.shift + @shift
-    and hours.since_weekly_rest <= other.since_weekly_rest + @slack
+    and hours.since_weekly_rest <= other.since_weekly_rest + @since_weekly_rest
     and weeks.driven_in(@week) <= other_weeks.driven_in(@other_week) + @slack
     and weeks.driven_in(@week - 1) <= other_weeks.driven_in(@other_week - 1) + @slack
     and (hours.driven_since_break == 0 or hours.pause + @slack >= other.pause)

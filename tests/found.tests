@@ -1,9 +1,9 @@
 // Tours on which the model once beat the search, cut down to the shows that matter. Their numbers
 // are ticks of six hours, so a week is 28 of them.
 import ./judge
-import ../samples { lay_by, road, tour_of, truck_stop }
+import ../samples { lay_by, road, sailing, tour_of, truck_stop }
 import ../timeline { Limits }
-import ../tour { Leg, Show }
+import ../tour { Ferry, Leg, Show }
 import ../tourplan
 
 const tick = 6 * 60
@@ -26,6 +26,14 @@ fn limits_of(ticks: [Int; 11]) -> Limits {
 }
 
 fn drive(ticks: Int, to: Size = truck_stop) -> Leg { road(ticks * tick, to) }
+
+// Each sailing has its departure, its length and whether it has a cabin.
+fn boat(boarding: Int, landing: Int, times: [(Int, Int, Bool)]) -> Leg {
+  sailings =
+    times.map(((departs, ticks, has_cabin)) => sailing(departs * tick, ticks * tick, has_cabin))
+  ferry = Ferry { boarding: boarding * tick, landing: landing * tick, sailings }
+  Leg { to: truck_stop, way: :ferry(ferry) }
+}
 
 // The unloading and the loading each have a start and a length.
 fn show(take route: List<Leg>, unloading: (Int, Int), loading: (Int, Int)) -> Show {
@@ -57,4 +65,13 @@ test "the last of a week's driving is done just before Monday, over several road
   route = [drive(2), drive(2), drive(2, lay_by), drive(2, lay_by), drive(2)]
   shows = [show([], (25, 1), (33, 1)), show(route, (47, 0), (51, 0))]
   expect outcome(shows, limits) == (10 * tick, 2)
+}
+
+test "a later ferry is taken, so that the weekly rest falls due later" {
+  limits = limits_of([4, 1, 4, 9, 4, 11, 2, 8, 20, 7, 10])
+  first = boat(1, 1, [(52, 3, false), (53, 3, true)])
+  second = boat(0, 1, [(66, 2, true), (65, 2, false)])
+  route = [drive(2), first, drive(2, lay_by), second, drive(1)]
+  shows = [show([], (45, 0), (49, 0)), show(route, (62, 1), (68, 0))]
+  expect outcome(shows, limits) == (7 * tick, 1)
 }
