@@ -7,9 +7,10 @@ import ./timeline { Limits, minutes_per_week }
 import ./truck { Move, Truck }
 
 // How many trucks are kept after each task. The search looks harder before it settles for being
-// late.
+// late, and harder still before it gives up.
 const usual_width = 32
 const late_width = 96
+const last_width = 256
 
 // A way through the whole run, with a move for each task.
 pub data Way { truck: Truck, moves: List<Move>, stops: Int }
@@ -52,10 +53,9 @@ type Search {
 // the index of its truck, or fails with the furthest task that any of them got stuck at.
 pub fn soonest(trucks: [Truck], tasks: [Task], limits: Limits) -> List<(Size, Way)> fails Stuck {
   // Lateness is allowed a little at a time, so that hopeless ways don't crowd the shortlists.
-  var allowance = 0
+  var allowance = 0, width: Size = usual_width
   loop {
     deadline = tasks[tasks.size - 1].earliest + allowance
-    width = if allowance == 0 { usual_width } else { late_width }
     var found = List<(Size, Way)>(), furthest: Size = 0, is_hopeless = true
     for index, truck in trucks {
       match take search(truck, tasks, deadline, width, limits) {
@@ -70,8 +70,14 @@ pub fn soonest(trucks: [Truck], tasks: [Task], limits: Limits) -> List<(Size, Wa
       return found
     }
 
-    if is_hopeless and allowance > 0 { fail Stuck { task: furthest } }
-    allowance = max(60, allowance * 3)
+    if not is_hopeless {
+      allowance = max(60, allowance * 3)
+      width = max(width, late_width)
+    } else if width < last_width {
+      width = last_width
+    } else {
+      fail Stuck { task: furthest }
+    }
   }
 }
 

@@ -75,3 +75,10 @@ test "a later ferry is taken, so that the weekly rest falls due later" {
   shows = [show([], (45, 0), (49, 0)), show(route, (62, 1), (68, 0))]
   expect outcome(shows, limits) == (7 * tick, 1)
 }
+
+test "a tour isn't refused because its only way was crowded off a shortlist" {
+  // The last four roads have to be one shift, with the drivers taking turns in just one order.
+  limits = limits_of([3, 2, 4, 7, 4, 8, 2, 6, 29, 9, 12])
+  route = [drive(1), drive(2, lay_by), drive(1, lay_by), drive(2, lay_by), drive(2)]
+  expect outcome([show([], (20, 0), (25, 1)), show(route, (43, 2), (49, 1))], limits) == (0, 2)
+}
