@@ -90,7 +90,9 @@ fn next_starts(
   )
   var kept = shortlist
     .choose(candidates.size, width, (a, b, slack) => {
-      candidates[a].loaded.covers(candidates[b].loaded, slack)
+      // Dropping one of the cheapest may cost needless relief, so they get much less slack.
+      is_cheapest = candidates[b].crewing.cost == candidates[0].crewing.cost
+      candidates[a].loaded.covers(candidates[b].loaded, if is_cheapest { slack / 8 } else { slack })
     })
     .map(index => candidates[index])
 

@@ -82,3 +82,14 @@ test "a tour isn't refused because its only way was crowded off a shortlist" {
   route = [drive(1), drive(2, lay_by), drive(1, lay_by), drive(2, lay_by), drive(2)]
   expect outcome([show([], (20, 0), (25, 1)), show(route, (43, 2), (49, 1))], limits) == (0, 2)
 }
+
+test "one driver's ways aren't crowded out by those with relief" {
+  limits = limits_of([3, 1, 4, 9, 3, 9, 3, 7, 22, 14, 17])
+  shows = [
+    show([], (9, 1), (15, 1)),
+    show([drive(1), drive(1, lay_by), drive(1, lay_by)], (23, 2), (29, 0)),
+    show([drive(1)], (32, 0), (39, 0)),
+    show([drive(2), drive(1), drive(2)], (48, 2), (54, 1)),
+  ]
+  expect outcome(shows, limits) == (0, 1)
+}

@@ -76,7 +76,7 @@ test "a short tour has the least lateness, and then the least relief" {
     not has_least_relief(seed, dice.tour(dice.between(2, 4), 1), limits, dice.tick)
   })
 
-  expect costlier == [132]
+  expect costlier == []
 }
 
 test "a late truck is as early as any one or two drivers could make it" {
