@@ -255,14 +255,19 @@ fn add_resets(edit starts: List<Int>, hours: Hours, now: Int, task: Task, limits
 // Stores the shortlist, and returns where it is in `nodes`. The earliest truck is always on it.
 fn Search.keep_best(edit self, take reached: List<Node>, width: Size) -> List<Size> {
   reached.sort_by(node => (node.truck.free_at, node.stops, node.truck.strain()))
-  kept = shortlist.choose(reached.size, width, (a, b, slack) => {
-    reached[a].truck.covers(
-      reached[b].truck,
-      slack,
-      is_movable: reached[a].movable > 0,
-      is_week_movable: reached[a].movable_in_week > 0,
-    )
-  })
+  kept = shortlist.choose(
+    reached.size,
+    width,
+    shortlist.first_slack_for(@limits),
+    (a, b, slack) => {
+      reached[a].truck.covers(
+        reached[b].truck,
+        slack,
+        is_movable: reached[a].movable > 0,
+        is_week_movable: reached[a].movable_in_week > 0,
+      )
+    },
+  )
 
   first = @nodes.size
   for index in kept { @nodes.push(reached[index]) }

@@ -89,7 +89,7 @@ fn next_starts(
     each => (each.crewing.cost, each.loaded.strain(), finishes[each.finish].stops())
   )
   var kept = shortlist
-    .choose(candidates.size, width, (a, b, slack) => {
+    .choose(candidates.size, width, shortlist.first_slack_for(limits), (a, b, slack) => {
       // Dropping one of the cheapest may cost needless relief, so they get much less slack.
       is_cheapest = candidates[b].crewing.cost == candidates[0].crewing.cost
       candidates[a].loaded.covers(candidates[b].loaded, if is_cheapest { slack / 8 } else { slack })

@@ -91,6 +91,27 @@ test "a late truck is as early as any one or two drivers could make it" {
   expect costlier == []
 }
 
+// These have up to eight shows, whose loading or unloading may take no time.
+fn costlier_long_tours(tried: [Int], tick: Int) -> List<Int> {
+  tried.filter(seed => {
+    var dice = Dice(seed, tick)
+    limits = dice.limits()
+    not has_least_relief(seed, dice.tour(dice.between(1, 8), 0), limits, tick)
+  })
+}
+
+test "a long tour has the least lateness, and then the least relief" {
+  set_time_limit(120s)
+  known = [670, 1474, 1653, 4514, 4973, 10429, 19318, 21927, 23387, 37074]
+  expect costlier_long_tours(seeds(500, known), six_hours) == [37, 91, 97, 265, 357, 444, 480]
+}
+
+test "a tour in which every minute counts has the least lateness and relief" {
+  set_time_limit(120s)
+  expect costlier_long_tours(seeds(300, [397, 1023, 1773]), 1)
+    == [7, 37, 58, 154, 220, 238, 251, 265]
+}
+
 // Unlike the tours above, these have any times and limits that the types allow, however absurd.
 test "any valid tour is planned or refused without a panic" (
   shows: List<Show>,
