@@ -2,6 +2,7 @@
 import random { Rng }
 
 import ./card { week }
+import ../samples { at, lay_by, road, sailing, tour_of, truck_stop }
 import ../timeline { Limits }
 import ../tour { Ferry, Leg, Place, Sailing, Show, Tour }
 
@@ -79,4 +80,40 @@ fn Dice.ferry(edit self, around: Int, to: Size) -> Leg {
   }
 
   Leg { to, way: :ferry(Ferry { boarding: @ticks(0, 1), landing: @ticks(0, 1), sailings }) }
+}
+
+// A band's tour for the European limits: mostly nightly shows, with some days off for longer hauls.
+pub fn Dice.band_tour(edit self, shows: Int, most_days_off: Int) -> Tour {
+  var tour = tour_of([]), day = @between(0, 6)
+  for index in 0..shows {
+    days_off = if @between(0, 1) == 0 { @between(0, most_days_off) } else { 0 }
+    var route = List<Leg>()
+    for _ in 0..if index == 0 { 0 } else { @between(0, 3 + days_off) } {
+      to = if @between(0, 3) == 0 { lay_by } else { truck_stop }
+      is_ferry = @between(0, 11) == 0
+      route.push(if is_ferry { @daily_ferry(day, to) } else { road(@minutes(60, 270), to) })
+    }
+
+    if not route.is_empty() { route[route.size - 1].to = truck_stop }
+    day += 1 + days_off
+    tour.shows.push(Show {
+      hall: truck_stop,
+      route,
+      crew_arrives: at(day, 8) + @minutes(0, 240),
+      unloading: @minutes(0, 120),
+      load_out: at(day, 22) + @minutes(0, 120),
+      loading: @minutes(0, 120),
+    })
+  }
+
+  tour
+}
+
+fn Dice.minutes(edit self, low: Int, high: Int) -> Int { @ticks(low / @tick, high / @tick) }
+
+fn Dice.daily_ferry(edit self, first_day: Int, to: Size) -> Leg {
+  (departs, minutes) = (@minutes(0, 24 * 60), @minutes(60, 14 * 60))
+  sailings =
+    List.filled_by(6, day => sailing(at(first_day + day, 0) + departs, minutes, minutes > 6 * 60))
+  Leg { to, way: :ferry(Ferry { boarding: @minutes(0, 60), landing: @minutes(0, 60), sailings }) }
 }

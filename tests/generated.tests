@@ -112,6 +112,27 @@ test "a tour in which every minute counts has the least lateness and relief" {
     == [7, 37, 58, 154, 220, 238, 251, 265]
 }
 
+test "a band's nightly shows have the least lateness and relief, to the quarter hour" {
+  set_time_limit(120s)
+  costlier = seeds(60).filter(seed => {
+    var dice = Dice(seed, 15)
+    not has_least_relief(seed, dice.band_tour(dice.between(2, 12), 0), european, dice.tick)
+  })
+
+  expect costlier == [25]
+}
+
+test "a band's tour with days off has the least lateness and relief, to the hour" {
+  set_time_limit(120s)
+  limits = Limits { ..european, driving_between_breaks: 240, full_break: 60 }
+  costlier = seeds(30).filter(seed => {
+    var dice = Dice(seed, 60)
+    not has_least_relief(seed, dice.band_tour(dice.between(2, 14), 2), limits, dice.tick)
+  })
+
+  expect costlier == []
+}
+
 // Unlike the tours above, these have any times and limits that the types allow, however absurd.
 test "any valid tour is planned or refused without a panic" (
   shows: List<Show>,
