@@ -34,7 +34,7 @@ pub fn Card.after(
   if card.paused >= limits.full_break { card.stint = 0 }
 
   var now = start
-  while now < end {
+  while now < end and (activity is :driving or card.this_week + card.last_week > 0) {
     until = min(end, (now / week + 1) * week)
     if now % week == 0 { (card.last_week, card.this_week) = (card.this_week, 0) }
     if activity is :driving {

@@ -13,7 +13,7 @@ const six_hours = 6 * 60
 // Plans a tour, and judges the plan.
 fn verdict_on(tour: Tour, limits: Limits) -> Verdict {
   plan = tourplan.plan(tour, limits) catch problem {
-    return :stuck(run_at_fault(tour, limits, problem))
+    return Verdict { lateness: lateness_until(problem, tour, limits) }
   }
 
   judge.judge(tour, limits, plan)
@@ -23,29 +23,41 @@ fn verdict_on(tour: Tour, limits: Limits) -> Verdict {
     hired: plan.drivers.size - 1,
   }
 
-  :planned(plan.visits.map(visit => visit.late_by), relief)
+  Verdict { lateness: plan.visits.map(visit => visit.late_by), relief }
 }
 
-// A problem names a show, whose loading is part of the next run.
-fn run_at_fault(tour: Tour, limits: Limits, problem: Problem) -> Int {
+// Returns the lateness at the shows that can be unloaded, which include all before the problem's.
+fn lateness_until(problem: Problem, tour: Tour, limits: Limits) -> List<Int> {
   is_ferry = problem.leg is some(leg) and tour.shows[problem.show].route[leg].way is :ferry(_)
   expect problem.reason == if is_ferry { :no_sailing } else { :beyond_limits }
-  if problem.leg is not none { return problem.show }
 
-  var unloaded = Tour { ..tour, shows: tour.shows[..problem.show + 1] }
-  unloaded.shows[problem.show].loading = 0
-  _ = tourplan.plan(unloaded, limits) catch _ { return problem.show }
-  problem.show + 1
+  expect tourplan.plan(
+    Tour { ..tour, shows: tour.shows[..problem.show + 1] },
+    limits,
+  ) fails Problem { .. }
+  plan = tourplan.plan(until_unloading(tour, problem.show + 1), limits) catch _ {
+    tourplan.plan(until_unloading(tour, problem.show), limits) catch _ {
+      panic("the problem names too late a show")
+    }
+  }
+
+  plan.visits.map(visit => visit.late_by)
 }
 
-// Expects the model's refusal, or else its lateness at every show, and no relief if it has none.
-// Returns whether the plan also has as little relief as the model's.
+// The first `count` shows, without the last one's loading, which is part of the next run.
+fn until_unloading(tour: Tour, count: Size) -> Tour {
+  var shorter = Tour { ..tour, shows: tour.shows[..count] }
+  if count > 0 { shorter.shows[count - 1].loading = 0 }
+  shorter
+}
+
+// Expects the model's lateness at every show, a refusal only if it refuses, and no relief if it has
+// none. Returns whether the plan also has as little relief as the model's.
 fn has_least_relief(seed: Int, tour: Tour, limits: Limits, tick: Int) -> Bool {
   found = verdict_on(tour, limits)
   best = model.best(tour, limits, tick)
-  if (found, best) is (:planned(lateness, relief), :planned(least_lateness, least))
-      and least.hired > 0 {
-    expect (seed, lateness) == (seed, least_lateness)
+  if found.relief is some(relief) and best.relief is some(least) and least.hired > 0 {
+    expect (seed, found.lateness) == (seed, best.lateness)
     expect (seed, relief.rank()) >= (seed, least.rank())
   } else {
     expect (seed, found) == (seed, best)
@@ -54,11 +66,20 @@ fn has_least_relief(seed: Int, tour: Tour, limits: Limits, tick: Int) -> Bool {
   found == best
 }
 
-test "every plan keeps the rules" (seed: u32) {
+// If the tour is refused, the model can't get further after the same lateness.
+fn expect_no_needless_refusal(tour: Tour, limits: Limits, tick: Int) {
+  found = verdict_on(tour, limits)
+  if found.relief is not none { return }
+
+  best = model.best(tour, limits, tick)
+  expect best == found or best.lateness.first_items(found.lateness.size) != found.lateness
+}
+
+test "every plan keeps the rules, and every refusal is needed" (seed: u32) {
   var dice = Dice(seed, six_hours)
   for _ in 0..5 {
     limits = dice.limits()
-    _ = verdict_on(dice.tour(dice.between(1, 8), 0), limits)
+    expect_no_needless_refusal(dice.tour(dice.between(1, 8), 0), limits, dice.tick)
   }
 }
 
@@ -133,8 +154,30 @@ test "a band's tour with days off has the least lateness and relief, to the hour
   expect costlier == []
 }
 
+// The tour that new drivers would have, if they took over for just the run to this show.
+fn run_by_itself(tour: Tour, index: Size, lateness: [Int]) -> Tour {
+  before = tour.shows[index - 1]
+  unloaded = before.crew_arrives + lateness[index - 1] + before.unloading
+  depot = Show { ..before, route: [], unloading: 0, load_out: max(before.load_out, unloaded) }
+  Tour { ..tour, shows: [depot, Show { ..tour.shows[index], loading: 0 }] }
+}
+
+// This needs no model, so its tours can be long, and have any minutes.
+test "each show of a season is just as late as new drivers would make it" {
+  set_time_limit(120s)
+  for seed in seeds(60) {
+    var dice = Dice(seed, 1)
+    tour = dice.band_tour(40, 2)
+    lateness = verdict_on(tour, european).lateness
+    for index in 1..min(lateness.size + 1, tour.shows.size) {
+      relieved = verdict_on(run_by_itself(tour, index, lateness), european)
+      expect (seed, index, lateness.get(index)) == (seed, index, relieved.lateness.get(1))
+    }
+  }
+}
+
 // Unlike the tours above, these have any times and limits that the types allow, however absurd.
-test "any valid tour is planned or refused without a panic" (
+test "any valid tour is planned, or refused with reason, without a panic" (
   shows: List<Show>,
   limits: Limits,
   is_european: Bool,
@@ -156,5 +199,7 @@ test "any valid tour is planned or refused without a panic" (
     tour.shows.push(show)
   }
 
-  _ = verdict_on(tour, if is_european { european } else { limits })
+  // The model can't try every minute of these, but any plan that it finds is a legal one.
+  applied = if is_european { european } else { limits }
+  expect_no_needless_refusal(tour, applied, model.coarse_tick(tour, applied))
 }

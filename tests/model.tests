@@ -9,9 +9,9 @@ pub data Relief { takeovers: Int = 0, runs_with_two: Int = 0, hired: Int = 0 }
 // This is the order of preference that README.md gives.
 pub fn Relief.rank(self) -> (Int, Int, Int) { (@takeovers, @runs_with_two, @hired) }
 
-// How late each show is and the relief that it takes, or else the first run with no legal way.
-// Run i ends with show i's unloading.
-pub type Verdict = planned(List<Int>, Relief) | stuck(Int)
+// How late each show is, and the relief that it takes. A tour that's refused has no `relief`, and
+// its `lateness` is that of the shows that can be unloaded.
+pub data Verdict { lateness: List<Int>, relief: Relief? = none }
 
 // `now` is when the last work ended. A driver who hasn't worked yet has no card.
 data State {
@@ -32,7 +32,7 @@ pub fn best(tour: Tour, limits: Limits, tick: Int) -> Verdict {
   model = Model { tour, limits, tick }
   var states: List<State> = [State {}], lateness = List<Int>(), loaded = 0
   for index, show in tour.shows {
-    (start, unloaded) = model.unload_soonest(states, index, loaded) else return :stuck(index)
+    (start, unloaded) = model.unload_soonest(states, index, loaded) else return Verdict { lateness }
     lateness.push(start - show.crew_arrives)
 
     travels = tour.shows.get(index + 1) is some(next) and not next.route.is_empty()
@@ -42,8 +42,13 @@ pub fn best(tour: Tour, limits: Limits, tick: Int) -> Verdict {
     states = model.after_work(states, show.hall, load_out, show.loading)
   }
 
-  cheapest = states.min_by(state => state.relief.rank()) else return :stuck(tour.shows.size)
-  :planned(lateness, cheapest.relief)
+  Verdict { lateness, relief: states.min_by(state => state.relief.rank())?.relief }
+}
+
+// A tick that keeps the model quick, however long the tour's times are.
+pub fn coarse_tick(tour: Tour, limits: Limits) -> Int {
+  model = Model { tour, limits, tick: 1 }
+  1 + (tour.shows.map(show => model.horizon(show, show.crew_arrives)).max() else 0) / 40
 }
 
 fn State.crews(self, travels: Bool) -> List<State> {
