@@ -97,9 +97,14 @@ fn next_starts(
     .map(index => candidates[index])
 
   // New drivers can do whatever others can, so with them on the list, the run is only late or
-  // impossible if relief can't help it.
+  // impossible if relief can't help it. Until they start work, a wait costs them nothing, so a
+  // driver who has started is no match for them, however fresh.
   for takeover in takeovers {
-    if not kept.any(each => each.loaded.covers(takeover.loaded, 0)) { kept.push(takeover) }
+    is_matched = kept.any(
+      each => each.loaded.covers(takeover.loaded, 0)
+        and each.loaded.lead.has_started == takeover.loaded.lead.has_started
+    )
+    if not is_matched { kept.push(takeover) }
   }
 
   var starts = List<Start>()

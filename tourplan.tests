@@ -1,5 +1,5 @@
 import ./samples { at, european, ferry, lay_by, road, sailing, show_on, tour_of }
-import ./tour { Show }
+import ./tour { Ferry }
 
 // Writes a timeline as minutes of driving, work, break and rest, as in "w60 d270 b45 r660".
 fn summary(timeline: Timeline) -> Text {
@@ -161,4 +161,13 @@ test "one driver leaves the depot later, rather than need a second to fit in a w
   depot = Show { ..show_on(0), crew_arrives: 0, unloading: 0, load_out: at(0, 8), loading: 0 }
   planned = plan_for([depot, Show { ..show_on(6, List.filled(12, road(270))), loading: 0 }])
   expect roles(planned) == [:regular] and lateness(planned) == [0, 0]
+}
+
+test "a driver who is fresh from a cabin is still taken over, if the hall has no rest" {
+  // The driver's counts are all 0, like a new one's, but the day at the hall would be a shift.
+  two_nights = Ferry { boarding: 30, landing: 0, sailings: [sailing(at(1, 1), 48 * 60, true)] }
+  boat = Leg { to: lay_by, way: :ferry(two_nights) }
+  quay = Show { ..show_on(3, [boat]), unloading: 0, loading: 0 }
+  planned = plan_for([show_on(0), quay, show_on(4, [road(60)])])
+  expect roles(planned) == [:regular, :takes_over] and lateness(planned) == [0, 0, 0]
 }
