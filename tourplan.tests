@@ -171,3 +171,23 @@ test "a driver who is fresh from a cabin is still taken over, if the hall has no
   planned = plan_for([show_on(0), quay, show_on(4, [road(60)])])
   expect roles(planned) == [:regular, :takes_over] and lateness(planned) == [0, 0, 0]
 }
+
+test "two second drivers are hired, rather than keep one through a short drive" {
+  long: List<Leg> = [road(250), road(250)]
+  planned = plan_for([show_on(0), show_on(1, long), show_on(2, [road(60)]), show_on(3, long)])
+  expect roles(planned) == [:regular, :second_driver, :second_driver]
+  expect doubled(planned) == [false, true, false, true]
+}
+
+test "a show isn't made late on purpose, even if that's the only legal way" {
+  // Neither hall has rest, and no crew can wait for the two days between them.
+  var shows: List<Show> = [
+    show_on(0),
+    show_on(1, [road(60, lay_by)]),
+    show_on(4, [road(60, lay_by)]),
+  ]
+  expect plan_for(shows) fails Problem { reason: :beyond_limits, show: 2, leg: none }
+
+  shows[1] = show_on(3, [road(60, lay_by)])
+  expect lateness(plan_for(shows)) == [0, 0, 0]
+}

@@ -1,4 +1,5 @@
-// Plans tours far larger than a band's, and prints how long each takes.
+// Plans tours far larger than a band's, and prints how long each takes. They're too large for the
+// model, so each is compared with the best result so far. A better search should lower those.
 #include <inttypes.h>
 #include <stdio.h>
 #include <stdlib.h>
@@ -29,7 +30,13 @@ typedef struct {
   int sailings;
 } Shape;
 
-static void plan_tour(Shape shape) {
+typedef struct {
+  int64_t minutes_late;
+  int takeovers;
+  int doubled;
+} Totals;
+
+static void plan_tour(Shape shape, Totals expected) {
   tourplan_Show *shows = zeroed(shape.shows, sizeof *shows);
   tourplan_Leg *legs = zeroed((size_t)shape.shows * shape.most_legs, sizeof *legs);
   tourplan_Sailing *sailings = zeroed(shape.sailings + 1, sizeof *sailings);
@@ -64,8 +71,10 @@ static void plan_tour(Shape shape) {
   }
 
   int late = 0, doubled = 0;
+  int64_t minutes_late = 0;
   for (size_t i = 0; i < result.ok.visits.size; i++) {
     late += result.ok.visits.data[i].late_by > 0;
+    minutes_late += result.ok.visits.data[i].late_by;
     doubled += result.ok.visits.data[i].has_second_driver;
   }
 
@@ -86,6 +95,13 @@ static void plan_tour(Shape shape) {
 
   printf("%s: %d shows and %zu legs in %.2f s; %d late, %d with two drivers, %d takeovers\n",
          shape.name, shape.shows, used, seconds, late, doubled, takeovers);
+  if (minutes_late != expected.minutes_late || takeovers != expected.takeovers ||
+      doubled != expected.doubled) {
+    fprintf(stderr, "%s: the totals have changed to {%" PRId64 ", %d, %d}\n",
+            shape.name, minutes_late, takeovers, doubled);
+    exit(1);
+  }
+
   tourplan_drop_Plan(&result.ok);
   free(shows);
   free(legs);
@@ -93,9 +109,14 @@ static void plan_tour(Shape shape) {
 }
 
 int main(void) {
-  plan_tour((Shape){"a season", .shows = 60, .most_legs = 14, .most_days_apart = 3});
-  plan_tour((Shape){"five years", .shows = 1000, .most_legs = 14, .most_days_apart = 3});
-  plan_tour((Shape){"long hauls", .shows = 30, .most_legs = 80, .most_days_apart = 10});
-  plan_tour((Shape){"hopelessly late", .shows = 3, .most_legs = 1000, .most_days_apart = 1});
-  plan_tour((Shape){"ferries", .shows = 60, .most_legs = 10, .most_days_apart = 5, .sailings = 8760});
+  plan_tour((Shape){"a season", .shows = 60, .most_legs = 14, .most_days_apart = 3},
+            (Totals){357, 4, 8});
+  plan_tour((Shape){"five years", .shows = 1000, .most_legs = 14, .most_days_apart = 3},
+            (Totals){10043, 98, 177});
+  plan_tour((Shape){"long hauls", .shows = 30, .most_legs = 80, .most_days_apart = 10},
+            (Totals){43593, 6, 19});
+  plan_tour((Shape){"hopelessly late", .shows = 3, .most_legs = 1000, .most_days_apart = 1},
+            (Totals){170339, 2, 2});
+  plan_tour((Shape){"ferries", .shows = 60, .most_legs = 10, .most_days_apart = 5, .sailings = 8760},
+            (Totals){392, 2, 0});
 }
