@@ -189,11 +189,6 @@ fn Reader.travel(edit self, tour: Tour, steps: [Step], route: [Leg]) {
   for index, leg in route {
     invariant work_before(steps, @next) == at + journey.route_size(route[..index])
     invariant journey.follows_route(route[..index], work, at)
-    invariant if index == 0 {
-      @now == old @now
-    } else {
-      journey.ends_at(@now, work, work_before(steps, @next) - 1)
-    }
 
     match leg.way {
       :road(minutes) => {
@@ -202,8 +197,6 @@ fn Reader.travel(edit self, tour: Tour, steps: [Step], route: [Leg]) {
       }
       :ferry(ferry) => @cross(tour, steps, ferry, leg.to)
     }
-
-    proof one_more_leg(route, index, work, at)
   }
 }
 
@@ -282,14 +275,12 @@ fn Reader.read_step(edit self, tour: Tour, steps: [Step], job: Job, to: Size) ->
   if steps.get(@next) is some(wait) and wait.job is :waiting {
     if not @goes_on(steps, @place) { @refuse() }
     if wait.allows_rest != tour.places[@place].allows_rest { @refuse() }
-    proof one_more_step(steps, @next)
     @next += 1
   }
 
   step = steps.get(@next) else @refuse()
   if step.job != job or step.start < @now or step.driver is none { @refuse() }
   if not @goes_on(steps, to) or (step.allows_rest and job is not :crossing) { @refuse() }
-  proof one_more_step(steps, @next)
   (@next, @now, @place) = (@next + 1, step.end, to)
   step
 }

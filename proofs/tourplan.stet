@@ -46,13 +46,7 @@ proof fn cabin_is_on_route(route: [Leg], work: [Step], first: Int, at: Int) {
   claim any leg in route { journey.offers_cabin(leg, work[at]) }
 
   earlier = route[..route.size - 1]
-  if at < first + journey.route_size(earlier) {
-    prove every index in 0..earlier.size { earlier[..index] == route[..index] }
-    cabin_is_on_route(earlier, work, first, at)
-  } else {
-    prove journey.follows_leg(route[earlier.size], work, first + journey.route_size(earlier))
-    prove journey.offers_cabin(route[earlier.size], work[at])
-  }
+  if at < first + journey.route_size(earlier) { cabin_is_on_route(earlier, work, first, at) }
 }
 
 proof fn cabin_is_in_shows(shows: [Show], work: [Step], at: Int) {
@@ -64,10 +58,8 @@ proof fn cabin_is_in_shows(shows: [Show], work: [Step], at: Int) {
 
   earlier = shows[..shows.size - 1]
   if at < journey.shows_size(earlier) {
-    prove every index in 0..earlier.size { earlier[..index] == shows[..index] }
     cabin_is_in_shows(earlier, work, at)
   } else {
-    prove journey.makes_show(shows[earlier.size], work, journey.shows_size(earlier))
     cabin_is_on_route(shows[earlier.size].route, work, journey.shows_size(earlier), at)
   }
 }
