@@ -3,6 +3,11 @@
 ## Open questions
 SPEC.md is a brief, so these were decided without the owner.
 
+- **Is a little needless relief worth the speed?** The search isn't exhaustive, so rule 7 below isn't
+  always met: 1 to 2% of drawn tours get more relief than the least (README.md has the counts).
+  Carrying twice as many ways between halls about halved that, and doubled the time, so it was left.
+- **May a show be made late on purpose,** if that's the only legal way, as when two halls in a row
+  allow no rest and are days apart? It never is. Such a tour is refused, at the later show.
 - **Which hours limits are there?** The caller gives the numbers, and their shape is that of the
   European rules. Allowances that have to be counted or paid back are never used: longer driving
   days, reduced rests, split breaks and rests, and a rest that boarding a ferry interrupts. So a plan
@@ -37,6 +42,7 @@ SPEC.md is a brief, so these were decided without the owner.
   the most driving between breaks can't be planned, and has to be split at a stopping place.
 - A truck has at most two drivers. Relief joins and leaves only at halls, and there's no second
   driver between two shows that have no route between them.
+- A takeover replaces the whole crew. A second driver neither takes the truck over nor stays on.
 - A timeline runs from the driver's first work to the last. The rest that follows isn't in it.
 - The truck is already at the first hall when its crew arrives. For a depot, give a show with no
   unloading.

@@ -54,19 +54,46 @@ rather than return a plan that fails. It's proved that in any plan that's return
 
 - Each minute of a driver's timeline is in exactly one span of driving, other work, break or rest.
 - No span that overlaps a show's loading or unloading is anything but other work.
-- Each rest is a wait at a place that allows rest, or a crossing that's marked as having a cabin.
+- Each rest is a wait at a place that you marked as allowing rest, or a crossing that has a cabin in
+  your timetable.
 - No stretch of any timeline breaks any of the limits, as [law.stet](law.stet) states them.
+- Waits aside, the truck's steps are the whole tour in order, and nothing else, as
+  [journey.stet](journey.stet) states it. Each road takes its full time, and loading and unloading
+  take theirs at the show's hall. Each crossing is a sailing of its own leg, with boarding just
+  before it and landing just after. Each step starts when and where the one before it ends.
 - Each of the truck's steps, waits aside, is on its driver's timeline, and a road is driving there.
+- `arrives` is when the route's last step ends. With no route, it's when the previous loading ends,
+  and at the first show it's when the crew arrives.
 - `late_by` is exactly how long after the crew's arrival unloading starts, and is never less than the
-  truck's arrival is late. No arrival is sooner than the previous loading and the roads allow.
+  truck's arrival is late.
+- If `has_second_driver` is set, two drivers are there for all of the work from the previous show's
+  loading to this show's unloading. If it isn't, none of that work has two.
 
-It's checked on every call, by code that's only tested, that the steps follow the route leg by leg,
-and that each crossing and its cabin are in the timetable.
+The proofs stop there. They say nothing about a refusal, about whether a better plan exists, or about
+the C code that passes a plan to you.
+
+## What's only tested
 
 It's only tested that a plan is found, that its check passes, and that it has little lateness and
-relief. The search isn't exhaustive. Among some 7,000 small generated tours that one driver could
-make on time, it added needless relief to 2. On 15,000 single drives, it was never later than an
-exhaustive search. Refusing contradictory tours and calling from C are only tested too.
+relief. So are each driver's `role` and where relief joins and leaves, refusing contradictory tours,
+and calling from C.
+
+Some 2,900 drawn tours are compared with an exhaustive model, for each show's lateness, the amount of
+relief, and where a refused tour gets stuck. They have up to 14 shows, some with no loading or
+unloading, and times in steps of six hours, an hour, 15 minutes or a minute. On tours with any other
+numbers, a refusal is only compared with a coarse search. In 60 seasons of 40 shows, each show is
+compared with what this library's own plan for new drivers would make of it.
+
+**The search isn't exhaustive,** so those comparisons have fixed seeds, and name the 16 tours that
+get more relief than the least. A wider run of the long tours in tests/generated.tests, on seeds 0
+to 39,999, found this:
+
+| Compared with the model | Steps of six hours | Steps of a minute |
+|-|-|-|
+| Refused, though it has a plan | 0 | 0 |
+| A show is later | 1 (seed 38551) | 1 (seed 18050) |
+| Relief, where it has none | 3 (31086, 37881, 38105) | 2 (1357, 37881) |
+| More relief, where it has some | 565 (1.4%) | 823 (2.1%) |
 
 ## The files
 
@@ -75,9 +102,10 @@ exhaustive search. Refusing contradictory tours and calling from C are only test
 | tourplan.stet | The exports, and the claims about a plan |
 | tour.stet, timeline.stet | The tour, the limits and a timeline's spans |
 | law.stet, hours.stet | What the limits mean, and the counts that enforce them |
+| journey.stet | What it means to make the tour, and to report each show truly |
 | itinerary.stet, roster.stet | The checks, which read visits and timelines from the truck's steps |
 | course.stet, truck.stet | The tour as tasks, and what one does to the drivers' hours |
 | run.stet, schedule.stet, relief.stet, shortlist.stet | The search, between two halls and across the tour |
 | proofs/ | Lemmas |
-| tests/ | Generated tours, and the exhaustive model that they're compared with |
+| tests/ | Drawn tours, their judge, the exhaustive model, and the faults that it has found |
 | hosts/c/ | The demo, the C tests and the large tours, which test/hosts.sh runs |
