@@ -191,3 +191,10 @@ test "a show isn't made late on purpose, even if that's the only legal way" {
   shows[1] = show_on(3, [road(60, lay_by)])
   expect lateness(plan_for(shows)) == [0, 0, 0]
 }
+
+test "the truck waits at the last place with rest, however many earlier ferries there are" {
+  hourly = ferry(List.filled_by(122 * 24, hour => sailing(hour * 60, 90)), lay_by)
+  route = [road(60, lay_by), hourly, road(60, lay_by), hourly, road(60, lay_by)]
+  planned = plan_for([show_on(0), Show { ..show_on(each(10, 120), route), loading: 0 }])
+  expect (lateness(planned), roles(planned)) == ([0, 0], [:regular])
+}

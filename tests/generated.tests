@@ -123,7 +123,7 @@ fn costlier_long_tours(tried: [Int], tick: Int) -> List<Int> {
 
 test "a long tour has the least lateness, and then the least relief" {
   set_time_limit(120s)
-  known = [670, 1474, 1653, 4514, 4973, 10429, 19318, 21927, 23387, 37074]
+  known = [670, 1474, 1653, 4514, 4973, 10429, 19318, 21927, 23387, 37074, 38551]
   expect costlier_long_tours(seeds(500, known), six_hours) == [37, 91, 97, 265, 357, 444, 480]
 }
 
