@@ -1,5 +1,6 @@
 // Plans generated tours, judges each plan by the rules in NOTES.md, and compares it with the
 // model's.
+import ./diary
 import ./dice { Dice }
 import ./judge
 import ./model { Relief, Verdict }
@@ -174,6 +175,25 @@ test "each show of a season is just as late as new drivers would make it" {
       expect (seed, index, lateness.get(index)) == (seed, index, relieved.lateness.get(1))
     }
   }
+}
+
+// Expects a tour that's known to have a punctual plan to be on time, and returns its relief.
+fn relief_when_punctual(seed: Int, drivers: Size) -> Relief? {
+  tour = diary.punctual_tour(seed, european, drivers, shows: 2, most_legs: 30)
+  found = verdict_on(tour, european)
+  expect (seed, found.lateness) == (seed, [0, 0])
+  found.relief
+}
+
+test "a long route that one driver has made on time gets no relief" {
+  set_time_limit(120s)
+  costlier = seeds(250).filter(seed => relief_when_punctual(seed, 1) != Relief {})
+  expect costlier == [107]
+}
+
+test "a long route that two drivers have made on time isn't late" {
+  set_time_limit(120s)
+  for seed in seeds(100, [525]) { expect relief_when_punctual(seed, 2) is not none }
 }
 
 // Unlike the tours above, these have any times and limits that the types allow, however absurd.

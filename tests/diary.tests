@@ -1,0 +1,132 @@
+// Makes up a legal journey first, and then the tour that it's exactly on time for. So the tour is
+// known to have a punctual plan, however large it is for the model. It calls none of the library's
+// code.
+import ./card { Card, week }
+import ./dice { Dice }
+import ../samples { road, sailing }
+import ../timeline { Activity, Limits }
+import ../tour { Ferry, Leg, Place, Show, Tour }
+
+// What the crew does for some minutes. `drives` has the driver, and `idle` whether rest is allowed.
+type Doing = work | drives(Int) | idle(Bool)
+
+// The truck is at the last of the places, and there's a card for each driver.
+type Diary { dice: Dice, limits: Limits, places: List<Place>, now: Int, cards: List<Card> }
+
+// Returns a tour that this many drivers can make on time, with no other relief.
+pub fn punctual_tour(
+  seed: Int,
+  limits: Limits,
+  drivers: Size,
+  shows: Size,
+  most_legs: Int,
+) -> Tour {
+  var dice = Dice(seed, 1)
+  now = dice.between(4 * week, 5 * week)
+  var diary = Diary { dice, limits, places: [], now, cards: List.filled(drivers, Card {}) }
+  _ = diary.next_place()
+
+  var made = List<Show>()
+  for index in 0..shows {
+    legs = if index == 0 { 0 } else { diary.dice.between(1, most_legs) }
+    made.push(diary.show(legs))
+  }
+
+  Tour { places: diary.places, shows: made }
+}
+
+fn Diary.show(edit self, legs: Int) -> Show {
+  var route = List<Leg>()
+  longest = @dice.between(30, @limits.driving_between_breaks)
+  for _ in 0..legs {
+    route.push(if @dice.between(0, 5) == 0 { @sail() } else { @drive(longest) })
+  }
+
+  var (unloading, loading) = (@work_minutes(120), @work_minutes(120))
+
+  // The soonest that a second driver can join is for the first show's loading.
+  if legs == 0 and @cards.size > 1 { (unloading, loading) = (0, max(loading, 1)) }
+  crew_arrives = @wait_then([(:work, unloading)])
+  load_out = @wait_then([(:work, loading)], least: @dice.between(6 * 60, 14 * 60))
+  Show { hall: @places.size - 1, route, crew_arrives, unloading, load_out, loading }
+}
+
+fn Diary.drive(edit self, longest: Int) -> Leg {
+  minutes = @dice.between(10, longest)
+  driver = @dice.between(0, @cards.size - 1)
+  _ = @wait_then([(:drives(driver), minutes)])
+  road(minutes, @next_place())
+}
+
+// The sailing that's taken is one of a regular service, which runs for weeks on either side of it.
+fn Diary.sail(edit self) -> Leg {
+  gap = [30, 60, 4 * 60, 24 * 60, week][@dice.between(0, 4)]
+  minutes = @dice.between(20, min(3 * gap, 20 * 60))
+  has_cabin = minutes > 6 * 60
+  (boarding, landing) = (@work_minutes(60), @work_minutes(60))
+  departs =
+    boarding + @wait_then([(:work, boarding), (:idle(has_cabin), minutes), (:work, landing)])
+  sailings = List.filled_by(
+    4 * week / gap,
+    index => sailing(departs - 3 * week + index * gap, minutes, has_cabin),
+  )
+  Leg { to: @next_place(), way: :ferry(Ferry { boarding, landing, sailings }) }
+}
+
+fn Diary.work_minutes(edit self, most: Int) -> Int { max(0, @dice.between(-most / 4, most)) }
+
+fn Diary.next_place(edit self) -> Size {
+  allows_rest = @dice.between(0, 2) == 0
+  @places.push(Place { allows_rest })
+  @places.size - 1
+}
+
+// Waits for as long as it takes to make the jobs legal, and sometimes longer. Then it does them,
+// and returns when they started. A place where the crew has to rest is made to allow it.
+fn Diary.wait_then(edit self, jobs: [(Doing, Int)], least: Int = 0) -> Int {
+  waits: List<Int> = [
+    0,
+    @limits.full_break,
+    @limits.crew_daily_rest,
+    @limits.daily_rest,
+    @limits.weekly_rest,
+    week,
+    2 * week,
+  ]
+  first = if @dice.between(0, 9) == 0 { @dice.between(0, waits.size - 1) } else { 0 }
+  extra = if @dice.between(0, 9) == 0 { @dice.between(0, 5 * 60) } else { 0 }
+  for minutes in waits[first..] {
+    wait = max(least, minutes + extra)
+    rests = @cards.any(card => card.can_rest(wait, @limits))
+    start = @now + wait
+    if @record([(Doing.idle(rests), wait)] + jobs) {
+      if rests { @places[@places.size - 1].allows_rest = true }
+      return start
+    }
+  }
+
+  panic("two weeks of rest clear every count")
+}
+
+// Returns false, and changes nothing, if the jobs break a limit.
+fn Diary.record(edit self, jobs: [(Doing, Int)]) -> Bool {
+  var cards = @cards, now = @now
+  for (doing, minutes) in jobs {
+    if minutes == 0 { continue }
+    for driver, edit card in cards {
+      activity: Activity = match doing {
+        :work => :other_work
+        :drives(at_wheel) if at_wheel == driver => :driving
+        :idle(true) if card.can_rest(minutes, @limits) => :rest
+        else => :on_break
+      }
+
+      card = card.after(activity, now, now + minutes, @cards.size == 1, @limits) else return false
+    }
+
+    now += minutes
+  }
+
+  (@cards, @now) = (cards, now)
+  true
+}
