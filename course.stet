@@ -2,6 +2,7 @@
 // Drivers only join and leave between runs.
 import ./tour { Ferry, Leg, Show, Tour }
 
+// A ferry's sailings are in order of departure.
 pub type Work = unloading(Int) | loading(Int) | road(Int) | ferry(Ferry)
 
 // One piece of work. The truck may wait before it starts, but can't stop partway through.
@@ -55,6 +56,6 @@ pub fn runs_of(tour: Tour) -> List<List<Task>> {
 fn work_on(leg: Leg) -> Work {
   match leg.way {
     :road(minutes) => :road(minutes)
-    :ferry(ferry) => :ferry(ferry)
+    :ferry(ferry) => :ferry(Ferry { ..ferry, sailings: ferry.sailings.sorted_by(it => it.departs) })
   }
 }

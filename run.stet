@@ -2,6 +2,7 @@
 // it takes. The search goes a task at a time, and keeps a shortlist of trucks after each.
 import ./course { Task }
 import ./hours { Hours }
+import ./reach
 import ./shortlist
 import ./timeline { Limits, minutes_per_week }
 import ./truck { Move, Truck }
@@ -91,6 +92,11 @@ fn search(start: Truck, tasks: [Task], deadline: Int, width: Size, limits: Limit
     for parent in frontier { state.expand(parent, latest_start, edit reached) }
     if reached.is_empty() {
       return if state.was_hurried { :too_late } else { :stuck(index) }
+    }
+
+    // Stranded trucks would crowd out the others. If all are, they go on to show where it happens.
+    if not reached.all(node => state.is_stranded(node)) {
+      reached.retain(node => not state.is_stranded(node))
     }
 
     frontier = state.keep_best(reached, width)
@@ -250,6 +256,10 @@ fn add_resets(edit starts: List<Int>, hours: Hours, now: Int, task: Task, limits
     starts.push(now + hours.shortest_rest(limits))
     starts.push(now + max(hours.shortest_rest(limits), limits.weekly_rest))
   }
+}
+
+fn Search.is_stranded(self, node: Node) -> Bool {
+  reach.is_stranded(node.truck, @tasks[node.done..], node.movable > 0, @limits)
 }
 
 // Stores the shortlist, and returns where it is in `nodes`. The earliest truck is always on it.

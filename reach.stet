@@ -1,0 +1,63 @@
+// Looks ahead along a run, to see whether a truck can get to its next chance of a rest.
+import ./course { Task }
+import ./timeline { Limits }
+import ./tour { Ferry, Sailing }
+import ./truck { Truck }
+
+// Whether the shift has to run out during `tasks`, before there's anywhere to rest. This leaves out
+// breaks and the weeks' driving, so it can miss a stranded truck, but it doesn't blame one that
+// could get through. A shift that `is_movable` can still be made later, to meet a set time.
+pub fn is_stranded(truck: Truck, tasks: [Task], is_movable: Bool, limits: Limits) -> Bool {
+  if not truck.lead.has_started { return false }
+
+  hours = truck.lead.hours
+  var driving_left = limits.driving_per_shift - hours.driven_in_shift
+  var longest_shift: Int = limits.shift, shortest_rest: Int = limits.daily_rest
+  if truck.second is some(second) {
+    driving_left += limits.driving_per_shift - second.hours.driven_in_shift
+  }
+
+  if not hours.was_alone {
+    longest_shift = max(longest_shift, limits.crew_shift)
+    shortest_rest = min(shortest_rest, limits.crew_daily_rest)
+  }
+
+  var now = truck.free_at
+  rest_is_due =
+    now + min(longest_shift - hours.shift, limits.between_weekly_rests - hours.since_weekly_rest)
+  for task in tasks {
+    if task.allows_rest { return false }
+
+    match task.work {
+      :road(minutes) => {
+        now += minutes
+        driving_left -= minutes
+      }
+      :loading(0) | :unloading(0) => {}
+      :loading(minutes) | :unloading(minutes) => {
+        if not is_movable { now = max(now, task.earliest) }
+        now += minutes
+      }
+      :ferry(ferry) => {
+        if is_movable { return false }
+        sailings = departing(ferry, now + ferry.boarding, rest_is_due)
+        if sailings.any(each => each.has_cabin and each.arrives - each.departs >= shortest_rest) {
+          return false
+        }
+
+        first_across = sailings.min_by(each => each.arrives) else return true
+        now = first_across.arrives + ferry.landing
+      }
+    }
+
+    if now > rest_is_due or driving_left < 0 { return true }
+  }
+
+  false
+}
+
+// The sailings of a task's ferry that depart from `first` to `last`.
+fn departing(ferry: Ferry, first: Int, last: Int) -> [Sailing] {
+  later = ferry.sailings[ferry.sailings.partition_point(each => each.departs < first)..]
+  later[..later.partition_point(each => each.departs <= last)]
+}
