@@ -198,3 +198,11 @@ test "the truck waits at the last place with rest, however many earlier ferries 
   planned = plan_for([show_on(0), Show { ..show_on(each(10, 120), route), loading: 0 }])
   expect (lateness(planned), roles(planned)) == ([0, 0], [:regular])
 }
+
+test "a rest is stretched to meet a ferry, but leaves time for a break at the port" {
+  route = [road(270), road(240, lay_by), ferry([sailing(at(2, 10), 30)], lay_by), road(240)]
+  planned =
+    plan_for([show_on(0), Show { ..show_on(2, route), crew_arrives: at(2, 15), loading: 0 }])
+  expect planned.drivers.map(summary)
+    == ["w60 r810 w60 d270 r1425 d240 b45 w30 b30 w15 d240 b15 w60"]
+}

@@ -124,13 +124,13 @@ fn costlier_long_tours(tried: [Int], tick: Int) -> List<Int> {
 
 test "a long tour has the least lateness, and then the least relief" {
   set_time_limit(120s)
-  known = [670, 1474, 1653, 4514, 4973, 10429, 19318, 21927, 23387, 37074, 38551]
+  known = [670, 1474, 1653, 4514, 4973, 10429, 19318, 21927, 23387, 37074, 37881, 38105, 38551]
   expect costlier_long_tours(seeds(500, known), six_hours) == [37, 91, 97, 265, 357, 444, 480]
 }
 
 test "a tour in which every minute counts has the least lateness and relief" {
   set_time_limit(120s)
-  expect costlier_long_tours(seeds(300, [397, 1023, 1773]), 1)
+  expect costlier_long_tours(seeds(300, [397, 1023, 1773, 37881]), 1)
     == [7, 37, 58, 154, 220, 238, 251, 265]
 }
 
