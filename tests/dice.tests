@@ -117,3 +117,24 @@ fn Dice.daily_ferry(edit self, first_day: Int, to: Size) -> Leg {
     List.filled_by(6, day => sailing(at(first_day + day, 0) + departs, minutes, minutes > 6 * 60))
   Leg { to, way: :ferry(Ferry { boarding: @minutes(0, 60), landing: @minutes(0, 60), sailings }) }
 }
+
+// One run with many ferries and few places to rest, so that its waits have to be placed with care.
+pub fn Dice.ferry_run(edit self) -> Tour {
+  var route = List<Leg>(), now = @tick
+  for _ in 0..@between(3, 5) {
+    to = if @between(0, 1) == 0 { lay_by } else { truck_stop }
+    route.push(if @between(0, 2) == 0 { @ferry(now, to) } else { road(@ticks(1, 2), to) })
+    now += @ticks(1, 4)
+  }
+
+  @run_along(route, 0, now)
+}
+
+fn Dice.run_along(edit self, take route: List<Leg>, load_out: Int, crew_arrives: Int) -> Tour {
+  (loading, unloading) = (@ticks(0, 1), @ticks(0, 2))
+  hall = route[route.size - 1].to
+  tour_of([
+    Show { hall: truck_stop, route: [], crew_arrives: 0, unloading: 0, load_out, loading },
+    Show { hall, route, crew_arrives, unloading, load_out: crew_arrives + unloading, loading: 0 },
+  ])
+}

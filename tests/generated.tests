@@ -134,6 +134,18 @@ test "a tour in which every minute counts has the least lateness and relief" {
     == [7, 37, 58, 154, 220, 238, 251, 265]
 }
 
+test "a run with many ferries and little rest has the least lateness and relief" {
+  set_time_limit(120s)
+  known = [48638, 100569, 113308, 220499, 286439, 295740]
+  costlier = seeds(12000, known).filter(seed => {
+    var dice = Dice(seed, 1)
+    limits = dice.limits()
+    not has_least_relief(seed, dice.ferry_run(), limits, dice.tick)
+  })
+
+  expect costlier == []
+}
+
 test "a band's nightly shows have the least lateness and relief, to the quarter hour" {
   set_time_limit(120s)
   costlier = seeds(60).filter(seed => {
