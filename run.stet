@@ -128,20 +128,39 @@ fn Search.expand(edit self, parent: Size, latest_start: Int, edit reached: List<
 
     if @child(parent, move) is some(node) { reached.push(node) }
 
-    // Time that would be spent waiting for a set time can lengthen the last rest instead. That's
-    // all of it, or all but enough for another rest.
+    // Time that would be spent waiting for a set time can lengthen the last rest instead, or the
+    // last weekly rest if there's been a daily one since.
     if not has_set_time(before.truck, task, move, @limits) { continue }
-    wait = move.start - before.truck.free_at
-    for delay in [wait, wait - before.truck.lead.hours.shortest_rest(@limits)] {
+    if before.movable == 0 and before.movable_in_week == 0 { continue }
+    for kept in waits_to_keep(before.truck, move, @limits) {
+      delay = move.start - before.truck.free_at - kept
       if @postpone(parent, before.movable, delay, move) is some(node) { reached.push(node) }
-    }
-
-    // Or it can lengthen the last weekly rest, if there's been a daily one since.
-    if before.movable_in_week > before.movable
-        and @postpone(parent, before.movable_in_week, wait, move) is some(node) {
-      reached.push(node)
+      if before.movable_in_week > before.movable
+          and @postpone(parent, before.movable_in_week, delay, move) is some(node) {
+        reached.push(node)
+      }
     }
   }
+}
+
+// How much of the wait for a move is worth keeping: none, or just enough for a rest or a full
+// break.
+fn waits_to_keep(truck: Truck, move: Move, limits: Limits) -> List<Int> {
+  var waits: List<Int> = [0, truck.lead.hours.shortest_rest(limits)]
+
+  // With no boarding, a break goes on through the crossing.
+  var ashore: Int = limits.full_break
+  if move.sailing is some(sailing) and sailing.departs == move.start {
+    ashore -= sailing.arrives - sailing.departs
+  }
+
+  for driver in [truck.lead, truck.second else truck.lead] {
+    if driver.hours.driven_since_break > 0 {
+      waits.push_unique(max(0, ashore - driver.hours.pause))
+    }
+  }
+
+  waits
 }
 
 // Whether a move waits for a ferry, for a stage crew, or for the next week's driving hours.

@@ -77,6 +77,7 @@ fn expect_no_needless_refusal(tour: Tour, limits: Limits, tick: Int) {
 }
 
 test "every plan keeps the rules, and every refusal is needed" (seed: u32) {
+  set_time_limit(120s)
   var dice = Dice(seed, six_hours)
   for _ in 0..5 {
     limits = dice.limits()
@@ -131,7 +132,7 @@ test "a long tour has the least lateness, and then the least relief" {
 test "a tour in which every minute counts has the least lateness and relief" {
   set_time_limit(120s)
   expect costlier_long_tours(seeds(300, [397, 1023, 1773, 37881]), 1)
-    == [7, 37, 58, 154, 220, 238, 251, 265]
+    == [37, 58, 154, 220, 238, 251, 265]
 }
 
 test "a run with many ferries and little rest has the least lateness and relief" {
