@@ -1,4 +1,4 @@
-import ./samples { at, european, ferry, lay_by, road, sailing, show_on, tour_of }
+import ./samples { at, european, ferry, lay_by, road, sailing, show_on, tour_of, truck_stop }
 import ./tour { Ferry }
 
 // Writes a timeline as minutes of driving, work, break and rest, as in "w60 d270 b45 r660".
@@ -205,4 +205,13 @@ test "a rest is stretched to meet a ferry, but leaves time for a break at the po
     plan_for([show_on(0), Show { ..show_on(2, route), crew_arrives: at(2, 15), loading: 0 }])
   expect planned.drivers.map(summary)
     == ["w60 r810 w60 d270 r1425 d240 b45 w30 b30 w15 d240 b15 w60"]
+}
+
+test "a night boat in the timetable doesn't hide the way that rests ashore" {
+  // Either way the driver is rested at 13:00, but only a rest ashore can go on for longer.
+  sailings = [sailing(at(1, 1), 60), sailing(at(1, 1), 720, true)]
+  boat = Leg { to: truck_stop, way: :ferry(Ferry { boarding: 30, landing: 0, sailings }) }
+  route = [boat, road(240, lay_by), ferry([sailing(at(2, 0), 60)])]
+  planned = plan_for([show_on(0), Show { ..show_on(2, route), crew_arrives: at(2, 1, 15) }])
+  expect (lateness(planned), roles(planned)) == ([0, 0], [:regular])
 }

@@ -131,7 +131,7 @@ test "a long tour has the least lateness, and then the least relief" {
 
 test "a tour in which every minute counts has the least lateness and relief" {
   set_time_limit(120s)
-  expect costlier_long_tours(seeds(300, [397, 1023, 1773, 37881]), 1)
+  expect costlier_long_tours(seeds(300, [397, 1023, 1773, 18050, 37881]), 1)
     == [37, 58, 154, 220, 238, 251, 265]
 }
 
