@@ -59,7 +59,7 @@ fn Hours.longest_shift(self, limits: Limits) -> Int {
   if @is_crew_shift() { max(limits.shift, limits.crew_shift) } else { limits.shift }
 }
 
-fn Hours.is_crew_shift(self) -> Bool { @shift > 0 and not @was_alone }
+pub fn Hours.is_crew_shift(self) -> Bool { @shift > 0 and not @was_alone }
 
 // The driving in a week, which can't be earlier than the one before the latest.
 pub fn Weeks.driven_in(self, week: Int) -> Int {

@@ -41,6 +41,14 @@ data Node {
   movable_in_week: Size = 0,
 }
 
+// With no slack, a shift that's fixed is no match for one that can still be made later.
+fn Node.covers(self, other: Node, slack: Int) -> Bool {
+  (is_movable, is_week_movable) = (@movable > 0, @movable_in_week > 0)
+  is_as_movable =
+    (is_movable or other.movable == 0) and (is_week_movable or other.movable_in_week == 0)
+  (is_as_movable or slack > 0) and @truck.covers(other.truck, slack, is_movable, is_week_movable)
+}
+
 type Search {
   tasks: [Task],
   limits: Limits,
@@ -288,14 +296,7 @@ fn Search.keep_best(edit self, take reached: List<Node>, width: Size) -> List<Si
     reached.size,
     width,
     shortlist.first_slack_for(@limits),
-    (a, b, slack) => {
-      reached[a].truck.covers(
-        reached[b].truck,
-        slack,
-        is_movable: reached[a].movable > 0,
-        is_week_movable: reached[a].movable_in_week > 0,
-      )
-    },
+    (a, b, slack) => reached[a].covers(reached[b], slack),
   )
 
   first = @nodes.size

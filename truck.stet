@@ -136,6 +136,8 @@ fn Margin.allows(self, hours: Hours, other: Hours) -> Bool {
     and weeks.driven_in(@week - 1) <= other_weeks.driven_in(@other_week - 1) + @slack
     and (hours.driven_since_break == 0 or hours.pause + @slack >= other.pause)
     and (other.was_alone or not hours.was_alone or hours.shift <= @slack)
+    // A crew that has begun its shift can take a shorter rest than one that hasn't.
+    and (hours.is_crew_shift() or not other.is_crew_shift() or @slack > 0)
 }
 
 // A rough total of the drivers' hours, which puts a truck ahead of those that it covers.
