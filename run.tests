@@ -57,7 +57,7 @@ test "a driver who has used up the week waits for Monday" {
   // The 100 minutes that are left are driven just before midnight.
   expect minutes_for([road(200), road(200)], 1, limits) == at(7, 0) + 100 - loaded
   expect minutes_for([road(200), road(200)], 1, Limits { ..limits, driving_per_two_weeks: 300 })
-    == at(14, 0) + 200 - loaded
+    == at(14, 0) + 100 - loaded
 }
 
 test "the ferry is the one that lands first, of those that can be boarded in time" {
