@@ -130,6 +130,14 @@ pub fn Dice.ferry_run(edit self) -> Tour {
   @run_along(route, 0, now)
 }
 
+// One run of long roads, which may have to wait for a new week's hours more than once.
+pub fn Dice.haul(edit self) -> Tour {
+  var route = List<Leg>()
+  for _ in 0..@between(2, 6) { route.push(road(@ticks(1, 2))) }
+  load_out = @ticks(0, week / @tick)
+  @run_along(route, load_out, load_out)
+}
+
 fn Dice.run_along(edit self, take route: List<Leg>, load_out: Int, crew_arrives: Int) -> Tour {
   (loading, unloading) = (@ticks(0, 1), @ticks(0, 2))
   hall = route[route.size - 1].to

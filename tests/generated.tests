@@ -147,6 +147,20 @@ test "a run with many ferries and little rest has the least lateness and relief"
   expect costlier == []
 }
 
+test "a haul that takes several weeks' hours has the least lateness and relief" {
+  set_time_limit(120s)
+  costlier = seeds(400).filter(seed => {
+    var dice = Dice(seed, six_hours)
+    var limits = dice.limits()
+    ticks = dice.between(2, 4)
+    limits.driving_per_week = ticks * six_hours
+    limits.driving_per_two_weeks = dice.between(ticks, 2 * ticks) * six_hours
+    not has_least_relief(seed, dice.haul(), limits, dice.tick)
+  })
+
+  expect costlier == []
+}
+
 test "a band's nightly shows have the least lateness and relief, to the quarter hour" {
   set_time_limit(120s)
   costlier = seeds(60).filter(seed => {
