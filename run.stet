@@ -269,14 +269,15 @@ fn starts_for(truck: Truck, task: Task, limits: Limits) -> List<Int> {
 fn add_resets(edit starts: List<Int>, hours: Hours, now: Int, task: Task, limits: Limits) {
   if hours.driven_since_break > 0 { starts.push(now + limits.full_break - hours.pause) }
 
-  // To save what's left of a week's driving, a road can end in the next week, or start in it, or
-  // in the one after if the two-week limit takes that.
+  // To save what's left of a week's driving, a road can end in the next week, or start in it. The
+  // two-week limit can take that a week further.
   week = now / minutes_per_week
-  monday = (week + 1) * minutes_per_week
-  left = hours.weeks.driving_left(week, limits)
-  if task.work is :road(minutes) and left < minutes { starts.push(monday - left) }
-  if hours.weeks.driven_in(week) + hours.weeks.driven_in(week - 1) > 0 {
-    starts.extend([monday, monday + minutes_per_week])
+  has_driven = hours.weeks.driven_in(week) + hours.weeks.driven_in(week - 1) > 0
+  for ending in week..=week + 1 {
+    monday = (ending + 1) * minutes_per_week
+    left = hours.weeks.driving_left(ending, limits)
+    if task.work is :road(minutes) and left < minutes { starts.push(monday - left) }
+    if has_driven { starts.push(monday) }
   }
 
   if task.allows_rest {
