@@ -215,3 +215,18 @@ test "a night boat in the timetable doesn't hide the way that rests ashore" {
   planned = plan_for([show_on(0), Show { ..show_on(2, route), crew_arrives: at(2, 1, 15) }])
   expect (lateness(planned), roles(planned)) == ([0, 0], [:regular])
 }
+
+test "a truck that's very late is still as early as it can be" {
+  route = [
+    road(132, lay_by),
+    road(191),
+    road(89, lay_by),
+    road(202),
+    road(14, lay_by),
+    road(126),
+    road(161, lay_by),
+  ]
+  first = Show { ..show_on(4), crew_arrives: 6295, unloading: 111, load_out: 7002, loading: 0 }
+  planned = plan_for([first, Show { ..show_on(6, route), crew_arrives: 7002, unloading: 80 }])
+  expect lateness(planned) == [0, 946]
+}

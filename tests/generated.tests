@@ -137,7 +137,9 @@ test "a tour in which every minute counts has the least lateness and relief" {
 
 test "a run with many ferries and little rest has the least lateness and relief" {
   set_time_limit(120s)
-  known = [75811, 85602, 100569, 113308, 117827, 220174, 220499, 286439, 295740, 350828]
+  known = [
+    75811, 85602, 100569, 113308, 117827, 206637, 220174, 220499, 280130, 286439, 295740, 350828,
+  ]
   costlier = seeds(50_000, known).filter(seed => {
     var dice = Dice(seed, 1)
     limits = dice.limits()
