@@ -225,6 +225,16 @@ test "a long route that two drivers have made on time isn't late" {
   for seed in seeds(100, [525]) { expect relief_when_punctual(seed, 2) is not none }
 }
 
+test "a late truck couldn't have been on time for a crew that came a minute before it" {
+  set_time_limit(120s)
+  for seed in seeds(20) {
+    var tour = diary.punctual_tour(seed, european, drivers: 2, shows: 2, most_legs: 60)
+    tour.shows[1].crew_arrives = tour.shows[0].load_out
+    tour.shows[1].crew_arrives += verdict_on(tour, european).lateness[1] - 1
+    expect (seed, verdict_on(tour, european).lateness) == (seed, [0, 1])
+  }
+}
+
 // Unlike the tours above, these have any times and limits that the types allow, however absurd.
 test "any valid tour is planned, or refused with reason, without a panic" (
   shows: List<Show>,
