@@ -13,8 +13,9 @@ const usual_width = 32
 const late_width = 96
 const last_width = 256
 
-// A way through the whole run, with a move for each task.
-pub data Way { truck: Truck, moves: List<Move>, stops: Int }
+// A way through the whole run, with a move for each task. `origin` is the index of the truck that
+// it starts from.
+pub data Way { origin: Size, truck: Truck, moves: List<Move>, stops: Int }
 
 fn Way.last_start(self) -> Int { @moves[@moves.size - 1].start }
 
@@ -58,40 +59,72 @@ type Search {
   was_hurried: Bool = false,
 }
 
-// Finds the ways to start a run's last task soonest, from any of several trucks. Returns each with
-// the index of its truck, or fails with the furthest task that any of them got stuck at.
-pub fn soonest(trucks: [Truck], tasks: [Task], limits: Limits) -> List<(Size, Way)> fails Stuck {
-  // Lateness is allowed a little at a time, so that hopeless ways don't crowd the shortlists.
+// Finds the ways to start a run's last task soonest, from any of several trucks. It fails with the
+// furthest task that any of them got stuck at.
+pub fn soonest(trucks: [Truck], tasks: [Task], limits: Limits) -> List<Way> fails Stuck {
+  var found = first_found(trucks, tasks, limits)
+
+  // A loose deadline lets slow ways crowd the shortlists, so it's tightened until none is sooner.
+  while found[0].last_start() > tasks[tasks.size - 1].earliest {
+    deadline = found[0].last_start() - 1
+    :found(sooner) = search_all(trucks, tasks, deadline, late_width, limits) else break
+    found = sooner
+  }
+
+  found
+}
+
+// Lateness is allowed a little at a time, so that hopeless ways don't crowd the shortlists.
+fn first_found(trucks: [Truck], tasks: [Task], limits: Limits) -> List<Way> fails Stuck {
   var allowance = 0, width: Size = usual_width
   loop {
     deadline = tasks[tasks.size - 1].earliest + allowance
-    var found = List<(Size, Way)>(), furthest: Size = 0, is_hopeless = true
-    for index, truck in trucks {
-      match take search(truck, tasks, deadline, width, limits) {
-        :found(ways) => for way in take ways { found.push((index, way)) }
-        :too_late => is_hopeless = false
-        :stuck(task) => furthest = max(furthest, task)
+    match take search_all(trucks, tasks, deadline, width, limits) {
+      :found(ways) => return ways
+      :too_late => {
+        allowance = max(60, allowance * 3)
+        width = max(width, late_width)
       }
-    }
-
-    if found.map(((_, way)) => way.last_start()).min() is some(best) {
-      found.retain(((_, way)) => way.last_start() == best)
-      return found
-    }
-
-    if not is_hopeless {
-      allowance = max(60, allowance * 3)
-      width = max(width, late_width)
-    } else if width < last_width {
-      width = last_width
-    } else {
-      fail Stuck { task: furthest }
+      :stuck(_) if width < last_width => width = last_width
+      :stuck(task) => fail Stuck { task }
     }
   }
 }
 
+// Searches from each truck, and keeps the ways that start the last task soonest.
+fn search_all(
+  trucks: [Truck],
+  tasks: [Task],
+  deadline: Int,
+  width: Size,
+  limits: Limits,
+) -> Outcome {
+  var found = List<Way>(), furthest: Size = 0, is_hopeless = true
+  for origin, truck in trucks {
+    match take search(origin, truck, tasks, deadline, width, limits) {
+      :found(ways) => found.append(ways)
+      :too_late => is_hopeless = false
+      :stuck(task) => furthest = max(furthest, task)
+    }
+  }
+
+  best = found.map(way => way.last_start()).min() else {
+    return if is_hopeless { :stuck(furthest) } else { :too_late }
+  }
+
+  found.retain(way => way.last_start() == best)
+  :found(found)
+}
+
 // Finds ways in which the last task starts by `deadline`.
-fn search(start: Truck, tasks: [Task], deadline: Int, width: Size, limits: Limits) -> Outcome {
+fn search(
+  origin: Size,
+  start: Truck,
+  tasks: [Task],
+  deadline: Int,
+  width: Size,
+  limits: Limits,
+) -> Outcome {
   var state = Search { tasks, limits, nodes: [Node { truck: start }] }
   var frontier: List<Size> = [0]
   var latest_start = deadline - tasks[..tasks.size - 1].sum(task => least_minutes(task))
@@ -111,7 +144,7 @@ fn search(start: Truck, tasks: [Task], deadline: Int, width: Size, limits: Limit
     latest_start += least_minutes(task)
   }
 
-  :found(frontier.map(end => state.way_to(end)))
+  :found(frontier.map(end => state.way_to(origin, end)))
 }
 
 fn least_minutes(task: Task) -> Int {
@@ -305,7 +338,7 @@ fn Search.keep_best(edit self, take reached: List<Node>, width: Size) -> List<Si
   List.filled_by(kept.size, index => Size(first + index))
 }
 
-fn Search.way_to(self, end: Size) -> Way {
+fn Search.way_to(self, origin: Size, end: Size) -> Way {
   (_, moves) = @trace_back(end, @nodes[end].done)
-  Way { truck: @nodes[end].truck, moves, stops: @nodes[end].stops }
+  Way { origin, truck: @nodes[end].truck, moves, stops: @nodes[end].stops }
 }

@@ -11,7 +11,7 @@ fn earliest(route: List<Leg>, day: Int, drivers: Int = 1, limits: Limits = europ
   second = if drivers == 2 { some(Driver { id: 1 }) } else { none }
   start = Truck { free_at: 0, ready_at: 0, lead: Driver { id: 0 }, second }
   ways = soonest([start], tasks, limits) catch _ { return none }
-  ways[0].1
+  ways[0]
 }
 
 // How long after leaving the truck can first unload, for a stage crew that's already waiting.

@@ -58,7 +58,7 @@ fn finish_run(starts: [Start], tasks: [Task], limits: Limits) -> List<Record> fa
     fail Problem { reason, show: task.show, leg: task.leg }
   }
 
-  ways.map(((index, way)) => Record { start: starts[index], way })
+  ways.map(way => Record { start: starts[way.origin], way })
 }
 
 // A way to crew the next run, after the finish at that index. Candidates are compared once they're

@@ -116,7 +116,7 @@ int main(void) {
   plan_tour((Shape){"long hauls", .shows = 30, .most_legs = 80, .most_days_apart = 10},
             (Totals){43593, 7, 18});
   plan_tour((Shape){"hopelessly late", .shows = 3, .most_legs = 1000, .most_days_apart = 1},
-            (Totals){171914, 1, 2});
+            (Totals){171869, 1, 2});
   plan_tour((Shape){"ferries", .shows = 60, .most_legs = 10, .most_days_apart = 5, .sailings = 8760},
             (Totals){392, 2, 0});
 }
