@@ -230,3 +230,28 @@ test "a truck that's very late is still as early as it can be" {
   planned = plan_for([first, Show { ..show_on(6, route), crew_arrives: 7002, unloading: 80 }])
   expect lateness(planned) == [0, 946]
 }
+
+// A ferry that leaves every `gap` minutes for four weeks. A long crossing has a cabin.
+fn service(first: Int, gap: Int, boarding: Int, minutes: Int, landing: Int) -> Leg {
+  sailings =
+    List.filled_by(at(28, 0) / gap, index => sailing(first + index * gap, minutes, minutes > 360))
+  Leg { to: truck_stop, way: :ferry(Ferry { boarding, landing, sailings }) }
+}
+
+test "one driver makes a route of four ferries, with two weeks to spare" {
+  route = [
+    road(64, lay_by),
+    service(16611, 30, 10, 70, 45),
+    service(16735, 240, 9, 507, 26),
+    road(121),
+    road(112, lay_by),
+    road(79),
+    service(18365, at(7, 0), 0, 212, 0),
+    road(137, lay_by),
+    service(19398, 60, 24, 170, 0),
+    road(110),
+  ]
+  first = Show { ..show_on(31), crew_arrives: 45376, unloading: 102, load_out: 46117, loading: 0 }
+  planned = plan_for([first, show_on(48, route)])
+  expect (lateness(planned), roles(planned)) == ([0, 0], [:regular])
+}
