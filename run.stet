@@ -8,7 +8,7 @@ import ./timeline { Limits, minutes_per_week }
 import ./truck { Move, Truck }
 
 // How many trucks are kept after each task. The search looks harder before it settles for being
-// late, and harder still before it gives up.
+// late, and harder still before it gives up on the run, or on the truck with the least relief.
 const usual_width = 32
 const late_width = 96
 const last_width = 256
@@ -59,8 +59,8 @@ type Search {
   was_hurried: Bool = false,
 }
 
-// Finds the ways to start a run's last task soonest, from any of several trucks. It fails with the
-// furthest task that any of them got stuck at.
+// Finds the ways to start a run's last task soonest, from any of several trucks, of which the first
+// has the least relief. It fails with the furthest task that any of them got stuck at.
 pub fn soonest(trucks: [Truck], tasks: [Task], limits: Limits) -> List<Way> fails Stuck {
   var found = first_found(trucks, tasks, limits)
 
@@ -71,7 +71,17 @@ pub fn soonest(trucks: [Truck], tasks: [Task], limits: Limits) -> List<Way> fail
     found = sooner
   }
 
+  if not found.any(way => way.origin == 0)
+      and search(0, trucks[0], tasks, found[0].last_start(), last_width, limits) is :found(ways) {
+    found = soonest_of(ways + found)
+  }
+
   found
+}
+
+fn soonest_of(ways: [Way]) -> List<Way> {
+  best = ways.map(way => way.last_start()).min()
+  ways.filter(way => way.last_start() == best)
 }
 
 // Lateness is allowed a little at a time, so that hopeless ways don't crowd the shortlists.
@@ -108,12 +118,8 @@ fn search_all(
     }
   }
 
-  best = found.map(way => way.last_start()).min() else {
-    return if is_hopeless { :stuck(furthest) } else { :too_late }
-  }
-
-  found.retain(way => way.last_start() == best)
-  :found(found)
+  if not found.is_empty() { return :found(soonest_of(found)) }
+  if is_hopeless { :stuck(furthest) } else { :too_late }
 }
 
 // Finds ways in which the last task starts by `deadline`.
