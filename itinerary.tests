@@ -112,3 +112,13 @@ test "a second driver is reported for the show that the truck is loaded for" {
   steps[each(2, 3, 5, 6, 7, 8)].co_driver = none
   expect read_visits(island_tour(), steps) fails Mismatch { .. }
 }
+
+test "no driver is replaced partway through a run" {
+  var steps = island_steps()
+  if each(false, true) {
+    for edit step in steps[2..] { step.co_driver = 1 }
+  }
+
+  for edit step in steps[each(3..9)..] { step.driver = 2 }
+  expect read_visits(island_tour(), steps) fails Mismatch { .. }
+}
