@@ -158,7 +158,7 @@ fn Reader.has_second_driver(self, steps: [Step], first: Size) -> Bool {
   spec to = work_before(steps, @next)
 
   claim if succeeds {
-    journey.has_co_driver_throughout(journey.work_in(steps), from, to, result)
+    journey.has_one_crew(journey.work_in(steps), from, to, result)
   }
 
   claim if succeeds { from < to or not result }

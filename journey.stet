@@ -75,7 +75,7 @@ pub spec fn reports_shows(shows: [Show], work: [Step], visits: [Visit]) -> Bool 
     }
 
     reports_times(shows[index], work, at, loaded, visit)
-      and reports_second_driver(shows[index], work, at, previous_loading, visit)
+      and reports_crew(shows[index], work, at, previous_loading, visit)
   }
 }
 
@@ -96,9 +96,9 @@ pub spec fn reports_times(show: Show, work: [Step], at: Int, loaded: Int, visit:
     and (show.loading == 0 or starts_at(visit.loading_starts, work, loading))
 }
 
-// A second driver is there for all of the work from the previous show's loading to this one's
-// unloading, or for none of it.
-pub spec fn reports_second_driver(
+// The same one or two drivers do all of the work from the previous show's loading to this one's
+// unloading.
+pub spec fn reports_crew(
   show: Show,
   work: [Step],
   at: Int,
@@ -108,12 +108,19 @@ pub spec fn reports_second_driver(
   first = at - work_size(previous_loading)
   end = at + route_size(show.route) + work_size(show.unloading)
   (first < end or not visit.has_second_driver)
-    and has_co_driver_throughout(work, first, end, visit.has_second_driver)
+    and has_one_crew(work, first, end, visit.has_second_driver)
 }
 
-pub spec fn has_co_driver_throughout(work: [Step], first: Int, end: Int, has_one: Bool) -> Bool {
-  0 <= first <= end <= work.size
-    and every step in work[first..end] { (step.co_driver is not none) == has_one }
+pub spec fn has_one_crew(work: [Step], first: Int, end: Int, is_pair: Bool) -> Bool {
+  0 <= first <= end <= work.size and every step in work[first..end] {
+    (step.co_driver is not none) == is_pair
+      and is_aboard(step.driver, work[first])
+      and is_aboard(step.co_driver, work[first])
+  }
+}
+
+pub spec fn is_aboard(driver: Size?, step: Step) -> Bool {
+  driver is none or driver == step.driver or driver == step.co_driver
 }
 
 pub spec fn starts_at(time: Int, work: [Step], at: Int) -> Bool {
