@@ -152,7 +152,7 @@ spec fn Reader.is_sound(self, tour: Tour, steps: [Step]) -> Bool {
 
 fn Reader.refuse(self) -> never fails Mismatch { fail Mismatch { step: @next } }
 
-// Whether the work since the step at `first` had a second driver, who can't join or leave partway.
+// Whether the work since the step at `first` had a second driver. Nobody can join or leave partway.
 fn Reader.has_second_driver(self, steps: [Step], first: Size) -> Bool {
   spec from = work_before(steps, first)
   spec to = work_before(steps, @next)
@@ -167,7 +167,14 @@ fn Reader.has_second_driver(self, steps: [Step], first: Size) -> Bool {
   proof work_between(steps, first, @next)
   has_two = work.any(step => step.co_driver is not none)
   if has_two and work.any(step => step.co_driver is none) { @refuse() }
+  if not work.all(step => step.has_crew_of(work[0])) { @refuse() }
   has_two
+}
+
+// The drivers may have changed seats.
+fn Step.has_crew_of(self, other: Step) -> Bool {
+  (@driver == other.driver and @co_driver == other.co_driver)
+    or (@driver == other.co_driver and @co_driver == other.driver)
 }
 
 fn Reader.travel(edit self, tour: Tour, steps: [Step], route: [Leg]) {
