@@ -185,6 +185,7 @@ fn Reader.travel(edit self, tour: Tour, steps: [Step], route: [Leg]) {
   claim if succeeds { @now >= old @now + road_minutes(route) }
   claim if succeeds { work_before(steps, @next) == at + journey.route_size(route) }
   claim if succeeds { journey.follows_route(route, work, at) }
+  claim if succeeds { route.is_empty() or journey.starts_from(old @now, work, at) }
   claim if succeeds {
     if route.is_empty() {
       @now == old @now
@@ -196,6 +197,7 @@ fn Reader.travel(edit self, tour: Tour, steps: [Step], route: [Leg]) {
   for index, leg in route {
     invariant work_before(steps, @next) == at + journey.route_size(route[..index])
     invariant journey.follows_route(route[..index], work, at)
+    invariant if index == 0 { @now == old @now } else { journey.starts_from(old @now, work, at) }
 
     match leg.way {
       :road(minutes) => {
@@ -212,6 +214,10 @@ fn Reader.cross(edit self, tour: Tour, steps: [Step], ferry: Ferry, to: Size) {
 
   claim if succeeds and (old self).is_sound(tour, steps) { @is_sound(tour, steps) }
   claim if succeeds { @now >= old @now }
+  claim if succeeds {
+    journey.starts_from(old @now, journey.work_in(steps), work_before(steps, old @next))
+  }
+
   claim if succeeds {
     work_before(steps, @next) == at + 1 + journey.work_size(ferry.landing)
   }

@@ -122,3 +122,14 @@ test "no driver is replaced partway through a run" {
   for edit step in steps[each(3..9)..] { step.driver = 2 }
   expect read_visits(island_tour(), steps) fails Mismatch { .. }
 }
+
+test "the truck can't leave before the load-out, even if its drivers don't load" {
+  var tour = island_tour(), steps = island_steps()
+  steps[1].end = steps[2].end
+  steps.remove(2)
+  (tour.shows[0].load_out, tour.shows[0].loading) = (at(1, 0, 30), 0)
+  expect read_visits(tour, steps) succeeds
+
+  tour.shows[0].load_out += 1
+  expect read_visits(tour, steps) fails Mismatch { step: 2 }
+}

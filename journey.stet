@@ -79,14 +79,15 @@ pub spec fn reports_shows(shows: [Show], work: [Step], visits: [Visit]) -> Bool 
   }
 }
 
-// The truck arrives as its route's last step ends. With no route, it's there once it's `loaded`.
+// The truck doesn't leave until it's `loaded`, and arrives as its route's last step ends. With no
+// route, it's there once it's loaded.
 pub spec fn reports_times(show: Show, work: [Step], at: Int, loaded: Int, visit: Visit) -> Bool {
   unloading = at + route_size(show.route)
   loading = unloading + work_size(show.unloading)
   (if show.route.is_empty() {
     visit.arrives == loaded
   } else {
-    ends_at(visit.arrives, work, unloading - 1)
+    starts_from(loaded, work, at) and ends_at(visit.arrives, work, unloading - 1)
   })
     and (if show.unloading == 0 {
       visit.unloading_starts == max(visit.arrives, show.crew_arrives)
@@ -125,6 +126,10 @@ pub spec fn is_aboard(driver: Size?, step: Step) -> Bool {
 
 pub spec fn starts_at(time: Int, work: [Step], at: Int) -> Bool {
   0 <= at < work.size and work[at].start == time
+}
+
+pub spec fn starts_from(earliest: Int, work: [Step], at: Int) -> Bool {
+  0 <= at < work.size and work[at].start >= earliest
 }
 
 pub spec fn ends_at(time: Int, work: [Step], at: Int) -> Bool {
