@@ -5,9 +5,15 @@ SPEC.md is a brief, so these were decided without the owner.
 
 - **Is a little needless relief worth the speed?** The search isn't exhaustive, so rule 7 below isn't
   always met: 1 to 2% of drawn tours get more relief than the least (README.md has the counts).
-  Carrying twice as many ways between halls about halved that, and doubled the time, so it was left.
+  Carrying twice as many ways between halls about halves that and doubles the time, so it isn't
+  done. A late run with dozens of legs may also be later than it has to be.
+- **Is a short night in a cabin a rest, straight after a rest at the port?** It isn't: two drivers'
+  shorter rest has to follow a shift, so with no time for boarding that crossing is a break. Very
+  rarely the search then misses a way that avoids resting first, and a show is late or refused.
+  Counting the wait and the crossing as one rest would end that, but loosens a limit.
 - **May a show be made late on purpose,** if that's the only legal way, as when two halls in a row
-  allow no rest and are days apart? It never is. Such a tour is refused, at the later show.
+  allow no rest and are days apart? It never is. Such a tour is refused, at the later show. The
+  alternative is a plan that keeps a stage crew waiting for days, so that the drivers can rest.
 - **Which hours limits are there?** The caller gives the numbers, and their shape is that of the
   European rules. Allowances that have to be counted or paid back are never used: longer driving
   days, reduced rests, split breaks and rests, and a rest that boarding a ferry interrupts. So a plan

@@ -62,12 +62,13 @@ rather than return a plan that fails. It's proved that in any plan that's return
   take theirs at the show's hall. Each crossing is a sailing of its own leg, with boarding just
   before it and landing just after. Each step starts when and where the one before it ends.
 - Each of the truck's steps, waits aside, is on its driver's timeline, and a road is driving there.
+- The truck doesn't leave a hall before the load-out, or before its loading has ended.
 - `arrives` is when the route's last step ends. With no route, it's when the previous loading ends,
   and at the first show it's when the crew arrives.
 - `late_by` is exactly how long after the crew's arrival unloading starts, and is never less than the
   truck's arrival is late.
-- If `has_second_driver` is set, two drivers are there for all of the work from the previous show's
-  loading to this show's unloading. If it isn't, none of that work has two.
+- The same drivers are there for all of the work from one show's loading to the next one's
+  unloading. There are two if `has_second_driver` is set, and otherwise one.
 
 The proofs stop there. They say nothing about a refusal, about whether a better plan exists, or about
 the C code that passes a plan to you.
@@ -75,25 +76,28 @@ the C code that passes a plan to you.
 ## What's only tested
 
 It's only tested that a plan is found, that its check passes, and that it has little lateness and
-relief. So are each driver's `role` and where relief joins and leaves, refusing contradictory tours,
-and calling from C.
+relief. So are each driver's `role`, that a timeline begins and ends with work, refusing
+contradictory tours, and calling from C.
 
-Some 2,900 drawn tours are compared with an exhaustive model, for each show's lateness, the amount of
-relief, and where a refused tour gets stuck. They have up to 14 shows, some with no loading or
-unloading, and times in steps of six hours, an hour, 15 minutes or a minute. On tours with any other
-numbers, a refusal is only compared with a coarse search. In 60 seasons of 40 shows, each show is
-compared with what this library's own plan for new drivers would make of it.
+Some 2,900 drawn tours, and 50,000 single runs between two halls, are compared with an exhaustive
+model, for each show's lateness, the amount of relief, and where a refused tour gets stuck. They have
+up to 14 shows, some with no loading or unloading, and times in steps of six hours, an hour, 15
+minutes or a minute. On tours with any other numbers, a refusal is only compared with a coarse
+search. In 60 seasons of 40 shows, each show is compared with what this library's own plan for new
+drivers would make of it. Another 350 tours, with up to 30 legs and weeks of sailings, are made from
+a legal and punctual journey, and have to be planned on time.
 
-**The search isn't exhaustive,** so those comparisons have fixed seeds, and name the 16 tours that
-get more relief than the least. A wider run of the long tours in tests/generated.tests, on seeds 0
-to 39,999, found this:
+**The search isn't exhaustive,** so those comparisons have fixed seeds, and name the 15 tours that
+get more relief than the least. Wider runs of the tours in tests/generated.tests, from seed 0, found
+this:
 
-| Compared with the model | Steps of six hours | Steps of a minute |
-|-|-|-|
-| Refused, though it has a plan | 0 | 0 |
-| A show is later | 1 (seed 38551) | 1 (seed 18050) |
-| Relief, where it has none | 3 (31086, 37881, 38105) | 2 (1357, 37881) |
-| More relief, where it has some | 565 (1.4%) | 823 (2.1%) |
+| Tours | Refused, though it has a plan | A show is later | Relief, where none is needed | More relief than needed |
+|-|-|-|-|-|
+| 40,000 long ones, in steps of six hours | 0 | 0 | 1 (seed 31086) | 573 (1.4%) |
+| 40,000 long ones, in steps of a minute | 0 | 0 | 1 (1357) | 837 (2.1%) |
+| 400,000 runs with many ferries | 1 (119135) | 2 (57008, 293020) | 0 | 0 |
+| 4,000 that one driver has made | 0 | 0 | 6 (such as 969) | - |
+| 4,000 that two drivers have made | 0 | 0 | - | - |
 
 ## The files
 
@@ -105,7 +109,7 @@ to 39,999, found this:
 | journey.stet | What it means to make the tour, and to report each show truly |
 | itinerary.stet, roster.stet | The checks, which read visits and timelines from the truck's steps |
 | course.stet, truck.stet | The tour as tasks, and what one does to the drivers' hours |
-| run.stet, schedule.stet, relief.stet, shortlist.stet | The search, between two halls and across the tour |
+| run.stet, reach.stet, schedule.stet, relief.stet, shortlist.stet | The search, between two halls and across the tour |
 | proofs/ | Lemmas |
 | tests/ | Drawn tours, their judge, the exhaustive model, and the faults that it has found |
 | hosts/c/ | The demo, the C tests and the large tours, which test/hosts.sh runs |
