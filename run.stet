@@ -71,6 +71,7 @@ pub fn soonest(trucks: [Truck], tasks: [Task], limits: Limits) -> List<Way> fail
     found = sooner
   }
 
+  // If the first truck's ways were only crowded out, relief would be added for nothing.
   if not found.any(way => way.origin == 0)
       and search(0, trucks[0], tasks, found[0].last_start(), last_width, limits) is :found(ways) {
     found = soonest_of(ways + found)
