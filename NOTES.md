@@ -1,30 +1,13 @@
 # Notes
 
 ## Open questions
-SPEC.md is a brief, so these were decided without the owner.
+The owner has settled the earlier ones. The ticket on reduced rests left these, which were decided
+without the owner.
 
-- **Is a little needless relief worth the speed?** The search isn't exhaustive, so rule 7 below isn't
-  always met: 1 to 2% of drawn tours get more relief than the least (README.md has the counts).
-  Carrying twice as many ways between halls about halves that and doubles the time, so it isn't
-  done. A late run with dozens of legs may also be later than it has to be.
-- **Is a short night in a cabin a rest, straight after a rest at the port?** It isn't: two drivers'
-  shorter rest has to follow a shift, so with no time for boarding that crossing is a break. Very
-  rarely the search then misses a way that avoids resting first, and a show is late or refused.
-  Counting the wait and the crossing as one rest would end that, but loosens a limit.
-- **May a show be made late on purpose,** if that's the only legal way, as when two halls in a row
-  allow no rest and are days apart? It never is. Such a tour is refused, at the later show. The
-  alternative is a plan that keeps a stage crew waiting for days, so that the drivers can rest.
-- **Which hours limits are there?** The caller gives the numbers, and their shape is that of the
-  European rules. Allowances that have to be counted or paid back are never used: longer driving
-  days, reduced rests, split breaks and rests, and a rest that boarding a ferry interrupts. So a plan
-  may ask for relief where a manager who uses them wouldn't.
-- **What have the drivers done before they join?** Each is taken to come from a weekly rest, with no
-  driving in that week or the one before. Getting to the truck and home again isn't planned.
-- **What if a second driver isn't enough,** as when a weekly rest falls due in a run of nightly
-  shows? A relief driver takes the truck over, and the driver before doesn't come back, since the
-  library doesn't know how long it would take to catch the truck up.
-- **How many trucks?** The brief's inputs have no count, so a plan is for one truck. It holds for
-  each truck of a convoy, and trucks whose times differ get a call each.
+- **Must a rest of full weekly length be marked daily, if it pays more debts that way?** It may be,
+  and needn't. The ticket's case 6 only has one driver if its rest of 3659 minutes can stay weekly.
+- **What if reductions get the truck to a show sooner, and there's then no legal way on?** If the
+  tour has a plan with both groups off, it gets that one, since a refusal would break rule 10.
 
 ## Rules that must always hold
 1. Every minute of a driver's timeline is exactly one of driving, other work, break or rest.
@@ -35,8 +18,45 @@ SPEC.md is a brief, so these were decided without the owner.
 6. The truck really makes the tour: each leg takes its full time, each ferry is one in the
    timetable, and all of the driving is on somebody's timeline.
 7. Relief is only added to keep the truck from running late, or where there's no legal way without.
+   The owner accepts the search's few misses, which README.md counts.
+8. Every minute cut from a weekly rest is paid back in time, or reported as owing while it can still
+   be paid.
+9. No driver gets more reductions or reduced weekly rests than allowed, even to be on time.
+10. With a group of reductions on, a tour never fares worse than with both off, by README.md's order.
+
+## Reduced rests
+- A group that's on is refused, with no show named, unless 1 ≤ reduced daily rest < daily rest and
+  longer shift ≥ shift, or daily rest ≤ least length < weekly rest and weeks ≥ 1. The limits are
+  checked before the tour. A group that's off may have any other numbers.
+- Each rest counts only as it's marked. One of full weekly length is marked weekly, or may be a daily
+  one of either kind if it pays more debts that way.
+- A shift uses one reduction if it's longer than the basic limits allow, if the rest after it is
+  shorter, or both. Two drivers' longer shift and shorter rest are basic limits, and use none.
+- The rest after such a shift is marked reduced daily, unless it's a weekly rest of either kind. The
+  shift counts even then, or if the timeline ends. Either kind of weekly rest restarts the count.
+- A wait that's long enough for a reduced daily rest may be left as a break, which uses none.
+- A reduced weekly rest restarts the time between weekly rests. Only a full one ends a row of them.
+- The minutes cut from it are a debt, which is due as the last of the weeks for payback ends. Those
+  are counted from the end of the calendar week in which the rest starts. A deadline that's too far
+  off for a 64-bit number is given as the largest one.
+- A later rest first takes a full weekly rest if it's marked so, and otherwise a full daily rest.
+  What remains pays debts, oldest first, each whole and finished by its deadline, stopping at the
+  first that doesn't fit. A reduced weekly rest pays nothing.
+- A timeline may end in debt only if a long enough daily rest, starting then, would pay it all in time.
+- Each driver has separate counts and debts, so two drivers may mark the same wait differently. Plans
+  are compared by the totals of all of their drivers.
 
 ## Other rules
+- No other allowance is used: longer driving days, split breaks and rests, or a rest that boarding a
+  ferry interrupts.
+- A rest that's shorter than a full daily one has to follow a shift. So a short night in a cabin,
+  straight after a rest at the port and with no time for boarding, is a break.
+- No show is made late on purpose. A tour with no other legal way is refused, at the later show.
+- Each driver joins from a full weekly rest, with no reductions or debts, and no driving in that week
+  or the one before. Getting to the truck and home again isn't planned.
+- Where a second driver isn't enough, a relief driver takes the truck over, and the driver before
+  doesn't come back.
+- A plan is for one truck. Trucks whose times differ get a call each.
 - Loading starts at the load-out, or as soon as unloading ends if that's later. It's never put off
   for a driver's rest: if the driver can't legally do it, a relief driver takes over.
 - Every driver who is with the truck works through all of its loading, unloading, boarding and
@@ -54,5 +74,5 @@ SPEC.md is a brief, so these were decided without the owner.
   unloading.
 - A second driver may be added to a drive that one could make on time, if that makes room for the
   rest or saves the hours that keep a later show from needing more relief.
-- Times run from 0 to 1,000,000,000 minutes. Each limit is at least a minute, and the driving between
-  breaks is at most a week.
+- Times run from 0 to 1,000,000,000 minutes. Each basic limit is at least a minute, and the driving
+  between breaks is at most a week. A group's first number can't be negative.
