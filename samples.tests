@@ -16,6 +16,17 @@ pub const european = Limits {
   driving_per_two_weeks: 90 * 60,
 }
 
+// The same, with both groups of reductions at their usual values.
+pub const reducing = Limits {
+  ..european,
+  daily_reductions: 3,
+  reduced_daily_rest: 9 * 60,
+  longer_shift: 15 * 60,
+  reduced_weekly_in_row: 1,
+  reduced_weekly_rest: 24 * 60,
+  payback_weeks: 3,
+}
+
 // Two stopping places, which also serve as halls and ports.
 pub const truck_stop = 0
 pub const lay_by = 1

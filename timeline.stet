@@ -1,5 +1,5 @@
 // What a driver does with each minute, and the limits on that.
-import ./tour { PositiveMinutes }
+import ./tour { PositiveMinutes, Problem }
 
 pub const minutes_per_week = 7 * 24 * 60
 
@@ -12,6 +12,8 @@ pub fn Span.minutes(self) -> Int { @end - @start }
 
 // No law comes near this bound. It means that a drive touches at most two calendar weeks.
 pub type Stint = Int where 1 <= it <= minutes_per_week
+
+pub type Count = Int where it >= 0
 
 // The limits on a driver's hours, in minutes. A shift is all of the time from one rest to the next,
 // breaks included.
@@ -37,4 +39,33 @@ pub data Limits {
   driving_per_week: PositiveMinutes,
   // The most driving in two calendar weeks in a row.
   driving_per_two_weeks: PositiveMinutes,
+  // How many shifts between two weekly rests may be longer, or have a shorter rest after them, than
+  // the limits above allow. If it's 0, the next two numbers are ignored.
+  daily_reductions: Count = 0,
+  // The shortest rest after a shift that uses a reduction.
+  reduced_daily_rest: Int = 0,
+  // The longest shift that uses one.
+  longer_shift: Int = 0,
+  // How many weekly rests in a row may be reduced. If it's 0, the next two numbers are ignored.
+  reduced_weekly_in_row: Count = 0,
+  // The shortest reduced weekly rest.
+  reduced_weekly_rest: Int = 0,
+  // The calendar weeks for paying back what was cut from it, after the one in which it starts.
+  payback_weeks: Int = 0,
+}
+
+// Fails if a group of reductions is on, and its numbers contradict the basic limits.
+pub fn Limits.validate(self) fails Problem {
+  if @daily_reductions > 0 {
+    if not 1 <= @reduced_daily_rest < @daily_rest { fail Problem { reason: :bad_reduced_daily } }
+    if @longer_shift < @shift { fail Problem { reason: :bad_longer_shift } }
+  }
+
+  if @reduced_weekly_in_row > 0 {
+    if not @daily_rest <= @reduced_weekly_rest < @weekly_rest {
+      fail Problem { reason: :bad_reduced_weekly }
+    }
+
+    if @payback_weeks < 1 { fail Problem { reason: :bad_payback_weeks } }
+  }
 }

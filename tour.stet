@@ -48,23 +48,29 @@ pub data Show {
 
 pub data Tour { places: List<Place>, shows: List<Show> }
 
-pub table Reason   | message: Str {
-  unknown_place    | "its place isn't in the list of places"
-  broken_route     | "its route doesn't lead from the previous hall to its own"
-  out_of_order     | "its crew arrives before the previous show's"
-  early_load_out   | "its load-out starts before unloading can end"
-  backward_sailing | "a sailing doesn't arrive after it departs"
-  no_sailing       | "no sailing can be caught within the limits"
-  beyond_limits    | "no way was found to do it within the limits"
+pub table Reason     | message: Str {
+  unknown_place      | "its place isn't in the list of places"
+  broken_route       | "its route doesn't lead from the previous hall to its own"
+  out_of_order       | "its crew arrives before the previous show's"
+  early_load_out     | "its load-out starts before unloading can end"
+  backward_sailing   | "a sailing doesn't arrive after it departs"
+  no_sailing         | "no sailing can be caught within the limits"
+  beyond_limits      | "no way was found to do it within the limits"
+  bad_reduced_daily  | "a reduced daily rest must be at least a minute, and less than a full one"
+  bad_longer_shift   | "the longer shift must be at least as long as the shift"
+  bad_reduced_weekly | "a reduced weekly rest must be at least a daily rest, and less than a full one"
+  bad_payback_weeks  | "there must be at least one week for payback"
 }
 
 // Why there's no plan. `show` is an index in the shows, and `leg` is one in that show's route.
-pub data Problem { reason: Reason, show: Size, leg: Size? = none }
+// There's no show if the limits are at fault.
+pub data Problem { reason: Reason, show: Size? = none, leg: Size? = none }
 
 Problem is Shown {
   fn text(self) -> Text {
+    show = @show else return "the limits: {@reason.message}"
     leg = if @leg is some(index) { ", leg {index}" } else { "" }
-    "show {@show}{leg}: {@reason.message}"
+    "show {show}{leg}: {@reason.message}"
   }
 }
 

@@ -19,7 +19,8 @@ pub data Plan {
 }
 
 // Plans one truck's tour. A truck that can't be on time still gets a plan, whose visits say how
-// late it is. This fails if the tour contradicts itself, or if no legal way is found at all.
+// late it is. This fails if the limits or the tour contradict themselves, or if no legal way is
+// found at all.
 export fn plan(tour: Tour, limits: Limits) -> Plan fails Problem {
   // The steps follow the route leg by leg, and each crossing is in its leg's timetable.
   claim if succeeds { journey.makes_tour(tour, result.steps) }
@@ -51,6 +52,7 @@ export fn plan(tour: Tour, limits: Limits) -> Plan fails Problem {
     }
   }
 
+  limits.validate()
   tour.validate()
   proposal = schedule.propose(tour, limits)
 

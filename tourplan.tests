@@ -67,17 +67,17 @@ test "a timeline begins with the first work" {
 test "a tour with no legal way says where it's stuck" {
   expect plan_for([show_on(0), show_on(1, [road(60), road(271)])]) fails Problem {
     reason: :beyond_limits,
-    show: 1,
+    show: some(1),
     leg: some(1),
   }
 
   expect plan_for([
     show_on(0),
     show_on(1, [road(60), ferry([sailing(at(1, 1), 60)])]),
-  ]) fails Problem { reason: :no_sailing, show: 1, leg: some(1) }
+  ]) fails Problem { reason: :no_sailing, show: some(1), leg: some(1) }
   expect plan_for([Show { ..show_on(0), loading: 2000 }]) fails Problem {
     reason: :beyond_limits,
-    show: 0,
+    show: some(0),
     leg: none,
   }
 

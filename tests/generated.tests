@@ -29,15 +29,13 @@ fn verdict_on(tour: Tour, limits: Limits) -> Verdict {
 
 // Returns the lateness at the shows that can be unloaded, which include all before the problem's.
 fn lateness_until(problem: Problem, tour: Tour, limits: Limits) -> List<Int> {
-  is_ferry = problem.leg is some(leg) and tour.shows[problem.show].route[leg].way is :ferry(_)
+  show = problem.show else panic("the limits are valid")
+  is_ferry = problem.leg is some(leg) and tour.shows[show].route[leg].way is :ferry(_)
   expect problem.reason == if is_ferry { :no_sailing } else { :beyond_limits }
 
-  expect tourplan.plan(
-    Tour { ..tour, shows: tour.shows[..problem.show + 1] },
-    limits,
-  ) fails Problem { .. }
-  plan = tourplan.plan(until_unloading(tour, problem.show + 1), limits) catch _ {
-    tourplan.plan(until_unloading(tour, problem.show), limits) catch _ {
+  expect tourplan.plan(Tour { ..tour, shows: tour.shows[..show + 1] }, limits) fails Problem { .. }
+  plan = tourplan.plan(until_unloading(tour, show + 1), limits) catch _ {
+    tourplan.plan(until_unloading(tour, show), limits) catch _ {
       panic("the problem names too late a show")
     }
   }
@@ -235,6 +233,26 @@ test "a late truck couldn't have been on time for a crew that came a minute befo
   }
 }
 
+// Moves each number that would be refused to the nearest that isn't, or turns its group off if
+// there's none.
+fn made_valid(given: Limits) -> Limits {
+  var limits = given
+  if given.daily_rest == 1 { limits.daily_reductions = 0 }
+  if limits.daily_reductions > 0 {
+    limits.reduced_daily_rest = given.reduced_daily_rest.clamp(1, given.daily_rest - 1)
+    limits.longer_shift = max(given.longer_shift, given.shift)
+  }
+
+  if given.weekly_rest <= given.daily_rest { limits.reduced_weekly_in_row = 0 }
+  if limits.reduced_weekly_in_row > 0 {
+    limits.reduced_weekly_rest =
+      given.reduced_weekly_rest.clamp(given.daily_rest, given.weekly_rest - 1)
+    limits.payback_weeks = max(given.payback_weeks, 1)
+  }
+
+  limits
+}
+
 // Unlike the tours above, these have any times and limits that the types allow, however absurd.
 test "any valid tour is planned, or refused with reason, without a panic" (
   shows: List<Show>,
@@ -259,6 +277,6 @@ test "any valid tour is planned, or refused with reason, without a panic" (
   }
 
   // The model can't try every minute of these, but any plan that it finds is a legal one.
-  applied = if is_european { european } else { limits }
+  applied = if is_european { european } else { made_valid(limits) }
   expect_no_needless_refusal(tour, applied, model.coarse_tick(tour, applied))
 }

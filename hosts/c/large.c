@@ -66,7 +66,7 @@ static void plan_tour(Shape shape, Totals expected) {
   tourplan_PlanOrProblem result = tourplan_plan(&tour, &european);
   double seconds = (double)(clock() - began) / CLOCKS_PER_SEC;
   if (result.kind != tourplan_PlanOrProblem_ok) {
-    fprintf(stderr, "%s: no plan, at show %" PRId64 "\n", shape.name, result.failed.show);
+    fprintf(stderr, "%s: no plan, at show %" PRId64 "\n", shape.name, result.failed.show.value);
     exit(1);
   }
 

@@ -68,7 +68,8 @@ static void a_problem_says_where_it_is(void) {
   tourplan_PlanOrProblem result;
   EXPECT(plan_night(NULL, 60, 271, &european, &result) == tourplan_RETURNED);
   EXPECT(result.kind == tourplan_PlanOrProblem_failed);
-  EXPECT(result.failed.reason == tourplan_Reason_beyond_limits && result.failed.show == 1);
+  EXPECT(result.failed.reason == tourplan_Reason_beyond_limits);
+  EXPECT(result.failed.show.is_some && result.failed.show.value == 1);
   EXPECT(result.failed.leg.is_some && result.failed.leg.value == 1);
 
   const char *expected = "show 1, leg 1: no way was found to do it within the limits";
