@@ -2,7 +2,7 @@
 part proofs/hours
 
 import ./law
-import ./timeline { Limits, Span, minutes_per_week }
+import ./timeline { Limits, Mark, Span, minutes_per_week }
 
 // The defaults are those of a driver who has just joined the tour.
 pub data Hours {
@@ -23,14 +23,16 @@ pub data Weeks { latest: Int = 0, in_latest: Int = 0, in_previous: Int = 0 }
 // Returns the hours at the end of the driver's next span, or none if that span breaks a limit.
 pub fn Hours.after(self, span: Span, limits: Limits) -> Hours? {
   minutes = span.minutes()
+  if (span.activity is :rest) != (span.mark is not none) { return none }
+
   var next = self
   next.since_weekly_rest += minutes
   next.pause = if span.activity is :on_break | :rest { @pause + minutes } else { 0 }
   if next.pause >= limits.full_break { next.driven_since_break = 0 }
 
-  if span.activity is :rest {
-    if minutes < @shortest_rest(limits) { return none }
-    if minutes >= limits.weekly_rest { next.since_weekly_rest = 0 }
+  if span.mark is some(mark) {
+    if mark != @usual_mark(minutes, limits) { return none }
+    if mark is :weekly { next.since_weekly_rest = 0 }
     (next.shift, next.driven_in_shift, next.was_alone) = (0, 0, false)
   } else {
     next.shift += minutes
@@ -48,6 +50,12 @@ pub fn Hours.after(self, span: Span, limits: Limits) -> Hours? {
     and next.shift <= next.longest_shift(limits)
     and next.since_weekly_rest <= limits.between_weekly_rests
   if is_within { next } else { none }
+}
+
+// The mark for a rest that starts now, or none if it's too short to be one.
+pub fn Hours.usual_mark(self, minutes: Int, limits: Limits) -> Mark? {
+  if minutes < @shortest_rest(limits) { return none }
+  if minutes >= limits.weekly_rest { :weekly } else { :daily }
 }
 
 // How long a rest has to be if it starts now.

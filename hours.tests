@@ -1,5 +1,14 @@
 import ./samples { at, european }
-import ./timeline { Activity }
+import ./timeline { Activity, Mark }
+
+// A daily rest is r, a reduced one s, a weekly rest x, and a reduced one y.
+table mark_of(letter: u8) -> Mark? {
+  'r'  => :daily
+  's'  => :reduced_daily
+  'x'  => :weekly
+  'y'  => :reduced_weekly
+  else => none
+}
 
 // Reads minutes of driving, work, break and rest, as in "d270 b45 w60 r660". A capital letter means
 // that there's a second driver.
@@ -15,7 +24,8 @@ fn spans_of(text: Str, start: Int = 0) -> List<Span> {
 
     from = spans.last()?.end else start
     end = from + (word[1..].to_int() else panic("a span needs its minutes"))
-    spans.push(Span { start: from, end, activity, has_co_driver: word[0] is 'A'..='Z' })
+    mark = mark_of(word[0].lower_ascii())
+    spans.push(Span { start: from, end, activity, has_co_driver: word[0] is 'A'..='Z', mark })
   }
 
   spans
@@ -48,7 +58,7 @@ test "only a shift with two drivers throughout may be longer, or have a shorter 
 
 test "a weekly rest starts within six days" {
   six_days = "w720 r720 ".repeat(5) + "w720 r660 w60 "
-  expect allows(six_days + "r2700 w720")
+  expect allows(six_days + "x2700 w720")
   expect not allows(six_days + "w1") and not allows(six_days + "r2699")
 }
 
@@ -61,12 +71,22 @@ test "driving is counted by the calendar week" {
   expect not is_legal(spans_of("d151", at(6, 23)), limits)
   expect not is_legal(spans_of("d102", at(6, 23, 59)), limits)
 
-  expect is_legal(spans_of("d100 r10080 d50 r10080 d100"), limits)
-  expect not is_legal(spans_of("d100 r10080 d51"), limits)
+  expect is_legal(spans_of("d100 x10080 d50 x10080 d100"), limits)
+  expect not is_legal(spans_of("d100 x10080 d51"), limits)
 }
 
 test "a timeline has no gaps, overlaps or empty spans" {
   expect is_legal(spans_of("w60") + spans_of("w60", 60), european)
   expect not is_legal(spans_of("w60") + spans_of("w60", each(59, 61)), european)
   expect not allows("w60 b0")
+}
+
+test "a rest's mark has to fit its length" {
+  expect allows("w1 r2699") and not allows("w1 x2699")
+  expect allows("w1 x2700") and not allows("w1 r2700")
+}
+
+test "each rest has a mark, and nothing else does" {
+  expect not is_legal([Span { ..spans_of("r660")[0], mark: none }], european)
+  expect not is_legal([Span { ..spans_of("w660")[0], mark: :daily }], european)
 }

@@ -23,6 +23,8 @@ pub data Step {
   co_driver: Size?,
 }
 
+pub fn Step.offers_rest(self) -> Bool { @allows_rest and @job is :waiting | :crossing }
+
 // How the truck meets one show.
 pub data Visit {
   arrives: Int,

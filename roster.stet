@@ -79,16 +79,20 @@ pub spec fn records(timelines: [Timeline], aboard: Size?, step: Int) -> Bool {
 
 // The span that a step is for a driver who is with the truck, and has `hours` as it starts.
 pub fn span_of(step: Step, driver: Size, hours: Hours, limits: Limits) -> Span {
+  mark = if step.offers_rest() { hours.usual_mark(step.end - step.start, limits) } else { none }
   activity: Activity = match step.job {
     :unloading | :loading | :boarding | :landing => :other_work
     :road => if step.driver == driver { :driving } else { :on_break }
-    :waiting | :crossing => {
-      is_long_enough = step.end - step.start >= hours.shortest_rest(limits)
-      if step.allows_rest and is_long_enough { :rest } else { :on_break }
-    }
+    :waiting | :crossing => if mark is none { :on_break } else { :rest }
   }
 
-  Span { start: step.start, end: step.end, activity, has_co_driver: step.co_driver is not none }
+  Span {
+    start: step.start,
+    end: step.end,
+    activity,
+    has_co_driver: step.co_driver is not none,
+    mark,
+  }
 }
 
 fn spans_during(steps: [Step], driver: Size, limits: Limits) -> List<Span> fails UnfitDriver {

@@ -5,8 +5,12 @@ pub const minutes_per_week = 7 * 24 * 60
 
 pub type Activity = driving | other_work | on_break | rest
 
-// The minutes from `start` up to, but not including, `end`.
-pub data Span { start: Int, end: Int, activity: Activity, has_co_driver: Bool }
+// What a rest counts as. `reduced_daily` also marks a full daily rest after a longer shift.
+pub type Mark = daily | reduced_daily | weekly | reduced_weekly
+
+// The minutes from `start` up to, but not including, `end`. Each rest has a mark, and nothing else
+// does.
+pub data Span { start: Int, end: Int, activity: Activity, has_co_driver: Bool, mark: Mark? = none }
 
 pub fn Span.minutes(self) -> Int { @end - @start }
 
@@ -25,13 +29,13 @@ pub data Limits {
   driving_per_shift: PositiveMinutes,
   // The longest shift.
   shift: PositiveMinutes,
-  // The shortest rest.
+  // The shortest full daily rest.
   daily_rest: PositiveMinutes,
   // A shift may be this long instead, if there are two drivers throughout.
   crew_shift: PositiveMinutes,
   // The rest after such a shift may be this short instead.
   crew_daily_rest: PositiveMinutes,
-  // A rest of at least this long is a weekly rest.
+  // The shortest full weekly rest.
   weekly_rest: PositiveMinutes,
   // The most time from the end of one weekly rest to the start of the next.
   between_weekly_rests: PositiveMinutes,

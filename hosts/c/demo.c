@@ -59,11 +59,17 @@ static void print_visit(const tourplan_Show *show, const tourplan_Visit *visit) 
 }
 
 static const char *activity_of(const tourplan_Span *span) {
+  static const char *const marks[] = {
+    [tourplan_Mark_daily] = "daily rest",
+    [tourplan_Mark_reduced_daily] = "reduced daily rest",
+    [tourplan_Mark_weekly] = "weekly rest",
+    [tourplan_Mark_reduced_weekly] = "reduced weekly rest",
+  };
   switch (span->activity) {
     case tourplan_Activity_driving: return "driving";
     case tourplan_Activity_other_work: return "other work";
     case tourplan_Activity_on_break: return "break";
-    default: return span->end - span->start >= european.weekly_rest ? "weekly rest" : "daily rest";
+    default: return marks[span->mark.value];
   }
 }
 
