@@ -15,6 +15,8 @@ pub data Hours {
   was_alone: Bool = false,
   since_weekly_rest: Int = 0,
   weeks: Weeks = Weeks {},
+  // The shifts since the last weekly rest that used a reduction, apart from the present one.
+  reductions: Int = 0,
 }
 
 // The driving in the latest calendar week that had any, and in the week before it.
@@ -31,8 +33,9 @@ pub fn Hours.after(self, span: Span, limits: Limits) -> Hours? {
   if next.pause >= limits.full_break { next.driven_since_break = 0 }
 
   if span.mark is some(mark) {
-    if mark != @usual_mark(minutes, limits) { return none }
-    if mark is :weekly { next.since_weekly_rest = 0 }
+    if mark != @usual_mark(minutes, limits) and mark != @other_mark(minutes, limits) { return none }
+    if mark is :reduced_daily { next.reductions += 1 }
+    if mark is :weekly { (next.since_weekly_rest, next.reductions) = (0, 0) }
     (next.shift, next.driven_in_shift, next.was_alone) = (0, 0, false)
   } else {
     next.shift += minutes
@@ -47,24 +50,43 @@ pub fn Hours.after(self, span: Span, limits: Limits) -> Hours? {
   }
 
   is_within = next.driven_in_shift <= limits.driving_per_shift
-    and next.shift <= next.longest_shift(limits)
+    and (not next.is_long_shift(limits)
+      or (next.can_reduce(limits) and next.shift <= limits.longer_shift))
     and next.since_weekly_rest <= limits.between_weekly_rests
   if is_within { next } else { none }
 }
 
-// The mark for a rest that starts now, or none if it's too short to be one.
+// The mark for a rest that starts now, or none if the basic limits make it too short to be one.
 pub fn Hours.usual_mark(self, minutes: Int, limits: Limits) -> Mark? {
   if minutes < @shortest_rest(limits) { return none }
-  if minutes >= limits.weekly_rest { :weekly } else { :daily }
+  if minutes >= limits.weekly_rest { :weekly } else { @daily_mark(limits) }
 }
 
-// How long a rest has to be if it starts now.
+// The mark that a plan may choose instead of the usual one. There's never more than one.
+pub fn Hours.other_mark(self, minutes: Int, limits: Limits) -> Mark? {
+  if minutes < @shortest_rest(limits) {
+    if not @can_reduce(limits) or @shift == 0 or minutes < limits.reduced_daily_rest { return none }
+    return if minutes >= limits.weekly_rest { :weekly } else { :reduced_daily }
+  }
+
+  none
+}
+
+fn Hours.daily_mark(self, limits: Limits) -> Mark {
+  if @is_long_shift(limits) { :reduced_daily } else { :daily }
+}
+
+// Whether there's a reduction left for the present shift.
+pub fn Hours.can_reduce(self, limits: Limits) -> Bool { @reductions < limits.daily_reductions }
+
+// How long a rest has to be if it starts now, unless it uses a reduction.
 pub fn Hours.shortest_rest(self, limits: Limits) -> Int {
   if @is_crew_shift() { min(limits.daily_rest, limits.crew_daily_rest) } else { limits.daily_rest }
 }
 
-fn Hours.longest_shift(self, limits: Limits) -> Int {
-  if @is_crew_shift() { max(limits.shift, limits.crew_shift) } else { limits.shift }
+// Whether the present shift uses a reduction, whatever follows it.
+pub fn Hours.is_long_shift(self, limits: Limits) -> Bool {
+  @shift > limits.shift and (@was_alone or @shift > limits.crew_shift)
 }
 
 pub fn Hours.is_crew_shift(self) -> Bool { @shift > 0 and not @was_alone }

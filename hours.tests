@@ -1,4 +1,4 @@
-import ./samples { at, european }
+import ./samples { at, european, reducing }
 import ./timeline { Activity, Mark }
 
 // A daily rest is r, a reduced one s, a weekly rest x, and a reduced one y.
@@ -89,4 +89,41 @@ test "a rest's mark has to fit its length" {
 test "each rest has a mark, and nothing else does" {
   expect not is_legal([Span { ..spans_of("r660")[0], mark: none }], european)
   expect not is_legal([Span { ..spans_of("w660")[0], mark: :daily }], european)
+}
+
+fn allows_reduced(text: Text, limits: Limits = reducing) -> Bool {
+  is_legal(spans_of(text), limits)
+}
+
+test "a reduction lengthens a shift, shortens the rest after it, or both" {
+  expect allows_reduced(each("w900", "w900 s660", "w1 s540", "w1 s659", "w900 s540"))
+  expect not allows_reduced("w901") and not allows_reduced("w1 s539")
+  expect not allows("w781 s660") and not allows("w1 s659")
+}
+
+test "a rest is marked reduced daily just if its shift uses a reduction" {
+  expect not allows_reduced(each("w781 r660", "w1 r659", "w780 s660", "w781 s2700"))
+  expect allows_reduced("w780 r660") and allows_reduced("w781 x2700")
+}
+
+test "a short rest has to follow a shift" {
+  expect not allows_reduced(each("s540", "w1 r660 s540", "w1 s540 s540"))
+}
+
+test "only a weekly rest brings back the reductions" {
+  three = "w900 s540 w781 s660 w1 s659 "
+  expect allows_reduced(three + "w780 r660") and allows_reduced(three + "w1 x2700 " + three)
+  expect not allows_reduced(
+    three + each("w1 s659", "w781 s660", "w781", "w781 x2700", "w1 r2699 w781")
+  )
+}
+
+test "two drivers only use a reduction beyond their own shift and rest" {
+  expect allows_reduced("w1 s540 ".repeat(3) + "W1260 R540")
+  expect not allows_reduced("W1260 S540") and not allows_reduced("W1261")
+  expect allows_reduced("W899 w1 s660") and not allows_reduced("W900 w1")
+
+  generous = Limits { ..reducing, longer_shift: 1300, reduced_daily_rest: 500 }
+  expect allows_reduced("W1300 S540 W1 S500", generous)
+  expect not allows_reduced(each("W1261 R660", "W1 R539"), generous)
 }

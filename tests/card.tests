@@ -1,6 +1,6 @@
 // A plain count of a driver's hours, for the model and the judge. It calls none of the library's
 // code.
-import ../timeline { Activity, Limits }
+import ../timeline { Activity, Limits, Mark }
 
 pub const week = 7 * 24 * 60
 
@@ -13,21 +13,23 @@ pub data Card {
   since_weekly: Int = 0,
   this_week: Int = 0,
   last_week: Int = 0,
+  reductions: Int = 0,
 }
 
 // Returns none if the activity breaks a limit.
 pub fn Card.after(
   self,
   activity: Activity,
+  mark: Mark?,
   start: Int,
   end: Int,
   is_alone: Bool,
   limits: Limits,
 ) -> Card? {
   var card = self
-  if activity is :rest and not @can_rest(end - start, limits) { return none }
-
   card.since_weekly += end - start
+  if activity is :rest and not card.rest(try mark, start, end, limits) { return none }
+
   card.on_duty += end - start
   card.was_alone = @was_alone or is_alone
   card.paused = if activity is :driving | :other_work { 0 } else { @paused + end - start }
@@ -48,23 +50,53 @@ pub fn Card.after(
     now = until
   }
 
-  if activity is :rest {
-    (card.driven, card.on_duty, card.was_alone) = (0, 0, false)
-    if end - start >= limits.weekly_rest { card.since_weekly = 0 }
-  }
+  if activity is :rest { (card.driven, card.on_duty, card.was_alone) = (0, 0, false) }
 
   card.paused = min(card.paused, limits.full_break)
   if card.stint > limits.driving_between_breaks or card.driven > limits.driving_per_shift {
     return none
   }
 
-  if card.on_duty > limits.shift and (card.was_alone or card.on_duty > limits.crew_shift) {
-    return none
+  if card.is_overlong(limits) {
+    if card.reductions == limits.daily_reductions or card.on_duty > limits.longer_shift {
+      return none
+    }
   }
 
   if card.since_weekly > limits.between_weekly_rests { none } else { card }
 }
 
+// Counts a rest as it's marked, and returns false if it can't have that mark.
+fn Card.rest(edit self, mark: Mark, start: Int, end: Int, limits: Limits) -> Bool {
+  minutes = end - start
+  is_short = not @can_rest(minutes, limits)
+  is_reduction = is_short or @is_overlong(limits)
+  if is_reduction { @reductions += 1 }
+  if @reductions > limits.daily_reductions { return false }
+  if is_short and (@on_duty == 0 or minutes < limits.reduced_daily_rest) { return false }
+
+  match mark {
+    :daily | :reduced_daily =>
+      is_reduction == (mark is :reduced_daily) and minutes < limits.weekly_rest
+    :weekly => {
+      (@since_weekly, @reductions) = (0, 0)
+      minutes >= limits.weekly_rest
+    }
+    :reduced_weekly => false
+  }
+}
+
+fn Card.is_overlong(self, limits: Limits) -> Bool {
+  @on_duty > if @was_alone { limits.shift } else { max(limits.shift, limits.crew_shift) }
+}
+
+// The mark of a wait that allows rest, for a driver who uses no reductions.
+pub fn Card.plain_mark(self, minutes: Int, limits: Limits) -> Mark? {
+  if not @can_rest(minutes, limits) { return none }
+  if minutes < limits.weekly_rest { :daily } else { :weekly }
+}
+
+// Whether the basic limits allow a rest this short.
 pub fn Card.can_rest(self, minutes: Int, limits: Limits) -> Bool {
   minutes >= limits.daily_rest or (@is_crewed() and minutes >= limits.crew_daily_rest)
 }
@@ -80,6 +112,7 @@ pub fn Card.is_as_fresh_as(self, other: Card) -> Bool {
     and (other.was_alone or not @was_alone)
     and (@is_crewed() or not other.is_crewed())
     and @since_weekly <= other.since_weekly
+    and @reductions <= other.reductions
     and @this_week <= other.this_week
     and @this_week + @last_week <= other.this_week + other.last_week
 }

@@ -121,7 +121,9 @@ fn Diary.record(edit self, jobs: [(Doing, Int)]) -> Bool {
         else => :on_break
       }
 
-      card = card.after(activity, now, now + minutes, @cards.size == 1, @limits) else return false
+      mark = card.plain_mark(minutes, @limits)
+      card =
+        card.after(activity, mark, now, now + minutes, @cards.size == 1, @limits) else return false
     }
 
     now += minutes

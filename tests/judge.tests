@@ -27,8 +27,15 @@ fn judge_timelines(tour: Tour, limits: Limits, plan: Plan) {
     for index, span in timeline.spans {
       step = plan.steps[timeline.first_step + index]
       expect (span.start, span.end) == (step.start, step.end)
-      card = card.after(span.activity, span.start, span.end, step.co_driver is none, limits)
-        else panic("a limit is broken")
+      expect (span.activity is :rest) == (span.mark is not none)
+      card = card.after(
+        span.activity,
+        span.mark,
+        span.start,
+        span.end,
+        step.co_driver is none,
+        limits,
+      ) else panic("a limit is broken")
       if span.activity is :driving { driven += span.end - span.start }
       if span.activity is :rest { expect permits_rest(tour, step) }
 

@@ -195,12 +195,26 @@ fn Model.spend(self, state: State, doing: Doing, minutes: Int) -> State? {
   var next = State { ..state, now: state.now + minutes }
   if state.lead is some(card) {
     activity = @activity(card, doing, doing is :lead_drives, minutes)
-    next.lead = try card.after(activity, state.now, next.now, state.second is none, @limits)
+    next.lead = try card.after(
+      activity,
+      card.plain_mark(minutes, @limits),
+      state.now,
+      next.now,
+      state.second is none,
+      @limits,
+    )
   }
 
   if state.second is some(card) {
     activity = @activity(card, doing, doing is :second_drives, minutes)
-    next.second = try card.after(activity, state.now, next.now, false, @limits)
+    next.second = try card.after(
+      activity,
+      card.plain_mark(minutes, @limits),
+      state.now,
+      next.now,
+      false,
+      @limits,
+    )
   }
 
   next
