@@ -2,6 +2,7 @@
 part proofs/hours
 
 import ./law
+import ./payback { Owed }
 import ./timeline { Limits, Mark, Span, minutes_per_week }
 
 // The defaults are those of a driver who has just joined the tour.
@@ -17,6 +18,10 @@ pub data Hours {
   weeks: Weeks = Weeks {},
   // The shifts since the last weekly rest that used a reduction, apart from the present one.
   reductions: Int = 0,
+  // The reduced weekly rests since the last full one.
+  reduced_in_row: Int = 0,
+  // The oldest is first.
+  owed: List<Owed> = [],
 }
 
 // The driving in the latest calendar week that had any, and in the week before it.
@@ -33,10 +38,11 @@ pub fn Hours.after(self, span: Span, limits: Limits) -> Hours? {
   if next.pause >= limits.full_break { next.driven_since_break = 0 }
 
   if span.mark is some(mark) {
-    if mark != @usual_mark(minutes, limits) and mark != @other_mark(minutes, limits) { return none }
-    if mark is :reduced_daily { next.reductions += 1 }
-    if mark is :weekly { (next.since_weekly_rest, next.reductions) = (0, 0) }
-    (next.shift, next.driven_in_shift, next.was_alone) = (0, 0, false)
+    if mark != @usual_mark(minutes, limits) and mark != @other_mark(span.start, span.end, limits) {
+      return none
+    }
+
+    next.count_rest(span, mark, limits)
   } else {
     next.shift += minutes
     next.was_alone = @was_alone or not span.has_co_driver
@@ -53,7 +59,23 @@ pub fn Hours.after(self, span: Span, limits: Limits) -> Hours? {
     and (not next.is_long_shift(limits)
       or (next.can_reduce(limits) and next.shift <= limits.longer_shift))
     and next.since_weekly_rest <= limits.between_weekly_rests
+    and payback.can_pay(next.owed, span.end, limits)
   if is_within { next } else { none }
+}
+
+fn Hours.count_rest(edit self, rest: Span, mark: Mark, limits: Limits) {
+  (@shift, @driven_in_shift, @was_alone) = (0, 0, false)
+  @owed.remove_range(0, payback.count_paid(@owed, mark, rest.start, rest.end, limits))
+  match mark {
+    :daily => {}
+    :reduced_daily => @reductions += 1
+    :weekly => (@since_weekly_rest, @reductions, @reduced_in_row) = (0, 0, 0)
+    :reduced_weekly => {
+      (@since_weekly_rest, @reductions) = (0, 0)
+      @reduced_in_row += 1
+      @owed.push(payback.owed_for(rest, limits))
+    }
+  }
 }
 
 // The mark for a rest that starts now, or none if the basic limits make it too short to be one.
@@ -63,13 +85,21 @@ pub fn Hours.usual_mark(self, minutes: Int, limits: Limits) -> Mark? {
 }
 
 // The mark that a plan may choose instead of the usual one. There's never more than one.
-pub fn Hours.other_mark(self, minutes: Int, limits: Limits) -> Mark? {
+pub fn Hours.other_mark(self, start: Int, end: Int, limits: Limits) -> Mark? {
+  minutes = end - start
   if minutes < @shortest_rest(limits) {
     if not @can_reduce(limits) or @shift == 0 or minutes < limits.reduced_daily_rest { return none }
     return if minutes >= limits.weekly_rest { :weekly } else { :reduced_daily }
   }
 
-  none
+  if minutes < limits.weekly_rest {
+    is_allowed = @can_reduce_weekly(limits) and minutes >= limits.reduced_weekly_rest
+    return if is_allowed { :reduced_weekly } else { none }
+  }
+
+  pays_more = payback.count_paid(@owed, :daily, start, end, limits)
+    > payback.count_paid(@owed, :weekly, start, end, limits)
+  if pays_more { @daily_mark(limits) } else { none }
 }
 
 fn Hours.daily_mark(self, limits: Limits) -> Mark {
@@ -78,6 +108,10 @@ fn Hours.daily_mark(self, limits: Limits) -> Mark {
 
 // Whether there's a reduction left for the present shift.
 pub fn Hours.can_reduce(self, limits: Limits) -> Bool { @reductions < limits.daily_reductions }
+
+pub fn Hours.can_reduce_weekly(self, limits: Limits) -> Bool {
+  @reduced_in_row < limits.reduced_weekly_in_row
+}
 
 // How long a rest has to be if it starts now, unless it uses a reduction.
 pub fn Hours.shortest_rest(self, limits: Limits) -> Int {

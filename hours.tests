@@ -127,3 +127,41 @@ test "two drivers only use a reduction beyond their own shift and rest" {
   expect allows_reduced("W1300 S540 W1 S500", generous)
   expect not allows_reduced(each("W1261 R660", "W1 R539"), generous)
 }
+
+test "a reduced weekly rest restarts the six days and the daily reductions" {
+  six_days = "w900 s540 ".repeat(3) + "w720 r720 ".repeat(2) + "w720 r660 w60 "
+  expect allows_reduced(six_days + each("y1440 ", "y2699 ") + six_days)
+  expect not allows_reduced(six_days + each("y1439", "y2700", "r1440"))
+  expect not allows("w1 y2699")
+}
+
+test "only a full weekly rest ends a row of reduced ones" {
+  expect allows_reduced("w1 y2699 w1 x2700 w1 y2699")
+  expect not allows_reduced("w1 y2699 w1 " + each("", "r2699 w1 ", "r2700 w1 ") + "y2699")
+
+  two = Limits { ..reducing, reduced_weekly_in_row: 2 }
+  expect allows_reduced("w1 y2699 ".repeat(2), two)
+    and not allows_reduced("w1 y2699 ".repeat(3), two)
+}
+
+test "a rest of full weekly length is only daily if it pays more that way" {
+  expect allows_reduced("w1 y1740 " + each("w1 r3659", "w781 s3659", "w1 x3659", "w1 x3660"))
+  expect not allows_reduced("w1 y1740 w1 r3660")
+}
+
+// Whether a driver who owes 960 minutes by minute 20160 may go on like this from `start`.
+fn allows_in_debt(start: Int, text: Str) -> Bool {
+  spans = spans_of("y1740 w1 x2700 w1 x2700 w1 x2700 w157 " + text, start - 10_000)
+  is_legal(spans, Limits { ..reducing, payback_weeks: 1 })
+}
+
+test allows_in_debt {
+  18540, ""           => true
+  18541, ""           => false
+  18540, "r1620 w780" => true
+  18540, "r1619"      => false
+  16500, "x3660 w780" => true
+  16501, "x3660"      => false
+  16501, "r3660 w780" => true
+  16500, "y2699"      => false
+}

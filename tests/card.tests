@@ -14,6 +14,9 @@ pub data Card {
   this_week: Int = 0,
   last_week: Int = 0,
   reductions: Int = 0,
+  in_row: Int = 0,
+  // Each has its minutes and its deadline.
+  debts: List<(Int, i128)> = [],
 }
 
 // Returns none if the activity breaks a limit.
@@ -63,6 +66,7 @@ pub fn Card.after(
     }
   }
 
+  if card.pays(end + limits.daily_rest, Int.max_value()) < card.debts.size { return none }
   if card.since_weekly > limits.between_weekly_rests { none } else { card }
 }
 
@@ -75,15 +79,38 @@ fn Card.rest(edit self, mark: Mark, start: Int, end: Int, limits: Limits) -> Boo
   if @reductions > limits.daily_reductions { return false }
   if is_short and (@on_duty == 0 or minutes < limits.reduced_daily_rest) { return false }
 
+  as_daily = @pays(start + limits.daily_rest, end)
+  as_weekly = @pays(start + limits.weekly_rest, end)
   match mark {
-    :daily | :reduced_daily =>
-      is_reduction == (mark is :reduced_daily) and minutes < limits.weekly_rest
+    :daily | :reduced_daily => {
+      @debts = @debts[as_daily..]
+      is_reduction == (mark is :reduced_daily)
+        and (minutes < limits.weekly_rest or as_daily > as_weekly)
+    }
     :weekly => {
-      (@since_weekly, @reductions) = (0, 0)
+      @debts = @debts[as_weekly..]
+      (@since_weekly, @reductions, @in_row) = (0, 0, 0)
       minutes >= limits.weekly_rest
     }
-    :reduced_weekly => false
+    :reduced_weekly => {
+      @debts.push(
+        (limits.weekly_rest - minutes, (i128(start / week) + 1 + limits.payback_weeks) * week)
+      )
+      (@since_weekly, @reductions, @in_row) = (0, 0, @in_row + 1)
+      @in_row <= limits.reduced_weekly_in_row
+        and limits.reduced_weekly_rest <= minutes < limits.weekly_rest
+    }
   }
+}
+
+// How many debts can be paid between two times.
+fn Card.pays(self, from: Int, to: Int) -> Int {
+  var paid = 0, now = from
+  while @debts.get(paid) is some((minutes, due)) and now + minutes <= to and now + minutes <= due {
+    (paid, now) = (paid + 1, now + minutes)
+  }
+
+  paid
 }
 
 fn Card.is_overlong(self, limits: Limits) -> Bool {
