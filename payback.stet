@@ -1,6 +1,17 @@
 // The debts that reduced weekly rests leave, and how later rests pay them.
 import ./timeline { Limits, Mark, Span, minutes_per_week }
 
+// The minutes that were cut from a weekly rest.
+pub data Debt {
+  // The reduced weekly rest, as an index in its timeline's spans.
+  rest: Size,
+  minutes: Int,
+  // The time by which all of them have to be paid back.
+  due: Int,
+  // The rest that paid them, as an index in the same spans. Without one, they're still owed.
+  paid_by: Size?,
+}
+
 // A debt that hasn't been paid yet.
 pub data Owed { minutes: Int, due: Int }
 
@@ -34,4 +45,37 @@ pub fn count_paid(owed: [Owed], mark: Mark, start: Int, end: Int, limits: Limits
 // could either.
 pub fn can_pay(owed: [Owed], now: Int, limits: Limits) -> Bool {
   count_paid(owed, :daily, now, Int.max_value(), limits) == owed.size
+}
+
+// Returns a timeline's debts, oldest first, or none if one of them can't be paid in time.
+pub fn debts_in(spans: [Span], limits: Limits) -> List<Debt>? {
+  var debts = List<Debt>()
+
+  // The span that paid the last debt, and all of the minutes that it has paid. Past the last span
+  // is the daily rest that could follow the timeline.
+  var payer: Size = 0, paid = 0
+  for rest, span in spans {
+    if span.mark != :reduced_weekly { continue }
+
+    Owed { minutes, due } = owed_for(span, limits)
+    if payer <= rest { (payer, paid) = (rest + 1, 0) }
+    while payer < spans.size and not has_room(spans[payer], paid + minutes, limits) {
+      (payer, paid) = (payer + 1, 0)
+    }
+
+    paid += minutes
+    if starts_paying(spans, payer, limits) + paid > due { return none }
+    debts.push(Debt { rest, minutes, due, paid_by: if payer < spans.size { payer } else { none } })
+  }
+
+  debts
+}
+
+fn has_room(span: Span, minutes: Int, limits: Limits) -> Bool {
+  span.mark is some(mark) and own_minutes(mark, limits) + minutes <= span.minutes()
+}
+
+fn starts_paying(spans: [Span], payer: Size, limits: Limits) -> Int {
+  rest = spans.get(payer) else return spans[spans.size - 1].end + limits.daily_rest
+  rest.start + own_minutes(rest.mark else panic("only a rest has room"), limits)
 }

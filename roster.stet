@@ -2,20 +2,30 @@
 import ./hours { Hours }
 import ./itinerary { Step }
 import ./law
-import ./timeline { Activity, Limits, Span }
+import ./payback { Debt }
+import ./timeline { Activity, Limits, Mark, Span }
 
 // The regular driver starts the tour. The others are relief, who join at a load-out.
 pub type Role = regular | second_driver | takes_over
 
 // One driver's time with the truck. `spans[i]` is during the plan's `steps[first_step + i]`, which
-// says where the truck is and what it's doing.
-pub data Timeline { role: Role, first_step: Size, spans: List<Span> }
+// says where the truck is and what it's doing. There's a debt for each reduced weekly rest, in
+// order.
+pub data Timeline { role: Role, first_step: Size, spans: List<Span>, debts: List<Debt> }
+
+// The marks that were chosen instead of the usual ones, by the driver and the start of the rest.
+pub type ChosenMarks = Map<(Size, Int), Mark>
 
 // This driver has no role, leaves and comes back, or breaks a limit.
 pub data UnfitDriver { driver: Size }
 
 // Returns a timeline for each of `roles`, which the steps' drivers are indexes in.
-pub fn draw_up(steps: [Step], roles: [Role], limits: Limits) -> List<Timeline> fails UnfitDriver {
+pub fn draw_up(
+  steps: [Step],
+  roles: [Role],
+  limits: Limits,
+  marks: ChosenMarks = Map(),
+) -> List<Timeline> fails UnfitDriver {
   claim if succeeds { result.size == roles.size and records_all(steps, result) }
   claim if succeeds {
     every driver, timeline in result { follows(steps, driver, timeline) }
@@ -38,9 +48,10 @@ pub fn draw_up(steps: [Step], roles: [Role], limits: Limits) -> List<Timeline> f
 
     invariant every done, timeline in timelines { follows(steps, done, timeline) }
 
-    spans = spans_during(steps[stay.first..stay.end], driver, limits)
+    spans = spans_during(steps[stay.first..stay.end], driver, marks, limits)
     if not hours.is_legal(spans, limits) { fail UnfitDriver { driver } }
-    timelines.push(Timeline { role: roles[driver], first_step: stay.first, spans })
+    debts = payback.debts_in(spans, limits) else fail UnfitDriver { driver }
+    timelines.push(Timeline { role: roles[driver], first_step: stay.first, spans, debts })
   }
 
   timelines
@@ -78,8 +89,13 @@ pub spec fn records(timelines: [Timeline], aboard: Size?, step: Int) -> Bool {
 }
 
 // The span that a step is for a driver who is with the truck, and has `hours` as it starts.
-pub fn span_of(step: Step, driver: Size, hours: Hours, limits: Limits) -> Span {
-  mark = if step.offers_rest() { hours.usual_mark(step.end - step.start, limits) } else { none }
+pub fn span_of(step: Step, driver: Size, hours: Hours, chosen: Mark?, limits: Limits) -> Span {
+  mark = if step.offers_rest() {
+    chosen else hours.usual_mark(step.end - step.start, limits)
+  } else {
+    none
+  }
+
   activity: Activity = match step.job {
     :unloading | :loading | :boarding | :landing => :other_work
     :road => if step.driver == driver { :driving } else { :on_break }
@@ -95,7 +111,8 @@ pub fn span_of(step: Step, driver: Size, hours: Hours, limits: Limits) -> Span {
   }
 }
 
-fn spans_during(steps: [Step], driver: Size, limits: Limits) -> List<Span> fails UnfitDriver {
+fn spans_during(steps: [Step], driver: Size, marks: ChosenMarks, limits: Limits) -> List<Span>
+    fails UnfitDriver {
   claim if succeeds {
     result.size == steps.size
       and every index, span in result { is_part_in(steps[index], driver, span) }
@@ -104,7 +121,7 @@ fn spans_during(steps: [Step], driver: Size, limits: Limits) -> List<Span> fails
   var spans = List<Span>(), worked = Hours {}
   for step in steps {
     if step.driver != driver and step.co_driver != driver { fail UnfitDriver { driver } }
-    span = span_of(step, driver, worked, limits)
+    span = span_of(step, driver, worked, marks.get((driver, step.start)), limits)
     worked = worked.after(span, limits) else fail UnfitDriver { driver }
     spans.push(span)
   }

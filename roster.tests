@@ -1,5 +1,5 @@
 import ./itinerary { Job }
-import ./samples { european }
+import ./samples { european, reducing }
 
 // Each job has its minutes, a driver and a co-driver.
 fn steps_of(jobs: List<(Job, Int, Size?, Size?)>, allows_rest: Bool = true) -> List<Step> {
@@ -59,4 +59,41 @@ test "a driver can't break a limit, be unknown, or vanish for a while" {
 
   steps = steps_of([(:road, 1, 0, none), (:road, 1, 1, none), (:road, 1, 0, none)])
   expect draw_up(steps, roles, european) fails UnfitDriver { driver: 0 }
+}
+
+test "each driver has their own mark for a wait, which has to be legal" {
+  steps = steps_of([(:loading, 60, 0, 1), (:waiting, 1440, 0, 1)])
+  roles = [Role.regular, :second_driver]
+  timelines = draw_up(steps, roles, reducing, Map.of_pairs([((0, 60), :reduced_weekly)]))
+  expect timelines.map(timeline => timeline.spans[1].mark) == [:reduced_weekly, :daily]
+  expect timelines.map(timeline => timeline.debts.size) == [1, 0]
+  expect draw_up(steps, roles, reducing, Map.of_pairs([((1, 60), :weekly)])) fails UnfitDriver {
+    driver: 1,
+  }
+}
+
+// A driver cuts 500 minutes from one weekly rest and 100 from the next, and then has these rests,
+// which are spans 2 and on. Returns the spans that pay.
+fn payers(rests: List<(Int, Mark)>) -> List<Size?> {
+  all = [(2200, Mark.reduced_weekly), (2600, :reduced_weekly)] + rests
+  steps = steps_of(all.map(((minutes, _)) => (:waiting, minutes, 0, none)))
+  var marks: ChosenMarks = Map()
+  for index, step in steps { marks[(0, step.start)] = all[index].1 }
+
+  debts =
+    draw_up(steps, [:regular], Limits { ..reducing, reduced_weekly_in_row: 3 }, marks)[0].debts
+  expect debts[..2].map(debt => (debt.rest, debt.minutes, debt.due))
+    == [(0, 500, 40320), (1, 100, 40320)]
+  debts.map(debt => debt.paid_by)
+}
+
+test payers {
+  [(1159, :daily)]                               => [none, none]
+  [(1160, :daily)]                               => [2, none]
+  [(1259, :daily), (759, :daily), (760, :daily)] => [2, 4]
+  [(1260, :daily)]                               => [2, 2]
+  [(1000, :daily), (1000, :daily)]               => [none, none]
+  [(3199, :weekly), (3200, :weekly)]             => [3, none]
+  [(3199, :daily)]                               => [2, 2]
+  [(2699, :reduced_weekly)]                      => [none, none, none]
 }

@@ -91,7 +91,7 @@ fn Truck.take_step(edit self, step: Step, limits: Limits) -> Bool {
 fn Driver.take_step(edit self, step: Step, limits: Limits) -> Bool {
   if step.driver != @id and step.co_driver != @id { return true }
   @has_started = true
-  @hours = @hours.after(roster.span_of(step, @id, @hours, limits), limits) else return false
+  @hours = @hours.after(roster.span_of(step, @id, @hours, none, limits), limits) else return false
   true
 }
 

@@ -2,7 +2,8 @@
 // code.
 import ./card { Card }
 import ../itinerary { Job, Step }
-import ../timeline { Limits }
+import ../payback { Debt }
+import ../timeline { Limits, Span }
 import ../tour { Leg, Tour }
 import ../tourplan { Plan }
 
@@ -23,7 +24,7 @@ fn judge_timelines(tour: Tour, limits: Limits, plan: Plan) {
   for timeline in plan.drivers {
     expect timeline.role is :regular or not timeline.spans.is_empty()
 
-    var card = Card {}
+    var card = Card {}, debts = List<Debt>()
     for index, span in timeline.spans {
       step = plan.steps[timeline.first_step + index]
       expect (span.start, span.end) == (step.start, step.end)
@@ -36,6 +37,7 @@ fn judge_timelines(tour: Tour, limits: Limits, plan: Plan) {
         step.co_driver is none,
         limits,
       ) else panic("a limit is broken")
+      note_debts(edit debts, card, span, index)
       if span.activity is :driving { driven += span.end - span.start }
       if span.activity is :rest { expect permits_rest(tour, step) }
 
@@ -51,6 +53,8 @@ fn judge_timelines(tour: Tour, limits: Limits, plan: Plan) {
       }
     }
 
+    expect timeline.debts == debts
+
     // Drivers only come and go at halls.
     if not timeline.spans.is_empty() {
       joins = plan.steps[timeline.first_step]
@@ -63,6 +67,16 @@ fn judge_timelines(tour: Tour, limits: Limits, plan: Plan) {
 
   legs = tour.shows.flat_map(show => show.route)
   expect driven == legs.sum(leg => if leg.way is :road(minutes) { minutes } else { 0 })
+}
+
+// The card is from the end of the span, and has only the debts that are still owed.
+fn note_debts(edit debts: List<Debt>, card: Card, span: Span, index: Size) {
+  if span.mark == :reduced_weekly {
+    (minutes, due) = card.debts[card.debts.size - 1]
+    debts.push(Debt { rest: index, minutes, due: Int.of(due) else Int.max_value(), paid_by: none })
+  }
+
+  for edit debt in debts[..debts.size - card.debts.size] { debt.paid_by = debt.paid_by else index }
 }
 
 fn permits_rest(tour: Tour, step: Step) -> Bool {
