@@ -27,40 +27,38 @@ pub data Hours {
 // The driving in the latest calendar week that had any, and in the week before it.
 pub data Weeks { latest: Int = 0, in_latest: Int = 0, in_previous: Int = 0 }
 
-// Returns the hours at the end of the driver's next span, or none if that span breaks a limit.
-pub fn Hours.after(self, span: Span, limits: Limits) -> Hours? {
+// Counts the driver's next span. If it breaks a limit, this returns false, and the counts are
+// spoiled.
+pub fn Hours.count(edit self, span: Span, limits: Limits) -> Bool {
   minutes = span.minutes()
-  if (span.activity is :rest) != (span.mark is not none) { return none }
+  if (span.activity is :rest) != (span.mark is not none) { return false }
 
-  var next = self
-  next.since_weekly_rest += minutes
-  next.pause = if span.activity is :on_break | :rest { @pause + minutes } else { 0 }
-  if next.pause >= limits.full_break { next.driven_since_break = 0 }
+  @since_weekly_rest += minutes
+  @pause = if span.activity is :on_break | :rest { @pause + minutes } else { 0 }
+  if @pause >= limits.full_break { @driven_since_break = 0 }
 
   if span.mark is some(mark) {
     if mark != @usual_mark(minutes, limits) and mark != @other_mark(span.start, span.end, limits) {
-      return none
+      return false
     }
 
-    next.count_rest(span, mark, limits)
+    @count_rest(span, mark, limits)
   } else {
-    next.shift += minutes
-    next.was_alone = @was_alone or not span.has_co_driver
+    @shift += minutes
+    @was_alone = @was_alone or not span.has_co_driver
   }
 
   if span.activity is :driving {
-    if minutes > limits.driving_between_breaks - @driven_since_break { return none }
-    next.driven_since_break += minutes
-    next.driven_in_shift += minutes
-    next.weeks = try @weeks.after_driving(span, limits)
+    if minutes > limits.driving_between_breaks - @driven_since_break { return false }
+    @driven_since_break += minutes
+    @driven_in_shift += minutes
+    @weeks = @weeks.after_driving(span, limits) else return false
   }
 
-  is_within = next.driven_in_shift <= limits.driving_per_shift
-    and (not next.is_long_shift(limits)
-      or (next.can_reduce(limits) and next.shift <= limits.longer_shift))
-    and next.since_weekly_rest <= limits.between_weekly_rests
-    and payback.can_pay(next.owed, span.end, limits)
-  if is_within { next } else { none }
+  @driven_in_shift <= limits.driving_per_shift
+    and (not @is_long_shift(limits) or (@can_reduce(limits) and @shift <= limits.longer_shift))
+    and @since_weekly_rest <= limits.between_weekly_rests
+    and payback.can_pay(@owed, span.end, limits)
 }
 
 fn Hours.count_rest(edit self, rest: Span, mark: Mark, limits: Limits) {
@@ -125,6 +123,8 @@ pub fn Hours.is_long_shift(self, limits: Limits) -> Bool {
 
 pub fn Hours.is_crew_shift(self) -> Bool { @shift > 0 and not @was_alone }
 
+pub fn Hours.minutes_owed(self) -> Int { @owed.sum(debt => debt.minutes) }
+
 // The driving in a week, which can't be earlier than the one before the latest.
 pub fn Weeks.driven_in(self, week: Int) -> Int {
   if week == @latest { @in_latest } else if week == @latest - 1 { @in_previous } else { 0 }
@@ -164,11 +164,11 @@ pub fn is_legal(spans: [Span], limits: Limits) -> Bool {
 
     if not 0 <= span.start < span.end { return false }
     if index > 0 and span.start != spans[index - 1].end { return false }
-    next = hours.after(span, limits) else return false
-    proof stretches_step(hours, spans[..index + 1], next, limits)
-    proof rests_step(hours, spans[..index + 1], limits)
-    proof weeks_step(hours.weeks, spans[..index + 1], next.weeks, limits)
-    hours = next
+    spec before = hours
+    if not hours.count(span, limits) { return false }
+    proof stretches_step(before, spans[..index + 1], hours, limits)
+    proof rests_step(before, spans[..index + 1], limits)
+    proof weeks_step(before.weeks, spans[..index + 1], hours.weeks, limits)
   }
 
   true

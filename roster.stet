@@ -122,7 +122,7 @@ fn spans_during(steps: [Step], driver: Size, marks: ChosenMarks, limits: Limits)
   for step in steps {
     if step.driver != driver and step.co_driver != driver { fail UnfitDriver { driver } }
     span = span_of(step, driver, worked, marks.get((driver, step.start)), limits)
-    worked = worked.after(span, limits) else fail UnfitDriver { driver }
+    if not worked.count(span, limits) { fail UnfitDriver { driver } }
     spans.push(span)
   }
 

@@ -3,11 +3,17 @@ import ./course { Task }
 import ./hours { Hours }
 import ./itinerary { Job, Step }
 import ./roster
-import ./timeline { Limits, minutes_per_week }
+import ./timeline { Limits, Mark, minutes_per_week }
 import ./tour { Sailing }
 
 // A driver's timeline begins with their first work, so a wait before that isn't theirs.
 pub data Driver { id: Size, hours: Hours = Hours {}, has_started: Bool = false }
+
+// What reductions have cost the drivers so far. Tolls are compared by their first field, then the
+// next. A debt only counts as left owing once its driver has gone.
+pub data Toll { minutes_cut: Int = 0, left_owing: Int = 0, reductions: Int = 0 }
+
+Toll is Ordered
 
 pub data Truck {
   // When its last step ended.
@@ -17,18 +23,80 @@ pub data Truck {
   ready_at: Int,
   lead: Driver,
   second: Driver? = none,
+  toll: Toll = Toll {},
 }
 
+// The marks that the drivers choose for a rest, instead of the usual ones.
+pub data Marks { lead: Mark? = none, second: Mark? = none }
+
 // One way to do a task. `second_drives` is only for a road, and `sailing` is only for a ferry.
-pub data Move { start: Int, second_drives: Bool = false, sailing: Sailing? = none }
+pub data Move {
+  start: Int,
+  second_drives: Bool = false,
+  sailing: Sailing? = none,
+  wait_marks: Marks = Marks {},
+  cabin_marks: Marks = Marks {},
+}
+
+pub fn Move.marks_for(self, step: Step) -> Marks {
+  match step.job {
+    :waiting => @wait_marks
+    :crossing => @cabin_marks
+    else => Marks {}
+  }
+}
 
 // Returns the truck after the task, or none if doing it that way breaks a driver's limits.
 pub fn Truck.after(self, task: Task, move: Move, limits: Limits) -> Truck? {
-  var next = self
+  var next = copy self
   var is_legal = true
-  @each_step(task, move, step => { is_legal = is_legal and next.take_step(step, limits) })
+  @each_step(task, move, step => {
+    is_legal = is_legal and next.take_step(step, move.marks_for(step), limits)
+  })
+
   next.ready_at = max(next.free_at, move.start)
   if is_legal { next } else { none }
+}
+
+// Returns the move with each choice of marks for its rests, apart from the usual one.
+pub fn Truck.other_markings(self, task: Task, move: Move, limits: Limits) -> List<Move> {
+  if not limits.allows_reductions() or task.work is :loading(0) | :unloading(0) { return [] }
+
+  var moves =
+    @other_marks(@wait_for(task, move.start), limits).map(wait_marks => Move { ..move, wait_marks })
+  if move.sailing?.has_cabin != true { return moves }
+
+  // The choices in the cabin depend on the one at the port.
+  for marked in moves + [move] {
+    var truck = copy self, is_legal = true
+    @each_step(task, marked, step => {
+      if is_legal and step.job is :crossing {
+        for cabin_marks in truck.other_marks(step, limits) {
+          moves.push(Move { ..marked, cabin_marks })
+        }
+      }
+
+      is_legal = is_legal and truck.take_step(step, marked.marks_for(step), limits)
+    })
+  }
+
+  moves
+}
+
+fn Truck.other_marks(self, step: Step, limits: Limits) -> List<Marks> {
+  if not step.offers_rest() { return [] }
+
+  lead = @lead.other_mark(step, limits)
+  second = if @second is some(driver) { driver.other_mark(step, limits) } else { none }
+  match (lead, second) {
+    (none, none) => []
+    (some(_), some(_)) => [Marks { lead }, Marks { second }, Marks { lead, second }]
+    else => [Marks { lead, second }]
+  }
+}
+
+fn Driver.other_mark(self, step: Step, limits: Limits) -> Mark? {
+  if @has_started { @hours.other_mark(step.start, step.end, limits) } else { none }
 }
 
 // Visits the steps that a move is made of, starting with any wait before it.
@@ -82,17 +150,34 @@ fn Truck.wait_for(self, task: Task, end: Int) -> Step {
 }
 
 // Returns false if the step breaks a limit.
-fn Truck.take_step(edit self, step: Step, limits: Limits) -> Bool {
+fn Truck.take_step(edit self, step: Step, marks: Marks, limits: Limits) -> Bool {
   @free_at = step.end
-  if edit @second is some(second) and not second.take_step(step, limits) { return false }
-  @lead.take_step(step, limits)
+  if edit @second is some(second) and not second.take_step(step, marks.second, edit @toll, limits) {
+    return false
+  }
+
+  @lead.take_step(step, marks.lead, edit @toll, limits)
 }
 
-fn Driver.take_step(edit self, step: Step, limits: Limits) -> Bool {
+fn Driver.take_step(edit self, step: Step, chosen: Mark?, edit toll: Toll, limits: Limits) -> Bool {
   if step.driver != @id and step.co_driver != @id { return true }
   @has_started = true
-  @hours = @hours.after(roster.span_of(step, @id, @hours, none, limits), limits) else return false
-  true
+
+  span = roster.span_of(step, @id, @hours, chosen, limits)
+  if span.mark is some(mark) {
+    if mark is :reduced_weekly { toll.minutes_cut += limits.weekly_rest - span.minutes() }
+    if @hours.is_long_shift(limits) or span.minutes() < @hours.shortest_rest(limits) {
+      toll.reductions += 1
+    }
+  }
+
+  @hours.count(span, limits)
+}
+
+// Counts what a driver leaves the truck with.
+pub fn Toll.count_leaving(edit self, driver: Driver, limits: Limits) {
+  @left_owing += driver.hours.minutes_owed()
+  if driver.hours.is_long_shift(limits) { @reductions += 1 }
 }
 
 // Whether this truck is as well placed as another at the same point of the tour, give or take

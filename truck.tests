@@ -1,5 +1,5 @@
 import ./course
-import ./samples { at, european, ferry, lay_by, road, sailing, show_on, tour_of }
+import ./samples { at, european, ferry, lay_by, reducing, road, sailing, show_on, tour_of }
 import ./tour { Show }
 
 const rested = Truck { free_at: 0, ready_at: 0, lead: Driver { id: 0, has_started: true } }
@@ -49,4 +49,52 @@ test "a show with no work for the drivers doesn't interrupt their rest" {
   task = course.runs_of(tour_of([Show { ..show_on(1), unloading: 0 }]))[0][0]
   expect rested.after(task, Move { start: at(1, 9) }, european)
     == Truck { ..rested, ready_at: at(1, 9) }
+}
+
+const unloading = Task { work: :unloading(60), from: 0, to: 0, allows_rest: true, show: 0 }
+
+fn having_worked(truck: Truck, minutes: Int) -> Truck {
+  truck.after(Task { ..unloading, work: :loading(minutes) }, Move { start: 0 }, reducing)
+    else panic("it's legal")
+}
+
+test "each driver has a choice of marks for a wait that could be reduced" {
+  pair = having_worked(Truck { ..rested, second: Driver { id: 1 } }, 60)
+  expect pair.other_markings(unloading, Move { start: 1500 }, reducing).map(move => move.wait_marks)
+    == [
+      Marks { lead: :reduced_weekly },
+      Marks { second: :reduced_weekly },
+      Marks { lead: :reduced_weekly, second: :reduced_weekly },
+    ]
+  expect pair.other_markings(unloading, Move { start: each(600, 1499, 2760) }, reducing) == []
+  expect pair.other_markings(
+    Task { ..unloading, allows_rest: false },
+    Move { start: 1500 },
+    reducing,
+  ) == []
+}
+
+test "the wait at the port and the night in the cabin are marked separately" {
+  night_boat = sailing(630, 540, true)
+  task = course.runs_of(tour_of([show_on(0), show_on(1, [ferry([night_boat])])]))[1][1]
+  moves = having_worked(rested, 60)
+    .other_markings(task, Move { start: 600, sailing: night_boat }, reducing)
+  expect moves.map(move => (move.wait_marks.lead, move.cabin_marks.lead))
+    == [(:reduced_daily, none), (:reduced_daily, :reduced_daily), (none, :reduced_daily)]
+}
+
+// The minutes cut and the reductions used by a shift and the rest after it.
+fn toll_of(shift: Int, rest: Int, lead: Mark?) -> (Int, Int)? {
+  move = Move { start: shift + rest, wait_marks: Marks { lead } }
+  truck = try having_worked(rested, shift).after(unloading, move, reducing)
+  (truck.toll.minutes_cut, truck.toll.reductions)
+}
+
+test toll_of {
+  60, 600, none              => (0, 0)
+  60, 600, :reduced_daily    => (0, 1)
+  900, 540, :reduced_daily   => (0, 1)
+  781, 2700, none            => (0, 1)
+  780, 1740, :reduced_weekly => (960, 0)
+  781, 1740, :reduced_weekly => (960, 1)
 }
