@@ -47,6 +47,15 @@ pub fn can_pay(owed: [Owed], now: Int, limits: Limits) -> Bool {
   count_paid(owed, :daily, now, Int.max_value(), limits) == owed.size
 }
 
+// Whether no more is owed by any deadline than in `other`, give or take `slack` minutes.
+pub fn is_as_light(owed: [Owed], other: [Owed], slack: Int) -> Bool {
+  owed.all(debt => due_by(owed, debt.due) <= due_by(other, debt.due) + slack)
+}
+
+fn due_by(owed: [Owed], deadline: Int) -> Int {
+  owed.sum(debt => if debt.due <= deadline { debt.minutes } else { 0 })
+}
+
 // Returns a timeline's debts, oldest first, or none if one of them can't be paid in time.
 pub fn debts_in(spans: [Span], limits: Limits) -> List<Debt>? {
   var debts = List<Debt>()

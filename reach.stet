@@ -22,6 +22,11 @@ pub fn is_stranded(truck: Truck, tasks: [Task], is_movable: Bool, limits: Limits
     shortest_rest = min(shortest_rest, limits.crew_daily_rest)
   }
 
+  if hours.can_reduce(limits) {
+    longest_shift = max(longest_shift, limits.longer_shift)
+    shortest_rest = min(shortest_rest, limits.reduced_daily_rest)
+  }
+
   var now = truck.free_at
   rest_is_due =
     now + min(longest_shift - hours.shift, limits.between_weekly_rests - hours.since_weekly_rest)

@@ -1,5 +1,6 @@
 // The relief that can be added at a load-out, and what it costs.
-import ./truck { Driver, Truck }
+import ./timeline { Limits }
+import ./truck { Driver, Toll, Truck }
 
 // The relief that's been added so far. Costs are compared by their first field, then the next.
 pub data Cost { takeovers: Int = 0, runs_with_two: Int = 0, hired: Size = 0 }
@@ -11,8 +12,8 @@ pub data Crewing { truck: Truck, cost: Cost = Cost {} }
 
 // The choices that keep the lead driver: alone, with the same second driver, or with a new one. A
 // second driver is only for a run in which the truck `travels`.
-pub fn Crewing.keeping_lead(self, travels: Bool) -> List<Crewing> {
-  alone = Crewing { ..self, truck: Truck { ..@truck, second: none } }
+pub fn Crewing.keeping_lead(self, travels: Bool, limits: Limits) -> List<Crewing> {
+  alone = @without_second(limits)
   var choices: List<Crewing> = [alone]
   if not travels { return choices }
 
@@ -22,12 +23,26 @@ pub fn Crewing.keeping_lead(self, travels: Bool) -> List<Crewing> {
 }
 
 // The choices in which a new driver takes the truck over, alone or with a new second driver.
-pub fn Crewing.taken_over(self, travels: Bool) -> List<Crewing> {
+pub fn Crewing.taken_over(self, travels: Bool, limits: Limits) -> List<Crewing> {
   var alone = self
   alone.cost.takeovers += 1
+  alone.truck.toll = @final_toll(limits)
   alone.truck.lead = alone.hire()
   alone.truck.second = none
-  alone.keeping_lead(travels)
+  alone.keeping_lead(travels, limits)
+}
+
+// The toll if all of the drivers leave now.
+pub fn Crewing.final_toll(self, limits: Limits) -> Toll {
+  var toll = @without_second(limits).truck.toll
+  toll.count_leaving(@truck.lead, limits)
+  toll
+}
+
+fn Crewing.without_second(self, limits: Limits) -> Crewing {
+  var alone = self
+  if alone.truck.second.take() is some(second) { alone.truck.toll.count_leaving(second, limits) }
+  alone
 }
 
 fn Crewing.with_new_second(self) -> Crewing {

@@ -5,7 +5,7 @@ import ./hours { Hours }
 import ./reach
 import ./shortlist
 import ./timeline { Limits, minutes_per_week }
-import ./truck { Move, Truck }
+import ./truck { Marks, Move, Truck }
 
 // How many trucks are kept after each task. The search looks harder before it settles for being
 // late, and harder still before it gives up on the run, or on the truck with the least relief.
@@ -43,11 +43,15 @@ data Node {
 }
 
 // With no slack, a shift that's fixed is no match for one that can still be made later.
-fn Node.covers(self, other: Node, slack: Int) -> Bool {
+fn Node.covers(self, other: Node, slack: Int, limits: Limits) -> Bool {
   (is_movable, is_week_movable) = (@movable > 0, @movable_in_week > 0)
   is_as_movable =
     (is_movable or other.movable == 0) and (is_week_movable or other.movable_in_week == 0)
-  (is_as_movable or slack > 0) and @truck.covers(other.truck, slack, is_movable, is_week_movable)
+  (toll, other_toll) = (@truck.toll, other.truck.toll)
+  (is_as_movable or slack > 0)
+    and @truck.covers(other.truck, slack, limits, is_movable, is_week_movable)
+    and toll.minutes_cut <= other_toll.minutes_cut + slack
+    and (toll.reductions - other_toll.reductions) * limits.full_break <= slack
 }
 
 type Search {
@@ -174,7 +178,7 @@ fn Search.expand(edit self, parent: Size, latest_start: Int, edit reached: List<
       continue
     }
 
-    if @child(parent, move) is some(node) { reached.push(node) }
+    @add_children(parent, move, edit reached)
 
     // Time that would be spent waiting for a set time can lengthen the last rest instead, or the
     // last weekly rest if there's been a daily one since.
@@ -182,10 +186,9 @@ fn Search.expand(edit self, parent: Size, latest_start: Int, edit reached: List<
     if before.movable == 0 and before.movable_in_week == 0 { continue }
     for kept in waits_to_keep(before.truck, move, @limits) {
       delay = move.start - before.truck.free_at - kept
-      if @postpone(parent, before.movable, delay, move) is some(node) { reached.push(node) }
-      if before.movable_in_week > before.movable
-          and @postpone(parent, before.movable_in_week, delay, move) is some(node) {
-        reached.push(node)
+      @postpone(parent, before.movable, delay, move, edit reached)
+      if before.movable_in_week > before.movable {
+        @postpone(parent, before.movable_in_week, delay, move, edit reached)
       }
     }
   }
@@ -195,6 +198,7 @@ fn Search.expand(edit self, parent: Size, latest_start: Int, edit reached: List<
 // break.
 fn waits_to_keep(truck: Truck, move: Move, limits: Limits) -> List<Int> {
   var waits: List<Int> = [0, truck.lead.hours.shortest_rest(limits)]
+  if truck.lead.hours.can_reduce(limits) { waits.push_unique(limits.reduced_daily_rest) }
 
   // With no boarding, a break goes on through the crossing.
   var ashore: Int = limits.full_break
@@ -225,6 +229,16 @@ fn has_set_time(truck: Truck, task: Task, move: Move, limits: Limits) -> Bool {
   }
 }
 
+// Adds a node for each legal way to mark a move's rests.
+fn Search.add_children(self, parent: Size, move: Move, edit reached: List<Node>) {
+  if @child(parent, move) is some(node) { reached.push(node) }
+
+  before = @nodes[parent]
+  for marked in before.truck.other_markings(@tasks[before.done], move, @limits) {
+    if @child(parent, marked) is some(node) { reached.push(node) }
+  }
+}
+
 fn Search.child(self, parent: Size, move: Move) -> Node? {
   before = @nodes[parent]
   task = @tasks[before.done]
@@ -247,16 +261,37 @@ fn Search.child(self, parent: Size, move: Move) -> Node? {
 }
 
 // Makes a node's last `count` moves again, `delay` minutes later, and then `next` at its own time.
-fn Search.postpone(edit self, end: Size, count: Size, delay: Int, next: Move) -> Node? {
-  if count == 0 or delay <= 0 { return none }
+fn Search.postpone(
+  edit self,
+  end: Size,
+  count: Size,
+  delay: Int,
+  next: Move,
+  edit reached: List<Node>,
+) {
+  if count == 0 or delay <= 0 { return }
 
-  var (at, moves) = @trace_back(end, count)
+  // Only the first of them has a longer wait, which may need other marks.
+  (from, moves) = @trace_back(end, count)
+  var rested = List<Node>()
+  @add_children(
+    from,
+    Move { ..moves[0], start: moves[0].start + delay, wait_marks: Marks {} },
+    edit rested,
+  )
+  for node in take rested {
+    if @replay(node, moves[1..], delay) is some(at) { @add_children(at, next, edit reached) }
+  }
+}
+
+// Makes `moves` after a node, `delay` minutes late, and returns where the last one is in `nodes`.
+fn Search.replay(edit self, take first: Node, moves: [Move], delay: Int) -> Size? {
+  @nodes.push(first)
   for move in moves {
-    @nodes.push(try @child(at, Move { ..move, start: move.start + delay }))
-    at = @nodes.size - 1
+    @nodes.push(try @child(@nodes.size - 1, Move { ..move, start: move.start + delay }))
   }
 
-  @child(at, next)
+  @nodes.size - 1
 }
 
 // Returns the node that's `count` moves before `end`, and those moves.
@@ -292,7 +327,8 @@ fn moves_for(truck: Truck, task: Task, limits: Limits) -> List<Move> {
   }
 }
 
-// The times worth starting at: at once, or as soon as some count of hours has been reset.
+// The times worth starting at: at once, or as soon as some count of hours has been reset, or
+// a debt paid.
 fn starts_for(truck: Truck, task: Task, limits: Limits) -> List<Int> {
   var starts: List<Int> = [truck.free_at]
   add_resets(edit starts, truck.lead.hours, truck.free_at, task, limits)
@@ -323,6 +359,14 @@ fn add_resets(edit starts: List<Int>, hours: Hours, now: Int, task: Task, limits
   if task.allows_rest {
     starts.push(now + hours.shortest_rest(limits))
     starts.push(now + max(hours.shortest_rest(limits), limits.weekly_rest))
+    if hours.can_reduce(limits) { starts.push(now + limits.reduced_daily_rest) }
+    if hours.can_reduce_weekly(limits) { starts.push(now + limits.reduced_weekly_rest) }
+
+    var paid = 0
+    for debt in hours.owed {
+      paid += debt.minutes
+      starts.extend([now + limits.daily_rest + paid, now + limits.weekly_rest + paid])
+    }
   }
 }
 
@@ -332,12 +376,12 @@ fn Search.is_stranded(self, node: Node) -> Bool {
 
 // Stores the shortlist, and returns where it is in `nodes`. The earliest truck is always on it.
 fn Search.keep_best(edit self, take reached: List<Node>, width: Size) -> List<Size> {
-  reached.sort_by(node => (node.truck.free_at, node.stops, node.truck.strain()))
+  reached.sort_by(node => (node.truck.free_at, node.truck.toll, node.stops, node.truck.strain()))
   kept = shortlist.choose(
     reached.size,
     width,
     shortlist.first_slack_for(@limits),
-    (a, b, slack) => reached[a].covers(reached[b], slack),
+    (a, b, slack) => reached[a].covers(reached[b], slack, @limits),
   )
 
   first = @nodes.size

@@ -1,10 +1,10 @@
-// Joins runs into a whole tour, with the least lateness and then the least relief. Several ways are
-// carried from each hall to the next, since the hours that one run leaves decide what later runs
-// can do.
+// Joins runs into a whole tour, with the least lateness, then relief, and then toll. Several ways
+// are carried from each hall to the next, since the hours that one run leaves decide what later
+// runs can do.
 import ./course { Task }
 import ./itinerary { Step }
 import ./relief { Crewing }
-import ./roster { Role }
+import ./roster { ChosenMarks, Role }
 import ./run { Way }
 import ./shortlist
 import ./timeline { Limits }
@@ -15,7 +15,7 @@ import ./truck { Driver, Move, Truck }
 const width = 16
 
 // The steps name each driver by an index in `roles`.
-pub data Schedule { steps: List<Step>, roles: List<Role> }
+pub data Schedule { steps: List<Step>, roles: List<Role>, marks: ChosenMarks = Map() }
 
 // The truck and its drivers as a run begins, and the record of the run before it.
 data Start { crewing: Crewing, stops: Int = 0, previous: Size? = none }
@@ -42,12 +42,13 @@ pub fn propose(tour: Tour, limits: Limits) -> Schedule fails Problem {
   }
 
   finishes = finish_run(starts, runs[runs.size - 1], limits)
-  replay(history_of(finishes[cheapest(finishes)], records), runs, limits)
+  replay(history_of(finishes[cheapest(finishes, limits)], records), runs, limits)
 }
 
-fn cheapest(finishes: [Record]) -> Size {
-  finishes.find_min_by(finish => (finish.start.crewing.cost, finish.stops()))
-    else panic("a run that's finished has a way")
+fn cheapest(finishes: [Record], limits: Limits) -> Size {
+  finishes.find_min_by(
+    finish => (finish.start.crewing.cost, finish.crewing().final_toll(limits), finish.stops())
+  ) else panic("a run that's finished has a way")
 }
 
 // Returns the ways through a run that keep the stage crew waiting least.
@@ -73,26 +74,35 @@ fn next_starts(
   edit records: List<Record>,
 ) -> List<Start> {
   travels = tasks.any(task => task.leg is not none)
-  best = cheapest(finishes)
+  best = cheapest(finishes, limits)
   takeovers = finishes[best].crewing()
-    .taken_over(travels)
-    .filter_map(crewing => candidate(best, crewing, tasks[0], limits))
+    .taken_over(travels, limits)
+    .flat_map(crewing => loadings(best, crewing, tasks[0], limits))
 
   var candidates = copy takeovers
   for index, finish in finishes {
-    for crewing in finish.crewing().keeping_lead(travels) {
-      if candidate(index, crewing, tasks[0], limits) is some(each) { candidates.push(each) }
+    for crewing in finish.crewing().keeping_lead(travels, limits) {
+      candidates.append(loadings(index, crewing, tasks[0], limits))
     }
   }
 
   candidates.sort_by(
-    each => (each.crewing.cost, each.loaded.strain(), finishes[each.finish].stops())
+    each => (
+      each.crewing.cost,
+      each.loaded.toll,
+      each.loaded.strain(),
+      finishes[each.finish].stops(),
+    )
   )
   var kept = shortlist
     .choose(candidates.size, width, shortlist.first_slack_for(limits), (a, b, slack) => {
       // Dropping one of the cheapest may cost needless relief, so they get much less slack.
       is_cheapest = candidates[b].crewing.cost == candidates[0].crewing.cost
-      candidates[a].loaded.covers(candidates[b].loaded, if is_cheapest { slack / 8 } else { slack })
+      candidates[a].loaded.covers(
+        candidates[b].loaded,
+        if is_cheapest { slack / 8 } else { slack },
+        limits,
+      )
     })
     .map(index => candidates[index])
 
@@ -101,14 +111,19 @@ fn next_starts(
   // driver who has started is no match for them, however fresh.
   for takeover in takeovers {
     is_matched = kept.any(
-      each => each.loaded.covers(takeover.loaded, 0)
+      each => each.loaded.covers(takeover.loaded, 0, limits)
         and each.loaded.lead.has_started == takeover.loaded.lead.has_started
     )
     if not is_matched { kept.push(takeover) }
   }
 
   var starts = List<Start>()
-  for each in kept {
+  for index, each in kept {
+    // The run tries each of a start's loadings.
+    if kept[..index].any(other => other.finish == each.finish and other.crewing == each.crewing) {
+      continue
+    }
+
     finish = finishes[each.finish]
     starts.push(Start { crewing: each.crewing, stops: finish.stops(), previous: records.size })
     records.push(finish)
@@ -117,10 +132,14 @@ fn next_starts(
   starts
 }
 
-// Returns none if these drivers can't do the loading.
-fn candidate(finish: Size, crewing: Crewing, loading: Task, limits: Limits) -> Candidate? {
+// Returns a candidate for each legal way for these drivers to mark the day at the hall, and then
+// load.
+fn loadings(finish: Size, crewing: Crewing, loading: Task, limits: Limits) -> List<Candidate> {
   move = Move { start: max(crewing.truck.ready_at, loading.earliest) }
-  Candidate { finish, crewing, loaded: try crewing.truck.after(loading, move, limits) }
+  moves = [move] + crewing.truck.other_markings(loading, move, limits)
+  moves
+    .filter_map(marked => crewing.truck.after(loading, marked, limits))
+    .map(loaded => Candidate { finish, crewing, loaded })
 }
 
 // Returns a record for each run, from the first to `last`.
@@ -132,17 +151,25 @@ fn history_of(last: Record, records: [Record]) -> List<Record> {
 }
 
 fn replay(history: [Record], runs: [List<Task>], limits: Limits) -> Schedule {
-  var steps = List<Step>(), roles: List<Role> = [:regular]
+  var steps = List<Step>(), roles: List<Role> = [:regular], marks: ChosenMarks = Map()
   for index, record in history {
     var truck = record.start.crewing.truck
     if truck.lead.id == roles.size { roles.push(:takes_over) }
     if truck.second?.id == roles.size { roles.push(:second_driver) }
 
     for at, move in record.way.moves {
-      truck.each_step(runs[index][at], move, step => steps.push(step))
+      truck.each_step(runs[index][at], move, step => {
+        steps.push(step)
+        chosen = move.marks_for(step)
+        if chosen.lead is some(mark) { marks[(truck.lead.id, step.start)] = mark }
+        if chosen.second is some(mark) and truck.second is some(second) {
+          marks[(second.id, step.start)] = mark
+        }
+      })
+
       truck = truck.after(runs[index][at], move, limits) else panic("the search made this move")
     }
   }
 
-  Schedule { steps, roles }
+  Schedule { steps, roles, marks }
 }

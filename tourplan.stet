@@ -61,7 +61,7 @@ export fn plan(tour: Tour, limits: Limits) -> Plan fails Problem {
     panic("the search's step {wrong.step} doesn't fit the tour")
   }
 
-  drivers = roster.draw_up(proposal.steps, proposal.roles, limits) catch unfit {
+  drivers = roster.draw_up(proposal.steps, proposal.roles, limits, proposal.marks) catch unfit {
     panic("the search gave driver {unfit.driver} an illegal timeline")
   }
 

@@ -5,6 +5,7 @@ import ./itinerary { Job, Step }
 import ./roster
 import ./timeline { Limits, Mark, minutes_per_week }
 import ./tour { Sailing }
+import ./payback
 
 // A driver's timeline begins with their first work, so a wait before that isn't theirs.
 pub data Driver { id: Size, hours: Hours = Hours {}, has_started: Bool = false }
@@ -186,6 +187,7 @@ pub fn Truck.covers(
   self,
   other: Truck,
   slack: Int,
+  limits: Limits,
   is_movable: Bool = false,
   is_week_movable: Bool = false,
 ) -> Bool {
@@ -198,9 +200,10 @@ pub fn Truck.covers(
   since_weekly_rest = if is_week_movable { slack } else { slack - head_start }
   margin = Margin { slack, shift, since_weekly_rest, week: @week(), other_week: other.week() }
   match (@second, other.second) {
-    (none, none) => margin.allows(@lead.hours, other.lead.hours)
+    (none, none) => margin.allows(@lead.hours, other.lead.hours, limits)
     (some(mine), some(theirs)) => {
-      margin.allows(@lead.hours, other.lead.hours) and margin.allows(mine.hours, theirs.hours)
+      margin.allows(@lead.hours, other.lead.hours, limits)
+        and margin.allows(mine.hours, theirs.hours, limits)
     }
     else => false
   }
@@ -211,7 +214,9 @@ fn Truck.week(self) -> Int { @free_at / minutes_per_week }
 // How much more tired one driver may be than another, and which calendar week each is in.
 data Margin { slack: Int, shift: Int, since_weekly_rest: Int, week: Int, other_week: Int }
 
-fn Margin.allows(self, hours: Hours, other: Hours) -> Bool {
+// So that slack can outweigh them, a reduction counts as a break's minutes, and a reduced weekly
+// rest as a daily rest's.
+fn Margin.allows(self, hours: Hours, other: Hours, limits: Limits) -> Bool {
   (weeks, other_weeks) = (hours.weeks, other.weeks)
   hours.driven_in_shift <= other.driven_in_shift + @slack
     and hours.driven_since_break <= other.driven_since_break + @slack
@@ -223,6 +228,9 @@ fn Margin.allows(self, hours: Hours, other: Hours) -> Bool {
     and (other.was_alone or not hours.was_alone or hours.shift <= @slack)
     // A crew that has begun its shift can take a shorter rest than one that hasn't.
     and (hours.is_crew_shift() or not other.is_crew_shift() or @slack > 0)
+    and (hours.reductions - other.reductions) * limits.full_break <= @slack
+    and (hours.reduced_in_row - other.reduced_in_row) * limits.daily_rest <= @slack
+    and payback.is_as_light(hours.owed, other.owed, @slack)
 }
 
 // A rough total of the drivers' hours, which puts a truck ahead of those that it covers.

@@ -1,0 +1,176 @@
+// Tours that use reduced rests. The numbered cases are the owner's.
+import ./judge
+import ../payback { Debt }
+import ../roster { Role }
+import ../samples { at, european, reducing, road }
+import ../timeline { Limits, Mark }
+import ../tour { Place, Problem, Show, Tour }
+import ../tourplan { Plan }
+
+// Each show has its own hall, 240 minutes from the last. It unloads at 09:00, and loads at 23:00.
+fn tour_on(days: List<Int>) -> Tour {
+  shows = List.filled_by(days.size, index => Show {
+    hall: index,
+    route: if index == 0 { [] } else { [road(240, index)] },
+    crew_arrives: at(days[index], 9),
+    unloading: 60,
+    load_out: at(days[index], 23),
+    loading: 60,
+  })
+
+  Tour { places: List.filled(days.size, Place { allows_rest: true }), shows }
+}
+
+const one_day_off: List<Int> = [0, 1, 2, 3, 5, 6, 7, 8]
+
+fn punctual_plan(tour: Tour, limits: Limits = reducing) -> Plan {
+  plan = tourplan.plan(tour, limits)
+  judge.judge(tour, limits, plan)
+  expect plan.visits.all(visit => visit.late_by == 0)
+  plan
+}
+
+fn roles(plan: Plan) -> List<Role> { plan.drivers.map(timeline => timeline.role) }
+
+fn doubled(plan: Plan) -> Int { plan.visits.count(visit => visit.has_second_driver) }
+
+// The start and the minutes of each of the drivers' rests that has this mark.
+fn rests(plan: Plan, mark: Mark) -> List<(Int, Int)> {
+  spans = plan.drivers.flat_map(timeline => timeline.spans)
+  spans.filter(span => span.mark == mark).map(span => (span.start, span.minutes()))
+}
+
+fn debts(plan: Plan) -> List<Debt> { plan.drivers.flat_map(timeline => timeline.debts) }
+
+// The minutes and the deadline of each debt that's left unpaid.
+fn owing(plan: Plan) -> List<(Int, Int)> {
+  debts(plan).filter(debt => debt.paid_by is none).map(debt => (debt.minutes, debt.due))
+}
+
+// The day, the minutes and the mark of one of the regular driver's spans.
+fn rest_at(plan: Plan, index: Size?) -> (Int, Int, Mark?)? {
+  span = plan.drivers[0].spans[try index]
+  (span.start / at(1, 0), span.minutes(), span.mark)
+}
+
+fn with_matinee(load_out: Int) -> Plan {
+  var tour = tour_on([0, 1, 2])
+  tour.shows[1].load_out = load_out
+  punctual_plan(tour)
+}
+
+test "1: an early load-out uses reductions before a second driver" {
+  reduced = with_matinee(at(1, 19))
+  expect roles(reduced) == [:regular] and rests(reduced, :reduced_daily).size == 2
+  expect rests(reduced, :reduced_daily)[0] == (at(1, 10), 540)
+
+  pair = with_matinee(at(1, 18, 59))
+  expect roles(pair) == [:regular, :second_driver] and doubled(pair) == 2
+  expect rests(pair, :reduced_daily) == []
+
+  easy = with_matinee(at(1, 21))
+  expect roles(easy) == [:regular] and rests(easy, :reduced_daily) == []
+}
+
+fn with_crews_at_noon(days: List<Int>) -> Plan {
+  var tour = tour_on(days)
+  for edit show in tour.shows[1..] { show.crew_arrives += 3 * 60 }
+  punctual_plan(tour)
+}
+
+test "2: a fourth short day needs a second driver" {
+  three = with_crews_at_noon([0, 1, 2, 3])
+  expect roles(three) == [:regular]
+  expect rests(three, :reduced_daily) == [1, 2, 3].map(day => (at(day, 13), 600))
+
+  four = with_crews_at_noon([0, 1, 2, 3, 4])
+  expect roles(four) == [:regular, :second_driver] and doubled(four) == 1
+}
+
+test "3: a full rest after a longer shift is marked reduced" {
+  var tour = tour_on([0, 1])
+  tour.shows[1] = Show {
+    ..tour.shows[1],
+    route: [road(270, 1)],
+    crew_arrives: at(1, 13),
+    load_out: at(2, 2),
+  }
+
+  alone = punctual_plan(tour)
+  expect roles(alone) == [:regular] and rests(alone, :reduced_daily) == [(at(0, 23) + 900, 720)]
+
+  tour.shows[1].unloading = 61
+  pair = punctual_plan(tour)
+  expect roles(pair) == [:regular, :second_driver] and rests(pair, :reduced_daily) == []
+}
+
+test "4: a day off is a reduced weekly rest, which saves a takeover" {
+  plan = punctual_plan(tour_on(one_day_off))
+  expect roles(plan) == [:regular] and owing(plan) == [(960, 40320)]
+  expect debts(plan).map(debt => rest_at(plan, debt.rest)) == [(4, 1740, :reduced_weekly)]
+
+  unreduced = punctual_plan(tour_on(one_day_off), Limits { ..reducing, reduced_weekly_in_row: 0 })
+  expect roles(unreduced) == [:regular, :takes_over] and debts(unreduced) == []
+}
+
+test "5: a second day off pays the debt, unless it may be reduced too" {
+  tour = tour_on(one_day_off + [10, 11, 12, 13])
+  one = punctual_plan(tour)
+  expect roles(one) == [:regular, :takes_over] and owing(one) == []
+  expect debts(one).map(debt => debt.minutes) == [960]
+  expect rest_at(one, one.drivers[0].debts[0].paid_by) is some((9, _, some(:daily)))
+
+  two = punctual_plan(tour, Limits { ..reducing, reduced_weekly_in_row: 2 })
+  expect roles(two) == [:regular] and owing(two) == [(960, 40320), (960, 50400)]
+}
+
+test "6: a weekly rest pays all of a debt, or none of it" {
+  var tour = tour_on(one_day_off + [11])
+  tour.shows[8].crew_arrives = at(11, 17)
+  paid = punctual_plan(tour)
+  expect roles(paid) == [:regular]
+  expect debts(paid).map(debt => rest_at(paid, debt.paid_by)) == [(9, 3660, :weekly)]
+
+  tour.shows[8].crew_arrives -= 1
+  unpaid = punctual_plan(tour)
+  expect roles(unpaid) == [:regular] and owing(unpaid) == [(960, 40320)]
+}
+
+test "7: a timeline only ends in debt while that can be paid" {
+  limits = Limits { ..reducing, reduced_weekly_in_row: 2, payback_weeks: 1 }
+  var tour = tour_on(one_day_off + [10, 11, 12])
+  tour.shows[10].load_out = at(12, 20)
+  plan = punctual_plan(tour, limits)
+  expect roles(plan) == [:regular] and plan.drivers[0].spans.last()?.end == 18540
+  expect owing(plan) == [(960, 20160), (960, 30240)]
+
+  tour.shows[10].load_out += 1
+  expect roles(punctual_plan(tour, limits)) == [:regular, :takes_over]
+}
+
+test "8: bad daily numbers are refused, unless their group is off" {
+  limits = each(
+    Limits { ..reducing, reduced_daily_rest: 0 },
+    Limits { ..reducing, reduced_daily_rest: 660 },
+    Limits { ..reducing, longer_shift: 779 },
+  )
+  expect tourplan.plan(tour_on(one_day_off), limits) fails Problem { show: none, leg: none, .. }
+  expect roles(punctual_plan(tour_on(one_day_off), Limits { ..limits, daily_reductions: 0 }))
+    == [:regular]
+}
+
+test "8: bad weekly numbers are refused, unless their group is off" {
+  limits = each(
+    Limits { ..reducing, reduced_weekly_rest: 659 },
+    Limits { ..reducing, reduced_weekly_rest: 2700 },
+    Limits { ..reducing, payback_weeks: 0 },
+  )
+  expect tourplan.plan(tour_on(one_day_off), limits) fails Problem { show: none, leg: none, .. }
+  expect punctual_plan(tour_on(one_day_off), Limits { ..limits, reduced_weekly_in_row: 0 })
+    == punctual_plan(tour_on(one_day_off), european)
+}
+
+test "there may be any number of weeks for payback" {
+  plan = punctual_plan(tour_on(one_day_off), Limits { ..reducing, payback_weeks: Int.max_value() })
+  expect owing(plan) == [(960, Int.max_value())]
+}
