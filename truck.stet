@@ -96,8 +96,10 @@ fn Truck.other_marks(self, step: Step, limits: Limits) -> List<Marks> {
   }
 }
 
+fn Driver.is_aboard(self, step: Step) -> Bool { step.driver == @id or step.co_driver == @id }
+
 fn Driver.other_mark(self, step: Step, limits: Limits) -> Mark? {
-  if @has_started { @hours.other_mark(step.start, step.end, limits) } else { none }
+  if @is_aboard(step) { @hours.other_mark(step.start, step.end, limits) } else { none }
 }
 
 // Visits the steps that a move is made of, starting with any wait before it.
@@ -161,7 +163,7 @@ fn Truck.take_step(edit self, step: Step, marks: Marks, limits: Limits) -> Bool 
 }
 
 fn Driver.take_step(edit self, step: Step, chosen: Mark?, edit toll: Toll, limits: Limits) -> Bool {
-  if step.driver != @id and step.co_driver != @id { return true }
+  if not @is_aboard(step) { return true }
   @has_started = true
 
   span = roster.span_of(step, @id, @hours, chosen, limits)
@@ -228,6 +230,8 @@ fn Margin.allows(self, hours: Hours, other: Hours, limits: Limits) -> Bool {
     and (other.was_alone or not hours.was_alone or hours.shift <= @slack)
     // A crew that has begun its shift can take a shorter rest than one that hasn't.
     and (hours.is_crew_shift() or not other.is_crew_shift() or @slack > 0)
+    // So can a driver with a reduction left.
+    and (hours.shift > 0 or other.shift == 0 or not other.can_reduce(limits) or @slack > 0)
     and (hours.reductions - other.reductions) * limits.full_break <= @slack
     and (hours.reduced_in_row - other.reduced_in_row) * limits.daily_rest <= @slack
     and payback.is_as_light(hours.owed, other.owed, @slack)

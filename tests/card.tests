@@ -17,6 +17,30 @@ pub data Card {
   in_row: Int = 0,
   // Each has its minutes and its deadline.
   debts: List<(Int, i128)> = [],
+  // These are for the driver's whole timeline. They leave out the present shift.
+  all_cut: Int = 0,
+  all_reductions: Int = 0,
+  // Whether the present shift is longer than the basic limits allow.
+  is_overlong: Bool = false,
+}
+
+// What reductions cost some drivers, in the order that README.md gives.
+pub data Burden { cut: Int = 0, owing: Int = 0, reductions: Int = 0 }
+
+Burden is Ordered
+
+// Debts and the last shift are only counted once a driver `has_left`.
+pub fn Burden.plus(self, driver: Card?, has_left: Bool = true) -> Burden {
+  card = driver else return self
+  var burden = Burden {
+    ..self,
+    cut: @cut + card.all_cut,
+    reductions: @reductions + card.all_reductions,
+  }
+
+  if has_left { burden.owing += card.debts.sum(debt => debt.0) }
+  if has_left and card.is_overlong { burden.reductions += 1 }
+  burden
 }
 
 // Returns none if the activity breaks a limit.
@@ -60,7 +84,9 @@ pub fn Card.after(
     return none
   }
 
-  if card.is_overlong(limits) {
+  card.is_overlong = card.on_duty
+    > if card.was_alone { limits.shift } else { max(limits.shift, limits.crew_shift) }
+  if card.is_overlong {
     if card.reductions == limits.daily_reductions or card.on_duty > limits.longer_shift {
       return none
     }
@@ -74,8 +100,12 @@ pub fn Card.after(
 fn Card.rest(edit self, mark: Mark, start: Int, end: Int, limits: Limits) -> Bool {
   minutes = end - start
   is_short = not @can_rest(minutes, limits)
-  is_reduction = is_short or @is_overlong(limits)
-  if is_reduction { @reductions += 1 }
+  is_reduction = is_short or @is_overlong
+  if is_reduction {
+    @reductions += 1
+    @all_reductions += 1
+  }
+
   if @reductions > limits.daily_reductions { return false }
   if is_short and (@on_duty == 0 or minutes < limits.reduced_daily_rest) { return false }
 
@@ -83,16 +113,17 @@ fn Card.rest(edit self, mark: Mark, start: Int, end: Int, limits: Limits) -> Boo
   as_weekly = @pays(start + limits.weekly_rest, end)
   match mark {
     :daily | :reduced_daily => {
-      @debts = @debts[as_daily..]
+      @debts.remove_range(0, as_daily)
       is_reduction == (mark is :reduced_daily)
         and (minutes < limits.weekly_rest or as_daily > as_weekly)
     }
     :weekly => {
-      @debts = @debts[as_weekly..]
+      @debts.remove_range(0, as_weekly)
       (@since_weekly, @reductions, @in_row) = (0, 0, 0)
       minutes >= limits.weekly_rest
     }
     :reduced_weekly => {
+      @all_cut += limits.weekly_rest - minutes
       @debts.push(
         (limits.weekly_rest - minutes, (i128(start / week) + 1 + limits.payback_weeks) * week)
       )
@@ -111,10 +142,6 @@ fn Card.pays(self, from: Int, to: Int) -> Int {
   }
 
   paid
-}
-
-fn Card.is_overlong(self, limits: Limits) -> Bool {
-  @on_duty > if @was_alone { limits.shift } else { max(limits.shift, limits.crew_shift) }
 }
 
 // The mark of a wait that allows rest, for a driver who uses no reductions.
@@ -139,7 +166,21 @@ pub fn Card.is_as_fresh_as(self, other: Card) -> Bool {
     and (other.was_alone or not @was_alone)
     and (@is_crewed() or not other.is_crewed())
     and @since_weekly <= other.since_weekly
+    and (@on_duty > 0 or other.on_duty == 0)
     and @reductions <= other.reductions
+    and @in_row <= other.in_row
+    and @owes_no_more_than(other)
     and @this_week <= other.this_week
     and @this_week + @last_week <= other.this_week + other.last_week
+}
+
+// Each debt is matched with one of the other's, counting back from the newest.
+fn Card.owes_no_more_than(self, other: Card) -> Bool {
+  if @debts.size > other.debts.size { return false }
+  for index, (minutes, due) in @debts {
+    theirs = other.debts[other.debts.size - @debts.size + index]
+    if minutes > theirs.0 or due < theirs.1 { return false }
+  }
+
+  true
 }

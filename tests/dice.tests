@@ -34,6 +34,26 @@ pub fn Dice.limits(edit self) -> Limits {
   }
 }
 
+// Limits with one group of reductions on, or both.
+pub fn Dice.reducing_limits(edit self) -> Limits {
+  var limits = @limits()
+  groups = @between(0, 3)
+  if groups != 0 {
+    limits.daily_reductions = @between(1, 3)
+    limits.reduced_daily_rest = limits.daily_rest - @ticks(1, 2)
+    limits.longer_shift = limits.shift + @ticks(0, 3)
+  }
+
+  if groups != 1 {
+    limits.weekly_rest += @ticks(0, 4)
+    limits.reduced_weekly_in_row = @between(1, 3)
+    limits.reduced_weekly_rest = @minutes(limits.daily_rest, limits.weekly_rest - @tick)
+    limits.payback_weeks = @between(1, 2)
+  }
+
+  limits
+}
+
 // Places 0 to 2 allow rest, and place 3 doesn't. Each show has at least `least_work` ticks of
 // unloading and of loading.
 pub fn Dice.tour(edit self, shows: Int, least_work: Int) -> Tour {

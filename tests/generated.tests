@@ -4,7 +4,7 @@ import ./diary
 import ./dice { Dice }
 import ./judge
 import ./model { Relief, Verdict }
-import ../samples { european }
+import ../samples { european, reducing }
 import ../timeline { Limits }
 import ../tour { Place, Problem, Show, Tour }
 import ../tourplan
@@ -24,7 +24,11 @@ fn verdict_on(tour: Tour, limits: Limits) -> Verdict {
     hired: plan.drivers.size - 1,
   }
 
-  Verdict { lateness: plan.visits.map(visit => visit.late_by), relief }
+  Verdict {
+    lateness: plan.visits.map(visit => visit.late_by),
+    relief,
+    burden: judge.burden_of(plan, limits),
+  }
 }
 
 // Returns the lateness at the shows that can be unloaded, which include all before the problem's.
@@ -51,7 +55,8 @@ fn until_unloading(tour: Tour, count: Size) -> Tour {
 }
 
 // Expects the model's lateness at every show, a refusal only if it refuses, and no relief if it has
-// none. Returns whether the plan also has as little relief as the model's.
+// none. Returns whether the plan also has as little relief as the model's, and then as little
+// burden.
 fn has_least_relief(seed: Int, tour: Tour, limits: Limits, tick: Int) -> Bool {
   found = verdict_on(tour, limits)
   best = model.best(tour, limits, tick)
@@ -59,9 +64,10 @@ fn has_least_relief(seed: Int, tour: Tour, limits: Limits, tick: Int) -> Bool {
     expect (seed, found.lateness) == (seed, best.lateness)
     expect (seed, relief.rank()) >= (seed, least.rank())
   } else {
-    expect (seed, found) == (seed, best)
+    expect (seed, found.lateness, found.relief) == (seed, best.lateness, best.relief)
   }
 
+  if found.relief == best.relief { expect (seed, found.burden) >= (seed, best.burden) }
   found == best
 }
 
@@ -177,6 +183,50 @@ test "a band's tour with days off has the least lateness and relief, to the hour
   costlier = seeds(30).filter(seed => {
     var dice = Dice(seed, 60)
     not has_least_relief(seed, dice.band_tour(dice.between(2, 14), 2), limits, dice.tick)
+  })
+
+  expect costlier == []
+}
+
+test "with reductions, a short tour has the least lateness, relief and burden" {
+  set_time_limit(120s)
+  costlier = seeds(250).filter(seed => {
+    var dice = Dice(seed, six_hours)
+    limits = dice.reducing_limits()
+    not has_least_relief(seed, dice.tour(dice.between(2, 4), 1), limits, dice.tick)
+  })
+
+  expect costlier == [110, 116, 157, 207]
+}
+
+test "with reductions, a long tour has the least lateness, relief and burden" {
+  set_time_limit(120s)
+  costlier = seeds(40).filter(seed => {
+    var dice = Dice(seed, six_hours)
+    limits = dice.reducing_limits()
+    not has_least_relief(seed, dice.tour(dice.between(1, 8), 0), limits, dice.tick)
+  })
+
+  expect costlier == [11]
+}
+
+test "with reductions, a run with many ferries has the least lateness, relief and burden" {
+  set_time_limit(120s)
+  costlier = seeds(3000, [18707, 35676, 49261, 68129, 75890]).filter(seed => {
+    var dice = Dice(seed, 1)
+    limits = dice.reducing_limits()
+    not has_least_relief(seed, dice.ferry_run(), limits, dice.tick)
+  })
+
+  expect costlier == [1373]
+}
+
+test "with reductions, a band's tour has the least lateness, relief and burden, to the hour" {
+  set_time_limit(120s)
+  limits = Limits { ..reducing, driving_between_breaks: 240, full_break: 60 }
+  costlier = seeds(10).filter(seed => {
+    var dice = Dice(seed, 60)
+    not has_least_relief(seed, dice.band_tour(dice.between(2, 14), 1), limits, dice.tick)
   })
 
   expect costlier == []

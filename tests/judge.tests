@@ -1,6 +1,6 @@
 // Judges a plan by the rules in NOTES.md, from the caller's side. It calls none of the library's
 // code.
-import ./card { Card }
+import ./card { Burden, Card }
 import ../itinerary { Job, Step }
 import ../payback { Debt }
 import ../timeline { Limits, Span }
@@ -29,14 +29,8 @@ fn judge_timelines(tour: Tour, limits: Limits, plan: Plan) {
       step = plan.steps[timeline.first_step + index]
       expect (span.start, span.end) == (step.start, step.end)
       expect (span.activity is :rest) == (span.mark is not none)
-      card = card.after(
-        span.activity,
-        span.mark,
-        span.start,
-        span.end,
-        step.co_driver is none,
-        limits,
-      ) else panic("a limit is broken")
+      expect span.has_co_driver == (step.co_driver is not none)
+      card = after_span(card, span, limits)
       note_debts(edit debts, card, span, index)
       if span.activity is :driving { driven += span.end - span.start }
       if span.activity is :rest { expect permits_rest(tour, step) }
@@ -67,6 +61,23 @@ fn judge_timelines(tour: Tour, limits: Limits, plan: Plan) {
 
   legs = tour.shows.flat_map(show => show.route)
   expect driven == legs.sum(leg => if leg.way is :road(minutes) { minutes } else { 0 })
+}
+
+// What the reductions in a plan that has been judged cost its drivers.
+pub fn burden_of(plan: Plan, limits: Limits) -> Burden {
+  var burden = Burden {}
+  for timeline in plan.drivers {
+    var card = Card {}
+    for span in timeline.spans { card = after_span(card, span, limits) }
+    burden = burden.plus(card)
+  }
+
+  burden
+}
+
+fn after_span(card: Card, span: Span, limits: Limits) -> Card {
+  card.after(span.activity, span.mark, span.start, span.end, not span.has_co_driver, limits)
+    else panic("a limit is broken")
 }
 
 // The card is from the end of the span, and has only the debts that are still owed.

@@ -1,7 +1,8 @@
-// A slow, plain planner to compare the library with. It tries every crew at every load-out, and
-// every start time for every piece of work. It calls none of the library's code.
-import ./card { Card, week }
-import ../timeline { Activity, Limits }
+// A slow, plain planner to compare the library with. It tries every crew at every load-out,
+// every start time for every piece of work, and every mark for every rest. It calls none of the
+// library's code.
+import ./card { Burden, Card, week }
+import ../timeline { Activity, Limits, Mark }
 import ../tour { Leg, Show, Tour }
 
 pub data Relief { takeovers: Int = 0, runs_with_two: Int = 0, hired: Int = 0 }
@@ -11,7 +12,7 @@ pub fn Relief.rank(self) -> (Int, Int, Int) { (@takeovers, @runs_with_two, @hire
 
 // How late each show is, and the relief that it takes. A tour that's refused has no `relief`, and
 // its `lateness` is that of the shows that can be unloaded.
-pub data Verdict { lateness: List<Int>, relief: Relief? = none }
+pub data Verdict { lateness: List<Int>, relief: Relief? = none, burden: Burden = Burden {} }
 
 // `now` is when the last work ended. A driver who hasn't worked yet has no card.
 data State {
@@ -20,9 +21,15 @@ data State {
   second: Card? = none,
   has_second: Bool = false,
   relief: Relief = Relief {},
+  // That of the drivers who have left.
+  gone: Burden = Burden {},
 }
 
-type Doing = work | lead_drives | second_drives | idle(Bool)
+fn State.burden(self, has_left: Bool) -> Burden {
+  @gone.plus(@lead, has_left).plus(@second, has_left)
+}
+
+type Doing = work | lead_drives | second_drives
 
 data Model { tour: Tour, limits: Limits, tick: Int }
 
@@ -42,7 +49,9 @@ pub fn best(tour: Tour, limits: Limits, tick: Int) -> Verdict {
     states = model.after_work(states, show.hall, load_out, show.loading)
   }
 
-  Verdict { lateness, relief: states.min_by(state => state.relief.rank())?.relief }
+  last = states.min_by(state => (state.relief.rank(), state.burden(has_left: true)))
+    else return Verdict { lateness }
+  Verdict { lateness, relief: last.relief, burden: last.burden(has_left: true) }
 }
 
 // A tick that keeps the model quick, however long the tour's times are.
@@ -52,9 +61,9 @@ pub fn coarse_tick(tour: Tour, limits: Limits) -> Int {
 }
 
 fn State.crews(self, travels: Bool) -> List<State> {
-  alone = State { ..self, second: none, has_second: false }
+  alone = State { ..self, second: none, has_second: false, gone: @gone.plus(@second) }
   relief = Relief { ..@relief, takeovers: @relief.takeovers + 1, hired: @relief.hired + 1 }
-  taken_over = State { relief }
+  taken_over = State { relief, gone: @burden(has_left: true) }
 
   var crews: List<State> = [alone, taken_over]
   if travels {
@@ -148,8 +157,9 @@ fn Model.after_leg(
       for aboard in @ready_at(states, place, start)
           .filter_map(ready => @spend(ready, :work, ferry.boarding)) {
         minutes = sailing.arrives - sailing.departs
-        across = @spend(aboard, :idle(sailing.has_cabin), minutes) else continue
-        if @spend(across, :work, ferry.landing) is some(done) { next.push(done) }
+        for across in @idle(aboard, sailing.has_cabin, minutes) {
+          if @spend(across, :work, ferry.landing) is some(done) { next.push(done) }
+        }
       }
     }
   }
@@ -169,14 +179,15 @@ fn Model.ready_at(self, states: [State], place: Size, start: Int) -> List<State>
   var kept = List<State>()
   for state in states {
     if state.now > start { continue }
-    var ready =
-      @spend(state, :idle(@tour.places[place].allows_rest), start - state.now) else continue
-    ready.lead = ready.lead else Card {}
-    if ready.has_second { ready.second = ready.second else Card {} }
+    for waited in @idle(state, @tour.places[place].allows_rest, start - state.now) {
+      var ready = waited
+      ready.lead = ready.lead else Card {}
+      if ready.has_second { ready.second = ready.second else Card {} }
 
-    if kept.any(other => other.is_as_good_as(ready)) { continue }
-    kept.retain(other => not ready.is_as_good_as(other))
-    kept.push(ready)
+      if kept.any(other => other.is_as_good_as(ready)) { continue }
+      kept.retain(other => not ready.is_as_good_as(other))
+      kept.push(ready)
+    }
   }
 
   kept
@@ -186,7 +197,8 @@ fn State.is_as_good_as(self, other: State) -> Bool {
   @has_second == other.has_second
     and (@lead else Card {}).is_as_fresh_as(other.lead else Card {})
     and (@second else Card {}).is_as_fresh_as(other.second else Card {})
-    and @relief.rank() <= other.relief.rank()
+    and (@relief.rank(), @burden(has_left: false))
+      <= (other.relief.rank(), other.burden(has_left: false))
 }
 
 fn Model.spend(self, state: State, doing: Doing, minutes: Int) -> State? {
@@ -194,36 +206,46 @@ fn Model.spend(self, state: State, doing: Doing, minutes: Int) -> State? {
 
   var next = State { ..state, now: state.now + minutes }
   if state.lead is some(card) {
-    activity = @activity(card, doing, doing is :lead_drives, minutes)
-    next.lead = try card.after(
-      activity,
-      card.plain_mark(minutes, @limits),
-      state.now,
-      next.now,
-      state.second is none,
-      @limits,
-    )
+    activity = activity_in(doing, doing is :lead_drives)
+    next.lead = try card.after(activity, none, state.now, next.now, state.second is none, @limits)
   }
 
   if state.second is some(card) {
-    activity = @activity(card, doing, doing is :second_drives, minutes)
-    next.second = try card.after(
-      activity,
-      card.plain_mark(minutes, @limits),
-      state.now,
-      next.now,
-      false,
-      @limits,
-    )
+    activity = activity_in(doing, doing is :second_drives)
+    next.second = try card.after(activity, none, state.now, next.now, false, @limits)
   }
 
   next
 }
 
-fn Model.activity(self, card: Card, doing: Doing, has_wheel: Bool, minutes: Int) -> Activity {
-  match doing {
-    :work => :other_work
-    :idle(true) if card.can_rest(minutes, @limits) => :rest
-    else => if has_wheel { :driving } else { :on_break }
+fn activity_in(doing: Doing, has_wheel: Bool) -> Activity {
+  if doing is :work { :other_work } else if has_wheel { :driving } else { :on_break }
+}
+
+// Returns a state for each way that the drivers can count a wait or a crossing.
+fn Model.idle(self, state: State, allows_rest: Bool, minutes: Int) -> List<State> {
+  if minutes == 0 { return [state] }
+
+  now = state.now + minutes
+  seconds = @idle_cards(state.second, state, allows_rest, now)
+  @idle_cards(state.lead, state, allows_rest, now)
+    .flat_map(lead => seconds.map(second => State { ..state, now, lead, second }))
+}
+
+fn Model.idle_cards(self, driver: Card?, state: State, allows_rest: Bool, end: Int) -> List<Card?> {
+  card = driver else return [none]
+  (start, is_alone) = (state.now, state.second is none)
+  var cards = List<Card?>()
+  if not allows_rest or not card.can_rest(end - start, @limits) {
+    cards.push(card.after(:on_break, none, start, end, is_alone, @limits))
   }
+
+  if allows_rest {
+    for mark in Mark.all {
+      cards.push(card.after(:rest, mark, start, end, is_alone, @limits))
+    }
+  }
+
+  cards.retain(each => each is not none)
+  cards
 }
