@@ -17,7 +17,7 @@ const last_width = 256
 // it starts from.
 pub data Way { origin: Size, truck: Truck, moves: List<Move>, stops: Int }
 
-fn Way.last_start(self) -> Int { @moves[@moves.size - 1].start }
+pub fn Way.last_start(self) -> Int { @moves[@moves.size - 1].start }
 
 // No way was found past the task at this index, however late.
 pub data Stuck { task: Size }

@@ -3,7 +3,7 @@
 // runs can do.
 import ./course { Task }
 import ./itinerary { Step }
-import ./relief { Crewing }
+import ./relief { Cost, Crewing }
 import ./roster { ChosenMarks, Role }
 import ./run { Way }
 import ./shortlist
@@ -14,8 +14,14 @@ import ./truck { Driver, Move, Truck }
 // How many trucks are carried into each run.
 const width = 16
 
-// The steps name each driver by an index in `roles`.
-pub data Schedule { steps: List<Step>, roles: List<Role>, marks: ChosenMarks = Map() }
+// The steps name each driver by an index in `roles`. `lateness` has the minutes for each show.
+pub data Schedule {
+  steps: List<Step>,
+  roles: List<Role>,
+  marks: ChosenMarks = Map(),
+  lateness: List<Int> = [],
+  cost: Cost = Cost {},
+}
 
 // The truck and its drivers as a run begins, and the record of the run before it.
 data Start { crewing: Crewing, stops: Int = 0, previous: Size? = none }
@@ -27,8 +33,28 @@ fn Record.stops(self) -> Int { @start.stops + @way.stops }
 
 fn Record.crewing(self) -> Crewing { Crewing { ..@start.crewing, truck: @way.truck } }
 
-// The tour has to be valid.
+// The tour and the limits have to be valid. Ways that use reductions can crowd out better ones that
+// don't, so a tour is always searched without them too.
 pub fn propose(tour: Tour, limits: Limits) -> Schedule fails Problem {
+  if not limits.allows_reductions() { return search(tour, limits) }
+
+  plain = search(tour, limits.without_reductions()) catch problem {
+    return search(tour, limits) catch other { fail furthest(other, problem) }
+  }
+
+  if plain.cost == Cost {} and plain.lateness.all(minutes => minutes == 0) { return plain }
+
+  // The plain schedule takes no toll, so it wins a tie.
+  reduced = search(tour, limits) catch _ { return plain }
+  if (reduced.lateness, reduced.cost) < (plain.lateness, plain.cost) { reduced } else { plain }
+}
+
+// A show isn't to blame if either search got past it.
+fn furthest(first: Problem, second: Problem) -> Problem {
+  if (first.show, second.show) is (some(a), some(b)) and b > a { second } else { first }
+}
+
+fn search(tour: Tour, limits: Limits) -> Schedule fails Problem {
   first_show = tour.shows.first() else return Schedule { steps: [], roles: [:regular] }
   begins = first_show.crew_arrives
   runs = course.runs_of(tour)
@@ -171,5 +197,10 @@ fn replay(history: [Record], runs: [List<Task>], limits: Limits) -> Schedule {
     }
   }
 
-  Schedule { steps, roles, marks }
+  // Each run but the last ends with a show's unloading.
+  lateness = List.filled_by(
+    runs.size - 1,
+    index => history[index].way.last_start() - runs[index][runs[index].size - 1].earliest,
+  )
+  Schedule { steps, roles, marks, lateness, cost: history[history.size - 1].start.crewing.cost }
 }

@@ -62,6 +62,10 @@ pub fn Limits.allows_reductions(self) -> Bool {
   @daily_reductions > 0 or @reduced_weekly_in_row > 0
 }
 
+pub fn Limits.without_reductions(self) -> Limits {
+  Limits { ..self, daily_reductions: 0, reduced_weekly_in_row: 0 }
+}
+
 // Fails if a group of reductions is on, and its numbers contradict the basic limits.
 pub fn Limits.validate(self) fails Problem {
   if @daily_reductions > 0 {

@@ -196,7 +196,7 @@ test "with reductions, a short tour has the least lateness, relief and burden" {
     not has_least_relief(seed, dice.tour(dice.between(2, 4), 1), limits, dice.tick)
   })
 
-  expect costlier == [110, 116, 157, 207]
+  expect costlier == [116, 157, 207]
 }
 
 test "with reductions, a long tour has the least lateness, relief and burden" {
@@ -218,7 +218,7 @@ test "with reductions, a run with many ferries has the least lateness, relief an
     not has_least_relief(seed, dice.ferry_run(), limits, dice.tick)
   })
 
-  expect costlier == [1373]
+  expect costlier == []
 }
 
 test "with reductions, a band's tour has the least lateness, relief and burden, to the hour" {
@@ -230,6 +230,27 @@ test "with reductions, a band's tour has the least lateness, relief and burden, 
   })
 
   expect costlier == []
+}
+
+fn expect_no_worse_than_unreduced(seed: Int) {
+  var dice = Dice(seed, six_hours)
+  limits = dice.reducing_limits()
+  tour = dice.tour(dice.between(2, 4), 1)
+  plain = verdict_on(tour, Limits { ..limits, daily_reductions: 0, reduced_weekly_in_row: 0 })
+  found = verdict_on(tour, limits)
+  plain_relief = plain.relief else return
+  expect found.relief is some(relief)
+    and (found.lateness, relief.rank(), found.burden)
+      <= (plain.lateness, plain_relief.rank(), plain.burden)
+}
+
+test "no tour fares worse with reductions than without" (seed: u32) {
+  set_time_limit(120s)
+  for offset in 0..5 { expect_no_worse_than_unreduced(Int(seed) * 5 + offset) }
+}
+
+test "nor does a tour that the search with reductions refuses, or plans worse" {
+  expect_no_worse_than_unreduced(each(3225, 5062, 7585, 9020, 10339, 12629, 16645))
 }
 
 // The tour that new drivers would have, if they took over for just the run to this show.
