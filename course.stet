@@ -13,6 +13,8 @@ pub data Task {
   // Whether a wait before the work can be a rest.
   allows_rest: Bool,
   earliest: Int = 0,
+  // The minutes of a ferry's fastest sailing. It's kept because a timetable can be long.
+  shortest_crossing: Int = 0,
   // These say where in the tour the task is from.
   show: Size,
   leg: Size? = none,
@@ -30,6 +32,7 @@ pub fn runs_of(tour: Tour) -> List<List<Task>> {
         from,
         to: leg.to,
         allows_rest,
+        shortest_crossing: shortest_crossing_on(leg),
         show: index,
         leg: leg_index,
       })
@@ -58,4 +61,9 @@ fn work_on(leg: Leg) -> Work {
     :road(minutes) => :road(minutes)
     :ferry(ferry) => :ferry(Ferry { ..ferry, sailings: ferry.sailings.sorted_by(it => it.departs) })
   }
+}
+
+fn shortest_crossing_on(leg: Leg) -> Int {
+  :ferry(ferry) = leg.way else return 0
+  ferry.sailings.map(sailing => sailing.arrives - sailing.departs).min() else 0
 }

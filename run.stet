@@ -161,10 +161,7 @@ fn search(
 fn least_minutes(task: Task) -> Int {
   match task.work {
     :unloading(minutes) | :loading(minutes) | :road(minutes) => minutes
-    :ferry(ferry) => {
-      crossing = ferry.sailings.map(sailing => sailing.arrives - sailing.departs).min() else 0
-      ferry.boarding + crossing + ferry.landing
-    }
+    :ferry(ferry) => ferry.boarding + task.shortest_crossing + ferry.landing
   }
 }
 
@@ -172,7 +169,7 @@ fn least_minutes(task: Task) -> Int {
 fn Search.expand(edit self, parent: Size, latest_start: Int, edit reached: List<Node>) {
   before = @nodes[parent]
   task = @tasks[before.done]
-  for move in moves_for(before.truck, task, @limits) {
+  for move in moves_for(before.truck, task, latest_start, @limits) {
     if move.start > latest_start {
       @was_hurried = true
       continue
@@ -306,7 +303,8 @@ fn Search.trace_back(self, end: Size, count: Size) -> (Size, List<Move>) {
   (at, moves)
 }
 
-fn moves_for(truck: Truck, task: Task, limits: Limits) -> List<Move> {
+// Of the sailings after `latest_start`, this has just the first, to show that there are more.
+fn moves_for(truck: Truck, task: Task, latest_start: Int, limits: Limits) -> List<Move> {
   now = max(truck.ready_at, task.earliest)
   match task.work {
     // The stage crew is there for the load-out, so it's never put off.
@@ -321,9 +319,14 @@ fn moves_for(truck: Truck, task: Task, limits: Limits) -> List<Move> {
 
       moves
     }
-    :ferry(ferry) => ferry.sailings
-      .filter(sailing => sailing.departs - ferry.boarding >= now)
-      .map(sailing => Move { start: sailing.departs - ferry.boarding, sailing })
+    :ferry(ferry) => {
+      later = ferry.sailings[
+        ferry.sailings.partition_point(each => each.departs - ferry.boarding < now)..
+      ]
+      in_time = later.partition_point(each => each.departs - ferry.boarding <= latest_start)
+      later.first_items(in_time + 1)
+        .map(sailing => Move { start: sailing.departs - ferry.boarding, sailing })
+    }
   }
 }
 

@@ -32,5 +32,8 @@ fn add_unless_covered(
   slack: Int,
   covers: fn(Size, Size, Int) -> Bool,
 ) {
-  if not kept.any(earlier => covers(earlier, candidate, slack)) { kept.push(candidate) }
+  // The latest are the most like the candidate, so they're tried first.
+  if kept.find_last_where(earlier => covers(earlier, candidate, slack)) is none {
+    kept.push(candidate)
+  }
 }
