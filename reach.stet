@@ -62,7 +62,7 @@ pub fn is_stranded(truck: Truck, tasks: [Task], is_movable: Bool, limits: Limits
 }
 
 // The sailings of a task's ferry that depart from `first` to `last`.
-fn departing(ferry: Ferry, first: Int, last: Int) -> [Sailing] {
+pub fn departing(ferry: Ferry, first: Int, last: Int) -> [Sailing] {
   later = ferry.sailings[ferry.sailings.partition_point(each => each.departs < first)..]
   later[..later.partition_point(each => each.departs <= last)]
 }

@@ -3,6 +3,7 @@
 // runs can do.
 import ./course { Task }
 import ./itinerary { Step }
+import ./reach
 import ./relief { Cost, Crewing }
 import ./roster { ChosenMarks, Role }
 import ./run { Way }
@@ -11,8 +12,11 @@ import ./timeline { Limits }
 import ./tour { Problem, Reason, Tour }
 import ./truck { Driver, Move, Truck }
 
-// How many trucks are carried into each run.
-const width = 16
+// How many trucks are carried into each run. Reductions make many more of them worth carrying, so
+// then the width is whatever gives about `choices_per_run` for all of the trucks together.
+const least_width = 16
+const most_width = 128
+const choices_per_run = 512
 
 // The steps name each driver by an index in `roles`. `lateness` has the minutes for each show.
 pub data Schedule {
@@ -121,15 +125,20 @@ fn next_starts(
     )
   )
   var kept = shortlist
-    .choose(candidates.size, width, shortlist.first_slack_for(limits), (a, b, slack) => {
-      // Dropping one of the cheapest may cost needless relief, so they get much less slack.
-      is_cheapest = candidates[b].crewing.cost == candidates[0].crewing.cost
-      candidates[a].loaded.covers(
-        candidates[b].loaded,
-        if is_cheapest { slack / 8 } else { slack },
-        limits,
-      )
-    })
+    .choose(
+      candidates.size,
+      width_for(tasks, limits),
+      shortlist.first_slack_for(limits),
+      (a, b, slack) => {
+        // Dropping one of the cheapest may cost needless relief, so they get much less slack.
+        is_cheapest = candidates[b].crewing.cost == candidates[0].crewing.cost
+        candidates[a].loaded.covers(
+          candidates[b].loaded,
+          if is_cheapest { slack / 8 } else { slack },
+          limits,
+        )
+      },
+    )
     .map(index => candidates[index])
 
   // New drivers can do whatever others can, so with them on the list, the run is only late or
@@ -156,6 +165,20 @@ fn next_starts(
   }
 
   starts
+}
+
+fn width_for(tasks: [Task], limits: Limits) -> Size {
+  if not limits.allows_reductions() { return least_width }
+
+  // Each task is a choice, and so is each sailing between the load-out and the next crew's arrival.
+  (first, last) = (tasks[0].earliest, tasks[tasks.size - 1].earliest)
+  sailings = tasks.sum(task => if task.work is :ferry(ferry) {
+    reach.departing(ferry, first, last).size
+  } else {
+    0
+  })
+
+  (choices_per_run / (tasks.size + sailings)).clamp(least_width, most_width)
 }
 
 // Returns a candidate for each legal way for these drivers to mark the day at the hall, and then

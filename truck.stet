@@ -216,8 +216,8 @@ fn Truck.week(self) -> Int { @free_at / minutes_per_week }
 // How much more tired one driver may be than another, and which calendar week each is in.
 data Margin { slack: Int, shift: Int, since_weekly_rest: Int, week: Int, other_week: Int }
 
-// So that slack can outweigh them, a reduction counts as a break's minutes, and a reduced weekly
-// rest as a daily rest's.
+// For slack to outweigh a reduction, it has to be as long as a daily rest. For a reduced weekly
+// rest, it has to be as long as the time between weekly rests.
 fn Margin.allows(self, hours: Hours, other: Hours, limits: Limits) -> Bool {
   (weeks, other_weeks) = (hours.weeks, other.weeks)
   hours.driven_in_shift <= other.driven_in_shift + @slack
@@ -232,8 +232,8 @@ fn Margin.allows(self, hours: Hours, other: Hours, limits: Limits) -> Bool {
     and (hours.is_crew_shift() or not other.is_crew_shift() or @slack > 0)
     // So can a driver with a reduction left.
     and (hours.shift > 0 or other.shift == 0 or not other.can_reduce(limits) or @slack > 0)
-    and (hours.reductions - other.reductions) * limits.full_break <= @slack
-    and (hours.reduced_in_row - other.reduced_in_row) * limits.daily_rest <= @slack
+    and (hours.reductions - other.reductions) * limits.daily_rest <= @slack
+    and (hours.reduced_in_row - other.reduced_in_row) * limits.between_weekly_rests <= @slack
     and payback.is_as_light(hours.owed, other.owed, @slack)
 }
 

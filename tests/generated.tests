@@ -190,7 +190,7 @@ test "a band's tour with days off has the least lateness and relief, to the hour
 
 test "with reductions, a short tour has the least lateness, relief and burden" {
   set_time_limit(120s)
-  costlier = seeds(250).filter(seed => {
+  costlier = seeds(250, [345, 592, 634, 949, 2257]).filter(seed => {
     var dice = Dice(seed, six_hours)
     limits = dice.reducing_limits()
     not has_least_relief(seed, dice.tour(dice.between(2, 4), 1), limits, dice.tick)
