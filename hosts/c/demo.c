@@ -1,4 +1,4 @@
-// A tour manager's program, which plans five shows and prints each driver's timeline.
+// A tour manager's program, which plans ten shows and prints each driver's timeline and debts.
 #include <inttypes.h>
 #include <stdio.h>
 #include "touring.h"
@@ -6,11 +6,13 @@
 enum {
   AMSTERDAM, OSNABRUECK, HAMBURG, MAGDEBURG, NUREMBERG, MUNICH, KASSEL,
   KIEL, OSLO_PORT, OSLO, ORJE, KARLSTAD, STOCKHOLM,
+  LINKOPING, GOTHENBURG, COPENHAGEN, AARHUS, FLENSBURG,
 };
 
 static const char *const names[] = {
   "Amsterdam", "Osnabrueck", "Hamburg", "Magdeburg", "Nuremberg", "Munich", "Kassel",
   "Kiel", "Oslo port", "Oslo", "Orje", "Karlstad", "Stockholm",
+  "Linkoping", "Gothenburg", "Copenhagen", "Aarhus", "Flensburg",
 };
 
 // Whether each place allows rest.
@@ -18,7 +20,8 @@ static tourplan_Place places[] = {
   [AMSTERDAM] = {true}, [OSNABRUECK] = {true}, [HAMBURG] = {true}, [MAGDEBURG] = {false},
   [NUREMBERG] = {true}, [MUNICH] = {true}, [KASSEL] = {true}, [KIEL] = {false},
   [OSLO_PORT] = {false}, [OSLO] = {true}, [ORJE] = {false}, [KARLSTAD] = {true},
-  [STOCKHOLM] = {true},
+  [STOCKHOLM] = {true}, [LINKOPING] = {true}, [GOTHENBURG] = {true}, [COPENHAGEN] = {true},
+  [AARHUS] = {true}, [FLENSBURG] = {true},
 };
 
 static tourplan_Sailing from_kiel[] = {
@@ -37,6 +40,11 @@ static tourplan_Leg to_oslo[] = {
   ROAD(OSLO, 20),
 };
 static tourplan_Leg to_stockholm[] = {ROAD(ORJE, 110), ROAD(KARLSTAD, 200), ROAD(STOCKHOLM, 260)};
+static tourplan_Leg to_linkoping[] = {ROAD(LINKOPING, 160)};
+static tourplan_Leg to_gothenburg[] = {ROAD(GOTHENBURG, 220)};
+static tourplan_Leg to_copenhagen[] = {ROAD(COPENHAGEN, 250)};
+static tourplan_Leg to_aarhus[] = {ROAD(AARHUS, 240)};
+static tourplan_Leg to_flensburg[] = {ROAD(FLENSBURG, 150)};
 
 static tourplan_Show shows[] = {
   {SHOW(AMSTERDAM, 0, 9)},
@@ -44,6 +52,11 @@ static tourplan_Show shows[] = {
   {SHOW(MUNICH, 2, 10), .route = LIST(to_munich)},
   {SHOW(OSLO, 7, 11), .route = LIST(to_oslo)},
   {SHOW(STOCKHOLM, 8, 9), .route = LIST(to_stockholm)},
+  {SHOW(LINKOPING, 9, 9), .route = LIST(to_linkoping)},
+  {SHOW(GOTHENBURG, 11, 9), .route = LIST(to_gothenburg)},
+  {SHOW(COPENHAGEN, 12, 12), .route = LIST(to_copenhagen)},
+  {SHOW(AARHUS, 13, 9), .route = LIST(to_aarhus)},
+  {SHOW(FLENSBURG, 15, 9), .route = LIST(to_flensburg)},
 };
 
 static void print_time(int64_t time) {
@@ -73,6 +86,26 @@ static const char *activity_of(const tourplan_Span *span) {
   }
 }
 
+// The tour starts in week 1.
+static void print_date(int64_t time) {
+  print_time(time);
+  printf(" of week %d", (int)(time / AT(7, 0, 0)) + 1);
+}
+
+static void print_debt(const tourplan_Debt *debt, const tourplan_Span *spans) {
+  printf("  Debt of %" PRId64 " minutes from the rest at ", debt->minutes);
+  print_date(spans[debt->rest].start);
+  printf(", due by ");
+  print_date(debt->due);
+  if (debt->paid_by.is_some) {
+    printf("\n    paid by the rest at ");
+    print_date(spans[debt->paid_by.value].start);
+    puts("");
+  } else {
+    puts("\n    STILL OWED");
+  }
+}
+
 static void print_timeline(const tourplan_Timeline *timeline, const tourplan_Step *steps) {
   static const char *const roles[] = {
     [tourplan_Role_regular] = "Regular driver",
@@ -88,19 +121,24 @@ static void print_timeline(const tourplan_Timeline *timeline, const tourplan_Ste
     printf("  ");
     print_time(span->start);
     printf(" %3" PRId64 "h%02d", minutes / 60, (int)(minutes % 60));
-    printf("  %-11s  %s", activity_of(span), names[step->from]);
+    printf("  %-19s  %s", activity_of(span), names[step->from]);
     if (step->to != step->from) printf(" to %s", names[step->to]);
     puts(step->job == tourplan_Job_crossing ? ", by ferry" : "");
+  }
+
+  for (size_t i = 0; i < timeline->debts.size; i++) {
+    print_debt(&timeline->debts.data[i], timeline->spans.data);
   }
 }
 
 int main(void) {
   tourplan_Tour tour = {.places = LIST(places), .shows = LIST(shows)};
+  tourplan_Limits limits = european_with_reductions();
 
   // The `try` form returns a status for a number that's out of range, where the plain one aborts.
   tourplan_Heap heap = {0};
   tourplan_PlanOrProblem result;
-  if (tourplan_try_plan(&heap, &tour, &european, &result) != tourplan_RETURNED) {
+  if (tourplan_try_plan(&heap, &tour, &limits, &result) != tourplan_RETURNED) {
     fprintf(stderr, "The call was stopped: %s\n", tourplan_stopped());
     return 1;
   }

@@ -28,12 +28,14 @@ typedef struct {
   int most_days_apart;
   // Each route has a ferry if this isn't 0. They share one timetable, with a sailing each hour.
   int sailings;
+  bool has_reductions;
 } Shape;
 
 typedef struct {
   int64_t minutes_late;
   int takeovers;
   int doubled;
+  int64_t minutes_cut;
 } Totals;
 
 static void plan_tour(Shape shape, Totals expected) {
@@ -62,8 +64,9 @@ static void plan_tour(Shape shape, Totals expected) {
   }
 
   tourplan_Tour tour = {.places = LIST(places), .shows = {shows, shape.shows, 0}};
+  tourplan_Limits limits = shape.has_reductions ? european_with_reductions() : european;
   clock_t began = clock();
-  tourplan_PlanOrProblem result = tourplan_plan(&tour, &european);
+  tourplan_PlanOrProblem result = tourplan_plan(&tour, &limits);
   double seconds = (double)(clock() - began) / CLOCKS_PER_SEC;
   if (result.kind != tourplan_PlanOrProblem_ok) {
     fprintf(stderr, "%s: no plan, at show %" PRId64 "\n", shape.name, result.failed.show.value);
@@ -79,9 +82,11 @@ static void plan_tour(Shape shape, Totals expected) {
   }
 
   int takeovers = 0;
+  int64_t minutes_cut = 0;
   for (size_t i = 0; i < result.ok.drivers.size; i++) {
     const tourplan_Timeline *timeline = &result.ok.drivers.data[i];
     takeovers += timeline->role == tourplan_Role_takes_over;
+    for (size_t at = 0; at < timeline->debts.size; at++) minutes_cut += timeline->debts.data[at].minutes;
     for (size_t at = 0; at < timeline->spans.size; at++) {
       const tourplan_Span *span = &timeline->spans.data[at];
       if (span->activity == tourplan_Activity_driving) road_minutes -= span->end - span->start;
@@ -96,9 +101,9 @@ static void plan_tour(Shape shape, Totals expected) {
   printf("%s: %d shows and %zu legs in %.2f s; %d late, %d with two drivers, %d takeovers\n",
          shape.name, shape.shows, used, seconds, late, doubled, takeovers);
   if (minutes_late != expected.minutes_late || takeovers != expected.takeovers ||
-      doubled != expected.doubled) {
-    fprintf(stderr, "%s: the totals have changed to {%" PRId64 ", %d, %d}\n",
-            shape.name, minutes_late, takeovers, doubled);
+      doubled != expected.doubled || minutes_cut != expected.minutes_cut) {
+    fprintf(stderr, "%s: the totals have changed to {%" PRId64 ", %d, %d, %" PRId64 "}\n",
+            shape.name, minutes_late, takeovers, doubled, minutes_cut);
     exit(1);
   }
 
@@ -110,13 +115,22 @@ static void plan_tour(Shape shape, Totals expected) {
 
 int main(void) {
   plan_tour((Shape){"a season", .shows = 60, .most_legs = 14, .most_days_apart = 3},
-            (Totals){357, 4, 8});
+            (Totals){357, 4, 8, 0});
   plan_tour((Shape){"five years", .shows = 1000, .most_legs = 14, .most_days_apart = 3},
-            (Totals){10043, 98, 177});
+            (Totals){10043, 98, 177, 0});
   plan_tour((Shape){"long hauls", .shows = 30, .most_legs = 80, .most_days_apart = 10},
-            (Totals){43593, 7, 18});
+            (Totals){43593, 7, 18, 0});
   plan_tour((Shape){"hopelessly late", .shows = 3, .most_legs = 1000, .most_days_apart = 1},
-            (Totals){171869, 1, 2});
+            (Totals){171869, 1, 2, 0});
   plan_tour((Shape){"ferries", .shows = 60, .most_legs = 10, .most_days_apart = 5, .sailings = 8760},
-            (Totals){392, 2, 0});
+            (Totals){392, 2, 0, 0});
+  plan_tour((Shape){"a season with reductions", .shows = 60, .most_legs = 14, .most_days_apart = 3,
+                    .has_reductions = true},
+            (Totals){419, 2, 8, 3398});
+  plan_tour((Shape){"five years with reductions", .shows = 1000, .most_legs = 6, .most_days_apart = 3,
+                    .has_reductions = true},
+            (Totals){0, 9, 0, 49576});
+  plan_tour((Shape){"ferries with reductions", .shows = 60, .most_legs = 10, .most_days_apart = 5,
+                    .sailings = 8760, .has_reductions = true},
+            (Totals){0, 0, 0, 1141});
 }

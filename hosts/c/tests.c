@@ -89,6 +89,46 @@ static void a_number_out_of_range_stops_the_call(void) {
   EXPECT(plan_night(NULL, 60, 60, &forgotten, &result) == tourplan_PANICKED);
 }
 
+static void bad_reductions_blame_the_limits(void) {
+  tourplan_Limits limits = european_with_reductions();
+  limits.payback_weeks = -1;
+  tourplan_PlanOrProblem result;
+  EXPECT(plan_night(NULL, 60, 60, &limits, &result) == tourplan_RETURNED);
+  EXPECT(result.kind == tourplan_PlanOrProblem_failed);
+  EXPECT(result.failed.reason == tourplan_Reason_bad_payback_weeks && !result.failed.show.is_some);
+
+  const char *expected = "the limits: there must be at least one week for payback";
+  tourplan_Text text = tourplan_describe(&result.failed);
+  EXPECT(text.size == strlen(expected) && memcmp(text.data, expected, text.size) == 0);
+  tourplan_drop_Text(&text);
+
+  limits.reduced_weekly_in_row = 0;
+  EXPECT(plan_night(NULL, 60, 60, &limits, &result) == tourplan_RETURNED);
+  EXPECT(result.kind == tourplan_PlanOrProblem_ok);
+  tourplan_drop_Plan(&result.ok);
+}
+
+static void a_day_off_leaves_a_debt(void) {
+  tourplan_Leg route[] = {ROAD(0, 240)};
+  tourplan_Show shows[8] = {{SHOW(0, 0, 9)}};
+  for (int i = 1; i < 8; i++) {
+    shows[i] = (tourplan_Show){SHOW(0, i < 4 ? i : i + 1, 9), .route = LIST(route)};
+  }
+
+  tourplan_Tour tour = {.places = LIST(places), .shows = LIST(shows)};
+  tourplan_Limits limits = european_with_reductions();
+  tourplan_PlanOrProblem result = tourplan_plan(&tour, &limits);
+  EXPECT(result.kind == tourplan_PlanOrProblem_ok && result.ok.drivers.size == 1);
+
+  const tourplan_Timeline *regular = &result.ok.drivers.data[0];
+  EXPECT(regular->debts.size == 1);
+  const tourplan_Debt *debt = &regular->debts.data[0];
+  const tourplan_Span *rest = &regular->spans.data[debt->rest];
+  EXPECT(debt->minutes == 990 && debt->due == AT(28, 0, 0) && !debt->paid_by.is_some);
+  EXPECT(rest->mark.is_some && rest->mark.value == tourplan_Mark_reduced_weekly);
+  tourplan_drop_Plan(&result.ok);
+}
+
 static void an_empty_tour_is_planned(void) {
   tourplan_PlanOrProblem result = tourplan_plan(&(tourplan_Tour){0}, &european);
   EXPECT(result.kind == tourplan_PlanOrProblem_ok && result.ok.steps.size == 0);
@@ -114,6 +154,8 @@ int main(void) {
   two_drivers_are_late();
   a_problem_says_where_it_is();
   a_number_out_of_range_stops_the_call();
+  bad_reductions_blame_the_limits();
+  a_day_off_leaves_a_debt();
   an_empty_tour_is_planned();
   threads_plan_at_once();
   puts("The C tests passed.");

@@ -31,3 +31,15 @@ static const tourplan_Limits european = {
   .driving_per_week = HOURS(56),
   .driving_per_two_weeks = HOURS(90),
 };
+
+// The same, with reduced daily and weekly rests.
+static inline tourplan_Limits european_with_reductions(void) {
+  tourplan_Limits limits = european;
+  limits.daily_reductions = 3;
+  limits.reduced_daily_rest = HOURS(9);
+  limits.longer_shift = HOURS(15);
+  limits.reduced_weekly_in_row = 1;
+  limits.reduced_weekly_rest = HOURS(24);
+  limits.payback_weeks = 3;
+  return limits;
+}
