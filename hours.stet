@@ -168,6 +168,7 @@ pub fn is_legal(spans: [Span], limits: Limits) -> Bool {
     if not hours.count(span, limits) { return false }
     proof stretches_step(before, spans[..index + 1], hours, limits)
     proof rests_step(before, spans[..index + 1], limits)
+    proof reductions_step(before, spans[..index + 1], hours, limits)
     proof weeks_step(before.weeks, spans[..index + 1], hours.weeks, limits)
   }
 

@@ -1,12 +1,16 @@
 // What the hours limits mean, for claims. Each is stated about every stretch of a timeline, with no
 // running counts, so that it shares nothing with the code that it judges.
-import ./timeline { Limits, Span, minutes_per_week }
+import ./payback { Debt }
+import ./timeline { Limits, Mark, Span, minutes_per_week }
 
 pub spec fn keeps_limits(spans: [Span], limits: Limits) -> Bool {
   takes_breaks(spans, limits)
     and limits_shifts(spans, limits)
     and rests_long_enough(spans, limits)
+    and limits_reductions(spans, limits)
+    and marks_rests(spans, limits)
     and rests_weekly(spans, limits)
+    and limits_rows(spans, limits)
     and limits_weeks(spans, limits)
 }
 
@@ -35,29 +39,92 @@ pub spec fn limits_shifts(spans: [Span], limits: Limits) -> Bool {
 
 pub spec fn fits_a_shift(spans: [Span], limits: Limits) -> Bool {
   driving_in(spans) <= limits.driving_per_shift
-    and (length(spans) <= limits.shift or (is_crewed(spans) and length(spans) <= limits.crew_shift))
+    and (fits_a_basic_shift(spans, limits) or length(spans) <= limits.longer_shift)
+}
+
+pub spec fn fits_a_basic_shift(spans: [Span], limits: Limits) -> Bool {
+  length(spans) <= limits.shift or (is_crewed(spans) and length(spans) <= limits.crew_shift)
 }
 
 pub spec fn rests_long_enough(spans: [Span], limits: Limits) -> Bool {
   every index, span in spans {
-    if span.activity is :rest and span.end - span.start < limits.daily_rest {
-      span.end - span.start >= limits.crew_daily_rest and ends_in_crew_shift(spans[..index])
+    if is_short_rest(spans[..index], span, limits) {
+      span.end - span.start >= limits.reduced_daily_rest and ends_in_shift(spans[..index])
     }
   }
 }
 
+// Whether a span is a rest that's shorter than the basic limits allow, after those `before` it.
+pub spec fn is_short_rest(before: [Span], span: Span, limits: Limits) -> Bool {
+  span.activity is :rest
+    and span.end - span.start < limits.daily_rest
+    and not (span.end - span.start >= limits.crew_daily_rest and ends_in_crew_shift(before))
+}
+
+pub spec fn ends_in_shift(spans: [Span]) -> Bool {
+  spans.size > 0 and spans[spans.size - 1].activity is not :rest
+}
+
 // There's a shift since the last rest, and all of it was with a second driver.
 pub spec fn ends_in_crew_shift(spans: [Span]) -> Bool {
-  spans.size > 0
-    and spans[spans.size - 1].activity is not :rest
+  ends_in_shift(spans)
     and every from in 0..=spans.size { has_rest(spans[from..]) or is_crewed(spans[from..]) }
+}
+
+// A long shift or a short rest needs a reduction, whatever follows it. It's then counted, since the
+// rest can't be marked as an ordinary daily one.
+pub spec fn limits_reductions(spans: [Span], limits: Limits) -> Bool {
+  every to in 1..=spans.size { ends_within_reductions(spans[..to], limits) }
+}
+
+pub spec fn ends_within_reductions(spans: [Span], limits: Limits) -> Bool {
+  last = spans.last() else return true
+  before = spans[..spans.size - 1]
+  is_short = is_short_rest(before, last, limits)
+  (if ends_in_long_shift(spans, limits) { has_reduction_left(spans, limits) })
+    and (if is_short { has_reduction_left(before, limits) })
+    and if is_short or ends_in_long_shift(before, limits) { last.mark is not some(:daily) }
+}
+
+pub spec fn ends_in_long_shift(spans: [Span], limits: Limits) -> Bool {
+  any from in 0..=spans.size {
+    not has_rest(spans[from..]) and not fits_a_basic_shift(spans[from..], limits)
+  }
+}
+
+// This is never true if the daily group is off.
+pub spec fn has_reduction_left(spans: [Span], limits: Limits) -> Bool {
+  every from in 0..=spans.size {
+    has_weekly_rest(spans[from..])
+      or marked(spans[from..], :reduced_daily) < limits.daily_reductions
+  }
+}
+
+// Just the rests have marks, and a weekly one of either kind is as long as its mark says.
+pub spec fn marks_rests(spans: [Span], limits: Limits) -> Bool {
+  every span in spans {
+    minutes = span.end - span.start
+    (span.activity is :rest) == (span.mark is not none)
+      and (if span.mark is some(:weekly) { minutes >= limits.weekly_rest })
+      and if span.mark is some(:reduced_weekly) {
+        limits.reduced_weekly_rest <= minutes < limits.weekly_rest
+      }
+  }
+}
+
+pub spec fn limits_rows(spans: [Span], limits: Limits) -> Bool {
+  every to in 0..=spans.size {
+    every from in 0..=to {
+      marked(spans[from..to], :weekly) > 0
+        or marked(spans[from..to], :reduced_weekly) <= limits.reduced_weekly_in_row
+    }
+  }
 }
 
 pub spec fn rests_weekly(spans: [Span], limits: Limits) -> Bool {
   every to in 0..=spans.size {
     every from in 0..=to {
-      has_weekly_rest(spans[from..to], limits)
-        or length(spans[from..to]) <= limits.between_weekly_rests
+      has_weekly_rest(spans[from..to]) or length(spans[from..to]) <= limits.between_weekly_rests
     }
   }
 }
@@ -92,10 +159,12 @@ pub spec fn has_rest(spans: [Span]) -> Bool {
   any span in spans { span.activity is :rest }
 }
 
-pub spec fn has_weekly_rest(spans: [Span], limits: Limits) -> Bool {
-  any span in spans {
-    span.activity is :rest and span.end - span.start >= limits.weekly_rest
-  }
+pub spec fn has_weekly_rest(spans: [Span]) -> Bool {
+  any span in spans { span.mark is some(:weekly | :reduced_weekly) }
+}
+
+pub spec fn marked(spans: [Span], mark: Mark) -> Int {
+  spans.count(span => span.mark == some(mark))
 }
 
 // A full break may be several spans in a row, with no driving or work among them.
@@ -108,4 +177,37 @@ pub spec fn pause_at_end(spans: [Span]) -> Int {
   last = spans.last() else return 0
   if last.activity is :driving | :other_work { return 0 }
   pause_at_end(spans[..spans.size - 1]) + last.end - last.start
+}
+
+// There's a debt for each reduced weekly rest, in order, and each is paid in time or still can be.
+pub spec fn repays(spans: [Span], debts: [Debt], limits: Limits) -> Bool {
+  debts.size == marked(spans, :reduced_weekly) and every index, debt in debts {
+    is_debt_number(index, debt, spans, limits)
+      and is_in_time(debt, paid_with(debts[..index + 1], debt.paid_by), spans, limits)
+  }
+}
+
+pub spec fn is_debt_number(index: Int, debt: Debt, spans: [Span], limits: Limits) -> Bool {
+  rest = spans.get(debt.rest) else return false
+  week_ends = (rest.start / minutes_per_week + 1) * minutes_per_week
+  rest.mark is some(:reduced_weekly)
+    and marked(spans[..debt.rest], :reduced_weekly) == index
+    and debt.minutes == limits.weekly_rest - (rest.end - rest.start)
+    and debt.due == min(week_ends + limits.payback_weeks * minutes_per_week, Int.max_value())
+}
+
+// The minutes of the debts that one rest pays, or of those that none does.
+pub spec fn paid_with(debts: [Debt], payer: Size?) -> Int {
+  debts.sum(debt => if debt.paid_by == payer { debt.minutes } else { 0 })
+}
+
+// `minutes` has the older debts that share its rest too, so that no minute pays twice.
+pub spec fn is_in_time(debt: Debt, minutes: Int, spans: [Span], limits: Limits) -> Bool {
+  last = spans.last() else return false
+  payer = debt.paid_by else return last.end + limits.daily_rest + minutes <= debt.due
+  rest = spans.get(payer) else return false
+  own = if rest.mark is some(:weekly) { limits.weekly_rest } else { limits.daily_rest }
+  payer > debt.rest
+    and rest.mark is some(:daily | :reduced_daily | :weekly)
+    and rest.start + own + minutes <= min(rest.end, debt.due)
 }

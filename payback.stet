@@ -1,4 +1,5 @@
 // The debts that reduced weekly rests leave, and how later rests pay them.
+import ./law
 import ./timeline { Limits, Mark, Span, minutes_per_week }
 
 // The minutes that were cut from a weekly rest.
@@ -58,12 +59,29 @@ fn due_by(owed: [Owed], deadline: Int) -> Int {
 
 // Returns a timeline's debts, oldest first, or none if one of them can't be paid in time.
 pub fn debts_in(spans: [Span], limits: Limits) -> List<Debt>? {
+  proved require law.marks_rests(spans, limits) and every span in spans { span.start >= 0 }
+
+  claim if result is some(all) { law.repays(spans, all, limits) }
+
   var debts = List<Debt>()
 
   // The span that paid the last debt, and all of the minutes that it has paid. Past the last span
   // is the daily rest that could follow the timeline.
   var payer: Size = 0, paid = 0
   for rest, span in spans {
+    invariant 0 <= payer <= spans.size
+      and paid >= 0
+      and debts.size == law.marked(spans[..rest], :reduced_weekly)
+    invariant every debt in debts {
+      (debt.paid_by else spans.size) <= payer and debt.paid_by != some(spans.size)
+    }
+
+    invariant paid == law.paid_with(debts, if payer < spans.size { some(payer) } else { none })
+    invariant every index, debt in debts { law.is_debt_number(index, debt, spans, limits) }
+    invariant every index, debt in debts {
+      law.is_in_time(debt, law.paid_with(debts[..index + 1], debt.paid_by), spans, limits)
+    }
+
     if span.mark != :reduced_weekly { continue }
 
     Owed { minutes, due } = owed_for(span, limits)

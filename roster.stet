@@ -37,6 +37,10 @@ pub fn draw_up(
     }
   }
 
+  claim if succeeds {
+    every timeline in result { law.repays(timeline.spans, timeline.debts, limits) }
+  }
+
   stays = find_stays(steps, roles.size)
   var timelines = List<Timeline>()
   for driver, stay in stays {

@@ -43,6 +43,11 @@ export fn plan(tour: Tour, limits: Limits) -> Plan fails Problem {
     }
   }
 
+  // Every minute cut from a weekly rest is paid back in time, or reported while it still can be.
+  claim if succeeds {
+    every timeline in result.drivers { law.repays(timeline.spans, timeline.debts, limits) }
+  }
+
   // What a driver relies on, said directly.
   claim if succeeds {
     every timeline in result.drivers {

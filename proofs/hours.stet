@@ -15,15 +15,22 @@ spec fn shift_counts_cover(hours: Hours, stretch: [Span]) -> Bool {
       and (hours.was_alone or law.is_crewed(stretch)))
 }
 
-spec fn weekly_count_covers(hours: Hours, stretch: [Span], limits: Limits) -> Bool {
-  law.has_weekly_rest(stretch, limits) or law.length(stretch) <= hours.since_weekly_rest
+spec fn weekly_counts_cover(hours: Hours, stretch: [Span]) -> Bool {
+  law.has_weekly_rest(stretch)
+    or (law.length(stretch) <= hours.since_weekly_rest
+      and law.marked(stretch, :reduced_daily) <= hours.reductions)
+}
+
+spec fn row_count_covers(hours: Hours, stretch: [Span]) -> Bool {
+  law.marked(stretch, :weekly) > 0 or law.marked(stretch, :reduced_weekly) <= hours.reduced_in_row
 }
 
 spec fn covers(hours: Hours, stretch: [Span], limits: Limits) -> Bool {
   opaque
   break_counts_cover(hours, stretch, limits)
     and shift_counts_cover(hours, stretch)
-    and weekly_count_covers(hours, stretch, limits)
+    and weekly_counts_cover(hours, stretch)
+    and row_count_covers(hours, stretch)
 }
 
 spec fn is_within(hours: Hours, limits: Limits) -> Bool {
@@ -31,7 +38,11 @@ spec fn is_within(hours: Hours, limits: Limits) -> Bool {
     and 0 <= hours.driven_since_break <= limits.driving_between_breaks
     and 0 <= hours.driven_in_shift <= limits.driving_per_shift
     and 0 <= hours.shift
-    and (hours.shift <= limits.shift or (not hours.was_alone and hours.shift <= limits.crew_shift))
+    and (hours.shift <= limits.shift
+      or (not hours.was_alone and hours.shift <= limits.crew_shift)
+      or (hours.reductions < limits.daily_reductions and hours.shift <= limits.longer_shift))
+    and 0 <= hours.reductions
+    and 0 <= hours.reduced_in_row <= limits.reduced_weekly_in_row
     and 0 <= hours.since_weekly_rest <= limits.between_weekly_rests
 }
 
@@ -39,6 +50,7 @@ spec fn is_next(hours: Hours, span: Span, next: Hours, limits: Limits) -> Bool {
   minutes = span.end - span.start
   driven = if span.activity is :driving { minutes } else { 0 }
   is_rest = span.activity is :rest
+  is_weekly = span.mark is some(:weekly | :reduced_weekly)
   minutes > 0
     and next.pause == (if span.activity is :on_break | :rest { hours.pause + minutes } else { 0 })
     and next.driven_since_break
@@ -46,11 +58,14 @@ spec fn is_next(hours: Hours, span: Span, next: Hours, limits: Limits) -> Bool {
     and next.driven_in_shift == (if is_rest { 0 } else { hours.driven_in_shift + driven })
     and next.shift == (if is_rest { 0 } else { hours.shift + minutes })
     and next.was_alone == (not is_rest and (hours.was_alone or not span.has_co_driver))
-    and next.since_weekly_rest
-      == (if is_rest and minutes >= limits.weekly_rest {
+    and next.since_weekly_rest == (if is_weekly { 0 } else { hours.since_weekly_rest + minutes })
+    and next.reductions
+      == (if is_weekly { 0 } else { hours.reductions + law.marked([span], :reduced_daily) })
+    and next.reduced_in_row
+      == (if span.mark is some(:weekly) {
         0
       } else {
-        hours.since_weekly_rest + minutes
+        hours.reduced_in_row + law.marked([span], :reduced_weekly)
       })
 }
 
@@ -69,6 +84,7 @@ spec fn keeps_stretches(spans: [Span], limits: Limits) -> Bool {
   law.takes_breaks(spans, limits)
     and law.limits_shifts(spans, limits)
     and law.rests_weekly(spans, limits)
+    and law.limits_rows(spans, limits)
 }
 
 proof fn stretches_step(hours: Hours, spans: [Span], next: Hours, limits: Limits) {
@@ -101,9 +117,40 @@ proof fn rests_step(hours: Hours, spans: [Span], limits: Limits) {
 
   require covers_all(hours, done, limits), law.rests_long_enough(done, limits)
   require if hours.shift > 0 { done.size > 0 and done[done.size - 1].activity is not :rest }
-  require if span.activity is :rest { span.end - span.start >= hours.shortest_rest(limits) }
+  require if span.activity is :rest {
+    span.end - span.start >= hours.shortest_rest(limits)
+      or (hours.shift > 0 and span.end - span.start >= limits.reduced_daily_rest)
+  }
 
   claim law.rests_long_enough(spans, limits)
+}
+
+proof fn counts_know_reductions(hours: Hours, spans: [Span], limits: Limits) {
+  require covers_all(hours, spans, limits)
+  claim if hours.can_reduce(limits) { law.has_reduction_left(spans, limits) }
+  claim if law.ends_in_long_shift(spans, limits) { hours.is_long_shift(limits) }
+  claim if hours.is_crew_shift() and law.ends_in_shift(spans) { law.ends_in_crew_shift(spans) }
+}
+
+proof fn reductions_step(hours: Hours, spans: [Span], next: Hours, limits: Limits) {
+  require spans.size > 0
+
+  spec done = spans[..spans.size - 1]
+  spec span = spans[spans.size - 1]
+  spec is_short = span.activity is :rest and span.end - span.start < hours.shortest_rest(limits)
+
+  require covers_all(hours, done, limits), covers_all(next, spans, limits)
+  require law.limits_reductions(done, limits), is_within(next, limits)
+  require if hours.shift > 0 { law.ends_in_shift(done) }
+  require if is_short { hours.can_reduce(limits) }
+  require if is_short or hours.is_long_shift(limits) { span.mark is not some(:daily) }
+
+  claim law.limits_reductions(spans, limits)
+
+  counts_know_reductions(hours, done, limits)
+  counts_know_reductions(next, spans, limits)
+  prove law.ends_within_reductions(spans, limits)
+  prove every to in 1..spans.size { spans[..to] == done[..to] }
 }
 
 spec fn counted(weeks: Weeks, week: Int) -> Int {
