@@ -77,6 +77,8 @@ pub fn debts_in(spans: [Span], limits: Limits) -> List<Debt>? {
     }
 
     invariant paid == law.paid_with(debts, if payer < spans.size { some(payer) } else { none })
+
+    // A later debt never changes what an earlier one says, or how it's paid.
     invariant every index, debt in debts { law.is_debt_number(index, debt, spans, limits) }
     invariant every index, debt in debts {
       law.is_in_time(debt, law.paid_with(debts[..index + 1], debt.paid_by), spans, limits)

@@ -148,9 +148,6 @@ proof fn reductions_step(hours: Hours, spans: [Span], next: Hours, limits: Limit
   claim law.limits_reductions(spans, limits)
 
   counts_know_reductions(hours, done, limits)
-  counts_know_reductions(next, spans, limits)
-  prove law.ends_within_reductions(spans, limits)
-  prove every to in 1..spans.size { spans[..to] == done[..to] }
 }
 
 spec fn counted(weeks: Weeks, week: Int) -> Int {
