@@ -232,10 +232,7 @@ test "with reductions, a band's tour has the least lateness, relief and burden, 
   expect costlier == []
 }
 
-fn expect_no_worse_than_unreduced(seed: Int) {
-  var dice = Dice(seed, six_hours)
-  limits = dice.reducing_limits()
-  tour = dice.tour(dice.between(2, 4), 1)
+fn expect_no_worse_than_unreduced(tour: Tour, limits: Limits) {
   plain = verdict_on(tour, Limits { ..limits, daily_reductions: 0, reduced_weekly_in_row: 0 })
   found = verdict_on(tour, limits)
   plain_relief = plain.relief else return
@@ -244,13 +241,31 @@ fn expect_no_worse_than_unreduced(seed: Int) {
       <= (plain.lateness, plain_relief.rank(), plain.burden)
 }
 
-test "no tour fares worse with reductions than without" (seed: u32) {
-  set_time_limit(120s)
-  for offset in 0..5 { expect_no_worse_than_unreduced(Int(seed) * 5 + offset) }
+fn expect_short_tour_no_worse(seed: Int) {
+  var dice = Dice(seed, six_hours)
+  limits = dice.reducing_limits()
+  expect_no_worse_than_unreduced(dice.tour(dice.between(2, 4), 1), limits)
 }
 
-test "nor does a tour that the search with reductions refuses, or plans worse" {
-  expect_no_worse_than_unreduced(each(3225, 5062, 7585, 9020, 10339, 12629, 16645))
+test "no tour fares worse with reductions than without" (seed: u32) {
+  set_time_limit(120s)
+  for offset in 0..5 { expect_short_tour_no_worse(Int(seed) * 5 + offset) }
+}
+
+test "nor does a tour that the search with reductions has refused, or planned worse" {
+  expect_short_tour_no_worse(each(3225, 5062, 7585, 9020, 10339, 12629, 16645))
+}
+
+test "nor does a season that's long enough for debts to fall due" (seed: u32) {
+  set_time_limit(120s)
+  var dice = Dice(seed, 1)
+  limits = Limits {
+    ..reducing,
+    reduced_weekly_in_row: dice.between(1, 3),
+    payback_weeks: dice.between(1, 3),
+  }
+
+  expect_no_worse_than_unreduced(dice.band_tour(24, dice.between(1, 2)), limits)
 }
 
 // The tour that new drivers would have, if they took over for just the run to this show.

@@ -170,7 +170,30 @@ test "8: bad weekly numbers are refused, unless their group is off" {
     == punctual_plan(tour_on(one_day_off), european)
 }
 
+test "8: with all six numbers at 0, the plan is the one from before there were reductions" {
+  plan = punctual_plan(tour_on(one_day_off), european)
+  expect roles(plan) == [:regular, :takes_over] and plan.drivers[1].spans[0].start == at(5, 23)
+  expect rests(plan, :reduced_daily) == [] and debts(plan) == []
+}
+
 test "there may be any number of weeks for payback" {
   plan = punctual_plan(tour_on(one_day_off), Limits { ..reducing, payback_weeks: Int.max_value() })
   expect owing(plan) == [(960, Int.max_value())]
+}
+
+test "a rest of full weekly length is marked daily, where that clears a debt" {
+  // As a weekly rest, these 2700 minutes would pay nothing, and the tour ends before one is due.
+  var tour = tour_on(one_day_off + [11])
+  tour.shows[8] = Show { ..tour.shows[8], crew_arrives: at(11, 1), load_out: at(11, 4) }
+  plan = punctual_plan(tour)
+  expect debts(plan).map(debt => rest_at(plan, debt.paid_by)) == [(9, 2700, :daily)]
+}
+
+test "a reduced weekly rest on the way is as long as it can be" {
+  // The fifth hall allows no rest, and has only a short show.
+  var tour = tour_on(one_day_off)
+  tour.places[4].allows_rest = false
+  tour.shows[4].load_out = at(5, 12)
+  plan = punctual_plan(tour)
+  expect roles(plan) == [:regular] and rests(plan, :reduced_weekly) == [(at(4, 0), 1740)]
 }

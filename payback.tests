@@ -1,0 +1,27 @@
+import ./samples { reducing }
+
+// A driver owes 960 minutes by minute 20160, works until `start`, and then has this rest.
+fn is_in_time(start: Int, minutes: Int, mark: Mark?) -> Bool {
+  cut = Span { start: 0, end: 1740, activity: :rest, has_co_driver: false, mark: :reduced_weekly }
+  var spans: List<Span> = [
+    cut,
+    Span { start: 1740, end: start, activity: :other_work, has_co_driver: false },
+  ]
+  if mark is not none {
+    spans.push(Span { ..cut, start, end: start + minutes, mark })
+  }
+
+  debts_in(spans, Limits { ..reducing, payback_weeks: 1 }) is not none
+}
+
+test is_in_time {
+  18540, 0, none              => true
+  18541, 0, none              => false
+  18540, 2000, :daily         => true
+  18541, 2000, :daily         => false
+  18540, 1619, :daily         => false
+  18540, 1620, :reduced_daily => true
+  18540, 1619, :reduced_daily => false
+  16500, 9999, :weekly        => true
+  16501, 9999, :weekly        => false
+}
