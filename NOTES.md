@@ -43,6 +43,7 @@ without the owner.
   What remains pays debts, oldest first, each whole and finished by its deadline, stopping at the
   first that doesn't fit. A reduced weekly rest pays nothing.
 - A timeline may end in debt only if a long enough daily rest, starting then, would pay it all in time.
+- A tour that's refused both with and without reductions is refused at the later of those two shows.
 - Each driver has separate counts and debts, so two drivers may mark the same wait differently. Plans
   are compared by the totals of all of their drivers.
 

@@ -2,8 +2,8 @@
 
 A library for C programs that lays out a tour truck's driving, breaks and sleep between concerts.
 You give it the shows, road legs, stopping places, ferry times and limits on drivers' hours. It
-returns each driver's timeline, adds relief drivers where the truck would be late, and says how late
-the truck still is at each show. Maps and hotel bookings stay with you.
+returns each driver's timeline, uses reduced rests if you allow them, adds relief drivers where the
+truck would still be late, and says how late it is at each show. Maps and hotel bookings stay with you.
 
 ## Try it
 
@@ -12,14 +12,19 @@ the truck still is at each show. Maps and hotel bookings stay with you.
       dist/c/libtourplan.a -pthread -o dist/demo
     dist/demo
 
-It prints this, and then [the timelines](hosts/c/demo.txt):
+It prints this, and then [the timelines](hosts/c/demo.txt), which have two reduced rests and a debt:
 
     Shows
       Amsterdam  arrives Mon 09:00
       Hamburg    arrives Tue 07:25
       Munich     arrives Wed 09:50, with a second driver
-      Oslo       arrives Mon 10:50
+      Oslo       arrives Sun 10:50
       Stockholm  arrives Tue 10:00, LATE by 60 minutes, with a second driver
+      Linkoping  arrives Wed 03:10
+      Gothenburg arrives Thu 04:10
+      Copenhagen arrives Sat 04:40
+      Aarhus     arrives Sun 04:30
+      Flensburg  arrives Mon 03:00
 
 ## Calling it
 
@@ -29,23 +34,33 @@ every field.
 1. Fill in a `tourplan_Tour` and a `tourplan_Limits`. All times are minutes, **counted from the
    midnight that starts a Monday,** since driving is limited by the calendar week. Use one clock for
    the whole tour. Mark a hall `allows_rest` if the driver can sleep there or in a hotel by it.
+   Reduced rests are off unless you set `daily_reductions` or `reduced_weekly_in_row`, and the two
+   numbers after each. [hosts/c/touring.h](hosts/c/touring.h) has their usual values.
 2. Call `tourplan_try_plan`. A status other than `tourplan_RETURNED` means that a number was out of
    range, that memory ran out, or that the library found a fault of its own. The plain
    `tourplan_plan` aborts the process for those.
 3. If the result is `failed`, it names the show and the leg at fault, and `tourplan_describe` puts
-   that in words. Being late isn't a failure, so **look at each visit's `late_by`.**
+   that in words. It has no show if the limits are at fault. Being late isn't a failure, so **look
+   at each visit's `late_by`.**
 4. Read `drivers` for the timelines, `visits` for lateness and second drivers, and `steps` for where
-   the truck is. Then free the plan with its heap, or by `tourplan_drop_Plan` if it had none.
+   the truck is. Each rest has a `mark`, and each timeline lists its `debts`. **A debt with no
+   `paid_by` is still owed** when that driver leaves.
+5. Free the plan with its heap, or by `tourplan_drop_Plan` if it had none.
 
 The library keeps no state, so threads can plan at once. A tour of 60 shows and 630 legs takes about
-0.4 s, and one of 1,000 shows about 6 s.
+0.2 s, and one of 1,000 shows about 4 s. With reductions on they take about 1 s and 19 s, and 60 shows
+with an hourly ferry on every route take under 2 s. Refusing a route whose ferries have a year of
+sailings can take half a minute.
 
 ## How it chooses
 
 It keeps each stage crew waiting as little as it can, in the order of the shows. Then it prefers
-the fewest takeovers, then the fewest drives with two drivers, and then the fewest people hired. A
-second driver joins at a load-out, and leaves after a later unloading. [NOTES.md](NOTES.md) has what
-the plan assumes, such as that every driver joins fully rested.
+the fewest takeovers, then the fewest drives with two drivers, and then the fewest people hired. After
+those come the fewest minutes cut from weekly rests, the fewest left owing, and the fewest daily
+reductions. A tour is always planned without reductions too, and gets that plan unless they beat it.
+
+A second driver joins at a load-out, and leaves after a later unloading. [NOTES.md](NOTES.md) has the
+rules for reduced rests, and what the plan assumes, such as that every driver joins fully rested.
 
 ## What's proved
 
@@ -57,6 +72,12 @@ rather than return a plan that fails. It's proved that in any plan that's return
 - Each rest is a wait at a place that you marked as allowing rest, or a crossing that has a cabin in
   your timetable.
 - No stretch of any timeline breaks any of the limits, as [law.stet](law.stet) states them.
+- No driver has more daily reductions between weekly rests, or more reduced weekly rests in a row,
+  than you allow. A long shift counts even if it ends the timeline, and the rest after one, or a short
+  rest, is never marked plain daily. A weekly rest of either kind is as long as its mark says.
+- Each reduced weekly rest has one debt, with the minutes that were cut and their deadline. If it's
+  listed as paid, that later rest has room for all of it by the deadline, after its own minutes and
+  the older debts that it pays. If not, a daily rest from the timeline's end would pay it in time.
 - Waits aside, the truck's steps are the whole tour in order, and nothing else, as
   [journey.stet](journey.stet) states it. Each road takes its full time, and loading and unloading
   take theirs at the show's hall. Each crossing is a sailing of its own leg, with boarding just
@@ -77,7 +98,11 @@ the C code that passes a plan to you.
 
 It's only tested that a plan is found, that its check passes, and that it has little lateness and
 relief. So are each driver's `role`, that a timeline begins and ends with work, refusing
-contradictory tours, and calling from C.
+contradictory tours and limits, and calling from C.
+
+Of reduced rests, it's only tested that a tour fares no worse with them, that they're used as little
+as they can be, that debts are paid oldest first and by the first rest that can, that a rest is only
+marked reduced daily if its shift used a reduction, and when a rest of full weekly length may be daily.
 
 Some 2,900 drawn tours, and 50,000 single runs between two halls, are compared with an exhaustive
 model, for each show's lateness, the amount of relief, and where a refused tour gets stuck. They have
@@ -99,6 +124,16 @@ this:
 | 4,000 that one driver has made | 0 | 0 | 6 (such as 969) | - |
 | 4,000 that two drivers have made | 0 | 0 | - | - |
 
+Those have reductions off. With them on, the model tries every mark for every rest. Some 300 tours
+and 3,000 runs are compared with it, and the tests name the four that miss. Wider runs found this:
+
+| Tours | Refused, though it has a plan | A show is later | More relief than needed | More cut, owing or reduced than needed |
+|-|-|-|-|-|
+| 5,000 short ones | 0 | 0 | 3 | 10 |
+| 1,500 long ones | 0 | 0 | 12 (0.8%) | 20 (1.3%) |
+| 200 of a band's, to the hour | 0 | 0 | 1 (seed 48) | 0 |
+| 100,000 runs with many ferries | 1 (47227) | 1 (31489) | 0 | 4 |
+
 ## The files
 
 | File | What it has |
@@ -106,10 +141,11 @@ this:
 | tourplan.stet | The exports, and the claims about a plan |
 | tour.stet, timeline.stet | The tour, the limits and a timeline's spans |
 | law.stet, hours.stet | What the limits mean, and the counts that enforce them |
+| payback.stet | The debts from reduced weekly rests, and the rests that pay them |
 | journey.stet | What it means to make the tour, and to report each show truly |
 | itinerary.stet, roster.stet | The checks, which read visits and timelines from the truck's steps |
 | course.stet, truck.stet | The tour as tasks, and what one does to the drivers' hours |
 | run.stet, reach.stet, schedule.stet, relief.stet, shortlist.stet | The search, between two halls and across the tour |
 | proofs/ | Lemmas |
-| tests/ | Drawn tours, their judge, the exhaustive model, and the faults that it has found |
+| tests/ | Drawn tours, their judge, the exhaustive model, the faults that it has found, and cases of reduced rests |
 | hosts/c/ | The demo, the C tests and the large tours, which test/hosts.sh runs |

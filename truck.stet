@@ -2,10 +2,10 @@
 import ./course { Task }
 import ./hours { Hours }
 import ./itinerary { Job, Step }
+import ./payback
 import ./roster
 import ./timeline { Limits, Mark, minutes_per_week }
 import ./tour { Sailing }
-import ./payback
 
 // A driver's timeline begins with their first work, so a wait before that isn't theirs.
 pub data Driver { id: Size, hours: Hours = Hours {}, has_started: Bool = false }
