@@ -1,13 +1,15 @@
 # Notes
 
 ## Open questions
-The owner has settled the earlier ones. The ticket on reduced rests left these, which were decided
+The owner has settled the earlier ones. The ticket on brought debts left these, which were decided
 without the owner.
 
-- **Must a rest of full weekly length be marked daily, if it pays more debts that way?** It may be,
-  and needn't. The ticket's case 6 only has one driver if its rest of 3659 minutes can stay weekly.
-- **What if reductions get the truck to a show sooner, and there's then no legal way on?** If the
-  tour has a plan with both groups off, it gets that one, since a refusal would break rule 10.
+- **What if a brought debt falls due before any rest can pay it?** The ticket lists an unpaid one as
+  still owed, but rule 8 only allows that while it can still be paid, and rule 8 is kept. So a relief
+  driver takes over while there's still time. If even leaving after the first show's unloading would
+  be too late, the call is refused, in words that blame the debts and no show.
+- **Must a deadline be from 0 to 1,000,000,000, like other times?** No, it's any 64-bit number. A plan
+  can list a later one, and moving one to the next tour's clock can make it negative.
 
 ## Rules that must always hold
 1. Every minute of a driver's timeline is exactly one of driving, other work, break or rest.
@@ -43,9 +45,22 @@ without the owner.
   What remains pays debts, oldest first, each whole and finished by its deadline, stopping at the
   first that doesn't fit. A reduced weekly rest pays nothing.
 - A timeline may end in debt only if a long enough daily rest, starting then, would pay it all in time.
+- A tour that has no legal way on with reductions gets its plan without them.
 - A tour that's refused both with and without reductions is refused at the later of those two shows.
 - Each driver has separate counts and debts, so two drivers may mark the same wait differently. Plans
   are compared by the totals of all of their drivers.
+
+## Brought debts
+These hold whether the groups of reductions are on or off.
+- A tour lists the debts that its regular driver brings, oldest first, each of 1 to 1,000,000,000
+  minutes. If a deadline is earlier than the one before it, the call is refused, with no show named.
+- Each is listed exactly once, as it was given, ahead of the regular driver's other debts, and with no
+  rest as its cause. That's so even if the driver has no work. Relief drivers inherit none.
+- Rests pay them by the rule above. So an unpaid one holds up this tour's own debts, even those that
+  are due sooner. The time before the driver's first work pays nothing.
+- When plans are compared, unpaid ones count as minutes left owing, and none count as minutes cut. So
+  a plan may use a daily reduction just to pay one, but adds no relief while one can wait.
+- A tour with no shows has no time at which a debt could be late, so it lists them all as still owed.
 
 ## Other rules
 - No other allowance is used: longer driving days, split breaks and rests, or a rest that boarding a
@@ -53,8 +68,9 @@ without the owner.
 - A rest that's shorter than a full daily one has to follow a shift. So a short night in a cabin,
   straight after a rest at the port and with no time for boarding, is a break.
 - No show is made late on purpose. A tour with no other legal way is refused, at the later show.
-- Each driver joins from a full weekly rest, with no reductions or debts, and no driving in that week
-  or the one before. Getting to the truck and home again isn't planned.
+- Each driver joins from a full weekly rest, with no reductions used, no reduced weekly rests in a row,
+  and no driving in that week or the one before. Only the regular driver can bring debts. Getting to
+  the truck and home again isn't planned.
 - Where a second driver isn't enough, a relief driver takes the truck over, and the driver before
   doesn't come back.
 - A plan is for one truck. Trucks whose times differ get a call each.
