@@ -2,8 +2,9 @@
 part proofs/hours
 
 import ./law
-import ./payback { Owed }
+import ./payback
 import ./timeline { Limits, Mark, Span, minutes_per_week }
+import ./tour { Owed }
 
 // The defaults are those of a driver who has just joined the tour.
 pub data Hours {
@@ -153,11 +154,11 @@ fn Weeks.after_adding(self, week: Int, minutes: Int, limits: Limits) -> Weeks? {
 }
 
 // Whether each span starts as the one before it ends, and none of them breaks a limit.
-pub fn is_legal(spans: [Span], limits: Limits) -> Bool {
+pub fn is_legal(spans: [Span], limits: Limits, brought: [Owed] = []) -> Bool {
   claim if result { law.is_seamless(spans) }
   claim if result { law.keeps_limits(spans, limits) }
 
-  var hours = Hours {}
+  var hours = Hours { owed: brought }
   for index, span in spans {
     // The counts are within the limits, and no stretch that ends here has more than they say.
     invariant is_within(hours, limits) and covers_all(hours, spans[..index], limits)

@@ -2,6 +2,7 @@
 // running counts, so that it shares nothing with the code that it judges.
 import ./payback { Debt }
 import ./timeline { Limits, Mark, Span, minutes_per_week }
+import ./tour { Owed }
 
 pub spec fn keeps_limits(spans: [Span], limits: Limits) -> Bool {
   takes_breaks(spans, limits)
@@ -179,19 +180,31 @@ pub spec fn pause_at_end(spans: [Span]) -> Int {
   pause_at_end(spans[..spans.size - 1]) + last.end - last.start
 }
 
-// There's a debt for each reduced weekly rest, in order, and each is paid in time or still can be.
-pub spec fn repays(spans: [Span], debts: [Debt], limits: Limits) -> Bool {
-  debts.size == marked(spans, :reduced_weekly) and every index, debt in debts {
-    is_debt_number(index, debt, spans, limits)
+// The debts are those that were brought, and then one for each reduced weekly rest, in order. Each
+// is paid in time or still can be.
+pub spec fn repays(spans: [Span], brought: [Owed], debts: [Debt], limits: Limits) -> Bool {
+  debts.size == brought.size + marked(spans, :reduced_weekly) and every index, debt in debts {
+    is_debt_number(index, debt, spans, brought, limits)
       and is_in_time(debt, paid_with(debts[..index + 1], debt.paid_by), spans, limits)
   }
 }
 
-pub spec fn is_debt_number(index: Int, debt: Debt, spans: [Span], limits: Limits) -> Bool {
-  rest = spans.get(debt.rest) else return false
+pub spec fn is_debt_number(
+  index: Int,
+  debt: Debt,
+  spans: [Span],
+  brought: [Owed],
+  limits: Limits,
+) -> Bool {
+  if brought.get(index) is some(given) {
+    return debt.rest is none and debt.minutes == given.minutes and debt.due == given.due
+  }
+
+  cause = debt.rest else return false
+  rest = spans.get(cause) else return false
   week_ends = (rest.start / minutes_per_week + 1) * minutes_per_week
   rest.mark is some(:reduced_weekly)
-    and marked(spans[..debt.rest], :reduced_weekly) == index
+    and brought.size + marked(spans[..cause], :reduced_weekly) == index
     and debt.minutes == limits.weekly_rest - (rest.end - rest.start)
     and debt.due == min(week_ends + limits.payback_weeks * minutes_per_week, Int.max_value())
 }
@@ -201,13 +214,14 @@ pub spec fn paid_with(debts: [Debt], payer: Size?) -> Int {
   debts.sum(debt => if debt.paid_by == payer { debt.minutes } else { 0 })
 }
 
-// `minutes` has the older debts that share its rest too, so that no minute pays twice.
+// `minutes` has the older debts that share its rest too, so that no minute pays twice. An empty
+// timeline has no end to count from, so `plan` has a claim of its own for that.
 pub spec fn is_in_time(debt: Debt, minutes: Int, spans: [Span], limits: Limits) -> Bool {
-  last = spans.last() else return false
+  last = spans.last() else return debt.paid_by is none
   payer = debt.paid_by else return last.end + limits.daily_rest + minutes <= debt.due
   rest = spans.get(payer) else return false
   own = if rest.mark is some(:weekly) { limits.weekly_rest } else { limits.daily_rest }
-  payer > debt.rest
+  (if debt.rest is some(cause) { payer > cause })
     and rest.mark is some(:daily | :reduced_daily | :weekly)
     and rest.start + own + minutes <= min(rest.end, debt.due)
 }

@@ -1,20 +1,19 @@
 // The debts that reduced weekly rests leave, and how later rests pay them.
 import ./law
 import ./timeline { Limits, Mark, Span, minutes_per_week }
+import ./tour { Owed }
 
 // The minutes that were cut from a weekly rest.
 pub data Debt {
-  // The reduced weekly rest, as an index in its timeline's spans.
-  rest: Size,
+  // The reduced weekly rest, as an index in its timeline's spans. There's none for a debt that the
+  // driver brought to the tour.
+  rest: Size?,
   minutes: Int,
   // The time by which all of them have to be paid back.
   due: Int,
   // The rest that paid them, as an index in the same spans. Without one, they're still owed.
   paid_by: Size?,
 }
-
-// A debt that hasn't been paid yet.
-pub data Owed { minutes: Int, due: Int }
 
 pub fn owed_for(rest: Span, limits: Limits) -> Owed {
   // Any number of weeks is allowed, and no timeline reaches a deadline that an Int can't hold.
@@ -58,43 +57,40 @@ fn due_by(owed: [Owed], deadline: Int) -> Int {
 }
 
 // Returns a timeline's debts, oldest first, or none if one of them can't be paid in time.
-pub fn debts_in(spans: [Span], limits: Limits) -> List<Debt>? {
+pub fn debts_in(spans: [Span], brought: [Owed], limits: Limits) -> List<Debt>? {
   proved require law.marks_rests(spans, limits) and every span in spans { span.start >= 0 }
 
-  claim if result is some(all) { law.repays(spans, all, limits) }
+  claim if result is some(all) { law.repays(spans, brought, all, limits) }
 
-  var debts = List<Debt>()
+  var debts = unpaid_debts(spans, brought, limits)
+  if spans.is_empty() { return debts }
 
   // The span that paid the last debt, and all of the minutes that it has paid. Past the last span
   // is the daily rest that could follow the timeline.
   var payer: Size = 0, paid = 0
-  for rest, span in spans {
-    invariant 0 <= payer <= spans.size
-      and paid >= 0
-      and debts.size == law.marked(spans[..rest], :reduced_weekly)
-    invariant every debt in debts {
-      (debt.paid_by else spans.size) <= payer and debt.paid_by != some(spans.size)
-    }
-
-    invariant paid == law.paid_with(debts, if payer < spans.size { some(payer) } else { none })
-
-    // A later debt never changes what an earlier one says, or how it's paid.
-    invariant every index, debt in debts { law.is_debt_number(index, debt, spans, limits) }
-    invariant every index, debt in debts {
-      law.is_in_time(debt, law.paid_with(debts[..index + 1], debt.paid_by), spans, limits)
-    }
-
-    if span.mark != :reduced_weekly { continue }
-
-    Owed { minutes, due } = owed_for(span, limits)
-    if payer <= rest { (payer, paid) = (rest + 1, 0) }
-    while payer < spans.size and not has_room(spans[payer], paid + minutes, limits) {
+  for edit debt in debts {
+    if debt.rest is some(rest) and payer <= rest { (payer, paid) = (rest + 1, 0) }
+    while payer < spans.size and not has_room(spans[payer], paid + debt.minutes, limits) {
       (payer, paid) = (payer + 1, 0)
     }
 
-    paid += minutes
-    if starts_paying(spans, payer, limits) + paid > due { return none }
-    debts.push(Debt { rest, minutes, due, paid_by: if payer < spans.size { payer } else { none } })
+    paid += debt.minutes
+    if starts_paying(spans, payer, limits) + paid > debt.due { return none }
+    if payer < spans.size { debt.paid_by = payer }
+  }
+
+  debts
+}
+
+// A timeline's debts, before any rest has paid them.
+fn unpaid_debts(spans: [Span], brought: [Owed], limits: Limits) -> List<Debt> {
+  var debts =
+    brought.map(owed => Debt { rest: none, minutes: owed.minutes, due: owed.due, paid_by: none })
+  for rest, span in spans {
+    if span.mark != :reduced_weekly { continue }
+
+    Owed { minutes, due } = owed_for(span, limits)
+    debts.push(Debt { rest, minutes, due, paid_by: none })
   }
 
   debts

@@ -11,7 +11,7 @@ fn is_in_time(start: Int, minutes: Int, mark: Mark?) -> Bool {
     spans.push(Span { ..cut, start, end: start + minutes, mark })
   }
 
-  debts_in(spans, Limits { ..reducing, payback_weeks: 1 }) is not none
+  debts_in(spans, [], Limits { ..reducing, payback_weeks: 1 }) is not none
 }
 
 test is_in_time {

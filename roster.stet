@@ -4,13 +4,14 @@ import ./itinerary { Step }
 import ./law
 import ./payback { Debt }
 import ./timeline { Activity, Limits, Mark, Span }
+import ./tour { Owed }
 
 // The regular driver starts the tour. The others are relief, who join at a load-out.
 pub type Role = regular | second_driver | takes_over
 
 // One driver's time with the truck. `spans[i]` is during the plan's `steps[first_step + i]`, which
-// says where the truck is and what it's doing. There's a debt for each reduced weekly rest, in
-// order.
+// says where the truck is and what it's doing. The debts are those that the driver brought, and
+// then one for each reduced weekly rest, in order.
 pub data Timeline { role: Role, first_step: Size, spans: List<Span>, debts: List<Debt> }
 
 // The marks that were chosen instead of the usual ones, by the driver and the start of the rest.
@@ -19,12 +20,14 @@ pub type ChosenMarks = Map<(Size, Int), Mark>
 // This driver has no role, leaves and comes back, or breaks a limit.
 pub data UnfitDriver { driver: Size }
 
-// Returns a timeline for each of `roles`, which the steps' drivers are indexes in.
+// Returns a timeline for each of `roles`, which the steps' drivers are indexes in. The first
+// driver starts with the `brought` debts.
 pub fn draw_up(
   steps: [Step],
   roles: [Role],
   limits: Limits,
   marks: ChosenMarks = Map(),
+  brought: [Owed] = [],
 ) -> List<Timeline> fails UnfitDriver {
   claim if succeeds { result.size == roles.size and records_all(steps, result) }
   claim if succeeds {
@@ -38,7 +41,7 @@ pub fn draw_up(
   }
 
   claim if succeeds {
-    every timeline in result { law.repays(timeline.spans, timeline.debts, limits) }
+    every driver, timeline in result { repays(driver, timeline, brought, limits) }
   }
 
   stays = find_stays(steps, roles.size)
@@ -52,13 +55,19 @@ pub fn draw_up(
 
     invariant every done, timeline in timelines { follows(steps, done, timeline) }
 
-    spans = spans_during(steps[stay.first..stay.end], driver, marks, limits)
-    if not hours.is_legal(spans, limits) { fail UnfitDriver { driver } }
-    debts = payback.debts_in(spans, limits) else fail UnfitDriver { driver }
+    owed = if driver == 0 { brought } else { [] }
+    spans = spans_during(steps[stay.first..stay.end], driver, owed, marks, limits)
+    if not hours.is_legal(spans, limits, owed) { fail UnfitDriver { driver } }
+    debts = payback.debts_in(spans, owed, limits) else fail UnfitDriver { driver }
     timelines.push(Timeline { role: roles[driver], first_step: stay.first, spans, debts })
   }
 
   timelines
+}
+
+// Only the first driver answers for the debts that were brought.
+pub spec fn repays(driver: Int, timeline: Timeline, brought: [Owed], limits: Limits) -> Bool {
+  law.repays(timeline.spans, if driver == 0 { brought } else { [] }, timeline.debts, limits)
 }
 
 // Each span is the driver's part in the step that it's during.
@@ -115,14 +124,19 @@ pub fn span_of(step: Step, driver: Size, hours: Hours, chosen: Mark?, limits: Li
   }
 }
 
-fn spans_during(steps: [Step], driver: Size, marks: ChosenMarks, limits: Limits) -> List<Span>
-    fails UnfitDriver {
+fn spans_during(
+  steps: [Step],
+  driver: Size,
+  owed: [Owed],
+  marks: ChosenMarks,
+  limits: Limits,
+) -> List<Span> fails UnfitDriver {
   claim if succeeds {
     result.size == steps.size
       and every index, span in result { is_part_in(steps[index], driver, span) }
   }
 
-  var spans = List<Span>(), worked = Hours {}
+  var spans = List<Span>(), worked = Hours { owed }
   for step in steps {
     if step.driver != driver and step.co_driver != driver { fail UnfitDriver { driver } }
     span = span_of(step, driver, worked, marks.get((driver, step.start)), limits)

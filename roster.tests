@@ -97,3 +97,21 @@ test payers {
   [(3199, :daily)]                               => [2, 2]
   [(2699, :reduced_weekly)]                      => [none, none, none]
 }
+
+test "only the first driver has the brought debts, which even the first span can pay" {
+  steps = steps_of([(:crossing, 720, 0, 1), (:landing, 60, 0, 1)])
+  brought = [Owed { minutes: 60, due: 720 }, Owed { minutes: 1, due: 1441 }]
+  timelines = draw_up(steps, [:regular, :second_driver], european, brought: brought)
+  expect timelines[0].debts == [
+    Debt { rest: none, minutes: 60, due: 720, paid_by: 0 },
+    Debt { rest: none, minutes: 1, due: 1441, paid_by: none },
+  ]
+  expect timelines[1].debts == []
+}
+
+test "a timeline can't end too late for a brought debt" {
+  steps = steps_of([(:loading, 60, 0, none)])
+  expect draw_up(steps, [:regular], european, brought: [
+    Owed { minutes: 1, due: 720 },
+  ]) fails UnfitDriver { driver: 0 }
+}

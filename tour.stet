@@ -46,6 +46,10 @@ pub data Show {
   loading: Minutes,
 }
 
+// A debt of rest that hasn't been paid yet. `due` is on the tour's clock, but isn't a Time, since
+// payback may be allowed any number of weeks.
+pub data Owed { minutes: PositiveMinutes, due: Int }
+
 pub data Tour { places: List<Place>, shows: List<Show> }
 
 pub table Reason     | message: Str {

@@ -45,7 +45,7 @@ export fn plan(tour: Tour, limits: Limits) -> Plan fails Problem {
 
   // Every minute cut from a weekly rest is paid back in time, or reported while it still can be.
   claim if succeeds {
-    every timeline in result.drivers { law.repays(timeline.spans, timeline.debts, limits) }
+    every driver, timeline in result.drivers { roster.repays(driver, timeline, [], limits) }
   }
 
   // What a driver relies on, said directly.

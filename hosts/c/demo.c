@@ -93,8 +93,14 @@ static void print_date(int64_t time) {
 }
 
 static void print_debt(const tourplan_Debt *debt, const tourplan_Span *spans) {
-  printf("  Debt of %" PRId64 " minutes from the rest at ", debt->minutes);
-  print_date(spans[debt->rest].start);
+  printf("  Debt of %" PRId64 " minutes from ", debt->minutes);
+  if (debt->rest.is_some) {
+    printf("the rest at ");
+    print_date(spans[debt->rest.value].start);
+  } else {
+    printf("an earlier tour");
+  }
+
   printf(", due by ");
   print_date(debt->due);
   if (debt->paid_by.is_some) {

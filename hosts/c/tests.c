@@ -123,7 +123,8 @@ static void a_day_off_leaves_a_debt(void) {
   const tourplan_Timeline *regular = &result.ok.drivers.data[0];
   EXPECT(regular->debts.size == 1);
   const tourplan_Debt *debt = &regular->debts.data[0];
-  const tourplan_Span *rest = &regular->spans.data[debt->rest];
+  EXPECT(debt->rest.is_some);
+  const tourplan_Span *rest = &regular->spans.data[debt->rest.value];
   EXPECT(debt->minutes == 990 && debt->due == AT(28, 0, 0) && !debt->paid_by.is_some);
   EXPECT(rest->mark.is_some && rest->mark.value == tourplan_Mark_reduced_weekly);
   tourplan_drop_Plan(&result.ok);
