@@ -1,7 +1,7 @@
 // The debts that reduced weekly rests leave, and how later rests pay them.
 import ./law
 import ./timeline { Limits, Mark, Span, minutes_per_week }
-import ./tour { Owed }
+import ./tour { Owed, Problem, Tour }
 
 // The minutes that were cut from a weekly rest.
 pub data Debt {
@@ -45,6 +45,15 @@ pub fn count_paid(owed: [Owed], mark: Mark, start: Int, end: Int, limits: Limits
 // could either.
 pub fn can_pay(owed: [Owed], now: Int, limits: Limits) -> Bool {
   count_paid(owed, :daily, now, Int.max_value(), limits) == owed.size
+}
+
+// Fails if the regular driver can't be relieved in time to pay the debts that were brought. Nobody
+// else can do the first show's unloading.
+pub fn check_deadlines(tour: Tour, limits: Limits) fails Problem {
+  first = tour.shows.first() else return
+  if not can_pay(tour.debts, first.crew_arrives + first.unloading, limits) {
+    fail Problem { reason: :debt_due_too_soon }
+  }
 }
 
 // Whether no more is owed by any deadline than in `other`, give or take `slack` minutes.

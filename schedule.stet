@@ -2,6 +2,7 @@
 // are carried from each hall to the next, since the hours that one run leaves decide what later
 // runs can do.
 import ./course { Task }
+import ./hours { Hours }
 import ./itinerary { Step }
 import ./reach
 import ./relief { Cost, Crewing }
@@ -64,7 +65,8 @@ fn search(tour: Tour, limits: Limits) -> Schedule fails Problem {
   runs = course.runs_of(tour)
 
   var records = List<Record>()
-  truck = Truck { free_at: begins, ready_at: begins, lead: Driver { id: 0 } }
+  regular = Driver { id: 0, hours: Hours { owed: tour.debts } }
+  truck = Truck { free_at: begins, ready_at: begins, lead: regular }
   var starts: List<Start> = [Start { crewing: Crewing { truck } }]
   for index, tasks in runs[..runs.size - 1] {
     finishes = finish_run(starts, tasks, limits)

@@ -50,7 +50,12 @@ pub data Show {
 // payback may be allowed any number of weeks.
 pub data Owed { minutes: PositiveMinutes, due: Int }
 
-pub data Tour { places: List<Place>, shows: List<Show> }
+pub data Tour {
+  places: List<Place>,
+  shows: List<Show>,
+  // The debts that the regular driver brings, oldest first.
+  debts: List<Owed> = [],
+}
 
 pub table Reason     | message: Str {
   unknown_place      | "its place isn't in the list of places"
@@ -64,14 +69,18 @@ pub table Reason     | message: Str {
   bad_longer_shift   | "the longer shift must be at least as long as the shift"
   bad_reduced_weekly | "a reduced weekly rest must be at least a daily rest, and less than a full one"
   bad_payback_weeks  | "there must be at least one week for payback"
+  debts_out_of_order | "a deadline is earlier than the one before it"
+  debt_due_too_soon  | "one can't be paid by its deadline, even by a rest after the first unloading"
 }
 
 // Why there's no plan. `show` is an index in the shows, and `leg` is one in that show's route.
-// There's no show if the limits are at fault.
+// There's no show if the limits or the debts are at fault.
 pub data Problem { reason: Reason, show: Size? = none, leg: Size? = none }
 
 Problem is Shown {
   fn text(self) -> Text {
+    if @reason is :debts_out_of_order | :debt_due_too_soon { return "the debts: {@reason.message}" }
+
     show = @show else return "the limits: {@reason.message}"
     leg = if @leg is some(index) { ", leg {index}" } else { "" }
     "show {show}{leg}: {@reason.message}"
@@ -80,6 +89,8 @@ Problem is Shown {
 
 // Fails if the tour contradicts itself. One that's merely too tight is planned, and runs late.
 pub fn Tour.validate(self) fails Problem {
+  if not @debts.map(debt => debt.due).is_sorted() { fail Problem { reason: :debts_out_of_order } }
+
   for index, show in @shows {
     if show.hall >= @places.size { fail Problem { reason: :unknown_place, show: index } }
     if show.load_out < show.crew_arrives + show.unloading {

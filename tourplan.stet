@@ -4,6 +4,7 @@ part proofs/tourplan
 import ./itinerary { Step, Visit }
 import ./journey
 import ./law
+import ./payback
 import ./roster { Timeline }
 import ./schedule
 import ./timeline { Limits, Span }
@@ -45,7 +46,7 @@ export fn plan(tour: Tour, limits: Limits) -> Plan fails Problem {
 
   // Every minute cut from a weekly rest is paid back in time, or reported while it still can be.
   claim if succeeds {
-    every driver, timeline in result.drivers { roster.repays(driver, timeline, [], limits) }
+    every driver, timeline in result.drivers { roster.repays(driver, timeline, tour.debts, limits) }
   }
 
   // What a driver relies on, said directly.
@@ -59,6 +60,7 @@ export fn plan(tour: Tour, limits: Limits) -> Plan fails Problem {
 
   limits.validate()
   tour.validate()
+  payback.check_deadlines(tour, limits)
   proposal = schedule.propose(tour, limits)
 
   // The search isn't proved, so its steps are checked against the tour and the limits.
@@ -66,7 +68,9 @@ export fn plan(tour: Tour, limits: Limits) -> Plan fails Problem {
     panic("the search's step {wrong.step} doesn't fit the tour")
   }
 
-  drivers = roster.draw_up(proposal.steps, proposal.roles, limits, proposal.marks) catch unfit {
+  drivers = roster.draw_up(
+    proposal.steps, proposal.roles, limits, proposal.marks, tour.debts,
+  ) catch unfit {
     panic("the search gave driver {unfit.driver} an illegal timeline")
   }
 

@@ -1,6 +1,7 @@
 // A plain count of a driver's hours, for the model and the judge. It calls none of the library's
 // code.
 import ../timeline { Activity, Limits, Mark }
+import ../tour { Owed }
 
 pub const week = 7 * 24 * 60
 
@@ -22,6 +23,10 @@ pub data Card {
   all_reductions: Int = 0,
   // Whether the present shift is longer than the basic limits allow.
   is_overlong: Bool = false,
+}
+
+pub fn Card.owing(debts: [Owed]) -> Card {
+  Card { debts: debts.map(debt => (Int(debt.minutes), i128(debt.due))) }
 }
 
 // What reductions cost some drivers, in the order that README.md gives.

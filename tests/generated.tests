@@ -27,7 +27,7 @@ fn verdict_on(tour: Tour, limits: Limits) -> Verdict {
   Verdict {
     lateness: plan.visits.map(visit => visit.late_by),
     relief,
-    burden: judge.burden_of(plan, limits),
+    burden: judge.burden_of(tour, limits, plan),
   }
 }
 

@@ -3,8 +3,9 @@
 import ./card { Burden, Card }
 import ../itinerary { Job, Step }
 import ../payback { Debt }
+import ../roster { Timeline }
 import ../timeline { Limits, Span }
-import ../tour { Leg, Tour }
+import ../tour { Leg, Owed, Tour }
 import ../tourplan { Plan }
 
 pub fn judge(tour: Tour, limits: Limits, plan: Plan) {
@@ -24,7 +25,10 @@ fn judge_timelines(tour: Tour, limits: Limits, plan: Plan) {
   for timeline in plan.drivers {
     expect timeline.role is :regular or not timeline.spans.is_empty()
 
-    var card = Card {}, debts = List<Debt>()
+    brought = brought_by(timeline, tour)
+    var card = Card.owing(brought)
+    var debts =
+      brought.map(owed => Debt { rest: none, minutes: owed.minutes, due: owed.due, paid_by: none })
     for index, span in timeline.spans {
       step = plan.steps[timeline.first_step + index]
       expect (span.start, span.end) == (step.start, step.end)
@@ -63,11 +67,15 @@ fn judge_timelines(tour: Tour, limits: Limits, plan: Plan) {
   expect driven == legs.sum(leg => if leg.way is :road(minutes) { minutes } else { 0 })
 }
 
+fn brought_by(timeline: Timeline, tour: Tour) -> List<Owed> {
+  if timeline.role is :regular { tour.debts } else { [] }
+}
+
 // What the reductions in a plan that has been judged cost its drivers.
-pub fn burden_of(plan: Plan, limits: Limits) -> Burden {
+pub fn burden_of(tour: Tour, limits: Limits, plan: Plan) -> Burden {
   var burden = Burden {}
   for timeline in plan.drivers {
-    var card = Card {}
+    var card = Card.owing(brought_by(timeline, tour))
     for span in timeline.spans { card = after_span(card, span, limits) }
     burden = burden.plus(card)
   }

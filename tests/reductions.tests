@@ -8,7 +8,7 @@ import ../tour { Place, Problem, Show, Tour }
 import ../tourplan { Plan }
 
 // Each show has its own hall, 240 minutes from the last. It unloads at 09:00, and loads at 23:00.
-fn tour_on(days: List<Int>) -> Tour {
+pub fn tour_on(days: List<Int>) -> Tour {
   shows = List.filled_by(days.size, index => Show {
     hall: index,
     route: if index == 0 { [] } else { [road(240, index)] },
@@ -21,21 +21,21 @@ fn tour_on(days: List<Int>) -> Tour {
   Tour { places: List.filled(days.size, Place { allows_rest: true }), shows }
 }
 
-const one_day_off: List<Int> = [0, 1, 2, 3, 5, 6, 7, 8]
+pub const one_day_off: List<Int> = [0, 1, 2, 3, 5, 6, 7, 8]
 
-fn punctual_plan(tour: Tour, limits: Limits = reducing) -> Plan {
+pub fn punctual_plan(tour: Tour, limits: Limits = reducing) -> Plan {
   plan = tourplan.plan(tour, limits)
   judge.judge(tour, limits, plan)
   expect plan.visits.all(visit => visit.late_by == 0)
   plan
 }
 
-fn roles(plan: Plan) -> List<Role> { plan.drivers.map(timeline => timeline.role) }
+pub fn roles(plan: Plan) -> List<Role> { plan.drivers.map(timeline => timeline.role) }
 
 fn doubled(plan: Plan) -> Int { plan.visits.count(visit => visit.has_second_driver) }
 
 // The start and the minutes of each of the drivers' rests that has this mark.
-fn rests(plan: Plan, mark: Mark) -> List<(Int, Int)> {
+pub fn rests(plan: Plan, mark: Mark) -> List<(Int, Int)> {
   spans = plan.drivers.flat_map(timeline => timeline.spans)
   spans.filter(span => span.mark == mark).map(span => (span.start, span.minutes()))
 }
@@ -43,12 +43,12 @@ fn rests(plan: Plan, mark: Mark) -> List<(Int, Int)> {
 fn debts(plan: Plan) -> List<Debt> { plan.drivers.flat_map(timeline => timeline.debts) }
 
 // The minutes and the deadline of each debt that's left unpaid.
-fn owing(plan: Plan) -> List<(Int, Int)> {
+pub fn owing(plan: Plan) -> List<(Int, Int)> {
   debts(plan).filter(debt => debt.paid_by is none).map(debt => (debt.minutes, debt.due))
 }
 
 // The day, the minutes and the mark of one of the regular driver's spans.
-fn rest_at(plan: Plan, index: Size?) -> (Int, Int, Mark?)? {
+pub fn rest_at(plan: Plan, index: Size?) -> (Int, Int, Mark?)? {
   span = plan.drivers[0].spans[try index]
   (span.start / at(1, 0), span.minutes(), span.mark)
 }
