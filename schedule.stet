@@ -11,7 +11,7 @@ import ./run { Way }
 import ./shortlist
 import ./timeline { Limits }
 import ./tour { Problem, Reason, Tour }
-import ./truck { Driver, Move, Truck }
+import ./truck { Driver, Move, Toll, Truck }
 
 // How many trucks are carried into each run. Reductions make many more of them worth carrying, so
 // then the width is whatever gives about `choices_per_run` for all of the trucks together.
@@ -26,6 +26,13 @@ pub data Schedule {
   marks: ChosenMarks = Map(),
   lateness: List<Int> = [],
   cost: Cost = Cost {},
+  toll: Toll = Toll {},
+}
+
+fn Schedule.rank(self) -> ([Int], Cost, Toll) { (@lateness, @cost, @toll) }
+
+fn Schedule.is_unbeatable(self) -> Bool {
+  @lateness.all(minutes => minutes == 0) and @cost == Cost {} and @toll == Toll {}
 }
 
 // The truck and its drivers as a run begins, and the record of the run before it.
@@ -47,11 +54,10 @@ pub fn propose(tour: Tour, limits: Limits) -> Schedule fails Problem {
     return search(tour, limits) catch other { fail furthest(other, problem) }
   }
 
-  if plain.cost == Cost {} and plain.lateness.all(minutes => minutes == 0) { return plain }
+  if plain.is_unbeatable() { return plain }
 
-  // The plain schedule takes no toll, so it wins a tie.
   reduced = search(tour, limits) catch _ { return plain }
-  if (reduced.lateness, reduced.cost) < (plain.lateness, plain.cost) { reduced } else { plain }
+  if reduced.rank() < plain.rank() { reduced } else { plain }
 }
 
 // A show isn't to blame if either search got past it.
@@ -227,5 +233,6 @@ fn replay(history: [Record], runs: [List<Task>], limits: Limits) -> Schedule {
     runs.size - 1,
     index => history[index].way.last_start() - runs[index][runs[index].size - 1].earliest,
   )
-  Schedule { steps, roles, marks, lateness, cost: history[history.size - 1].start.crewing.cost }
+  last = history[history.size - 1].crewing()
+  Schedule { steps, roles, marks, lateness, cost: last.cost, toll: last.final_toll(limits) }
 }

@@ -61,7 +61,10 @@ pub fn Truck.after(self, task: Task, move: Move, limits: Limits) -> Truck? {
 
 // Returns the move with each choice of marks for its rests, apart from the usual one.
 pub fn Truck.other_markings(self, task: Task, move: Move, limits: Limits) -> List<Move> {
-  if not limits.allows_reductions() or task.work is :loading(0) | :unloading(0) { return [] }
+  if task.work is :loading(0) | :unloading(0) { return [] }
+
+  // Without reductions, only a brought debt gives a choice, and a second driver has none.
+  if not limits.allows_reductions() and @lead.hours.owed.is_empty() { return [] }
 
   var moves =
     @other_marks(@wait_for(task, move.start), limits).map(wait_marks => Move { ..move, wait_marks })

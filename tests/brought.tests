@@ -1,7 +1,7 @@
 // Tours whose regular driver brings debts. The numbered cases are the owner's.
-import ./reductions { one_day_off, owing, punctual_plan, rest_at, roles, tour_on }
+import ./reductions { one_day_off, owing, punctual_plan, rest_at, rests, roles, tour_on }
 import ../payback { Debt }
-import ../samples { at, european, reducing }
+import ../samples { at, european, reducing, road }
 import ../timeline { Limits, Mark }
 import ../tour { Owed, Problem, Tour }
 import ../tourplan { Plan }
@@ -113,4 +113,22 @@ test "a brought debt holds up one of the tour's own that's due sooner" {
     == [(room, 99999), (960, 20160)]
   expect roles(punctual_plan(bringing([(room + 1, 99999)], one_day_off), limits))
     == [:regular, :takes_over]
+}
+
+test "a rest of full weekly length is marked daily to pay a debt, even with reductions off" {
+  limits = each(reducing, european)
+  expect payers(plan_for_one(bringing([(480, 20160)], [0, 3]), limits)) == [(1, 3180, :weekly)]
+  expect payers(plan_for_one(bringing([(2520, 20160)], [0, 3]), limits)) == [(1, 3180, :daily)]
+}
+
+test "one rest is reduced if that lets another pay a debt, and not otherwise" {
+  // The way to the second show needs two rests, and has 1980 minutes for them.
+  var tour = bringing([(780, 20160)], [0, 3])
+  tour.shows[1].route = List.filled(5, road(270, 1))
+  expect owing(plan_for_one(tour, european)) == [(780, 20160)]
+  paid = plan_for_one(tour)
+  expect owing(paid) == [] and rests(paid, :reduced_daily).size == 1
+
+  tour.debts[0].minutes = each(660, 781)
+  expect rests(plan_for_one(tour), :reduced_daily) == []
 }
