@@ -97,7 +97,7 @@ pub fn Card.after(
     }
   }
 
-  if card.pays(end + limits.daily_rest, Int.max_value()) < card.debts.size { return none }
+  if not card.can_pay_from(end, limits) { return none }
   if card.since_weekly > limits.between_weekly_rests { none } else { card }
 }
 
@@ -137,6 +137,10 @@ fn Card.rest(edit self, mark: Mark, start: Int, end: Int, limits: Limits) -> Boo
         and limits.reduced_weekly_rest <= minutes < limits.weekly_rest
     }
   }
+}
+
+pub fn Card.can_pay_from(self, now: Int, limits: Limits) -> Bool {
+  @pays(now + limits.daily_rest, Int.max_value()) == @debts.size
 }
 
 // How many debts can be paid between two times.

@@ -4,7 +4,7 @@ import random { Rng }
 import ./card { week }
 import ../samples { at, lay_by, road, sailing, tour_of, truck_stop }
 import ../timeline { Limits }
-import ../tour { Ferry, Leg, Place, Sailing, Show, Tour }
+import ../tour { Ferry, Leg, Owed, Place, Sailing, Show, Tour }
 
 // Every time that's drawn is a whole number of ticks, which have to divide a week.
 pub type Dice { rng: Rng, pub readonly tick: Int }
@@ -85,6 +85,19 @@ pub fn Dice.tour(edit self, shows: Int, least_work: Int) -> Tour {
     now = load_out + loading
   }
 
+  tour
+}
+
+// Gives a tour up to three debts of at most `most` minutes. They fall due during the tour, or
+// within twice its length afterward.
+pub fn Dice.with_debts(edit self, take tour: Tour, most: Int) -> Tour {
+  (begins, ends) = (tour.shows[0].crew_arrives, tour.shows[tour.shows.size - 1].load_out)
+  for _ in 0..@between(1, 3) {
+    due = begins + @minutes(0, 3 * (ends - begins))
+    tour.debts.push(Owed { minutes: @minutes(@tick, most), due })
+  }
+
+  tour.debts.sort_by(debt => debt.due)
   tour
 }
 

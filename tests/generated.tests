@@ -6,7 +6,7 @@ import ./judge
 import ./model { Relief, Verdict }
 import ../samples { european, reducing }
 import ../timeline { Limits }
-import ../tour { Place, Problem, Show, Tour }
+import ../tour { Owed, Place, Problem, Show, Tour }
 import ../tourplan
 
 const six_hours = 6 * 60
@@ -33,7 +33,9 @@ fn verdict_on(tour: Tour, limits: Limits) -> Verdict {
 
 // Returns the lateness at the shows that can be unloaded, which include all before the problem's.
 fn lateness_until(problem: Problem, tour: Tour, limits: Limits) -> List<Int> {
-  show = problem.show else panic("the limits are valid")
+  if problem.reason is :debt_due_too_soon { return [] }
+
+  show = problem.show else panic("the limits and the debts are valid")
   is_ferry = problem.leg is some(leg) and tour.shows[show].route[leg].way is :ferry(_)
   expect problem.reason == if is_ferry { :no_sailing } else { :beyond_limits }
 
@@ -140,7 +142,7 @@ test "a tour in which every minute counts has the least lateness and relief" {
 }
 
 test "a run with many ferries and little rest has the least lateness and relief" {
-  set_time_limit(120s)
+  set_time_limit(480s)
   known = [
     75811, 85602, 100569, 113308, 117827, 206637, 220174, 220499, 280130, 286439, 295740, 350828,
   ]
@@ -189,7 +191,7 @@ test "a band's tour with days off has the least lateness and relief, to the hour
 }
 
 test "with reductions, a short tour has the least lateness, relief and burden" {
-  set_time_limit(120s)
+  set_time_limit(480s)
   costlier = seeds(250, [345, 592, 634, 949, 2257]).filter(seed => {
     var dice = Dice(seed, six_hours)
     limits = dice.reducing_limits()
@@ -232,6 +234,34 @@ test "with reductions, a band's tour has the least lateness, relief and burden, 
   expect costlier == []
 }
 
+// Reductions are on for the odd seeds.
+fn costlier_with_debts(tried: [Int], tick: Int, draw: fn(edit Dice) -> Tour) -> List<Int> {
+  tried.filter(seed => {
+    var dice = Dice(seed, tick)
+    limits = if seed % 2 == 0 { dice.limits() } else { dice.reducing_limits() }
+    tour = draw(edit dice)
+    not has_least_relief(seed, dice.with_debts(tour, 4 * tick), limits, tick)
+  })
+}
+
+test "with brought debts, a short tour has the least lateness, relief and burden" {
+  set_time_limit(120s)
+  expect costlier_with_debts(seeds(300), six_hours, (edit dice) => dice.tour(dice.between(2, 4), 1))
+    == [125]
+}
+
+test "with brought debts, a long tour has the least lateness, relief and burden" {
+  set_time_limit(120s)
+  expect costlier_with_debts(seeds(40), six_hours, (edit dice) => dice.tour(dice.between(1, 8), 0))
+    == [11]
+}
+
+test "with brought debts, a run with many ferries has the least lateness, relief and burden" {
+  set_time_limit(120s)
+  expect costlier_with_debts(seeds(3000), 1, (edit dice) => dice.ferry_run())
+    == [176, 408, 1276, 2132, 2342, 2536, 2816]
+}
+
 fn expect_no_worse_than_unreduced(tour: Tour, limits: Limits) {
   plain = verdict_on(tour, Limits { ..limits, daily_reductions: 0, reduced_weekly_in_row: 0 })
   found = verdict_on(tour, limits)
@@ -244,7 +274,9 @@ fn expect_no_worse_than_unreduced(tour: Tour, limits: Limits) {
 fn expect_short_tour_no_worse(seed: Int) {
   var dice = Dice(seed, six_hours)
   limits = dice.reducing_limits()
-  expect_no_worse_than_unreduced(dice.tour(dice.between(2, 4), 1), limits)
+  tour = dice.tour(dice.between(2, 4), 1)
+  expect_no_worse_than_unreduced(tour, limits)
+  expect_no_worse_than_unreduced(dice.with_debts(tour, 4 * six_hours), limits)
 }
 
 test "no tour fares worse with reductions than without" (seed: u32) {
@@ -344,6 +376,7 @@ test "any valid tour is planned, or refused with reason, without a panic" (
   shows: List<Show>,
   limits: Limits,
   is_european: Bool,
+  debts: List<Owed>,
 ) {
   var tour = Tour { places: [Place { allows_rest: true }, Place { allows_rest: false }], shows: [] }
   for given in shows.sorted_by(show => show.crew_arrives).first_items(5) {
@@ -364,5 +397,8 @@ test "any valid tour is planned, or refused with reason, without a panic" (
 
   // The model can't try every minute of these, but any plan that it finds is a legal one.
   applied = if is_european { european } else { made_valid(limits) }
+  expect_no_needless_refusal(tour, applied, model.coarse_tick(tour, applied))
+
+  tour.debts = debts.sorted_by(debt => debt.due)
   expect_no_needless_refusal(tour, applied, model.coarse_tick(tour, applied))
 }

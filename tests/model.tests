@@ -18,6 +18,8 @@ pub data Verdict { lateness: List<Int>, relief: Relief? = none, burden: Burden =
 data State {
   now: Int = 0,
   lead: Card? = none,
+  // The card that the lead driver starts work with.
+  first_card: Card = Card {},
   second: Card? = none,
   has_second: Bool = false,
   relief: Relief = Relief {},
@@ -26,7 +28,7 @@ data State {
 }
 
 fn State.burden(self, has_left: Bool) -> Burden {
-  @gone.plus(@lead, has_left).plus(@second, has_left)
+  @gone.plus(@lead else @first_card, has_left).plus(@second, has_left)
 }
 
 type Doing = work | lead_drives | second_drives
@@ -37,7 +39,14 @@ data Model { tour: Tour, limits: Limits, tick: Int }
 // ticks, and so is a week. Otherwise the plan is still legal, but there may be a better one.
 pub fn best(tour: Tour, limits: Limits, tick: Int) -> Verdict {
   model = Model { tour, limits, tick }
-  var states: List<State> = [State {}], lateness = List<Int>(), loaded = 0
+  first_card = Card.owing(tour.debts)
+
+  // Even a driver who never works has to have time to pay.
+  if tour.shows.first() is some(first) and not first_card.can_pay_from(first.crew_arrives, limits) {
+    return Verdict { lateness: [] }
+  }
+
+  var states: List<State> = [State { first_card }], lateness = List<Int>(), loaded = 0
   for index, show in tour.shows {
     (start, unloaded) = model.unload_soonest(states, index, loaded) else return Verdict { lateness }
     lateness.push(start - show.crew_arrives)
@@ -181,7 +190,7 @@ fn Model.ready_at(self, states: [State], place: Size, start: Int) -> List<State>
     if state.now > start { continue }
     for waited in @idle(state, @tour.places[place].allows_rest, start - state.now) {
       var ready = waited
-      ready.lead = ready.lead else Card {}
+      ready.lead = ready.lead else ready.first_card
       if ready.has_second { ready.second = ready.second else Card {} }
 
       if kept.any(other => other.is_as_good_as(ready)) { continue }
