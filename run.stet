@@ -197,6 +197,16 @@ fn waits_to_keep(truck: Truck, move: Move, limits: Limits) -> List<Int> {
   var waits: List<Int> = [0, truck.lead.hours.shortest_rest(limits)]
   if truck.lead.hours.can_reduce(limits) { waits.push_unique(limits.reduced_daily_rest) }
 
+  // Brought debts may fall due within days. So the wait can also be just enough to pay some, or
+  // start just in time for them.
+  if truck.lead.brought_debts {
+    var needed: Int = limits.daily_rest
+    for debt in truck.lead.hours.owed {
+      needed += debt.minutes
+      waits.push(needed + max(0, move.start - debt.due))
+    }
+  }
+
   // With no boarding, a break goes on through the crossing.
   var ashore: Int = limits.full_break
   if move.sailing is some(sailing) and sailing.departs == move.start {

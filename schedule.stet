@@ -71,7 +71,12 @@ fn search(tour: Tour, limits: Limits) -> Schedule fails Problem {
   runs = course.runs_of(tour)
 
   var records = List<Record>()
-  regular = Driver { id: 0, hours: Hours { owed: tour.debts } }
+  regular = Driver {
+    id: 0,
+    hours: Hours { owed: tour.debts },
+    brought_debts: not tour.debts.is_empty(),
+  }
+
   truck = Truck { free_at: begins, ready_at: begins, lead: regular }
   var starts: List<Start> = [Start { crewing: Crewing { truck } }]
   for index, tasks in runs[..runs.size - 1] {

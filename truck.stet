@@ -8,7 +8,12 @@ import ./timeline { Limits, Mark, minutes_per_week }
 import ./tour { Sailing }
 
 // A driver's timeline begins with their first work, so a wait before that isn't theirs.
-pub data Driver { id: Size, hours: Hours = Hours {}, has_started: Bool = false }
+pub data Driver {
+  id: Size,
+  hours: Hours = Hours {},
+  has_started: Bool = false,
+  brought_debts: Bool = false,
+}
 
 // What reductions have cost the drivers so far. Tolls are compared by their first field, then the
 // next. A debt only counts as left owing once its driver has gone.

@@ -7,7 +7,7 @@ import ./model { Relief, Verdict }
 import ../samples { european, reducing }
 import ../timeline { Limits }
 import ../tour { Owed, Place, Problem, Show, Tour }
-import ../tourplan
+import ../tourplan { Plan }
 
 const six_hours = 6 * 60
 
@@ -258,8 +258,36 @@ test "with brought debts, a long tour has the least lateness, relief and burden"
 
 test "with brought debts, a run with many ferries has the least lateness, relief and burden" {
   set_time_limit(120s)
-  expect costlier_with_debts(seeds(3000), 1, (edit dice) => dice.ferry_run())
-    == [176, 408, 1276, 2132, 2342, 2536, 2816]
+  expect costlier_with_debts(seeds(3000, [12605, 29416]), 1, (edit dice) => dice.ferry_run())
+    == [176, 1276, 2132, 2342, 2816]
+}
+
+// Each of the regular driver's rests in a plan may get a debt that it only just pays, and only just
+// in time.
+fn debts_that_fit(plan: Plan, limits: Limits, edit dice: Dice) -> List<Owed> {
+  var debts = List<Owed>()
+  for span in plan.drivers[0].spans {
+    spare = span.minutes()
+      - if span.mark == :weekly { limits.weekly_rest } else { limits.daily_rest }
+    if span.activity is :rest and spare > 0 and dice.between(0, 1) == 0 {
+      debts.push(Owed { minutes: spare, due: span.end })
+    }
+  }
+
+  debts
+}
+
+test "debts that fit a tour's plan are all paid, with no more relief" {
+  set_time_limit(120s)
+  for seed in seeds(100) {
+    var dice = Dice(seed, 1)
+    tour = dice.band_tour(12, 2)
+    plain = verdict_on(tour, european)
+    if plain.relief is none { continue }
+
+    debts = debts_that_fit(tourplan.plan(tour, european), european, edit dice)
+    expect (seed, verdict_on(Tour { ..tour, debts }, european)) == (seed, plain)
+  }
 }
 
 fn expect_no_worse_than_unreduced(tour: Tour, limits: Limits) {
