@@ -56,13 +56,22 @@ pub fn check_deadlines(tour: Tour, limits: Limits) fails Problem {
   }
 }
 
-// Whether no more is owed by any deadline than in `other`, give or take `slack` minutes.
+// Whether no more has to be paid by any deadline than in `other`, give or take `slack` minutes. A
+// debt's deadline binds all of the older ones too, since they're paid first.
 pub fn is_as_light(owed: [Owed], other: [Owed], slack: Int) -> Bool {
-  owed.all(debt => due_by(owed, debt.due) <= due_by(other, debt.due) + slack)
-}
+  var excess = owed.sum(debt => debt.minutes) - other.sum(debt => debt.minutes)
+  var bound = other
+  for debt in reverse owed {
+    while bound.last() is some(newest) and newest.due > debt.due {
+      excess += newest.minutes
+      bound = bound[..bound.size - 1]
+    }
 
-fn due_by(owed: [Owed], deadline: Int) -> Int {
-  owed.sum(debt => if debt.due <= deadline { debt.minutes } else { 0 })
+    if excess > slack { return false }
+    excess -= debt.minutes
+  }
+
+  true
 }
 
 // Returns a timeline's debts, oldest first, or none if one of them can't be paid in time.

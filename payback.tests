@@ -25,3 +25,23 @@ test is_in_time {
   16500, 9999, :weekly        => true
   16501, 9999, :weekly        => false
 }
+
+// The minutes up to the last debt that's due by then.
+fn needed_by(owed: [Owed], deadline: Int) -> Int {
+  last = owed.find_last_where(debt => debt.due <= deadline) else return 0
+  owed[..last + 1].sum(debt => debt.minutes)
+}
+
+type Few = Int where 1 <= it <= 5
+
+test "debts are compared at each deadline, in any order" (
+  mine: List<(Few, Few)>,
+  theirs: List<(Few, Few)>,
+) {
+  owed = mine.map(((minutes, due)) => Owed { minutes, due })
+  other = theirs.map(((minutes, due)) => Owed { minutes, due })
+  for slack in 0..20 {
+    expect is_as_light(owed, other, slack)
+      == owed.all(debt => needed_by(owed, debt.due) <= needed_by(other, debt.due) + slack)
+  }
+}
