@@ -29,6 +29,8 @@ typedef struct {
   // Each route has a ferry if this isn't 0. They share one timetable, with a sailing each hour.
   int sailings;
   bool has_reductions;
+  // How many debts of 500 minutes the regular driver brings.
+  int debts;
 } Shape;
 
 typedef struct {
@@ -63,7 +65,12 @@ static void plan_tour(Shape shape, Totals expected) {
     }
   }
 
-  tourplan_Tour tour = {.places = LIST(places), .shows = {shows, shape.shows, 0}};
+  tourplan_Owed *owed = zeroed(shape.debts + 1, sizeof *owed);
+  for (int i = 0; i < shape.debts; i++) owed[i] = (tourplan_Owed){.minutes = 500, .due = AT(14 + i, 0, 0)};
+
+  tourplan_Tour tour = {
+    .places = LIST(places), .shows = {shows, shape.shows, 0}, .debts = {owed, shape.debts, 0},
+  };
   tourplan_Limits limits = shape.has_reductions ? european_with_reductions() : european;
   clock_t began = clock();
   tourplan_PlanOrProblem result = tourplan_plan(&tour, &limits);
@@ -111,6 +118,7 @@ static void plan_tour(Shape shape, Totals expected) {
   free(shows);
   free(legs);
   free(sailings);
+  free(owed);
 }
 
 int main(void) {
@@ -133,4 +141,7 @@ int main(void) {
   plan_tour((Shape){"ferries with reductions", .shows = 60, .most_legs = 10, .most_days_apart = 5,
                     .sailings = 8760, .has_reductions = true},
             (Totals){0, 0, 0, 1141});
+  plan_tour((Shape){"a season deep in debt", .shows = 60, .most_legs = 14, .most_days_apart = 3,
+                    .has_reductions = true, .debts = 100},
+            (Totals){451, 3, 9, 51102});
 }

@@ -108,16 +108,21 @@ static void bad_reductions_blame_the_limits(void) {
   tourplan_drop_Plan(&result.ok);
 }
 
-static void a_day_off_leaves_a_debt(void) {
+// Plans shows on days 0 to 3 and 5 to 8, for a driver who brings `count` debts.
+static tourplan_PlanOrProblem plan_with_day_off(tourplan_Owed *owed, size_t count) {
   tourplan_Leg route[] = {ROAD(0, 240)};
   tourplan_Show shows[8] = {{SHOW(0, 0, 9)}};
   for (int i = 1; i < 8; i++) {
     shows[i] = (tourplan_Show){SHOW(0, i < 4 ? i : i + 1, 9), .route = LIST(route)};
   }
 
-  tourplan_Tour tour = {.places = LIST(places), .shows = LIST(shows)};
+  tourplan_Tour tour = {.places = LIST(places), .shows = LIST(shows), .debts = {owed, count, 0}};
   tourplan_Limits limits = european_with_reductions();
-  tourplan_PlanOrProblem result = tourplan_plan(&tour, &limits);
+  return tourplan_plan(&tour, &limits);
+}
+
+static void a_day_off_leaves_a_debt(void) {
+  tourplan_PlanOrProblem result = plan_with_day_off(NULL, 0);
   EXPECT(result.kind == tourplan_PlanOrProblem_ok && result.ok.drivers.size == 1);
 
   const tourplan_Timeline *regular = &result.ok.drivers.data[0];
@@ -128,6 +133,46 @@ static void a_day_off_leaves_a_debt(void) {
   EXPECT(debt->minutes == 990 && debt->due == AT(28, 0, 0) && !debt->paid_by.is_some);
   EXPECT(rest->mark.is_some && rest->mark.value == tourplan_Mark_reduced_weekly);
   tourplan_drop_Plan(&result.ok);
+}
+
+static void unpaid_debts_go_on_to_the_next_tour(void) {
+  tourplan_Owed brought[] = {{.minutes = 150, .due = AT(14, 0, 0)}, {.minutes = 200, .due = INT64_MAX}};
+  tourplan_PlanOrProblem first = plan_with_day_off(brought, 2);
+  EXPECT(first.kind == tourplan_PlanOrProblem_ok && first.ok.drivers.data[0].debts.size == 3);
+
+  // The 150 minutes were paid, and the day off cut another 990, which are due on day 28.
+  tourplan_Owed owed[3];
+  EXPECT(carry_debts(&first.ok.drivers.data[0], -1, owed) == 2);
+  EXPECT(owed[0].due == AT(35, 0, 0) && owed[1].due == AT(35, 0, 0));
+  size_t count = carry_debts(&first.ok.drivers.data[0], 2, owed);
+  tourplan_drop_Plan(&first.ok);
+
+  tourplan_Show shows[] = {{SHOW(0, 0, 9)}, {SHOW(0, 2, 9)}};
+  tourplan_Tour tour = {.places = LIST(places), .shows = LIST(shows), .debts = {owed, count, 0}};
+  tourplan_PlanOrProblem next = tourplan_plan(&tour, &european);
+  EXPECT(next.kind == tourplan_PlanOrProblem_ok && next.ok.drivers.data[0].debts.size == 2);
+
+  const tourplan_Debt *debts = next.ok.drivers.data[0].debts.data;
+  EXPECT(debts[0].minutes == 200 && debts[1].minutes == 990);
+  for (int i = 0; i < 2; i++) {
+    EXPECT(debts[i].due == AT(14, 0, 0) && !debts[i].rest.is_some && debts[i].paid_by.is_some);
+  }
+
+  tourplan_drop_Plan(&next.ok);
+}
+
+static void bad_debts_are_refused(void) {
+  tourplan_Owed owed[] = {{.minutes = 1, .due = 20160}, {.minutes = 1000000000, .due = 20159}};
+  tourplan_Tour tour = {.debts = LIST(owed)};
+  tourplan_PlanOrProblem result;
+  EXPECT(tourplan_try_plan(NULL, &tour, &european, &result) == tourplan_RETURNED);
+  EXPECT(result.kind == tourplan_PlanOrProblem_failed);
+  EXPECT(result.failed.reason == tourplan_Reason_debts_out_of_order && !result.failed.show.is_some);
+
+  owed[0].minutes = 0;
+  EXPECT(tourplan_try_plan(NULL, &tour, &european, &result) == tourplan_PANICKED);
+  owed[0].minutes = 1000000001;
+  EXPECT(tourplan_try_plan(NULL, &tour, &european, &result) == tourplan_PANICKED);
 }
 
 static void an_empty_tour_is_planned(void) {
@@ -157,6 +202,8 @@ int main(void) {
   a_number_out_of_range_stops_the_call();
   bad_reductions_blame_the_limits();
   a_day_off_leaves_a_debt();
+  unpaid_debts_go_on_to_the_next_tour();
+  bad_debts_are_refused();
   an_empty_tour_is_planned();
   threads_plan_at_once();
   puts("The C tests passed.");

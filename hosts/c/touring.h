@@ -43,3 +43,26 @@ static inline tourplan_Limits european_with_reductions(void) {
   limits.payback_weeks = 3;
   return limits;
 }
+
+// Copies a timeline's unpaid debts for its driver's next tour, whose minute 0 is `weeks_later` than
+// this one's. `owed` needs room for all of the timeline's debts. Returns how many were copied.
+static inline size_t carry_debts(const tourplan_Timeline *timeline, int64_t weeks_later,
+                                 tourplan_Owed *owed) {
+  int64_t shift = weeks_later * AT(7, 0, 0);
+  size_t count = 0;
+  for (size_t i = 0; i < timeline->debts.size; i++) {
+    const tourplan_Debt *debt = &timeline->debts.data[i];
+    if (debt->paid_by.is_some) continue;
+
+    bool is_too_far = shift < 0 && debt->due > INT64_MAX + shift;
+    int64_t due = is_too_far ? INT64_MAX : debt->due - shift;
+    owed[count++] = (tourplan_Owed){.minutes = debt->minutes, .due = due};
+  }
+
+  // An older debt is paid first, so it's really due no later than the next one.
+  for (size_t i = count; i > 1; i--) {
+    if (owed[i - 2].due > owed[i - 1].due) owed[i - 2].due = owed[i - 1].due;
+  }
+
+  return count;
+}
