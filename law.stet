@@ -203,10 +203,11 @@ pub spec fn is_debt_number(
   cause = debt.rest else return false
   rest = spans.get(cause) else return false
   week_ends = (rest.start / minutes_per_week + 1) * minutes_per_week
+  due = week_ends + limits.payback_weeks * minutes_per_week
   rest.mark is some(:reduced_weekly)
     and brought.size + marked(spans[..cause], :reduced_weekly) == index
     and debt.minutes == limits.weekly_rest - (rest.end - rest.start)
-    and debt.due == min(week_ends + limits.payback_weeks * minutes_per_week, Int.max_value())
+    and debt.due == max(Int.min_value(), min(due, Int.max_value()))
 }
 
 // The minutes of the debts that one rest pays, or of those that none does.

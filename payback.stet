@@ -80,13 +80,31 @@ pub fn debts_in(spans: [Span], brought: [Owed], limits: Limits) -> List<Debt>? {
 
   claim if result is some(all) { law.repays(spans, brought, all, limits) }
 
-  var debts = unpaid_debts(spans, brought, limits)
-  if spans.is_empty() { return debts }
+  unpaid = unpaid_debts(spans, brought, limits)
+  if spans.is_empty() { return unpaid }
+
+  var debts = List<Debt>()
 
   // The span that paid the last debt, and all of the minutes that it has paid. Past the last span
   // is the daily rest that could follow the timeline.
   var payer: Size = 0, paid = 0
-  for edit debt in debts {
+  for done, debt in unpaid {
+    invariant 0 <= payer <= spans.size and paid >= 0 and debts.size == done
+    invariant every older in debts {
+      (older.paid_by else spans.size) <= payer and older.paid_by != some(spans.size)
+    }
+
+    invariant paid == law.paid_with(debts, if payer < spans.size { some(payer) } else { none })
+
+    // A later debt never changes what an earlier one says, or how it's paid.
+    invariant every index, older in debts {
+      law.is_debt_number(index, older, spans, brought, limits)
+    }
+
+    invariant every index, older in debts {
+      law.is_in_time(older, law.paid_with(debts[..index + 1], older.paid_by), spans, limits)
+    }
+
     if debt.rest is some(rest) and payer <= rest { (payer, paid) = (rest + 1, 0) }
     while payer < spans.size and not has_room(spans[payer], paid + debt.minutes, limits) {
       (payer, paid) = (payer + 1, 0)
@@ -94,7 +112,7 @@ pub fn debts_in(spans: [Span], brought: [Owed], limits: Limits) -> List<Debt>? {
 
     paid += debt.minutes
     if starts_paying(spans, payer, limits) + paid > debt.due { return none }
-    if payer < spans.size { debt.paid_by = payer }
+    debts.push(Debt { ..debt, paid_by: if payer < spans.size { payer } else { none } })
   }
 
   debts
@@ -102,9 +120,21 @@ pub fn debts_in(spans: [Span], brought: [Owed], limits: Limits) -> List<Debt>? {
 
 // A timeline's debts, before any rest has paid them.
 fn unpaid_debts(spans: [Span], brought: [Owed], limits: Limits) -> List<Debt> {
+  proved require law.marks_rests(spans, limits) and every span in spans { span.start >= 0 }
+
+  claim result.size == brought.size + law.marked(spans, :reduced_weekly)
+  claim every index, debt in result {
+    debt.paid_by is none and law.is_debt_number(index, debt, spans, brought, limits)
+  }
+
   var debts =
     brought.map(owed => Debt { rest: none, minutes: owed.minutes, due: owed.due, paid_by: none })
   for rest, span in spans {
+    invariant debts.size == brought.size + law.marked(spans[..rest], :reduced_weekly)
+    invariant every index, debt in debts {
+      debt.paid_by is none and law.is_debt_number(index, debt, spans, brought, limits)
+    }
+
     if span.mark != :reduced_weekly { continue }
 
     Owed { minutes, due } = owed_for(span, limits)

@@ -31,7 +31,9 @@ pub fn draw_up(
 ) -> List<Timeline> fails UnfitDriver {
   claim if succeeds { result.size == roles.size and records_all(steps, result) }
   claim if succeeds {
-    every driver, timeline in result { follows(steps, driver, timeline) }
+    every driver, timeline in result {
+      timeline.role == roles[driver] and follows(steps, driver, timeline)
+    }
   }
 
   claim if succeeds {

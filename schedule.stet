@@ -48,6 +48,8 @@ fn Record.crewing(self) -> Crewing { Crewing { ..@start.crewing, truck: @way.tru
 // The tour and the limits have to be valid. Ways that use reductions can crowd out better ones that
 // don't, so a tour is always searched without them too.
 pub fn propose(tour: Tour, limits: Limits) -> Schedule fails Problem {
+  claim if succeeds { result.roles.first() is some(:regular) }
+
   if not limits.allows_reductions() { return search(tour, limits) }
 
   plain = search(tour, limits.without_reductions()) catch problem {
@@ -66,6 +68,8 @@ fn furthest(first: Problem, second: Problem) -> Problem {
 }
 
 fn search(tour: Tour, limits: Limits) -> Schedule fails Problem {
+  claim if succeeds { result.roles.first() is some(:regular) }
+
   first_show = tour.shows.first() else return Schedule { steps: [], roles: [:regular] }
   begins = first_show.crew_arrives
   runs = course.runs_of(tour)
@@ -213,6 +217,8 @@ fn history_of(last: Record, records: [Record]) -> List<Record> {
 }
 
 fn replay(history: [Record], runs: [List<Task>], limits: Limits) -> Schedule {
+  claim result.roles.first() is some(:regular)
+
   var steps = List<Step>(), roles: List<Role> = [:regular], marks: ChosenMarks = Map()
   for index, record in history {
     var truck = record.start.crewing.truck

@@ -8,7 +8,7 @@ import ./payback
 import ./roster { Timeline }
 import ./schedule
 import ./timeline { Limits, Span }
-import ./tour { Leg, Problem, Show, Tour }
+import ./tour { Leg, Owed, Problem, Show, Tour }
 
 pub data Plan {
   // What the truck does, with no gaps.
@@ -20,8 +20,8 @@ pub data Plan {
 }
 
 // Plans one truck's tour. A truck that can't be on time still gets a plan, whose visits say how
-// late it is. This fails if the limits or the tour contradict themselves, or if no legal way is
-// found at all.
+// late it is. This fails if the limits or the tour contradict themselves, if a brought debt falls
+// due before it can be paid, or if no legal way is found at all.
 export fn plan(tour: Tour, limits: Limits) -> Plan fails Problem {
   // The steps follow the route leg by leg, and each crossing is in its leg's timetable.
   claim if succeeds { journey.makes_tour(tour, result.steps) }
@@ -47,6 +47,19 @@ export fn plan(tour: Tour, limits: Limits) -> Plan fails Problem {
   // Every minute cut from a weekly rest is paid back in time, or reported while it still can be.
   claim if succeeds {
     every driver, timeline in result.drivers { roster.repays(driver, timeline, tour.debts, limits) }
+  }
+
+  // That goes for brought debts too, even if their driver has no work.
+  claim if succeeds and tour.shows.first() is some(first) {
+    every index, debt in tour.debts {
+      minutes = tour.debts[..index + 1].sum(each => each.minutes)
+      first.crew_arrives + first.unloading + limits.daily_rest + minutes <= debt.due
+    }
+  }
+
+  claim if succeeds { lists_each_once(tour.debts, result.drivers) }
+  claim if succeeds {
+    every index in 1..tour.debts.size { tour.debts[index - 1].due <= tour.debts[index].due }
   }
 
   // What a driver relies on, said directly.
@@ -83,6 +96,21 @@ export fn plan(tour: Tour, limits: Limits) -> Plan fails Problem {
   }
 
   Plan { steps: proposal.steps, drivers, visits }
+}
+
+// No brought debt is lost, changed, repeated, or passed to a relief driver.
+spec fn lists_each_once(brought: [Owed], drivers: [Timeline]) -> Bool {
+  regular = drivers.first() else return false
+  regular.role is :regular
+    and regular.debts.size >= brought.size
+    and (every index, given in brought {
+      regular.debts[index].minutes == given.minutes and regular.debts[index].due == given.due
+    })
+    and every driver, timeline in drivers {
+      every index, debt in timeline.debts {
+        (debt.rest is none) == (driver == 0 and index < brought.size)
+      }
+    }
 }
 
 spec fn has_each_minute_once(spans: [Span]) -> Bool {
