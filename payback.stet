@@ -96,11 +96,12 @@ pub fn debts_in(spans: [Span], brought: [Owed], limits: Limits) -> List<Debt>? {
 
     invariant paid == law.paid_with(debts, if payer < spans.size { some(payer) } else { none })
 
-    // A later debt never changes what an earlier one says, or how it's paid.
+    // A later debt never changes what an earlier one says.
     invariant every index, older in debts {
       law.is_debt_number(index, older, spans, brought, limits)
     }
 
+    // Nor does it change how an earlier one is paid.
     invariant every index, older in debts {
       law.is_in_time(older, law.paid_with(debts[..index + 1], older.paid_by), spans, limits)
     }
@@ -131,9 +132,6 @@ fn unpaid_debts(spans: [Span], brought: [Owed], limits: Limits) -> List<Debt> {
     brought.map(owed => Debt { rest: none, minutes: owed.minutes, due: owed.due, paid_by: none })
   for rest, span in spans {
     invariant debts.size == brought.size + law.marked(spans[..rest], :reduced_weekly)
-    invariant every index, debt in debts {
-      debt.paid_by is none and law.is_debt_number(index, debt, spans, brought, limits)
-    }
 
     if span.mark != :reduced_weekly { continue }
 

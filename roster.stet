@@ -50,12 +50,6 @@ pub fn draw_up(
   var timelines = List<Timeline>()
   for driver, stay in stays {
     invariant timelines.size == driver
-    invariant every done, timeline in timelines {
-      timeline.first_step == stays[done].first
-        and timeline.spans.size == stays[done].end - stays[done].first
-    }
-
-    invariant every done, timeline in timelines { follows(steps, done, timeline) }
 
     owed = if driver == 0 { brought } else { [] }
     spans = spans_during(steps[stay.first..stay.end], driver, owed, marks, limits)
