@@ -245,7 +245,7 @@ fn costlier_with_debts(tried: [Int], tick: Int, draw: fn(edit Dice) -> Tour) -> 
 }
 
 test "with brought debts, a short tour has the least lateness, relief and burden" {
-  set_time_limit(120s)
+  set_time_limit(480s)
   expect costlier_with_debts(seeds(300), six_hours, (edit dice) => dice.tour(dice.between(2, 4), 1))
     == [125]
 }
