@@ -36,21 +36,41 @@ every field.
    the whole tour. Mark a hall `allows_rest` if the driver can sleep there or in a hotel by it.
    Reduced rests are off unless you set `daily_reductions` or `reduced_weekly_in_row`, and the two
    numbers after each. [hosts/c/touring.h](hosts/c/touring.h) has their usual values.
+   The tour's `debts` are those that its regular driver brings, and can be left empty.
 2. Call `tourplan_try_plan`. A status other than `tourplan_RETURNED` means that a number was out of
    range, that memory ran out, or that the library found a fault of its own. The plain
    `tourplan_plan` aborts the process for those.
 3. If the result is `failed`, it names the show and the leg at fault, and `tourplan_describe` puts
-   that in words. It has no show if the limits are at fault. Being late isn't a failure, so **look
-   at each visit's `late_by`.**
+   that in words. It has no show if the limits or the debts are at fault. Being late isn't a failure,
+   so **look at each visit's `late_by`.**
 4. Read `drivers` for the timelines, `visits` for lateness and second drivers, and `steps` for where
    the truck is. Each rest has a `mark`, and each timeline lists its `debts`. **A debt with no
-   `paid_by` is still owed** when that driver leaves.
+   `paid_by` is still owed** when that driver leaves. One with no `rest` was brought to the tour.
 5. Free the plan with its heap, or by `tourplan_drop_Plan` if it had none.
 
 The library keeps no state, so threads can plan at once. A tour of 60 shows and 630 legs takes about
 0.2 s, and one of 1,000 shows about 4 s. With reductions on they take about 1 s and 19 s, and 60 shows
 with an hourly ferry on every route take under 2 s. Refusing a route whose ferries have a year of
-sailings can take half a minute.
+sailings can take half a minute. A few brought debts add little, but with reductions on, those 60
+shows take about 3 s with 100 debts, 13 s with 1,000, and 50 s with 3,000.
+
+## Passing debts to the next tour
+
+`carry_debts` in [hosts/c/touring.h](hosts/c/touring.h) does steps 2 to 4.
+
+1. Find the timeline of whoever will be the next tour's regular driver. That needn't be the first one.
+2. Copy the `minutes` and `due` of each debt that has no `paid_by`, in order, into a `tourplan_Owed`.
+3. If the next tour's clock starts on another Monday, **subtract 10,080 from each `due` for each week
+   that it's later,** or add that for each week that it's earlier. So minute 40,320 becomes 20,160 on
+   a clock that starts two weeks later. The `minutes` stay the same.
+4. Working from the last debt to the first, lower any deadline that's later than the next one to match
+   it. Debts are paid in order, so that changes nothing, and deadlines that go backward are refused.
+   It's only needed if a brought debt was due after one of the tour's own.
+5. Leave out any that the driver has paid between the tours, and give the rest as the tour's `debts`.
+
+Rests pay them first, whether reductions are on or off. If none can pay one in time, a relief driver
+takes over while it can still be paid. The call is refused if even a rest straight after the first
+show's unloading would be too late, as it is for a deadline that has passed.
 
 ## How it chooses
 
@@ -58,6 +78,7 @@ It keeps each stage crew waiting as little as it can, in the order of the shows.
 the fewest takeovers, then the fewest drives with two drivers, and then the fewest people hired. After
 those come the fewest minutes cut from weekly rests, the fewest left owing, and the fewest daily
 reductions. A tour is always planned without reductions too, and gets that plan unless they beat it.
+Brought debts count as left owing if they're unpaid, but never as cut.
 
 A second driver joins at a load-out, and leaves after a later unloading. [NOTES.md](NOTES.md) has the
 rules for reduced rests, and what the plan assumes, such as that every driver joins fully rested.
@@ -75,9 +96,14 @@ rather than return a plan that fails. It's proved that in any plan that's return
 - No driver has more daily reductions between weekly rests, or more reduced weekly rests in a row,
   than you allow. A long shift counts even if it ends the timeline, and the rest after one, or a short
   rest, is never marked plain daily. A weekly rest of either kind is as long as its mark says.
-- Each reduced weekly rest has one debt, with the minutes that were cut and their deadline. If it's
-  listed as paid, that later rest has room for all of it by the deadline, after its own minutes and
-  the older debts that it pays. If not, a daily rest from the timeline's end would pay it in time.
+- The first timeline is the regular driver's. Its debts start with those that were brought, in order,
+  with the minutes and deadlines that you gave, and those deadlines never go backward. They have no
+  `rest`, and every other debt on any timeline has one.
+- Each reduced weekly rest has one debt, with the minutes that were cut and their deadline.
+- If a debt is listed as paid, that rest comes after any that caused it. It has room for all of the
+  debt by the deadline, after its own minutes and the older debts that it pays. If not, a daily rest
+  from the timeline's end would pay it in time, or from the first crew's arrival for a driver who has
+  no work. A tour with no shows doesn't check that.
 - Waits aside, the truck's steps are the whole tour in order, and nothing else, as
   [journey.stet](journey.stet) states it. Each road takes its full time, and loading and unloading
   take theirs at the show's hall. Each crossing is a sailing of its own leg, with boarding just
@@ -97,8 +123,8 @@ the C code that passes a plan to you.
 ## What's only tested
 
 It's only tested that a plan is found, that its check passes, and that it has little lateness and
-relief. So are each driver's `role`, that a timeline begins and ends with work, refusing
-contradictory tours and limits, and calling from C.
+relief. So are each relief driver's `role`, that a timeline begins and ends with work, refusing
+contradictory tours and limits, that no debts are refused needlessly, and calling from C.
 
 Of reduced rests, it's only tested that a tour fares no worse with them, that they're used as little
 as they can be, that debts are paid oldest first and by the first rest that can, that a rest is only
@@ -134,6 +160,18 @@ and 3,000 runs are compared with it, and the tests name the four that miss. Wide
 | 200 of a band's, to the hour | 0 | 0 | 1 (seed 48) | 0 |
 | 100,000 runs with many ferries | 1 (47227) | 1 (31489) | 0 | 4 |
 
+With one to three brought debts, 340 tours and 3,000 runs are compared with it, half with reductions
+on, and the tests name the seven that miss. About 100 tours of a band's are given debts that only just
+fit their plans, and have to pay them all. Wider runs, with reductions on and off, found this. From a
+tenth to a third of each row are rightly refused for a debt that's due too soon.
+
+| Tours | Refused, though it has a plan | A show is later | More relief than needed | More cut, owing or reduced than needed |
+|-|-|-|-|-|
+| 5,500 short ones | 0 | 0 | 8 | 11 |
+| 1,900 long ones | 0 | 0 | 34 (1.8%) | 9 (0.5%) |
+| 230 of a band's, to the hour | 0 | 0 | 0 | 0 |
+| 45,000 runs with many ferries | 0 | 0 | 3 (seed 11584 needs none) | 33 |
+
 ## The files
 
 | File | What it has |
@@ -141,11 +179,11 @@ and 3,000 runs are compared with it, and the tests name the four that miss. Wide
 | tourplan.stet | The exports, and the claims about a plan |
 | tour.stet, timeline.stet | The tour, the limits and a timeline's spans |
 | law.stet, hours.stet | What the limits mean, and the counts that enforce them |
-| payback.stet | The debts from reduced weekly rests, and the rests that pay them |
+| payback.stet | The debts that are brought or come from reduced weekly rests, and the rests that pay them |
 | journey.stet | What it means to make the tour, and to report each show truly |
 | itinerary.stet, roster.stet | The checks, which read visits and timelines from the truck's steps |
 | course.stet, truck.stet | The tour as tasks, and what one does to the drivers' hours |
 | run.stet, reach.stet, schedule.stet, relief.stet, shortlist.stet | The search, between two halls and across the tour |
 | proofs/ | Lemmas |
-| tests/ | Drawn tours, their judge, the exhaustive model, the faults that it has found, and cases of reduced rests |
+| tests/ | Drawn tours, their judge, the exhaustive model, the faults that it has found, and cases of reduced rests and brought debts |
 | hosts/c/ | The demo, the C tests and the large tours, which test/hosts.sh runs |
