@@ -92,18 +92,19 @@ rather than return a plan that fails. It's proved that in any plan that's return
 - No span that overlaps a show's loading or unloading is anything but other work.
 - Each rest is a wait at a place that you marked as allowing rest, or a crossing that has a cabin in
   your timetable.
-- No stretch of any timeline breaks any of the limits, as [law.stet](law.stet) states them.
+- No timeline breaks a limit on driving, breaks, shifts or rests, as [law.stet](law.stet) states them.
 - No driver has more daily reductions between weekly rests, or more reduced weekly rests in a row,
-  than you allow. A long shift counts even if it ends the timeline, and the rest after one, or a short
-  rest, is never marked plain daily. A weekly rest of either kind is as long as its mark says.
-- The first timeline is the regular driver's. Its debts start with those that were brought, in order,
-  with the minutes and deadlines that you gave, and those deadlines never go backward. They have no
-  `rest`, and every other debt on any timeline has one.
+  than you allow. A long shift counts as a reduction even if it ends the timeline.
+- A rest that's marked `daily` is never cut short, and never follows a long shift. A weekly rest of
+  either kind is as long as its mark says.
+- Each brought debt is listed once, with the minutes and the deadline that you gave. They come first,
+  in your order, on the first timeline, whose `role` is regular. Only they have no `rest`.
 - Each reduced weekly rest has one debt, with the minutes that were cut and their deadline.
-- If a debt is listed as paid, that rest comes after any that caused it. It has room for all of the
-  debt by the deadline, after its own minutes and the older debts that it pays. If not, a daily rest
-  from the timeline's end would pay it in time, or from the first crew's arrival for a driver who has
-  no work. A tour with no shows doesn't check that.
+- A rest that's listed as paying a debt comes after any rest that caused it. It has room for the whole
+  debt by the deadline, after its own minutes and any older debts that it pays.
+- A driver's unpaid debts would all be paid in time by one long daily rest, starting as the timeline
+  ends. **That rest isn't planned, and may clash with a weekly rest that falls due first.** For a
+  driver with no work, it starts when the first crew arrives. With no shows, a deadline is never late.
 - Waits aside, the truck's steps are the whole tour in order, and nothing else, as
   [journey.stet](journey.stet) states it. Each road takes its full time, and loading and unloading
   take theirs at the show's hall. Each crossing is a sailing of its own leg, with boarding just
@@ -117,14 +118,19 @@ rather than return a plan that fails. It's proved that in any plan that's return
 - The same drivers are there for all of the work from one show's loading to the next one's
   unloading. There are two if `has_second_driver` is set, and otherwise one.
 
-The proofs stop there. They say nothing about a refusal, about whether a better plan exists, or about
-the C code that passes a plan to you.
+**All of that is about one tour by itself.** It assumes that each driver joins from a full weekly rest,
+with no driving in that week or the one before. Bringing debts carries over nothing else, so two legal
+plans in a row can still break a limit for a driver who does both.
+
+The proofs say nothing about a refusal, about whether a better plan exists, or about any C code,
+including `carry_debts`.
 
 ## What's only tested
 
 It's only tested that a plan is found, that its check passes, and that it has little lateness and
-relief. So are each relief driver's `role`, that a timeline begins and ends with work, refusing
-contradictory tours and limits, that no debts are refused needlessly, and calling from C.
+relief. It's also only tested that the regular driver starts the tour, that each relief driver has the
+right `role`, and that a timeline begins and ends with work. So are calling from C, refusing
+contradictory tours and limits, and accepting debts that can be paid.
 
 Of reduced rests, it's only tested that a tour fares no worse with them, that they're used as little
 as they can be, that debts are paid oldest first and by the first rest that can, that a rest is only
