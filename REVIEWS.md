@@ -91,3 +91,70 @@ Each of these was seen, and follows NOTES.md or a ticket, but could hurt a user.
 5. **Should a tour be refused where halls have no rest?** Shows on days 0, 1 and 4, with roads of 60 and
    no rest at the last two halls, are refused at show 2, since relief only joins at a load-out and no
    show is made late on purpose. The message doesn't say that a place to rest is what's missing.
+
+## 2027-01-08, second review, of commit 86d83bf
+
+One bug was found: a two-driver run is planned hours late, though it can be made on time. No valid
+call panicked. The first review's two bugs weren't tried again, since no code has changed.
+
+The first review was mostly about debts, so this one was about lateness, routes with many stopping
+places, and calling from C. The inputs use the same defaults.
+
+### What was tried
+
+All of it called the released C library. The hours weren't recounted, since those are proved.
+
+- 2,967 drawn tours of 2 to 7 shows, and 18,208 single runs, with roads of 15 to 270 minutes, ferries,
+  halls with no rest, and work that takes no time. Unless its plan had no lateness, relief or cut rest,
+  each was planned again with fewer sailings, fewer places to stop or rest, or stricter limits. That
+  should never help. It made 7 less late, and gave 27 less relief, which rule 7 accepts. It also gave
+  a plan to one that was refused, by making a show late, as in the first review's question 5.
+- 72,327 runs that were made from a legal and punctual journey by two drivers, in one to three shifts.
+- Up to seven frequent ferries on a route, and up to 180 days between shows. All were planned, but long
+  gaps are costly. With reductions on, ten shows with two ferries in a gap of 90 days took 8 s and
+  0.5 GB, and with four in a gap of 180 days they took 38 s and 1.7 GB.
+- From C: numbers out of range in each kind of list, the largest counts of reductions, 169 caps on a
+  heap's memory, eight threads with small stacks, valgrind, and the demo. Nothing was wrong.
+
+### Bug 1: a truck that can be on time is planned eight hours late
+
+**Input.** A depot has no unloading, a crew at minute 0, and a load-out at 10:30 on day 0. There's one
+show, on day 3. The route has no ferry, and its roads take these minutes:
+
+    270, 170, 100, 220, 50, 30, 210, 270, 260, 210, 250, 230, 260, 270, 230
+
+**Right answer.** On time, with a second driver. The two take turns of 270, 170 + 100, 220 + 50 and
+30 + 210, and then one road each. They rest for 540 minutes after the 7th road and the 11th, and can
+be at the hall by 08:00. The library itself plans this tour on time if those three pairs of roads are
+each given as one. More places to stop only add choices, and README.md says that it "keeps each stage
+crew waiting as little as it can".
+
+**What it did.** It hired the second driver, took three rests, and gave a `late_by` of 480, with
+reductions on or off. Nothing tells the manager that a punctual plan exists.
+
+Two more inputs show it, again with reductions on or off:
+
+- **A day is lost.** Add a last leg to that route, which is a ferry of 600 minutes with cabins, 30 to
+  board and 15 to land. It leaves at 09:00 on days 3, 4 and 5. The crew arrives at 21:00 on day 3, and
+  the load-out is 14 hours later. `late_by` is 1335. If only day 3's sailing is listed, it's 0.
+- **A short route.** Shows on days 0 and 1 have no loading or unloading. The route is roads of 90 and
+  180, a ferry of 20, a road of 150, a ferry of 200, and roads of 240 and 150. The first ferry leaves
+  hourly from 06:00 to 23:00, with 30 minutes each to board and land. The second leaves every six hours
+  from 02:00, with 60 and 30. Both run on days 0 to 7, with no cabins. `late_by` is 1280. If the first
+  ferry has only its sailing at 09:00 on day 1, it's 920.
+
+It's rare. Of the runs with a known punctual journey, it hit none of 36,169 with one shift, 2 of 17,976
+with two, and 39 of 18,182 with three. Eleven of those 41 had no ferry. README.md does say that the
+search isn't exhaustive, but the only late shows that it counts are in runs with many ferries, and it
+has none among those "that two drivers have made". The misses that NOTES.md's rule 7 accepts are of
+relief, and not of lateness.
+
+### For the owner to decide
+
+1. **Are a few needlessly late shows acceptable, as a little needless relief is?** If so, bug 1 is one
+   for NOTES.md and README.md, which should say that a `late_by` may be avoidable even with no ferry.
+2. **May a timeline begin or end with a break?** NOTES.md says that it runs from the first work to the
+   last, and that riding beside the other driver is a break. Take shows on days 0 and 1 with no loading
+   or unloading, the second crew at 10:00, and roads of 270, 270 and 100. The regular driver's timeline
+   is a break, driving and a break. That's the safe way to count a shift, so it's probably the words
+   that are wrong, but a caller who relies on them would take the first span for work.
