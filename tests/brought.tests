@@ -7,7 +7,7 @@ import ../tour { Owed, Problem, Tour }
 import ../tourplan { Plan }
 
 // Each debt has its minutes and its deadline.
-fn bringing(debts: List<(Int, Int)>, days: List<Int>) -> Tour {
+pub fn bringing(debts: List<(Int, Int)>, days: List<Int>) -> Tour {
   Tour { ..tour_on(days), debts: debts.map(((minutes, due)) => Owed { minutes, due }) }
 }
 
@@ -16,7 +16,7 @@ fn payers(plan: Plan) -> List<(Int, Int, Mark?)?> {
   plan.drivers[0].debts.map(debt => rest_at(plan, debt.paid_by))
 }
 
-fn plan_for_one(tour: Tour, limits: Limits = reducing) -> Plan {
+pub fn plan_for_one(tour: Tour, limits: Limits = reducing) -> Plan {
   plan = punctual_plan(tour, limits)
   expect roles(plan) == [:regular]
   plan

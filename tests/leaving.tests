@@ -1,0 +1,43 @@
+// Drivers who leave in debt, with a weekly rest falling due. The cases are the owner's.
+import ./brought { bringing, plan_for_one }
+import ./reductions { owing, punctual_plan, roles, tour_on }
+import ../samples { european, reducing }
+import ../timeline { Limits }
+import ../tour { Problem, Tour }
+import ../tourplan
+
+fn has_one_takeover(tour: Tour, limits: Limits = reducing) -> Bool {
+  roles(punctual_plan(tour, limits)) == [:regular, :takes_over]
+}
+
+test "a driver is relieved if the weekly rest would pay a debt too late" {
+  limits = each(reducing, european)
+  days: List<Int> = [0, 1, 2, 3, 4, 5]
+  expect owing(plan_for_one(bringing([(600, 11940)], days), limits)) == [(600, 11940)]
+
+  due = each(10080, 11939)
+  plan = punctual_plan(bringing([(600, due)], days), limits)
+  expect roles(plan) == [:regular, :takes_over] and owing(plan) == [(600, due)]
+}
+
+test "a daily rest pays until the weekly rest is due, and that pays what's left" {
+  days: List<Int> = [0, 1, 2, 3, 4]
+  expect owing(plan_for_one(bringing([(1320, 10080)], days))).size == 1
+  expect has_one_takeover(bringing([(1321, 10080)], days))
+  expect owing(plan_for_one(bringing([(1320, 10080), (600, 12480)], days))).size == 2
+  expect has_one_takeover(bringing([(1320, 10080), (600, 12479)], days))
+}
+
+test "a debt is refused if the first unloading brings on a weekly rest too soon" {
+  expect has_one_takeover(bringing([(7920, 10080)], [0]))
+  expect tourplan.plan(bringing([(7921, 10080)], [0]), reducing) fails Problem {
+    reason: :debt_due_too_soon,
+    ..,
+  }
+}
+
+test "a tour's own debt has to leave time for the weekly rest too" {
+  tour = tour_on([0, 1, 2, 3, 4, 6, 7, 8, 9, 10, 11])
+  expect has_one_takeover(tour, Limits { ..reducing, payback_weeks: 1 })
+  expect owing(plan_for_one(tour, Limits { ..reducing, payback_weeks: 2 })) == [(960, 30240)]
+}
