@@ -21,8 +21,8 @@ without the owner.
    timetable, and all of the driving is on somebody's timeline.
 7. Relief is only added to keep the truck from running late, or where there's no legal way without.
    The owner accepts the search's few misses, which README.md counts.
-8. Every minute cut from a weekly rest is paid back in time, or reported as owing while it can still
-   be paid.
+8. Every minute cut from a weekly rest is paid back in time, or reported as owing. A debt is only
+   left owing if its driver could still pay it in time without missing a weekly rest.
 9. No driver gets more reductions or reduced weekly rests than allowed, even to be on time.
 10. With a group of reductions on, a tour never fares worse than with both off, by README.md's order.
 
@@ -44,7 +44,10 @@ without the owner.
 - A later rest first takes a full weekly rest if it's marked so, and otherwise a full daily rest.
   What remains pays debts, oldest first, each whole and finished by its deadline, stopping at the
   first that doesn't fit. A reduced weekly rest pays nothing.
-- A timeline may end in debt only if a long enough daily rest, starting then, would pay it all in time.
+- Any driver's timeline may end in debt only if resting from then would pay it all in time. That can
+  be by a daily rest that ends no later than the weekly rest must start, by a full weekly rest, or by
+  such a daily rest with a full weekly rest straight after it. A driver who stays on may pay in any
+  legal way, such as by a daily rest after a reduced weekly one.
 - A tour that has no legal way on with reductions gets its plan without them.
 - A tour that's refused both with and without reductions is refused at the later of those two shows.
 - Each driver has separate counts and debts, so two drivers may mark the same wait differently. Plans

@@ -183,9 +183,15 @@ pub spec fn pause_at_end(spans: [Span]) -> Int {
 // The debts are those that were brought, and then one for each reduced weekly rest, in order. Each
 // is paid in time or still can be.
 pub spec fn repays(spans: [Span], brought: [Owed], debts: [Debt], limits: Limits) -> Bool {
-  debts.size == brought.size + marked(spans, :reduced_weekly) and every index, debt in debts {
-    is_debt_number(index, debt, spans, brought, limits)
-      and is_in_time(debt, paid_with(debts[..index + 1], debt.paid_by), spans, limits)
+  debts.size == brought.size + marked(spans, :reduced_weekly)
+    and (every index, debt in debts { is_debt_number(index, debt, spans, brought, limits) })
+    and (are_in_time(debts, spans, :daily, limits) or are_in_time(debts, spans, :weekly, limits))
+}
+
+// `next` is the rest that the driver would start as the timeline ends.
+pub spec fn are_in_time(debts: [Debt], spans: [Span], next: Mark, limits: Limits) -> Bool {
+  every index, debt in debts {
+    is_in_time(debt, paid_with(debts[..index + 1], debt.paid_by), spans, next, limits)
   }
 }
 
@@ -215,14 +221,41 @@ pub spec fn paid_with(debts: [Debt], payer: Size?) -> Int {
   debts.sum(debt => if debt.paid_by == payer { debt.minutes } else { 0 })
 }
 
-// `minutes` has the older debts that share its rest too, so that no minute pays twice. An empty
-// timeline has no end to count from, so `plan` has a claim of its own for that.
-pub spec fn is_in_time(debt: Debt, minutes: Int, spans: [Span], limits: Limits) -> Bool {
-  last = spans.last() else return debt.paid_by is none
-  payer = debt.paid_by else return last.end + limits.daily_rest + minutes <= debt.due
+// `minutes` has the older debts that share its rest too, so that no minute pays twice.
+pub spec fn is_in_time(
+  debt: Debt,
+  minutes: Int,
+  spans: [Span],
+  next: Mark,
+  limits: Limits,
+) -> Bool {
+  payer = debt.paid_by else return can_pay_afterward(minutes, debt.due, spans, next, limits)
   rest = spans.get(payer) else return false
   own = if rest.mark is some(:weekly) { limits.weekly_rest } else { limits.daily_rest }
   (if debt.rest is some(cause) { payer > cause })
     and rest.mark is some(:daily | :reduced_daily | :weekly)
     and rest.start + own + minutes <= min(rest.end, debt.due)
+}
+
+// A daily rest only pays until the weekly rest has to start, and leaves what remains to that. An
+// empty timeline has no end to count from, so `plan` has a claim of its own for that.
+pub spec fn can_pay_afterward(
+  minutes: Int,
+  due: Int,
+  spans: [Span],
+  next: Mark,
+  limits: Limits,
+) -> Bool {
+  last = spans.last() else return true
+  if next is :weekly { return last.end + limits.weekly_rest + minutes <= due }
+
+  daily = limits.daily_rest + minutes
+  (last.end + daily <= due and weekly_rest_can_wait(spans, daily, limits))
+    or last.end + daily + limits.weekly_rest <= due
+}
+
+pub spec fn weekly_rest_can_wait(spans: [Span], minutes: Int, limits: Limits) -> Bool {
+  every from in 0..=spans.size {
+    has_weekly_rest(spans[from..]) or length(spans[from..]) + minutes <= limits.between_weekly_rests
+  }
 }

@@ -103,7 +103,7 @@ pub fn debts_in(spans: [Span], brought: [Owed], limits: Limits) -> List<Debt>? {
 
     // Nor does it change how an earlier one is paid.
     invariant every index, older in debts {
-      law.is_in_time(older, law.paid_with(debts[..index + 1], older.paid_by), spans, limits)
+      law.is_in_time(older, law.paid_with(debts[..index + 1], older.paid_by), spans, :daily, limits)
     }
 
     if debt.rest is some(rest) and payer <= rest { (payer, paid) = (rest + 1, 0) }

@@ -97,7 +97,8 @@ pub fn Card.after(
     }
   }
 
-  if not card.can_pay_from(end, limits) { return none }
+  soonest = end + min(limits.daily_rest, limits.weekly_rest)
+  if card.pays(soonest, Int.max_value()) < card.debts.size { return none }
   if card.since_weekly > limits.between_weekly_rests { none } else { card }
 }
 
@@ -139,8 +140,22 @@ fn Card.rest(edit self, mark: Mark, start: Int, end: Int, limits: Limits) -> Boo
   }
 }
 
-pub fn Card.can_pay_from(self, now: Int, limits: Limits) -> Bool {
-  @pays(now + limits.daily_rest, Int.max_value()) == @debts.size
+// Whether the driver could pay every debt by resting from `now`. It tries a weekly rest, and then a
+// daily one that pays each number of them, with a weekly one after it for any others.
+pub fn Card.can_leave(self, now: Int, limits: Limits, has_worked: Bool = true) -> Bool {
+  if @pays(now + limits.weekly_rest, Int.max_value()) == @debts.size { return true }
+
+  for count in 1..=@debts.size {
+    minutes = limits.daily_rest + @debts[..count].sum(debt => debt.0)
+    if has_worked and @since_weekly + minutes > limits.between_weekly_rests { return false }
+
+    left = Card { debts: @debts[@pays(now + limits.daily_rest, now + minutes)..] }
+    if left.pays(now + minutes + limits.weekly_rest, Int.max_value()) == left.debts.size {
+      return true
+    }
+  }
+
+  false
 }
 
 // How many debts can be paid between two times.

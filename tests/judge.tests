@@ -52,6 +52,7 @@ fn judge_timelines(tour: Tour, limits: Limits, plan: Plan) {
     }
 
     expect timeline.debts == debts
+    if timeline.spans.last() is some(last) { expect card.can_leave(last.end, limits) }
 
     // Drivers only come and go at halls.
     if not timeline.spans.is_empty() {

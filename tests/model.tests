@@ -41,9 +41,12 @@ pub fn best(tour: Tour, limits: Limits, tick: Int) -> Verdict {
   model = Model { tour, limits, tick }
   first_card = Card.owing(tour.debts)
 
-  // Even a driver who never works has to have time to pay.
-  if tour.shows.first() is some(first) and not first_card.can_pay_from(first.crew_arrives, limits) {
-    return Verdict { lateness: [] }
+  // The regular driver has to be able to leave after the first unloading, even if there's none.
+  if tour.shows.first() is some(first) {
+    card = Card { ..first_card, since_weekly: first.unloading }
+    if not card.can_leave(first.crew_arrives + first.unloading, limits, first.unloading > 0) {
+      return Verdict { lateness: [] }
+    }
   }
 
   var states: List<State> = [State { first_card }], lateness = List<Int>(), loaded = 0
@@ -52,12 +55,13 @@ pub fn best(tour: Tour, limits: Limits, tick: Int) -> Verdict {
     lateness.push(start - show.crew_arrives)
 
     travels = tour.shows.get(index + 1) is some(next) and not next.route.is_empty()
-    states = unloaded.flat_map(state => state.crews(travels))
+    states = unloaded.flat_map(state => state.crews(travels, limits))
     load_out = max(show.load_out, start + show.unloading)
     loaded = load_out + show.loading
     states = model.after_work(states, show.hall, load_out, show.loading)
   }
 
+  states.retain(state => state.can_all_leave(limits))
   last = states.min_by(state => (state.relief.rank(), state.burden(has_left: true)))
     else return Verdict { lateness }
   Verdict { lateness, relief: last.relief, burden: last.burden(has_left: true) }
@@ -69,16 +73,24 @@ pub fn coarse_tick(tour: Tour, limits: Limits) -> Int {
   1 + (tour.shows.map(show => model.horizon(show, show.crew_arrives)).max() else 0) / 40
 }
 
-fn State.crews(self, travels: Bool) -> List<State> {
+fn State.can_leave(self, driver: Card?, limits: Limits) -> Bool {
+  card = driver else return true
+  card.can_leave(@now, limits)
+}
+
+fn State.can_all_leave(self, limits: Limits) -> Bool {
+  @can_leave(@lead, limits) and @can_leave(@second, limits)
+}
+
+fn State.crews(self, travels: Bool, limits: Limits) -> List<State> {
   alone = State { ..self, second: none, has_second: false, gone: @gone.plus(@second) }
   relief = Relief { ..@relief, takeovers: @relief.takeovers + 1, hired: @relief.hired + 1 }
   taken_over = State { relief, gone: @burden(has_left: true) }
 
-  var crews: List<State> = [alone, taken_over]
-  if travels {
-    crews.extend([alone.with_second(), taken_over.with_second()])
-  }
-
+  var crews = List<State>()
+  if @can_leave(@second, limits) { crews.push(alone) }
+  if @can_all_leave(limits) { crews.push(taken_over) }
+  if travels { crews.append(crews.map(crew => crew.with_second())) }
   if travels and @has_second { crews.push(@with_second()) }
   crews
 }
