@@ -2,7 +2,7 @@
 part proofs/hours
 
 import ./law
-import ./payback
+import ./payback { Leaving }
 import ./timeline { Limits, Mark, Span, minutes_per_week }
 import ./tour { Owed }
 
@@ -59,7 +59,23 @@ pub fn Hours.count(edit self, span: Span, limits: Limits) -> Bool {
   @driven_in_shift <= limits.driving_per_shift
     and (not @is_long_shift(limits) or (@can_reduce(limits) and @shift <= limits.longer_shift))
     and @since_weekly_rest <= limits.between_weekly_rests
-    and payback.can_pay(@owed, span.end, limits)
+    and @may_yet_pay(span.end, limits)
+}
+
+// Whether the driver's timeline may end `now`, with what's still owed.
+pub fn Hours.can_leave(self, now: Int, limits: Limits) -> Bool {
+  weekly_rest_due = now - @since_weekly_rest + limits.between_weekly_rests
+  Leaving { at: now, weekly_rest_due }.can_pay(@owed, limits)
+}
+
+// If this is false, no later rests could pay in time. A driver who stays on may take a reduced
+// weekly rest and then a daily one, which can pay sooner than a full weekly rest.
+fn Hours.may_yet_pay(self, now: Int, limits: Limits) -> Bool {
+  if @can_leave(now, limits) { return true }
+  if not @can_reduce_weekly(limits) { return false }
+
+  weekly_rest = min(limits.weekly_rest, limits.reduced_weekly_rest + limits.daily_rest)
+  @can_leave(now, Limits { ..limits, weekly_rest })
 }
 
 fn Hours.count_rest(edit self, rest: Span, mark: Mark, limits: Limits) {

@@ -2,7 +2,7 @@
 // running counts, so that it shares nothing with the code that it judges.
 import ./payback { Debt }
 import ./timeline { Limits, Mark, Span, minutes_per_week }
-import ./tour { Owed }
+import ./tour { Owed, Show, Tour }
 
 pub spec fn keeps_limits(spans: [Span], limits: Limits) -> Bool {
   takes_breaks(spans, limits)
@@ -238,7 +238,7 @@ pub spec fn is_in_time(
 }
 
 // A daily rest only pays until the weekly rest has to start, and leaves what remains to that. An
-// empty timeline has no end to count from, so `plan` has a claim of its own for that.
+// empty timeline has no end to count from, so `can_pay_brought` covers that.
 pub spec fn can_pay_afterward(
   minutes: Int,
   due: Int,
@@ -257,5 +257,27 @@ pub spec fn can_pay_afterward(
 pub spec fn weekly_rest_can_wait(spans: [Span], minutes: Int, limits: Limits) -> Bool {
   every from in 0..=spans.size {
     has_weekly_rest(spans[from..]) or length(spans[from..]) + minutes <= limits.between_weekly_rests
+  }
+}
+
+// The regular driver could pay the brought debts by leaving after the first unloading.
+pub spec fn can_pay_brought(tour: Tour, limits: Limits) -> Bool {
+  first = tour.shows.first() else return true
+  can_pay_after(first, tour.debts, :daily, limits)
+    or can_pay_after(first, tour.debts, :weekly, limits)
+}
+
+// No weekly rest falls due for a driver who hasn't worked.
+pub spec fn can_pay_after(first: Show, brought: [Owed], next: Mark, limits: Limits) -> Bool {
+  leaves = first.crew_arrives + first.unloading
+  every index, debt in brought {
+    minutes = brought[..index + 1].sum(each => each.minutes)
+    daily = limits.daily_rest + minutes
+    can_wait = first.unloading == 0 or first.unloading + daily <= limits.between_weekly_rests
+    if next is :weekly {
+      leaves + limits.weekly_rest + minutes <= debt.due
+    } else {
+      (leaves + daily <= debt.due and can_wait) or leaves + daily + limits.weekly_rest <= debt.due
+    }
   }
 }

@@ -41,19 +41,48 @@ pub fn count_paid(owed: [Owed], mark: Mark, start: Int, end: Int, limits: Limits
   owed.size
 }
 
-// Whether a long enough daily rest from `now` would pay everything in time. If not, no later rests
-// could either.
-pub fn can_pay(owed: [Owed], now: Int, limits: Limits) -> Bool {
-  count_paid(owed, :daily, now, Int.max_value(), limits) == owed.size
+// When a driver would leave the truck, and the latest that the next weekly rest can then start.
+pub data Leaving { at: Int, weekly_rest_due: Int }
+
+// When that many minutes of debt would have been paid, if the driver starts with the `next` rest.
+// What a daily one has no time for is left to a weekly one straight after it.
+fn Leaving.paid_at(self, next: Mark, minutes: Int, limits: Limits) -> Int {
+  ends = @at + own_minutes(next, limits) + minutes
+  if next is :weekly or ends <= @weekly_rest_due { ends } else { ends + limits.weekly_rest }
+}
+
+// Whether resting from then would pay everything in time.
+pub fn Leaving.can_pay(self, owed: [Owed], limits: Limits) -> Bool {
+  @pays_all(:daily, owed, limits) or @pays_all(:weekly, owed, limits)
+}
+
+fn Leaving.pays_all(self, next: Mark, owed: [Owed], limits: Limits) -> Bool {
+  var minutes = 0
+  for debt in owed {
+    minutes += debt.minutes
+    if @paid_at(next, minutes, limits) > debt.due { return false }
+  }
+
+  true
 }
 
 // Fails if the regular driver can't be relieved in time to pay the debts that were brought. Nobody
 // else can do the first show's unloading.
 pub fn check_deadlines(tour: Tour, limits: Limits) fails Problem {
+  claim succeeds == law.can_pay_brought(tour, limits)
+
   first = tour.shows.first() else return
-  if not can_pay(tour.debts, first.crew_arrives + first.unloading, limits) {
-    fail Problem { reason: :debt_due_too_soon }
+  has_worked = first.unloading > 0
+  leaving = Leaving {
+    at: first.crew_arrives + first.unloading,
+    weekly_rest_due: if has_worked {
+      first.crew_arrives + limits.between_weekly_rests
+    } else {
+      Int.max_value()
+    },
   }
+
+  if not leaving.can_pay(tour.debts, limits) { fail Problem { reason: :debt_due_too_soon } }
 }
 
 // Whether no more has to be paid by any deadline than in `other`, give or take `slack` minutes. A
@@ -76,17 +105,28 @@ pub fn is_as_light(owed: [Owed], other: [Owed], slack: Int) -> Bool {
 
 // Returns a timeline's debts, oldest first, or none if one of them can't be paid in time.
 pub fn debts_in(spans: [Span], brought: [Owed], limits: Limits) -> List<Debt>? {
-  proved require law.marks_rests(spans, limits) and every span in spans { span.start >= 0 }
+  proved require law.marks_rests(spans, limits) and law.is_seamless(spans)
+
+  claim if result is some(all) { law.repays(spans, brought, all, limits) }
+
+  debts_before(:daily, spans, brought, limits) else debts_before(:weekly, spans, brought, limits)
+}
+
+// The same, for a driver who would start the `next` rest as the timeline ends.
+fn debts_before(next: Mark, spans: [Span], brought: [Owed], limits: Limits) -> List<Debt>? {
+  proved require law.marks_rests(spans, limits) and law.is_seamless(spans)
+  proved require next is :daily | :weekly
 
   claim if result is some(all) { law.repays(spans, brought, all, limits) }
 
   unpaid = unpaid_debts(spans, brought, limits)
   if spans.is_empty() { return unpaid }
 
+  leaving = leaving_after(spans, limits)
   var debts = List<Debt>()
 
   // The span that paid the last debt, and all of the minutes that it has paid. Past the last span
-  // is the daily rest that could follow the timeline.
+  // is the rest that could follow the timeline.
   var payer: Size = 0, paid = 0
   for done, debt in unpaid {
     invariant 0 <= payer <= spans.size and paid >= 0 and debts.size == done
@@ -103,7 +143,7 @@ pub fn debts_in(spans: [Span], brought: [Owed], limits: Limits) -> List<Debt>? {
 
     // Nor does it change how an earlier one is paid.
     invariant every index, older in debts {
-      law.is_in_time(older, law.paid_with(debts[..index + 1], older.paid_by), spans, :daily, limits)
+      law.is_in_time(older, law.paid_with(debts[..index + 1], older.paid_by), spans, next, limits)
     }
 
     if debt.rest is some(rest) and payer <= rest { (payer, paid) = (rest + 1, 0) }
@@ -112,7 +152,13 @@ pub fn debts_in(spans: [Span], brought: [Owed], limits: Limits) -> List<Debt>? {
     }
 
     paid += debt.minutes
-    if starts_paying(spans, payer, limits) + paid > debt.due { return none }
+    paid_at = if spans.get(payer) is some(rest) {
+      starts_paying(rest, limits) + paid
+    } else {
+      leaving.paid_at(next, paid, limits)
+    }
+
+    if paid_at > debt.due { return none }
     debts.push(Debt { ..debt, paid_by: if payer < spans.size { payer } else { none } })
   }
 
@@ -146,7 +192,26 @@ fn has_room(span: Span, minutes: Int, limits: Limits) -> Bool {
   span.mark is some(mark) and own_minutes(mark, limits) + minutes <= span.minutes()
 }
 
-fn starts_paying(spans: [Span], payer: Size, limits: Limits) -> Int {
-  rest = spans.get(payer) else return spans[spans.size - 1].end + limits.daily_rest
+fn starts_paying(rest: Span, limits: Limits) -> Int {
   rest.start + own_minutes(rest.mark else panic("only a rest has room"), limits)
+}
+
+fn leaving_after(spans: [Span], limits: Limits) -> Leaving {
+  proved require spans.size > 0 and law.is_seamless(spans)
+
+  claim result.at == spans[spans.size - 1].end
+  claim law.weekly_rest_can_wait(spans, result.weekly_rest_due - result.at, limits)
+
+  var since_weekly_rest = 0
+  for index, span in spans {
+    invariant every from in 0..=index {
+      law.has_weekly_rest(spans[from..index]) or law.length(spans[from..index]) <= since_weekly_rest
+    }
+
+    is_weekly = span.mark is some(:weekly | :reduced_weekly)
+    since_weekly_rest = if is_weekly { 0 } else { since_weekly_rest + span.minutes() }
+  }
+
+  at = spans[spans.size - 1].end
+  Leaving { at, weekly_rest_due: at - since_weekly_rest + limits.between_weekly_rests }
 }

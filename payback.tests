@@ -1,7 +1,7 @@
 import ./samples { reducing }
 
 // A driver owes 960 minutes by minute 20160, works until `start`, and then has this rest.
-fn is_in_time(start: Int, minutes: Int, mark: Mark?) -> Bool {
+fn is_in_time(start: Int, minutes: Int, mark: Mark?, weekly_rest_due: Int = 20160) -> Bool {
   cut = Span { start: 0, end: 1740, activity: :rest, has_co_driver: false, mark: :reduced_weekly }
   var spans: List<Span> = [
     cut,
@@ -11,7 +11,11 @@ fn is_in_time(start: Int, minutes: Int, mark: Mark?) -> Bool {
     spans.push(Span { ..cut, start, end: start + minutes, mark })
   }
 
-  debts_in(spans, [], Limits { ..reducing, payback_weeks: 1 }) is not none
+  debts_in(spans, [], Limits {
+    ..reducing,
+    payback_weeks: 1,
+    between_weekly_rests: weekly_rest_due - 1740,
+  }) is not none
 }
 
 test is_in_time {
@@ -24,6 +28,12 @@ test is_in_time {
   18540, 1619, :reduced_daily => false
   16500, 9999, :weekly        => true
   16501, 9999, :weekly        => false
+}
+
+test "a debt that a daily rest can't pay before the weekly rest is due has to wait for that" {
+  expect not is_in_time(18540, 0, none, weekly_rest_due: 20159)
+  expect is_in_time(16500, 0, none, weekly_rest_due: 17000)
+  expect not is_in_time(16501, 0, none, weekly_rest_due: 17000)
 }
 
 // The minutes up to the last debt that's due by then.

@@ -13,17 +13,34 @@ pub data Crewing { truck: Truck, cost: Cost = Cost {} }
 // The choices that keep the lead driver: alone, with the same second driver, or with a new one. A
 // second driver is only for a run in which the truck `travels`.
 pub fn Crewing.keeping_lead(self, travels: Bool, limits: Limits) -> List<Crewing> {
-  alone = @without_second(limits)
-  var choices: List<Crewing> = [alone]
-  if not travels { return choices }
+  var choices = List<Crewing>()
+  if travels and @truck.second is not none { choices.push(@counting_run_with_two()) }
+  if not @can_second_leave(limits) { return choices }
 
-  if @truck.second is not none { choices.push(@counting_run_with_two()) }
-  choices.push(alone.with_new_second())
+  alone = @without_second(limits)
+  choices.push(alone)
+  if travels { choices.push(alone.with_new_second()) }
   choices
+}
+
+// Whether all of the drivers could pay what they owe, if they left now.
+pub fn Crewing.can_all_leave(self, limits: Limits) -> Bool {
+  lead = @truck.lead
+
+  // Debts that a driver couldn't pay even before any work have been refused.
+  @can_second_leave(limits)
+    and (not lead.has_started or lead.hours.can_leave(@truck.free_at, limits))
+}
+
+fn Crewing.can_second_leave(self, limits: Limits) -> Bool {
+  second = @truck.second else return true
+  second.hours.can_leave(@truck.free_at, limits)
 }
 
 // The choices in which a new driver takes the truck over, alone or with a new second driver.
 pub fn Crewing.taken_over(self, travels: Bool, limits: Limits) -> List<Crewing> {
+  require @can_all_leave(limits)
+
   var alone = self
   alone.cost.takeovers += 1
   alone.truck.toll = @final_toll(limits)

@@ -45,6 +45,10 @@ fn Record.stops(self) -> Int { @start.stops + @way.stops }
 
 fn Record.crewing(self) -> Crewing { Crewing { ..@start.crewing, truck: @way.truck } }
 
+fn Record.rank(self, limits: Limits) -> (Cost, Toll, Int) {
+  (@start.crewing.cost, @crewing().final_toll(limits), @stops())
+}
+
 // The tour and the limits have to be valid. Ways that use reductions can crowd out better ones that
 // don't, so a tour is always searched without them too.
 pub fn propose(tour: Tour, limits: Limits) -> Schedule fails Problem {
@@ -89,13 +93,17 @@ fn search(tour: Tour, limits: Limits) -> Schedule fails Problem {
   }
 
   finishes = finish_run(starts, runs[runs.size - 1], limits)
-  replay(history_of(finishes[cheapest(finishes, limits)], records), runs, limits)
+  best = cheapest(finishes, limits)
+    else fail Problem { reason: :beyond_limits, show: tour.shows.size - 1 }
+  replay(history_of(finishes[best], records), runs, limits)
 }
 
-fn cheapest(finishes: [Record], limits: Limits) -> Size {
-  finishes.find_min_by(
-    finish => (finish.start.crewing.cost, finish.crewing().final_toll(limits), finish.stops())
-  ) else panic("a run that's finished has a way")
+// The cheapest finish whose drivers can all leave.
+fn cheapest(finishes: [Record], limits: Limits) -> Size? {
+  List
+    .filled_by(finishes.size, index => Size(index))
+    .filter(index => finishes[index].crewing().can_all_leave(limits))
+    .min_by(index => finishes[index].rank(limits))
 }
 
 // Returns the ways through a run that keep the stage crew waiting least.
@@ -121,10 +129,12 @@ fn next_starts(
   edit records: List<Record>,
 ) -> List<Start> {
   travels = tasks.any(task => task.leg is not none)
-  best = cheapest(finishes, limits)
-  takeovers = finishes[best].crewing()
-    .taken_over(travels, limits)
-    .flat_map(crewing => loadings(best, crewing, tasks[0], limits))
+  var takeovers = List<Candidate>()
+  if cheapest(finishes, limits) is some(best) {
+    takeovers = finishes[best].crewing()
+      .taken_over(travels, limits)
+      .flat_map(crewing => loadings(best, crewing, tasks[0], limits))
+  }
 
   var candidates = copy takeovers
   for index, finish in finishes {

@@ -50,12 +50,7 @@ export fn plan(tour: Tour, limits: Limits) -> Plan fails Problem {
   }
 
   // That goes for brought debts too, even if their driver has no work.
-  claim if succeeds and tour.shows.first() is some(first) {
-    every index, debt in tour.debts {
-      minutes = tour.debts[..index + 1].sum(each => each.minutes)
-      first.crew_arrives + first.unloading + limits.daily_rest + minutes <= debt.due
-    }
-  }
+  claim if succeeds { law.can_pay_brought(tour, limits) }
 
   claim if succeeds { lists_each_once(tour.debts, result.drivers) }
   claim if succeeds {

@@ -106,9 +106,10 @@ test "a driver who has no work still has the debts" {
 }
 
 test "a brought debt holds up one of the tour's own that's due sooner" {
-  // The tour ends at minute 12960, and its own 960 minutes are due at 20160.
+  // The tour ends at minute 12960, and its own 960 minutes are due at 20160. A weekly rest falls
+  // due before a daily one could pay this much.
   limits = Limits { ..reducing, payback_weeks: 1 }
-  room = 20160 - 12960 - 660 - 960
+  room = 20160 - 12960 - 2700 - 960
   expect owing(plan_for_one(bringing([(room, 99999)], one_day_off), limits))
     == [(room, 99999), (960, 20160)]
   expect roles(punctual_plan(bringing([(room + 1, 99999)], one_day_off), limits))

@@ -198,7 +198,7 @@ test "with reductions, a short tour has the least lateness, relief and burden" {
     not has_least_relief(seed, dice.tour(dice.between(2, 4), 1), limits, dice.tick)
   })
 
-  expect costlier == [116, 157, 207]
+  expect costlier == [116, 207]
 }
 
 test "with reductions, a long tour has the least lateness, relief and burden" {

@@ -1,4 +1,4 @@
-// Drivers who leave in debt, with a weekly rest falling due. The cases are the owner's.
+// Drivers who leave in debt, with a weekly rest falling due. The first four cases are the owner's.
 import ./brought { bringing, plan_for_one }
 import ./reductions { owing, punctual_plan, roles, tour_on }
 import ../samples { european, reducing }
@@ -40,4 +40,20 @@ test "a tour's own debt has to leave time for the weekly rest too" {
   tour = tour_on([0, 1, 2, 3, 4, 6, 7, 8, 9, 10, 11])
   expect has_one_takeover(tour, Limits { ..reducing, payback_weeks: 1 })
   expect owing(plan_for_one(tour, Limits { ..reducing, payback_weeks: 2 })) == [(960, 30240)]
+}
+
+test "no weekly rest falls due for a driver who hasn't worked" {
+  var tour = bringing([(8880, 10080)], [0])
+  tour.shows[0].unloading = 0
+  expect has_one_takeover(tour)
+
+  tour.debts[0].minutes += 1
+  expect tourplan.plan(tour, reducing) fails Problem { reason: :debt_due_too_soon, .. }
+}
+
+test "a driver who couldn't leave may stay, and pay after a reduced weekly rest" {
+  // Day 5's loading ends at minute 8640, and a full weekly rest from then would pay at 11940.
+  tour = bringing([(600, 11580)], [0, 1, 2, 3, 4, 5, 8])
+  expect plan_for_one(tour).drivers[0].debts[0].paid_by is not none
+  expect has_one_takeover(tour, european)
 }
