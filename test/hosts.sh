@@ -3,7 +3,7 @@
 set -eu
 
 stet build --lib c tourplan.stet -o dist/c
-for program in tests demo large; do
+for program in tests demo refusals large; do
   cc -O2 -Wall -Wextra -iquote dist/c hosts/c/$program.c \
     dist/c/tourplan_rt.c dist/c/tourplan_try.c dist/c/libtourplan.a -pthread -o dist/$program
 done
@@ -11,4 +11,5 @@ done
 dist/tests
 dist/demo > dist/demo.txt
 diff hosts/c/demo.txt dist/demo.txt
+dist/refusals
 dist/large
