@@ -4,16 +4,10 @@
 #include <stdio.h>
 #include <stdlib.h>
 #include <time.h>
+#include "dice.h"
 #include "touring.h"
 
 static tourplan_Place places[] = {{.allows_rest = true}, {.allows_rest = false}};
-
-// The same numbers on every machine.
-static int64_t between(int64_t low, int64_t high) {
-  static uint64_t state = 1;
-  state = state * 6364136223846793005u + 1442695040888963407u;
-  return low + (int64_t)(state >> 33) % (high - low + 1);
-}
 
 static void *zeroed(size_t count, size_t size) {
   void *memory = calloc(count, size);

@@ -3,6 +3,7 @@
 #include <stdio.h>
 #include <stdlib.h>
 #include <time.h>
+#include "dice.h"
 #include "touring.h"
 
 enum { MOST_SECONDS = 5, MOST_BYTES = 250 * 1000 * 1000, YEAR = AT(365, 0, 0) };
@@ -45,6 +46,26 @@ static void ferry_that_has_gone(Route *route) {
 
 static void too_much_driving(Route *route) {
   for (int i = 0; i < 5; i++) add_road(route, i < 4 ? LAY_BY : TRUCK_STOP, 270);
+}
+
+// Two drivers have the hours between them, but one would have to drive three of the roads.
+static void uneven_turns(Route *route) {
+  for (int i = 0; i < 5; i++) add_road(route, i < 4 ? LAY_BY : TRUCK_STOP, between(181, 210));
+}
+
+static void long_crossing(Route *route) { add_ferry(route, TRUCK_STOP, HOURS(21), 60, 0, YEAR); }
+
+static void months_at_a_port_with_no_rest(Route *route) {
+  add_ferry(route, LAY_BY, 60, 30, 0, AT(100, 0, 0));
+  add_ferry(route, TRUCK_STOP, 60, 30, AT(200, 0, 0), YEAR);
+}
+
+// The last ferry would be caught, but for the rest that's needed on the way.
+static void missed_connection(Route *route) {
+  int64_t departs = AT(between(10, 300), 0, 0);
+  add_ferry(route, TRUCK_STOP, 60, 1, departs, departs + 1);
+  for (int i = 0; i < 5; i++) add_road(route, TRUCK_STOP, between(181, 270));
+  add_ferry(route, TRUCK_STOP, 60, 30, 0, departs + HOURS(25));
 }
 
 // The route leads to a third show on `day`, and has to be refused at its last leg.
@@ -107,8 +128,35 @@ static void two_frequent_ferries(void) {
   }
 }
 
+// Each has up to four frequent ferries, with or without rest between them, and up to half a year
+// before its show.
+static void drawn_routes(void) {
+  Ending *endings[] = {
+    long_road, ferry_that_has_gone, too_much_driving, uneven_turns, long_crossing,
+    months_at_a_port_with_no_rest, missed_connection,
+  };
+  for (int i = 0; i < 70; i++) {
+    Route route = {0};
+    for (int ferries = between(1, 4); ferries > 0; ferries--) {
+      for (int roads = between(0, 2); roads > 0; roads--) {
+        int to = between(TRUCK_STOP, LAY_BY);
+        add_road(&route, to, between(15, 75));
+      }
+
+      int to = ferries == 1 ? TRUCK_STOP : between(TRUCK_STOP, LAY_BY);
+      int64_t minutes = between(20, 60);
+      add_ferry(&route, to, minutes, between(20, 60), 0, YEAR);
+    }
+
+    endings[i % 7](&route);
+    int day = i % 5 == 0 ? between(4, 180) : 3;
+    expect_refusal("drawn route", i, route, day, i & 1, i & 2);
+  }
+}
+
 int main(void) {
   two_frequent_ferries();
+  drawn_routes();
   if (failures > 0) return 1;
   puts("The refusals were quick.");
 }
