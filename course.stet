@@ -20,6 +20,13 @@ pub data Task {
   leg: Size? = none,
 }
 
+pub fn Task.least_minutes(self) -> Int {
+  match @work {
+    :unloading(minutes) | :loading(minutes) | :road(minutes) => minutes
+    :ferry(ferry) => ferry.boarding + @shortest_crossing + ferry.landing
+  }
+}
+
 // The first run is only the first show's unloading, and the last is only the last show's loading.
 pub fn runs_of(tour: Tour) -> List<List<Task>> {
   var runs = List<List<Task>>(), run = List<Task>()

@@ -1,17 +1,24 @@
 // Searches for the ways that one crew can do one run: where it waits, who drives, and which ferry
 // it takes. The search goes a task at a time, and keeps a shortlist of trucks after each.
+part probe
+
 import ./course { Task }
 import ./hours { Hours }
+import ./outlook { Outlook }
 import ./reach
 import ./shortlist
 import ./timeline { Limits, minutes_per_week }
-import ./truck { Marks, Move, Truck }
+import ./truck { Driver, Marks, Move, Truck }
 
 // How many trucks are kept after each task. The search looks harder before it settles for being
 // late, and harder still before it gives up on the run, or on the truck with the least relief.
 const usual_width = 32
 const late_width = 96
 const last_width = 256
+
+// The search tries every sailing from every truck before it gives up. With more than this many,
+// that's slow, so probes look for a hopeless task first.
+const many_sailings = 250
 
 // A way through the whole run, with a move for each task. `origin` is the index of the truck that
 // it starts from.
@@ -66,6 +73,11 @@ type Search {
 // Finds the ways to start a run's last task soonest, from any of several trucks, of which the first
 // has the least relief. It fails with the furthest task that any of them got stuck at.
 pub fn soonest(trucks: [Truck], tasks: [Task], limits: Limits) -> List<Way> fails Stuck {
+  if tasks.sum(sailings_in) > many_sailings and trucks.first() is some(first) {
+    now = max(first.ready_at, tasks[0].earliest)
+    if first_impassable(tasks, now, limits) is some(task) { fail Stuck { task } }
+  }
+
   var found = first_found(trucks, tasks, limits)
 
   // A loose deadline lets slow ways crowd the shortlists, so it's tightened until none is sooner.
@@ -138,7 +150,7 @@ fn search(
 ) -> Outcome {
   var state = Search { tasks, limits, nodes: [Node { truck: start }] }
   var frontier: List<Size> = [0]
-  var latest_start = deadline - tasks[..tasks.size - 1].sum(task => least_minutes(task))
+  var latest_start = deadline - tasks[..tasks.size - 1].sum(task => task.least_minutes())
   for index, task in tasks {
     var reached = List<Node>()
     for parent in frontier { state.expand(parent, latest_start, edit reached) }
@@ -152,17 +164,10 @@ fn search(
     }
 
     frontier = state.keep_best(reached, width)
-    latest_start += least_minutes(task)
+    latest_start += task.least_minutes()
   }
 
   :found(frontier.map(end => state.way_to(origin, end)))
-}
-
-fn least_minutes(task: Task) -> Int {
-  match task.work {
-    :unloading(minutes) | :loading(minutes) | :road(minutes) => minutes
-    :ferry(ferry) => ferry.boarding + task.shortest_crossing + ferry.landing
-  }
 }
 
 // Adds each legal way for a node to do its next task.
@@ -172,21 +177,28 @@ fn Search.expand(edit self, parent: Size, latest_start: Int, edit reached: List<
   for move in moves_for(before.truck, task, latest_start, @limits) {
     if move.start > latest_start {
       @was_hurried = true
-      continue
+    } else {
+      @try_move(parent, move, edit reached)
     }
+  }
+}
 
-    @add_children(parent, move, edit reached)
+// Adds each legal way for a node to make one move.
+fn Search.try_move(edit self, parent: Size, move: Move, edit reached: List<Node>) {
+  @add_children(parent, move, edit reached)
 
-    // Time that would be spent waiting for a set time can lengthen the last rest instead, or the
-    // last weekly rest if there's been a daily one since.
-    if not has_set_time(before.truck, task, move, @limits) { continue }
-    if before.movable == 0 and before.movable_in_week == 0 { continue }
-    for kept in waits_to_keep(before.truck, move, @limits) {
-      delay = move.start - before.truck.free_at - kept
-      @postpone(parent, before.movable, delay, move, edit reached)
-      if before.movable_in_week > before.movable {
-        @postpone(parent, before.movable_in_week, delay, move, edit reached)
-      }
+  // Time that would be spent waiting for a set time can lengthen the last rest instead, or the
+  // last weekly rest if there's been a daily one since.
+  before = @nodes[parent]
+  (movable, movable_in_week) = (before.movable, before.movable_in_week)
+  if movable == 0 and movable_in_week == 0 { return }
+  if not has_set_time(before.truck, @tasks[before.done], move, @limits) { return }
+
+  wait = move.start - before.truck.free_at
+  for kept in waits_to_keep(before.truck, move, @limits) {
+    @postpone(parent, movable, wait - kept, move, edit reached)
+    if movable_in_week > movable {
+      @postpone(parent, movable_in_week, wait - kept, move, edit reached)
     }
   }
 }

@@ -1,7 +1,6 @@
 import ./course
 import ./samples { at, european, ferry, lay_by, road, sailing, show_on, tour_of }
-import ./tour { Leg, Show }
-import ./truck { Driver }
+import ./tour { Ferry, Leg, Show }
 
 const loaded = at(1, 0, 30)
 
@@ -86,4 +85,21 @@ test "a late ferry is taken if there's nowhere to rest after it" {
   daily = List.filled_by(20, day => sailing(at(day, 6), 60))
   way = earliest([ferry(daily, lay_by)], 6) else panic("there's a way")
   expect way.moves[1].sailing == sailing(at(6, 6), 60) and way.last_start() == at(6, 9)
+}
+
+fn obstacle_on(route: List<Leg>) -> Size? {
+  tasks = course.runs_of(tour_of([show_on(0), show_on(1, route)]))[1]
+  tasks[try first_impassable(tasks, tasks[0].earliest, european)].leg
+}
+
+test "probes blame the first leg that no crew can get past" {
+  expect obstacle_on([road(270), road(270)]) is none
+  expect obstacle_on([road(60), road(271), road(60), ferry([])]) == 1
+  expect obstacle_on(List.filled(6, road(200, lay_by)) + [road(271)]) == 4
+}
+
+test "probes don't blame a crossing that's only a rest after a shift" {
+  night = Ferry { boarding: 0, landing: 0, sailings: [sailing(at(1, 9), 540, true)] }
+  route = [Leg { to: lay_by, way: :ferry(night) }] + List.filled(5, road(270, lay_by))
+  expect obstacle_on([road(60)] + route) == 6
 }

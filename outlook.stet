@@ -1,0 +1,108 @@
+// Works back from a deadline, to find what a crew needs at each point of a run to meet it. This
+// pools the drivers' hours, and leaves out breaks, waits and the weekly limits. So it can admit a
+// truck that won't be in time, but it doesn't rule out one that could be.
+import ./course { Task }
+import ./reach
+import ./timeline { Limits }
+import ./tour { Ferry }
+import ./truck { Truck }
+
+// One way to go on: be free by `latest`, with this much left of the shift and of its driving.
+data Need { latest: Int, shift: Int = 0, driving: Int = 0 }
+
+// The most that a crew's shift can hold, and the least rest after it.
+data Capacity { shift: Int, driving: Int, rest: Int }
+
+// `needs[i]` has the ways to go on after i tasks.
+pub type Outlook { capacity: Capacity, needs: List<List<Need>> }
+
+// The last task has to start by `deadline`.
+pub fn Outlook.new(tasks: [Task], deadline: Int, is_pair: Bool, limits: Limits) -> Outlook {
+  capacity = capacity_of(is_pair, limits)
+  var needs = List.filled(tasks.size + 1, List<Need>())
+  needs[tasks.size].push(Need { latest: deadline + tasks[tasks.size - 1].least_minutes() })
+  for index, task in reverse tasks {
+    needs[index] = needs_before(task, needs[index + 1], capacity, limits)
+  }
+
+  Outlook { capacity, needs }
+}
+
+// Whether a truck that has `done` that many tasks may still meet the deadline.
+pub fn Outlook.admits(self, truck: Truck, done: Size) -> Bool {
+  hours = truck.lead.hours
+  driven = hours.driven_in_shift + (truck.second?.hours.driven_in_shift else 0)
+  @needs[done].any(
+    need => truck.free_at <= need.latest
+      and hours.shift + need.shift <= @capacity.shift
+      and driven + need.driving <= @capacity.driving
+  )
+}
+
+// No truck that starts the task at this index any later meets the deadline.
+pub fn Outlook.latest_start(self, index: Size) -> Int? { latest_of(@needs[index]) }
+
+fn latest_of(needs: [Need]) -> Int? { needs.max_by(need => need.latest)?.latest }
+
+fn capacity_of(is_pair: Bool, limits: Limits) -> Capacity {
+  var most = Capacity {
+    shift: limits.shift,
+    driving: limits.driving_per_shift,
+    rest: limits.daily_rest,
+  }
+
+  if is_pair {
+    most.shift = max(most.shift, limits.crew_shift)
+    most.driving *= 2
+    most.rest = min(most.rest, limits.crew_daily_rest)
+  }
+
+  if limits.daily_reductions > 0 {
+    most.shift = max(most.shift, limits.longer_shift)
+    most.rest = min(most.rest, limits.reduced_daily_rest)
+  }
+
+  most
+}
+
+fn needs_before(task: Task, after: [Need], capacity: Capacity, limits: Limits) -> List<Need> {
+  driving = if task.work is :road(minutes) { minutes } else { 0 }
+  if driving > limits.driving_between_breaks { return [] }
+
+  var needs = after.filter_map(need => Need {
+    latest: try start_to_end_by(task, need.latest),
+    shift: need.shift + task.least_minutes(),
+    driving: need.driving + driving,
+  })
+
+  if task.work is :ferry(ferry) and need_for_cabin(ferry, after, capacity) is some(need) {
+    needs.push(need)
+  }
+
+  needs.retain(need => need.shift <= capacity.shift and need.driving <= capacity.driving)
+  if task.allows_rest and latest_of(needs) is some(latest) {
+    resting = Need { latest: latest - capacity.rest }
+    needs.retain(need => need.latest > resting.latest)
+    needs.push(resting)
+  }
+
+  needs
+}
+
+// The latest that a task can start, if it's to be done by `end`.
+fn start_to_end_by(task: Task, end: Int) -> Int? {
+  :ferry(ferry) = task.work else return end - task.least_minutes()
+  last = try reach.departing(ferry, 0, end).last_where(each => each.arrives + ferry.landing <= end)
+  last.departs - ferry.boarding
+}
+
+// A crew that rests on the crossing only needs enough of its shift to board.
+fn need_for_cabin(ferry: Ferry, after: [Need], capacity: Capacity) -> Need? {
+  end = try latest_of(after)
+  last = try reach.departing(ferry, 0, end).last_where(
+    each => each.has_cabin
+      and each.arrives - each.departs >= capacity.rest
+      and each.arrives + ferry.landing <= end
+  )
+  Need { latest: last.departs - ferry.boarding, shift: ferry.boarding }
+}

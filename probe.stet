@@ -1,0 +1,116 @@
+// Follows one way through a run at a time, and backs up when it's stuck. Unlike the shortlists, it
+// tries no later sailing while an earlier one may do, so a long timetable costs it little.
+part of run
+
+// A probe gives up once this many different trucks have done the same task, or it has made this
+// many moves and some more for each task and sailing.
+const probe_width = 1024
+const probe_moves = 50_000
+const probe_moves_per_choice = 8
+
+// This is later than any run ends, and leaves room for sums.
+const no_deadline = Int.max_value() / 2
+
+// `no_way` means that every move was tried.
+type Probed = found(Way) | no_way | gave_up
+
+// A node, and the moves from it that are still to be tried, of which the last is next.
+data Fork { node: Size, moves: List<Move> }
+
+// Looks for any way through the tasks, however late.
+fn probe(start: Truck, tasks: [Task], limits: Limits) -> Probed {
+  var state = Search { tasks, limits, nodes: [Node { truck: start }] }
+  ahead = Outlook(tasks, no_deadline, start.second is not none, limits)
+  var forks: List<Fork> = [state.fork_at(0, ahead)]
+  var seen = List.filled(tasks.size, List<Node>())
+  var moves_left = probe_moves + probe_moves_per_choice * tasks.sum(task => 1 + sailings_in(task))
+  while edit forks.last() is some(fork) {
+    parent = fork.node
+    move = fork.moves.pop() else {
+      _ = forks.pop()
+      continue
+    }
+
+    if moves_left == 0 { return :gave_up }
+    moves_left -= 1
+
+    var reached = List<Node>(), in_use = state.nodes.size
+    state.try_move(parent, move, edit reached)
+    for node in reverse reached {
+      edit rivals = seen[node.done - 1]
+      if not ahead.admits(node.truck, node.done) or state.is_stranded(node) { continue }
+      if rivals.find_last_where(rival => rival.covers(node, 0, limits)) is not none { continue }
+      if rivals.size == probe_width { return :gave_up }
+
+      rivals.push(node)
+      state.nodes.push(node)
+      in_use = state.nodes.size
+      if node.done == tasks.size { return :found(state.way_to(0, in_use - 1)) }
+      forks.push(state.fork_at(in_use - 1, ahead))
+    }
+
+    // A shift that was put off to no purpose has left its nodes behind.
+    state.nodes.truncate(in_use)
+  }
+
+  :no_way
+}
+
+fn sailings_in(task: Task) -> Size {
+  if task.work is :ferry(ferry) { ferry.sailings.size } else { 0 }
+}
+
+fn Search.fork_at(self, node: Size, ahead: Outlook) -> Fork {
+  at = @nodes[node]
+  latest = ahead.latest_start(at.done) else return Fork { node, moves: [] }
+  moves = moves_for(at.truck, @tasks[at.done], latest, @limits)
+  Fork { node, moves: moves.filter(move => move.start <= latest).reversed() }
+}
+
+// Two new drivers, who can do whatever others can.
+fn new_crew(now: Int, hours: Hours = Hours {}) -> Truck {
+  Truck {
+    free_at: now,
+    ready_at: now,
+    lead: Driver { id: 0, hours },
+    second: Driver { id: 1, hours },
+  }
+}
+
+// Returns the first task that no crew can get past after `now`, or none if probes show no such
+// task.
+fn first_impassable(tasks: [Task], now: Int, limits: Limits) -> Size? {
+  var end = tasks.size
+  while end > 0 and probe(new_crew(now), tasks[..end], limits) is not :found(_) {
+    end = try last_obstacle(tasks[..end], now, limits)
+  }
+
+  if end < tasks.size { end } else { none }
+}
+
+// Returns a task that stops even a crew that joins on the way. It joins as late in the run as will
+// show that, so that the sailings before then needn't be tried.
+fn last_obstacle(tasks: [Task], now: Int, limits: Limits) -> Size? {
+  for from in reverse 0..tasks.size {
+    match probe_any_crew(tasks[from..], now, limits) {
+      :found(_) => {}
+      :gave_up => return none
+      :no_way => {
+        var task = tasks.size - 1
+        while task > from and probe_any_crew(tasks[from..task], now, limits) is :no_way {
+          task -= 1
+        }
+
+        return task
+      }
+    }
+  }
+
+  none
+}
+
+// On the way, a crew that has begun its shift can beat a new one, by resting in a short crossing.
+fn probe_any_crew(tasks: [Task], now: Int, limits: Limits) -> Probed {
+  rested = probe(new_crew(now), tasks, limits)
+  if rested is :no_way { probe(new_crew(now, Hours { shift: 1 }), tasks, limits) } else { rested }
+}
