@@ -13,6 +13,14 @@ type Doing = work | drives(Int) | idle(Bool)
 // The truck is at the last of the places, and there's a card for each driver.
 type Diary { dice: Dice, limits: Limits, places: List<Place>, now: Int, cards: List<Card> }
 
+fn Diary.new(seed: Int, limits: Limits, drivers: Size) -> Diary {
+  var dice = Dice(seed, 1)
+  now = dice.between(4 * week, 5 * week)
+  var diary = Diary { dice, limits, places: [], now, cards: List.filled(drivers, Card {}) }
+  _ = diary.next_place()
+  diary
+}
+
 // Returns a tour that this many drivers can make on time, with no other relief.
 pub fn punctual_tour(
   seed: Int,
@@ -21,11 +29,7 @@ pub fn punctual_tour(
   shows: Size,
   most_legs: Int,
 ) -> Tour {
-  var dice = Dice(seed, 1)
-  now = dice.between(4 * week, 5 * week)
-  var diary = Diary { dice, limits, places: [], now, cards: List.filled(drivers, Card {}) }
-  _ = diary.next_place()
-
+  var diary = Diary(seed, limits, drivers)
   var made = List<Show>()
   for index in 0..shows {
     legs = if index == 0 { 0 } else { diary.dice.between(1, most_legs) }
@@ -33,6 +37,54 @@ pub fn punctual_tour(
   }
 
   Tour { places: diary.places, shows: made }
+}
+
+// Returns a run that two drivers can make on time, with little or nothing to spare. They fill each
+// shift, and only stop for the shortest rests.
+pub fn hurried_run(seed: Int, limits: Limits, shifts: Int, has_ferries: Bool) -> Tour {
+  var diary = Diary(seed, limits, 2)
+  load_out = diary.wait_then([(:work, 60)])
+  depot = Show { hall: 0, route: [], crew_arrives: 0, unloading: 0, load_out, loading: 60 }
+
+  var route = diary.full_shift(has_ferries)
+  for _ in 1..shifts {
+    diary.places[diary.places.size - 1].allows_rest = true
+    expect diary.record([(:idle(true), limits.crew_daily_rest)])
+    route += diary.full_shift(has_ferries)
+  }
+
+  hall = diary.places.size - 1
+  show = Show { hall, route, crew_arrives: diary.now, unloading: 0, load_out: diary.now, loading: 0 }
+  Tour { places: diary.places, shows: [depot, show] }
+}
+
+// Each turn at the wheel is cut into roads, by stopping places that the drivers don't use.
+fn Diary.full_shift(edit self, has_ferries: Bool) -> List<Leg> {
+  var legs = List<Leg>()
+  for turn in 0..5 {
+    if has_ferries and @dice.between(0, 5) == 0 and @sail_at_once() is some(leg) { legs.push(leg) }
+
+    var left = @limits.driving_between_breaks - max(0, @dice.between(-40, 60))
+    while left > 0 and not @record([(:drives(turn % 2), left)]) { left -= 10 }
+    while left > 0 {
+      minutes = min(left, @dice.between(30, 300))
+      legs.push(road(minutes, @next_place()))
+      left -= minutes
+    }
+  }
+
+  legs
+}
+
+// Returns none if the shift has no room for the crossing.
+fn Diary.sail_at_once(edit self) -> Leg? {
+  gap = [60, 6 * 60, 24 * 60][@dice.between(0, 2)]
+  (boarding, minutes, landing) = (@work_minutes(60), @dice.between(20, 200), @work_minutes(30))
+  first = @now + boarding - 2 * 24 * 60
+  if not @record([(:work, boarding), (:idle(false), minutes), (:work, landing)]) { return none }
+
+  sailings = List.filled_by(week / gap, index => sailing(first + index * gap, minutes))
+  Leg { to: @next_place(), way: :ferry(Ferry { boarding, landing, sailings }) }
 }
 
 fn Diary.show(edit self, legs: Int) -> Show {

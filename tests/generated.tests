@@ -369,6 +369,25 @@ test "a long route that two drivers have made on time isn't late" {
   for seed in seeds(100, [525]) { expect relief_when_punctual(seed, 2) is not none }
 }
 
+// The crew may come before the journey that's known can get there, and then that one is late too.
+fn is_needlessly_late(seed: Int) -> Bool {
+  var dice = Dice(seed, 1)
+  limits = [european, reducing][dice.between(0, 1)]
+  var tour = diary.hurried_run(seed, limits, dice.between(2, 4), has_ferries: seed % 2 == 1)
+  if dice.between(0, 1) == 0 {
+    for edit place in tour.places { place.allows_rest = true }
+  }
+
+  known = max(0, dice.between(-2000, 1000))
+  tour.shows[1].crew_arrives -= known
+  not (verdict_on(tour, limits).lateness is [0, late_by] and late_by <= known)
+}
+
+test "a drive of several full shifts is no later than two drivers have made it" {
+  set_time_limit(240s)
+  expect seeds(200).filter(is_needlessly_late) == []
+}
+
 test "a late truck couldn't have been on time for a crew that came a minute before it" {
   set_time_limit(120s)
   for seed in seeds(20) {
