@@ -7,6 +7,9 @@ import ./timeline { Limits }
 import ./tour { Ferry }
 import ./truck { Truck }
 
+// This is later than any run ends, and leaves room for sums.
+pub const no_deadline = Int.max_value() / 2
+
 // One way to go on: be free by `latest`, with this much left of the shift and of its driving.
 data Need { latest: Int, shift: Int = 0, driving: Int = 0 }
 
@@ -16,9 +19,9 @@ data Capacity { shift: Int, driving: Int, rest: Int }
 // `needs[i]` has the ways to go on after i tasks.
 pub type Outlook { capacity: Capacity, needs: List<List<Need>> }
 
-// The last task has to start by `deadline`.
-pub fn Outlook.new(tasks: [Task], deadline: Int, is_pair: Bool, limits: Limits) -> Outlook {
-  capacity = capacity_of(is_pair, limits)
+// The truck is about to start the tasks, and has to start the last by `deadline`.
+pub fn Outlook.new(truck: Truck, tasks: [Task], deadline: Int, limits: Limits) -> Outlook {
+  capacity = capacity_of(truck, limits)
   var needs = List.filled(tasks.size + 1, List<Need>())
   needs[tasks.size].push(Need { latest: deadline + tasks[tasks.size - 1].least_minutes() })
   for index, task in reverse tasks {
@@ -42,18 +45,37 @@ pub fn Outlook.admits(self, truck: Truck, done: Size) -> Bool {
 // No truck that starts the task at this index any later meets the deadline.
 pub fn Outlook.latest_start(self, index: Size) -> Int? { latest_of(@needs[index]) }
 
+// The soonest deadline whose outlook admits a truck that's about to start the tasks.
+pub fn soonest_deadline(truck: Truck, tasks: [Task], limits: Limits) -> Int? {
+  var low = tasks[tasks.size - 1].earliest, high = no_deadline, step = 0
+  while low < high {
+    // The answer is usually near `low`.
+    deadline = low + min(step, (high - low) / 2)
+    if Outlook(truck, tasks, deadline, limits).admits(truck, 0) {
+      high = deadline
+    } else {
+      (low, step) = (deadline + 1, 2 * (deadline - low) + 1)
+    }
+  }
+
+  if low < no_deadline { low } else { none }
+}
+
 fn latest_of(needs: [Need]) -> Int? { needs.max_by(need => need.latest)?.latest }
 
-fn capacity_of(is_pair: Bool, limits: Limits) -> Capacity {
+fn capacity_of(truck: Truck, limits: Limits) -> Capacity {
   var most = Capacity {
     shift: limits.shift,
     driving: limits.driving_per_shift,
     rest: limits.daily_rest,
   }
 
-  if is_pair {
+  is_pair = truck.second is not none
+  if is_pair { most.driving *= 2 }
+
+  // A second driver who has just left still counts for that shift, and the rest after it.
+  if is_pair or truck.lead.hours.is_crew_shift() {
     most.shift = max(most.shift, limits.crew_shift)
-    most.driving *= 2
     most.rest = min(most.rest, limits.crew_daily_rest)
   }
 

@@ -1,12 +1,15 @@
 import ./samples { at, european, ferry, lay_by, reducing, road, sailing, show_on, tour_of }
 import ./tour { Leg }
+import ./truck { Driver }
 
 const crew_arrives = at(5, 9)
 
 // How long before the stage crew arrives the truck has to set out.
 fn lead_time(route: List<Leg>, is_pair: Bool = false, limits: Limits = european) -> Int? {
   tasks = course.runs_of(tour_of([show_on(0), show_on(5, route)]))[1]
-  crew_arrives - try Outlook(tasks, crew_arrives, is_pair, limits).latest_start(1)
+  second = if is_pair { some(Driver { id: 1 }) } else { none }
+  start = Truck { free_at: 0, ready_at: 0, lead: Driver { id: 0 }, second }
+  crew_arrives - try Outlook(start, tasks, crew_arrives, limits).latest_start(1)
 }
 
 test "time is left for each rest that the driving needs, but not for breaks" {

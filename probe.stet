@@ -8,19 +8,16 @@ const probe_width = 1024
 const probe_moves = 50_000
 const probe_moves_per_choice = 8
 
-// This is later than any run ends, and leaves room for sums.
-const no_deadline = Int.max_value() / 2
-
 // `no_way` means that every move was tried.
 type Probed = found(Way) | no_way | gave_up
 
 // A node, and the moves from it that are still to be tried, of which the last is next.
 data Fork { node: Size, moves: List<Move> }
 
-// Looks for any way through the tasks, however late.
-fn probe(start: Truck, tasks: [Task], limits: Limits) -> Probed {
+// Looks for any way through the tasks in which the last starts by `deadline`.
+fn probe(start: Truck, tasks: [Task], limits: Limits, deadline: Int = no_deadline) -> Probed {
   var state = Search { tasks, limits, nodes: [Node { truck: start }] }
-  ahead = Outlook(tasks, no_deadline, start.second is not none, limits)
+  ahead = Outlook(start, tasks, deadline, limits)
   var forks: List<Fork> = [state.fork_at(0, ahead)]
   var seen = List.filled(tasks.size, List<Node>())
   var moves_left = probe_moves + probe_moves_per_choice * tasks.sum(task => 1 + sailings_in(task))
@@ -39,10 +36,12 @@ fn probe(start: Truck, tasks: [Task], limits: Limits) -> Probed {
     for node in reverse reached {
       edit rivals = seen[node.done - 1]
       if not ahead.admits(node.truck, node.done) or state.is_stranded(node) { continue }
-      if rivals.find_last_where(rival => rival.covers(node, 0, limits)) is not none { continue }
+
+      compared = if deadline == no_deadline { node } else { node.without_totals() }
+      if rivals.find_last_where(rival => rival.covers(compared, 0, limits)) is not none { continue }
       if rivals.size == probe_width { return :gave_up }
 
-      rivals.push(node)
+      rivals.push(compared)
       state.nodes.push(node)
       in_use = state.nodes.size
       if node.done == tasks.size { return :found(state.way_to(0, in_use - 1)) }
@@ -54,6 +53,16 @@ fn probe(start: Truck, tasks: [Task], limits: Limits) -> Probed {
   }
 
   :no_way
+}
+
+// The weeks' driving seldom decides whether a deadline is met, and would make a different truck of
+// each way to share out the earlier shifts. So would the toll. Ignoring them can lose a way.
+fn Node.without_totals(self) -> Node {
+  var node = self
+  node.truck.toll = Toll {}
+  node.truck.lead.hours.weeks = Weeks {}
+  if edit node.truck.second is some(second) { second.hours.weeks = Weeks {} }
+  node
 }
 
 fn sailings_in(task: Task) -> Size {
@@ -75,6 +84,23 @@ fn new_crew(now: Int, hours: Hours = Hours {}) -> Truck {
     lead: Driver { id: 0, hours },
     second: Driver { id: 1, hours },
   }
+}
+
+// The soonest that probes can get new drivers to start the last task, if they join at `now`.
+fn soonest_probed(tasks: [Task], now: Int, limits: Limits) -> Int? {
+  crew = new_crew(now)
+  bound = try outlook.soonest_deadline(crew, tasks, limits)
+
+  // A tight deadline rules out the most, so it can find a way where a loose one gives up.
+  if probe(crew, tasks, limits, bound) is :found(_) { return bound }
+
+  var best: Int? = none, deadline = no_deadline
+  while probe(crew, tasks, limits, deadline) is :found(way) {
+    best = way.last_start()
+    deadline = way.last_start() - 1
+  }
+
+  best
 }
 
 // Returns the first task that no crew can get past after `now`, or none if probes show no such

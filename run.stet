@@ -3,18 +3,25 @@
 part probe
 
 import ./course { Task }
-import ./hours { Hours }
-import ./outlook { Outlook }
+import ./hours { Hours, Weeks }
+import ./outlook { Outlook, no_deadline }
 import ./reach
 import ./shortlist
 import ./timeline { Limits, minutes_per_week }
-import ./truck { Driver, Marks, Move, Truck }
+import ./truck { Driver, Marks, Move, Toll, Truck }
 
-// How many trucks are kept after each task. The search looks harder before it settles for being
-// late, and harder still before it gives up on the run, or on the truck with the least relief.
-const usual_width = 32
-const late_width = 96
-const last_width = 256
+// `width` is how many trucks are kept after each task. The search looks harder before it settles
+// for being late, and harder still before it gives up on the run, or on the truck with the least
+// relief. If it `looks_ahead`, it keeps no truck that's bound to miss the deadline, but then it
+// can't tell where a run is stuck. If it `probes`, it does that where the shortlists find no way.
+table Effort | width: Size | looks_ahead: Bool | probes: Bool {
+  usual      | 32          | true              | false
+  late       | 96          | true              | false
+  probing    | 96          | true              | true
+  last       | 256         | true              | true
+  blind      | 96          | false             | false
+  last_blind | 256         | false             | false
+}
 
 // The search tries every sailing from every truck before it gives up. With more than this many,
 // that's slow, so probes look for a hopeless task first.
@@ -73,23 +80,25 @@ type Search {
 // Finds the ways to start a run's last task soonest, from any of several trucks, of which the first
 // has the least relief. It fails with the furthest task that any of them got stuck at.
 pub fn soonest(trucks: [Truck], tasks: [Task], limits: Limits) -> List<Way> fails Stuck {
-  if tasks.sum(sailings_in) > many_sailings and trucks.first() is some(first) {
-    now = max(first.ready_at, tasks[0].earliest)
-    if first_impassable(tasks, now, limits) is some(task) { fail Stuck { task } }
+  // There are no trucks if nobody can do the loading.
+  first = trucks.first() else fail Stuck { task: 0 }
+  now = max(first.ready_at, tasks[0].earliest)
+  if tasks.sum(sailings_in) > many_sailings and first_impassable(tasks, now, limits) is some(task) {
+    fail Stuck { task }
   }
 
-  var found = first_found(trucks, tasks, limits)
+  var found = first_found(trucks, tasks, now, limits)
 
   // A loose deadline lets slow ways crowd the shortlists, so it's tightened until none is sooner.
   while found[0].last_start() > tasks[tasks.size - 1].earliest {
     deadline = found[0].last_start() - 1
-    :found(sooner) = search_all(trucks, tasks, deadline, late_width, limits) else break
+    :found(sooner) = search_all(trucks, tasks, deadline, :late, limits) else break
     found = sooner
   }
 
   // If the first truck's ways were only crowded out, relief would be added for nothing.
   if not found.any(way => way.origin == 0)
-      and search(0, trucks[0], tasks, found[0].last_start(), last_width, limits) is :found(ways) {
+      and search(0, trucks[0], tasks, found[0].last_start(), :last, limits) is :found(ways) {
     found = soonest_of(ways + found)
   }
 
@@ -101,18 +110,24 @@ fn soonest_of(ways: [Way]) -> List<Way> {
   ways.filter(way => way.last_start() == best)
 }
 
-// Lateness is allowed a little at a time, so that hopeless ways don't crowd the shortlists.
-fn first_found(trucks: [Truck], tasks: [Task], limits: Limits) -> List<Way> fails Stuck {
-  var allowance = 0, width: Size = usual_width
+fn first_found(trucks: [Truck], tasks: [Task], now: Int, limits: Limits) -> List<Way> fails Stuck {
+  on_time = tasks[tasks.size - 1].earliest
+  if search_all(trucks, tasks, on_time, :usual, limits) is :found(ways) { return ways }
+
+  // If shifts have to be full, the drivers may have just one way to share the roads, which a
+  // shortlist can't tell from the others. So probes find the time to aim for.
+  if soonest_probed(tasks, now, limits) is some(deadline)
+      and search_all(trucks, tasks, deadline, :probing, limits) is :found(ways) {
+    return ways
+  }
+
+  // Lateness is allowed a little at a time, so that hopeless ways don't crowd the shortlists.
+  var allowance = 0, effort = Effort.blind
   loop {
-    deadline = tasks[tasks.size - 1].earliest + allowance
-    match take search_all(trucks, tasks, deadline, width, limits) {
+    match take search_all(trucks, tasks, on_time + allowance, effort, limits) {
       :found(ways) => return ways
-      :too_late => {
-        allowance = max(60, allowance * 3)
-        width = max(width, late_width)
-      }
-      :stuck(_) if width < last_width => width = last_width
+      :too_late => allowance = max(60, allowance * 3)
+      :stuck(_) if effort is :blind => effort = :last_blind
       :stuck(task) => fail Stuck { task }
     }
   }
@@ -123,12 +138,12 @@ fn search_all(
   trucks: [Truck],
   tasks: [Task],
   deadline: Int,
-  width: Size,
+  effort: Effort,
   limits: Limits,
 ) -> Outcome {
   var found = List<Way>(), furthest: Size = 0, is_hopeless = true
   for origin, truck in trucks {
-    match take search(origin, truck, tasks, deadline, width, limits) {
+    match take search(origin, truck, tasks, deadline, effort, limits) {
       :found(ways) => found.append(ways)
       :too_late => is_hopeless = false
       :stuck(task) => furthest = max(furthest, task)
@@ -145,10 +160,30 @@ fn search(
   start: Truck,
   tasks: [Task],
   deadline: Int,
-  width: Size,
+  effort: Effort,
+  limits: Limits,
+) -> Outcome {
+  outcome = sweep(origin, start, tasks, deadline, effort, limits)
+  if outcome is not :found(_)
+      and effort.probes
+      and probe(start, tasks, limits, deadline) is :found(way) {
+    return :found([Way { ..way, origin }])
+  }
+
+  outcome
+}
+
+// The same, by shortlists alone.
+fn sweep(
+  origin: Size,
+  start: Truck,
+  tasks: [Task],
+  deadline: Int,
+  effort: Effort,
   limits: Limits,
 ) -> Outcome {
   var state = Search { tasks, limits, nodes: [Node { truck: start }] }
+  ahead = Outlook(start, tasks, deadline, limits)
   var frontier: List<Size> = [0]
   var latest_start = deadline - tasks[..tasks.size - 1].sum(task => task.least_minutes())
   for index, task in tasks {
@@ -158,12 +193,17 @@ fn search(
       return if state.was_hurried { :too_late } else { :stuck(index) }
     }
 
+    if effort.looks_ahead {
+      reached.retain(node => ahead.admits(node.truck, node.done))
+      if reached.is_empty() { return :too_late }
+    }
+
     // Stranded trucks would crowd out the others. If all are, they go on to show where it happens.
     if not reached.all(node => state.is_stranded(node)) {
       reached.retain(node => not state.is_stranded(node))
     }
 
-    frontier = state.keep_best(reached, width)
+    frontier = state.keep_best(reached, effort.width)
     latest_start += task.least_minutes()
   }
 

@@ -107,6 +107,11 @@ test "a second driver stays on for the next night" {
   expect roles(planned) == [:regular, :second_driver] and doubled(planned) == [false, true, true]
 }
 
+test "a second driver needn't stay on for the rest after a long shift" {
+  second = Show { ..show_on(1, List.filled(3, road(270))), crew_arrives: at(1, 14), loading: 0 }
+  expect doubled(plan_for([show_on(0), second, show_on(2, [road(60)])])) == [false, true, false]
+}
+
 test "relief makes a late truck less late, but isn't added if it can't" {
   far = plan_for([show_on(0), show_on(1, [road(270), road(270)])])
   expect lateness(far) == [0, 30] and roles(far) == [:regular, :second_driver]

@@ -54,7 +54,15 @@ pub fn hurried_run(seed: Int, limits: Limits, shifts: Int, has_ferries: Bool) ->
   }
 
   hall = diary.places.size - 1
-  show = Show { hall, route, crew_arrives: diary.now, unloading: 0, load_out: diary.now, loading: 0 }
+  show = Show {
+    hall,
+    route,
+    crew_arrives: diary.now,
+    unloading: 0,
+    load_out: diary.now,
+    loading: 0,
+  }
+
   Tour { places: diary.places, shows: [depot, show] }
 }
 

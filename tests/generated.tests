@@ -198,7 +198,7 @@ test "with reductions, a short tour has the least lateness, relief and burden" {
     not has_least_relief(seed, dice.tour(dice.between(2, 4), 1), limits, dice.tick)
   })
 
-  expect costlier == [116, 207]
+  expect costlier == [116]
 }
 
 test "with reductions, a long tour has the least lateness, relief and burden" {
@@ -259,7 +259,7 @@ test "with brought debts, a long tour has the least lateness, relief and burden"
 test "with brought debts, a run with many ferries has the least lateness, relief and burden" {
   set_time_limit(120s)
   expect costlier_with_debts(seeds(3000, [12605, 29416]), 1, (edit dice) => dice.ferry_run())
-    == [176, 1276, 2132, 2342, 2816]
+    == [176, 1276, 2132]
 }
 
 // Each of the regular driver's rests in a plan may get a debt that it only just pays, and only just

@@ -121,9 +121,9 @@ int main(void) {
   plan_tour((Shape){"five years", .shows = 1000, .most_legs = 14, .most_days_apart = 3},
             (Totals){10043, 98, 177, 0});
   plan_tour((Shape){"long hauls", .shows = 30, .most_legs = 80, .most_days_apart = 10},
-            (Totals){43593, 7, 18, 0});
+            (Totals){43593, 5, 19, 0});
   plan_tour((Shape){"hopelessly late", .shows = 3, .most_legs = 1000, .most_days_apart = 1},
-            (Totals){171869, 1, 2, 0});
+            (Totals){170294, 2, 2, 0});
   plan_tour((Shape){"ferries", .shows = 60, .most_legs = 10, .most_days_apart = 5, .sailings = 8760},
             (Totals){392, 2, 0, 0});
   plan_tour((Shape){"a season with reductions", .shows = 60, .most_legs = 14, .most_days_apart = 3,
