@@ -3,7 +3,7 @@ import ./reductions { one_day_off, owing, punctual_plan, rest_at, rests, roles, 
 import ../payback { Debt }
 import ../samples { at, european, reducing, road }
 import ../timeline { Limits, Mark }
-import ../tour { Owed, Problem, Tour }
+import ../tour { Owed, Place, Problem, Tour }
 import ../tourplan { Plan }
 
 // Each debt has its minutes and its deadline.
@@ -132,4 +132,18 @@ test "one rest is reduced if that lets another pay a debt, and not otherwise" {
 
   tour.debts[0].minutes = each(660, 781)
   expect rests(plan_for_one(tour), :reduced_daily) == []
+}
+
+test "debts that can wait don't get the regular driver replaced" {
+  due = each(30240, Int.max_value())
+  var tour = bringing([(960, due), (300, due), (1200, due)], [0, 3, 6, 7])
+  tour.places.push(Place { allows_rest: false })
+  tour.shows[1].route = [road(270, 4), road(90, 1)]
+  tour.shows[2].route = [road(180, 2)]
+  tour.shows[2].crew_arrives = at(6, 12)
+  tour.shows[3].route = [road(60, 3)]
+
+  plan = punctual_plan(tour, european)
+  expect roles(plan) == [:regular, :second_driver]
+  expect plan.visits.count(visit => visit.has_second_driver) == 1
 }
