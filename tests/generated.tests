@@ -18,16 +18,18 @@ fn verdict_on(tour: Tour, limits: Limits) -> Verdict {
   }
 
   judge.judge(tour, limits, plan)
-  relief = Relief {
+  Verdict {
+    lateness: plan.visits.map(visit => visit.late_by),
+    relief: relief_in(plan),
+    burden: judge.burden_of(tour, limits, plan),
+  }
+}
+
+fn relief_in(plan: Plan) -> Relief {
+  Relief {
     takeovers: plan.drivers.count(timeline => timeline.role is :takes_over),
     runs_with_two: plan.visits.count(visit => visit.has_second_driver),
     hired: plan.drivers.size - 1,
-  }
-
-  Verdict {
-    lateness: plan.visits.map(visit => visit.late_by),
-    relief,
-    burden: judge.burden_of(tour, limits, plan),
   }
 }
 
@@ -288,6 +290,37 @@ test "debts that fit a tour's plan are all paid, with no more relief" {
     debts = debts_that_fit(tourplan.plan(tour, european), european, edit dice)
     expect (seed, verdict_on(Tour { ..tour, debts }, european)) == (seed, plain)
   }
+}
+
+// The debts fall due from the tour's last load-out until weeks after it.
+fn is_worse_for_debts_that_can_wait(seed: Int) -> Bool {
+  var dice = Dice(seed, 1)
+  limits = if seed % 4 == 3 { reducing } else { european }
+  tour = dice.band_tour(dice.between(4, 12), 2)
+  ends = tour.shows[tour.shows.size - 1].load_out
+  var debts = List<Owed>()
+  for _ in 0..dice.between(1, 3) {
+    debts.push(Owed { minutes: dice.between(60, 1260), due: ends + dice.between(0, 20_000) })
+  }
+
+  debts.sort_by(debt => debt.due)
+  plan = tourplan.plan(tour, limits) catch _ { return false }
+  if not judge.has_room_for(debts, limits, plan) { return false }
+
+  found = verdict_on(Tour { ..tour, debts }, limits)
+  relief = found.relief else return true
+  (found.lateness, relief.rank())
+    > (plan.visits.map(visit => visit.late_by), relief_in(plan).rank())
+}
+
+test "debts that can wait never cost lateness or relief" {
+  set_time_limit(240s)
+  expect seeds(600).filter(is_worse_for_debts_that_can_wait) == []
+}
+
+test "nor do they on any other drawn tour" (seed: u32) {
+  set_time_limit(120s)
+  expect not is_worse_for_debts_that_can_wait(seed)
 }
 
 fn expect_no_worse_than_unreduced(tour: Tour, limits: Limits) {

@@ -4,7 +4,7 @@ import ./card { Burden, Card }
 import ../itinerary { Job, Step }
 import ../payback { Debt }
 import ../roster { Timeline }
-import ../timeline { Limits, Span }
+import ../timeline { Limits, Mark, Span }
 import ../tour { Leg, Owed, Tour }
 import ../tourplan { Plan }
 
@@ -82,6 +82,20 @@ pub fn burden_of(tour: Tour, limits: Limits, plan: Plan) -> Burden {
   }
 
   burden
+}
+
+// Whether a plan's regular driver could have brought these debts to it. They may leave a long rest
+// no reason to be marked daily, and then it's a weekly one.
+pub fn has_room_for(debts: [Owed], limits: Limits, plan: Plan) -> Bool {
+  var card = Card.owing(debts)
+  for span in plan.drivers[0].spans {
+    card = [span.mark, some(Mark.weekly)]
+      .filter_map(mark => card.after(span.activity, mark, span.start, span.end, not span.has_co_driver, limits))
+      .first() else return false
+  }
+
+  last = plan.drivers[0].spans.last() else return true
+  card.can_leave(last.end, limits)
 }
 
 fn after_span(card: Card, span: Span, limits: Limits) -> Card {
