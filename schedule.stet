@@ -10,7 +10,7 @@ import ./roster { ChosenMarks, Role }
 import ./run { Way }
 import ./shortlist
 import ./timeline { Limits }
-import ./tour { Problem, Reason, Tour }
+import ./tour { Owed, Problem, Reason, Tour }
 import ./truck { Driver, Move, Toll, Truck }
 
 // How many trucks are carried into each run. Reductions make many more of them worth carrying, so
@@ -54,15 +54,15 @@ fn Record.rank(self, limits: Limits) -> (Cost, Toll, Int) {
 pub fn propose(tour: Tour, limits: Limits) -> Schedule fails Problem {
   claim if succeeds { result.roles.first() is some(:regular) }
 
-  if not limits.allows_reductions() { return search(tour, limits) }
+  if not limits.allows_reductions() { return best_under(tour, limits) }
 
-  plain = search(tour, limits.without_reductions()) catch problem {
-    return search(tour, limits) catch other { fail furthest(other, problem) }
+  plain = best_under(tour, limits.without_reductions()) catch problem {
+    return best_under(tour, limits) catch other { fail furthest(other, problem) }
   }
 
   if plain.is_unbeatable() { return plain }
 
-  reduced = search(tour, limits) catch _ { return plain }
+  reduced = best_under(tour, limits) catch _ { return plain }
   if reduced.rank() < plain.rank() { reduced } else { plain }
 }
 
@@ -71,7 +71,50 @@ fn furthest(first: Problem, second: Problem) -> Problem {
   if (first.show, second.show) is (some(a), some(b)) and b > a { second } else { first }
 }
 
-fn search(tour: Tour, limits: Limits) -> Schedule fails Problem {
+// Ways that pay brought debts can crowd out better ones that leave them owing, so a tour is
+// searched without them first.
+fn best_under(tour: Tour, limits: Limits) -> Schedule fails Problem {
+  claim if succeeds { result.roles.first() is some(:regular) }
+
+  if tour.debts.is_empty() { return search(tour, tour.debts, limits) }
+
+  debt_free = search(tour, [], limits) catch _ { return search(tour, tour.debts, limits) }
+  unchanged = debt_free.bringing(tour.debts, limits) else return search(tour, tour.debts, limits)
+  if unchanged.toll == debt_free.toll { return unchanged }
+
+  paying = search(tour, tour.debts, limits, unchanged.cost) catch _ { return unchanged }
+  if unchanged.rank() < paying.rank() { unchanged } else { paying }
+}
+
+// The same steps for a regular driver who brings debts, or none if they'd be paid too late.
+fn Schedule.bringing(self, debts: [Owed], limits: Limits) -> Schedule? {
+  claim if result is some(changed) { changed.roles == @roles }
+
+  var marks = @marks, before = Hours {}, hours = Hours { owed: debts }
+  worked = @steps.filter(step => step.driver == 0 or step.co_driver == 0)
+  for step in worked {
+    key = (Size(0), step.start)
+    _ = before.count(roster.span_of(step, 0, before, marks.get(key), limits), limits)
+
+    // A long rest that was daily to pay one of the tour's own debts may now have to be weekly.
+    if marks.get(key) != hours.other_mark(step.start, step.end, limits) {
+      _ = marks.swap_remove(key)
+    }
+
+    if not hours.count(roster.span_of(step, 0, hours, marks.get(key), limits), limits) {
+      return none
+    }
+  }
+
+  if worked.last() is some(last) and not hours.can_leave(last.end, limits) { return none }
+
+  left_owing = @toll.left_owing - before.minutes_owed() + hours.minutes_owed()
+  Schedule { ..self, marks, toll: Toll { ..@toll, left_owing } }
+}
+
+// If there's a schedule `to_match`, little time is spent on ways that have more relief.
+fn search(tour: Tour, debts: [Owed], limits: Limits, to_match: Cost? = none) -> Schedule
+    fails Problem {
   claim if succeeds { result.roles.first() is some(:regular) }
 
   first_show = tour.shows.first() else return Schedule { steps: [], roles: [:regular] }
@@ -79,17 +122,13 @@ fn search(tour: Tour, limits: Limits) -> Schedule fails Problem {
   runs = course.runs_of(tour)
 
   var records = List<Record>()
-  regular = Driver {
-    id: 0,
-    hours: Hours { owed: tour.debts },
-    brought_debts: not tour.debts.is_empty(),
-  }
+  regular = Driver { id: 0, hours: Hours { owed: debts }, brought_debts: not debts.is_empty() }
 
   truck = Truck { free_at: begins, ready_at: begins, lead: regular }
   var starts: List<Start> = [Start { crewing: Crewing { truck } }]
   for index, tasks in runs[..runs.size - 1] {
     finishes = finish_run(starts, tasks, limits)
-    starts = next_starts(finishes, runs[index + 1], limits, edit records)
+    starts = next_starts(finishes, runs[index + 1], limits, to_match, edit records)
   }
 
   finishes = finish_run(starts, runs[runs.size - 1], limits)
@@ -126,6 +165,7 @@ fn next_starts(
   finishes: [Record],
   tasks: [Task],
   limits: Limits,
+  to_match: Cost?,
   edit records: List<Record>,
 ) -> List<Start> {
   travels = tasks.any(task => task.leg is not none)
@@ -167,6 +207,7 @@ fn next_starts(
       },
     )
     .map(index => candidates[index])
+  if to_match is some(most) { kept.retain(each => each.crewing.cost <= most) }
 
   // New drivers can do whatever others can, so with them on the list, the run is only late or
   // impossible if relief can't help it. Until they start work, a wait costs them nothing, so a

@@ -90,8 +90,18 @@ pub fn has_room_for(debts: [Owed], limits: Limits, plan: Plan) -> Bool {
   var card = Card.owing(debts)
   for span in plan.drivers[0].spans {
     card = [span.mark, some(Mark.weekly)]
-      .filter_map(mark => card.after(span.activity, mark, span.start, span.end, not span.has_co_driver, limits))
-      .first() else return false
+        .filter_map(
+          mark => card.after(
+            span.activity,
+            mark,
+            span.start,
+            span.end,
+            not span.has_co_driver,
+            limits,
+          )
+        )
+        .first()
+      else return false
   }
 
   last = plan.drivers[0].spans.last() else return true
