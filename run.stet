@@ -8,7 +8,7 @@ import ./outlook { Outlook, no_deadline }
 import ./reach
 import ./shortlist
 import ./timeline { Limits, minutes_per_week }
-import ./truck { Driver, Marks, Move, Toll, Truck }
+import ./truck { Driver, Driving, Marks, Move, Toll, Truck }
 
 // `width` is how many trucks are kept after each task. The search looks harder before it settles
 // for being late, and harder still before it gives up on the run, or on the truck with the least
@@ -16,8 +16,8 @@ import ./truck { Driver, Marks, Move, Toll, Truck }
 // can't tell where a run is stuck. If it `probes`, it does that where the shortlists find no way.
 table Effort | width: Size | looks_ahead: Bool | probes: Bool {
   usual      | 32          | true              | false
-  late       | 96          | true              | false
   probing    | 96          | true              | true
+  late       | 96          | true              | false
   last       | 256         | true              | true
   blind      | 96          | false             | false
   last_blind | 256         | false             | false
@@ -186,8 +186,9 @@ fn sweep(
   ahead = Outlook(start, tasks, deadline, limits)
   var frontier: List<Size> = [0]
   var latest_start = deadline - tasks[..tasks.size - 1].sum(task => task.least_minutes())
+  var reached = List<Node>()
   for index, task in tasks {
-    var reached = List<Node>()
+    reached.clear()
     for parent in frontier { state.expand(parent, latest_start, edit reached) }
     if reached.is_empty() {
       return if state.was_hurried { :too_late } else { :stuck(index) }
@@ -373,8 +374,10 @@ fn moves_for(truck: Truck, task: Task, latest_start: Int, limits: Limits) -> Lis
     :loading(_) | :unloading(0) => [Move { start: now }]
     :unloading(_) => starts_for(truck, task, limits).map(start => Move { start })
     :road(_) => {
+      starts = starts_for(truck, task, limits)
       var moves = List<Move>()
-      for start in starts_for(truck, task, limits) {
+      moves.reserve(2 * starts.size)
+      for start in starts {
         moves.push(Move { start })
         if truck.second is not none { moves.push(Move { start, second_drives: true }) }
       }
@@ -395,7 +398,9 @@ fn moves_for(truck: Truck, task: Task, latest_start: Int, limits: Limits) -> Lis
 // The times worth starting at: at once, or as soon as some count of hours has been reset, or
 // a debt paid.
 fn starts_for(truck: Truck, task: Task, limits: Limits) -> List<Int> {
-  var starts: List<Int> = [truck.free_at]
+  var starts = List<Int>()
+  starts.reserve(24)
+  starts.push(truck.free_at)
   add_resets(edit starts, truck.lead.hours, truck.free_at, task, limits)
   if truck.second is some(second) {
     add_resets(edit starts, second.hours, truck.free_at, task, limits)
@@ -439,18 +444,28 @@ fn Search.is_stranded(self, node: Node) -> Bool {
   reach.is_stranded(node.truck, @tasks[node.done..], node.movable > 0, @limits)
 }
 
+// Nodes are large, so these are sorted in their place, and settle most comparisons.
+data Entry { at: Size, driving: Driving }
+
+fn Node.rank(self) -> (Int, Toll, Int, Int) {
+  (@truck.free_at, @truck.toll, @stops, @truck.strain())
+}
+
 // Stores the shortlist, and returns where it is in `nodes`. The earliest truck is always on it.
-fn Search.keep_best(edit self, take reached: List<Node>, width: Size) -> List<Size> {
-  reached.sort_by(node => (node.truck.free_at, node.truck.toll, node.stops, node.truck.strain()))
+fn Search.keep_best(edit self, reached: [Node], width: Size) -> List<Size> {
+  var entries =
+    List.filled_by(reached.size, at => Entry { at, driving: reached[at].truck.driving() })
+  entries.sort_by(entry => reached[entry.at].rank())
   kept = shortlist.choose(
     reached.size,
     width,
     shortlist.first_slack_for(@limits),
-    (a, b, slack) => reached[a].covers(reached[b], slack, @limits),
+    (a, b, slack) => entries[a].driving.is_within(entries[b].driving, slack)
+      and reached[entries[a].at].covers(reached[entries[b].at], slack, @limits),
   )
 
   first = @nodes.size
-  for index in kept { @nodes.push(reached[index]) }
+  for index in kept { @nodes.push(reached[entries[index].at]) }
   List.filled_by(kept.size, index => Size(first + index))
 }
 

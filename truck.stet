@@ -219,6 +219,29 @@ pub fn Truck.covers(
   }
 }
 
+// The drivers' counts in which trucks differ most often. A truck only covers another if these do.
+pub type Driving { counts: [Int; 6] }
+
+pub fn Truck.driving(self) -> Driving {
+  (lead, second) = (@lead.hours, (@second else @lead).hours)
+  Driving {
+    counts: [
+      lead.driven_since_break,
+      lead.driven_in_shift,
+      lead.weeks.driven_in(@week()),
+      second.driven_since_break,
+      second.driven_in_shift,
+      second.weeks.driven_in(@week()),
+    ],
+  }
+}
+
+pub fn Driving.is_within(self, other: Driving, slack: Int) -> Bool {
+  var excess = 0
+  for index in 0..@counts.size { excess = max(excess, @counts[index] - other.counts[index]) }
+  excess <= slack
+}
+
 fn Truck.week(self) -> Int { @free_at / minutes_per_week }
 
 // How much more tired one driver may be than another, and which calendar week each is in.

@@ -138,4 +138,7 @@ int main(void) {
   plan_tour((Shape){"a season deep in debt", .shows = 60, .most_legs = 14, .most_days_apart = 3,
                     .has_reductions = true, .debts = 100},
             (Totals){451, 3, 9, 51102});
+  plan_tour((Shape){"a season with a few debts", .shows = 60, .most_legs = 14, .most_days_apart = 3,
+                    .has_reductions = true, .debts = 4},
+            (Totals){1086, 5, 16, 5308});
 }
