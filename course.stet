@@ -15,6 +15,8 @@ pub data Task {
   earliest: Int = 0,
   // The minutes of a ferry's fastest sailing. It's kept because a timetable can be long.
   shortest_crossing: Int = 0,
+  // Whether a ferry leaves whenever the truck is ready, so that its sailings only give the lengths.
+  sails_on_demand: Bool = false,
   // These say where in the tour the task is from.
   show: Size,
   leg: Size? = none,

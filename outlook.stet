@@ -45,6 +45,8 @@ pub fn Outlook.admits(self, truck: Truck, done: Size) -> Bool {
 // No truck that starts the task at this index any later meets the deadline.
 pub fn Outlook.latest_start(self, index: Size) -> Int? { latest_of(@needs[index]) }
 
+pub fn Outlook.longest_shift(self) -> Int { @capacity.shift }
+
 // The soonest deadline whose outlook admits a truck that's about to start the tasks.
 pub fn soonest_deadline(truck: Truck, tasks: [Task], limits: Limits) -> Int? {
   var low = tasks[tasks.size - 1].earliest, high = no_deadline, step = 0
@@ -97,9 +99,7 @@ fn needs_before(task: Task, after: [Need], capacity: Capacity, limits: Limits) -
     driving: need.driving + driving,
   })
 
-  if task.work is :ferry(ferry) and need_for_cabin(ferry, after, capacity) is some(need) {
-    needs.push(need)
-  }
+  if need_for_cabin(task, after, capacity) is some(need) { needs.push(need) }
 
   needs.retain(need => need.shift <= capacity.shift and need.driving <= capacity.driving)
   if task.allows_rest and latest_of(needs) is some(latest) {
@@ -113,18 +113,24 @@ fn needs_before(task: Task, after: [Need], capacity: Capacity, limits: Limits) -
 
 // The latest that a task can start, if it's to be done by `end`.
 fn start_to_end_by(task: Task, end: Int) -> Int? {
+  if task.sails_on_demand { return end - task.least_minutes() }
+
   :ferry(ferry) = task.work else return end - task.least_minutes()
   last = try reach.departing(ferry, 0, end).last_where(each => each.arrives + ferry.landing <= end)
   last.departs - ferry.boarding
 }
 
 // A crew that rests on the crossing only needs enough of its shift to board.
-fn need_for_cabin(ferry: Ferry, after: [Need], capacity: Capacity) -> Need? {
+fn need_for_cabin(task: Task, after: [Need], capacity: Capacity) -> Need? {
+  :ferry(ferry) = task.work else return none
   end = try latest_of(after)
   last = try reach.departing(ferry, 0, end).last_where(
     each => each.has_cabin
       and each.arrives - each.departs >= capacity.rest
       and each.arrives + ferry.landing <= end
   )
-  Need { latest: last.departs - ferry.boarding, shift: ferry.boarding }
+  Need {
+    latest: if task.sails_on_demand { end } else { last.departs - ferry.boarding },
+    shift: ferry.boarding,
+  }
 }

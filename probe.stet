@@ -71,8 +71,18 @@ fn sailings_in(task: Task) -> Size {
 
 fn Search.fork_at(self, node: Size, ahead: Outlook) -> Fork {
   at = @nodes[node]
-  latest = ahead.latest_start(at.done) else return Fork { node, moves: [] }
-  moves = moves_for(at.truck, @tasks[at.done], latest, @limits)
+  task = @tasks[at.done]
+  var latest = ahead.latest_start(at.done) else return Fork { node, moves: [] }
+
+  // A wait that can't be a rest, or lengthen an earlier one, has to fit in the shift.
+  if not task.allows_rest
+      and at.movable == 0
+      and at.truck.lead.has_started
+      and task.work is :ferry(_) {
+    latest = at.truck.free_at + min(latest - at.truck.free_at, ahead.longest_shift())
+  }
+
+  moves = moves_for(at.truck, task, latest, @limits)
   Fork { node, moves: moves.filter(move => move.start <= latest).reversed() }
 }
 
@@ -103,15 +113,61 @@ fn soonest_probed(tasks: [Task], now: Int, limits: Limits) -> Int? {
   best
 }
 
-// Returns the first task that no crew can get past after `now`, or none if probes show no such
-// task.
-fn first_impassable(tasks: [Task], now: Int, limits: Limits) -> Size? {
+// Fails at the first task that no crew can get past after `now`, if probes show that there's one.
+fn refuse_if_hopeless(trucks: [Truck], tasks: [Task], now: Int, limits: Limits) fails Stuck {
   var end = tasks.size
   while end > 0 and probe(new_crew(now), tasks[..end], limits) is not :found(_) {
-    end = try last_obstacle(tasks[..end], now, limits)
+    obstacle = last_obstacle(tasks[..end].map(untimed), now, without_weeks(limits))
+      else last_obstacle(tasks[..end], now, limits)
+    end = obstacle else {
+      // The search has to show whether the tasks before a hopeless one can be done.
+      if end < tasks.size { _ = first_found(trucks, tasks[..end], now, limits) }
+      break
+    }
   }
 
-  if end < tasks.size { end } else { none }
+  if end < tasks.size { fail Stuck { task: end } }
+}
+
+// The same task with no set time. What can't be done even so needn't be tried for every sailing.
+fn untimed(task: Task) -> Task {
+  :ferry(ferry) = task.work else return Task { ..task, earliest: 0 }
+  kinds = Set.of(ferry.sailings.map(each => Sailing {
+    ..each,
+    departs: 0,
+    arrives: each.arrives - each.departs,
+  }))
+
+  Task { ..task, work: :ferry(Ferry { ..ferry, sailings: kinds.keys() }), sails_on_demand: true }
+}
+
+// The calendar is a set time too.
+fn without_weeks(limits: Limits) -> Limits {
+  Limits {
+    ..limits,
+    driving_per_week: minutes_per_week,
+    driving_per_two_weeks: 2 * minutes_per_week,
+  }
+}
+
+// Each kind of crossing, after each wait that's worth making.
+fn moves_on_demand(truck: Truck, task: Task, ferry: Ferry, limits: Limits) -> List<Move> {
+  var moves = List<Move>()
+  for start in starts_for(truck, task, limits) {
+    for kind in ferry.sailings {
+      // With no boarding, a break goes on through the crossing.
+      for boards in Set.of([max(truck.ready_at, start - kind.arrives), start]) {
+        // No timetable has a sailing that's later than any Time.
+        arrives = Time.of(boards + ferry.boarding + kind.arrives) else continue
+        moves.push(Move {
+          start: boards,
+          sailing: Sailing { ..kind, departs: arrives - kind.arrives, arrives },
+        })
+      }
+    }
+  }
+
+  moves
 }
 
 // Returns a task that stops even a crew that joins on the way. It joins as late in the run as will

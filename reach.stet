@@ -44,7 +44,7 @@ pub fn is_stranded(truck: Truck, tasks: [Task], is_movable: Bool, limits: Limits
         now += minutes
       }
       :ferry(ferry) => {
-        if is_movable { return false }
+        if is_movable or task.sails_on_demand { return false }
         sailings = departing(ferry, now + ferry.boarding, rest_is_due)
         if sailings.any(each => each.has_cabin and each.arrives - each.departs >= shortest_rest) {
           return false

@@ -8,6 +8,7 @@ import ./outlook { Outlook, no_deadline }
 import ./reach
 import ./shortlist
 import ./timeline { Limits, minutes_per_week }
+import ./tour { Ferry, Sailing, Time }
 import ./truck { Driver, Driving, Marks, Move, Toll, Truck }
 
 // `width` is how many trucks are kept after each task. The search looks harder before it settles
@@ -83,9 +84,7 @@ pub fn soonest(trucks: [Truck], tasks: [Task], limits: Limits) -> List<Way> fail
   // There are no trucks if nobody can do the loading.
   first = trucks.first() else fail Stuck { task: 0 }
   now = max(first.ready_at, tasks[0].earliest)
-  if tasks.sum(sailings_in) > many_sailings and first_impassable(tasks, now, limits) is some(task) {
-    fail Stuck { task }
-  }
+  if tasks.sum(sailings_in) > many_sailings { refuse_if_hopeless(trucks, tasks, now, limits) }
 
   var found = first_found(trucks, tasks, now, limits)
 
@@ -111,7 +110,7 @@ fn soonest_of(ways: [Way]) -> List<Way> {
 }
 
 fn first_found(trucks: [Truck], tasks: [Task], now: Int, limits: Limits) -> List<Way> fails Stuck {
-  on_time = tasks[tasks.size - 1].earliest
+  on_time = max(now, tasks[tasks.size - 1].earliest)
   if search_all(trucks, tasks, on_time, :usual, limits) is :found(ways) { return ways }
 
   // If shifts have to be full, the drivers may have just one way to share the roads, which a
@@ -384,6 +383,7 @@ fn moves_for(truck: Truck, task: Task, latest_start: Int, limits: Limits) -> Lis
 
       moves
     }
+    :ferry(ferry) if task.sails_on_demand => moves_on_demand(truck, task, ferry, limits)
     :ferry(ferry) => {
       later = ferry.sailings[
         ferry.sailings.partition_point(each => each.departs - ferry.boarding < now)..

@@ -89,7 +89,11 @@ test "a late ferry is taken if there's nowhere to rest after it" {
 
 fn obstacle_on(route: List<Leg>) -> Size? {
   tasks = course.runs_of(tour_of([show_on(0), show_on(1, route)]))[1]
-  tasks[try first_impassable(tasks, tasks[0].earliest, european)].leg
+  refuse_if_hopeless([new_crew(0)], tasks, tasks[0].earliest, european) catch stuck {
+    return tasks[stuck.task].leg
+  }
+
+  none
 }
 
 test "probes blame the first leg that no crew can get past" {

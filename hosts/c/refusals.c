@@ -53,6 +53,14 @@ static void uneven_turns(Route *route) {
   for (int i = 0; i < 5; i++) add_road(route, i < 4 ? LAY_BY : TRUCK_STOP, between(181, 210));
 }
 
+static void uneven_turns_around_a_ferry(Route *route) {
+  int ferry = between(1, 4);
+  for (int i = 0; i < 5; i++) {
+    if (i == ferry) add_ferry(route, LAY_BY, 45, 30, 0, YEAR);
+    add_road(route, i < 4 ? LAY_BY : TRUCK_STOP, between(181, 210));
+  }
+}
+
 static void long_crossing(Route *route) { add_ferry(route, TRUCK_STOP, HOURS(21), 60, 0, YEAR); }
 
 static void months_at_a_port_with_no_rest(Route *route) {
@@ -133,9 +141,9 @@ static void two_frequent_ferries(void) {
 static void drawn_routes(void) {
   Ending *endings[] = {
     long_road, ferry_that_has_gone, too_much_driving, uneven_turns, long_crossing,
-    months_at_a_port_with_no_rest, missed_connection,
+    months_at_a_port_with_no_rest, missed_connection, uneven_turns_around_a_ferry,
   };
-  for (int i = 0; i < 70; i++) {
+  for (int i = 0; i < 80; i++) {
     Route route = {0};
     for (int ferries = between(1, 4); ferries > 0; ferries--) {
       for (int roads = between(0, 2); roads > 0; roads--) {
@@ -148,9 +156,9 @@ static void drawn_routes(void) {
       add_ferry(&route, to, minutes, between(20, 60), 0, YEAR);
     }
 
-    endings[i % 7](&route);
+    endings[i % 8](&route);
     int day = i % 5 == 0 ? between(4, 180) : 3;
-    expect_refusal("drawn route", i, route, day, i & 1, i & 2);
+    expect_refusal("drawn route", i, route, day, i & 8, i & 16);
   }
 }
 
