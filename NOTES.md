@@ -1,15 +1,12 @@
 # Notes
 
 ## Open questions
-The owner has settled the earlier ones. The ticket on brought debts left these, which were decided
-without the owner.
+The owner has settled the earlier ones. This one was decided without the owner.
 
-- **What if a brought debt falls due before any rest can pay it?** The ticket lists an unpaid one as
-  still owed, but rule 8 only allows that while it can still be paid, and rule 8 is kept. So a relief
-  driver takes over while there's still time. If even leaving after the first show's unloading would
-  be too late, the call is refused, in words that blame the debts and no show.
-- **Must a deadline be from 0 to 1,000,000,000, like other times?** No, it's any 64-bit number. A plan
-  can list a later one, and moving one to the next tour's clock can make it negative.
+- **May a quick refusal name a later leg than it used to?** The ticket asks for the same one. But the
+  search sometimes blames a leg that a crew could get past, only to be stuck before its next rest. On
+  a route with over 250 sailings, the refusal now names the first leg that no crew can get past. The
+  two differed for 63 of 12,061 drawn refusals.
 
 ## Rules that must always hold
 1. Every minute of a driver's timeline is exactly one of driving, other work, break or rest.
@@ -25,6 +22,8 @@ without the owner.
    left owing if its driver could still pay it in time without missing a weekly rest.
 9. No driver gets more reductions or reduced weekly rests than allowed, even to be on time.
 10. With a group of reductions on, a tour never fares worse than with both off, by README.md's order.
+11. Debts that can wait never cost lateness or relief. They can wait if the plan for the tour without
+    them would be legal with them.
 
 ## Reduced rests
 - A group that's on is refused, with no show named, unless 1 ≤ reduced daily rest < daily rest and
@@ -56,13 +55,17 @@ without the owner.
 ## Brought debts
 These hold whether the groups of reductions are on or off.
 - A tour lists the debts that its regular driver brings, oldest first, each of 1 to 1,000,000,000
-  minutes. If a deadline is earlier than the one before it, the call is refused, with no show named.
+  minutes. A deadline is any 64-bit number. If it's earlier than the one before it, the call is
+  refused, with no show named.
+- A debt that's due too soon gets a takeover. If the driver couldn't leave with it even after the
+  first unloading, the call is refused, with no show named. No weekly rest falls due for a driver who
+  hasn't worked.
 - Each is listed exactly once, as it was given, ahead of the regular driver's other debts, and with no
   rest as its cause. That's so even if the driver has no work. Relief drivers inherit none.
 - Rests pay them by the rule above. So an unpaid one holds up this tour's own debts, even those that
   are due sooner. The time before the driver's first work pays nothing.
 - When plans are compared, unpaid ones count as minutes left owing, and none count as minutes cut. So
-  a plan may use a daily reduction just to pay one, but adds no relief while one can wait.
+  a plan may use a daily reduction just to pay one.
 - A tour with no shows has no time at which a debt could be late, so it lists them all as still owed.
 
 ## Other rules
@@ -70,7 +73,8 @@ These hold whether the groups of reductions are on or off.
   ferry interrupts.
 - A rest that's shorter than a full daily one has to follow a shift. So a short night in a cabin,
   straight after a rest at the port and with no time for boarding, is a break.
-- No show is made late on purpose. A tour with no other legal way is refused, at the later show.
+- No show is made late on purpose. A tour with no other legal way is refused, at the later show. That can
+  happen just because its halls allow no rest.
 - Each driver joins from a full weekly rest, with no reductions used, no reduced weekly rests in a row,
   and no driving in that week or the one before. Only the regular driver can bring debts. Getting to
   the truck and home again isn't planned.
@@ -89,7 +93,9 @@ These hold whether the groups of reductions are on or off.
 - A truck has at most two drivers. Relief joins and leaves only at halls, and there's no second
   driver between two shows that have no route between them.
 - A takeover replaces the whole crew. A second driver neither takes the truck over nor stays on.
-- A timeline runs from the driver's first work to the last. The rest that follows isn't in it.
+- A timeline runs from the crew's first work with that driver to its last. Where there's no loading or
+  unloading, it may begin or end with a break, riding beside the other driver. The rest that follows
+  isn't in it.
 - The truck is already at the first hall when its crew arrives. For a depot, give a show with no
   unloading.
 - A second driver may be added to a drive that one could make on time, if that makes room for the

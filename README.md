@@ -42,17 +42,24 @@ every field.
    `tourplan_plan` aborts the process for those.
 3. If the result is `failed`, it names the show and the leg at fault, and `tourplan_describe` puts
    that in words. It has no show if the limits or the debts are at fault. Being late isn't a failure,
-   so **look at each visit's `late_by`.**
+   so **look at each visit's `late_by`.** If no way was found, look for a road that needs a stopping
+   place, and for **halls that allow no rest,** which can be enough to refuse a tour.
 4. Read `drivers` for the timelines, `visits` for lateness and second drivers, and `steps` for where
    the truck is. Each rest has a `mark`, and each timeline lists its `debts`. **A debt with no
    `paid_by` is still owed** when that driver leaves. One with no `rest` was brought to the tour.
+   Where there's no loading or unloading, a timeline may begin or end with a break, riding beside the
+   other driver.
 5. Free the plan with its heap, or by `tourplan_drop_Plan` if it had none.
 
 The library keeps no state, so threads can plan at once. A tour of 60 shows and 630 legs takes about
 0.2 s, and one of 1,000 shows about 4 s. With reductions on they take about 1 s and 19 s, and 60 shows
-with an hourly ferry on every route take under 2 s. Refusing a route whose ferries have a year of
-sailings can take half a minute. A few brought debts add little, but with reductions on, those 60
-shows take about 3 s with 100 debts, 13 s with 1,000, and 50 s with 3,000.
+with an hourly ferry on every route take about 2 s. Brought debts can double those times, since the
+tour may be searched twice. With reductions on, the 60 shows and 630 legs take under 2 s with up to
+100 debts, 4 s with 1,000, and 11 s with 3,000.
+
+An impossible route is usually refused in well under a second, even if its ferries have a year of
+sailings. It can still take minutes and gigabytes if the only trouble is that several such ferries
+never connect, with nowhere to rest between them. Of 4,400 drawn refusals, three took over 5 s.
 
 ## Passing debts to the next tour
 
@@ -66,11 +73,22 @@ shows take about 3 s with 100 debts, 13 s with 1,000, and 50 s with 3,000.
 4. Working from the last debt to the first, lower any deadline that's later than the next one to match
    it. Debts are paid in order, so that changes nothing, and deadlines that go backward are refused.
    It's only needed if a brought debt was due after one of the tour's own.
-5. Leave out any that the driver has paid between the tours, and give the rest as the tour's `debts`.
+5. Leave out any that the driver has paid before starting work on the next tour, and give the rest as
+   the tour's `debts`. The plan counts no time before the driver's first work as paying anything.
+6. Plan the next tour, and **check that the driver has a full weekly rest between the two.** From the
+   end of the old timeline's last span to the start of the new one's first, there must be at least
+   `weekly_rest` minutes of rest. Any debts that you left out take their minutes on top of that.
+7. **Check the driving in the calendar weeks and fortnights that both tours share.** On one clock, add
+   up the driving spans of both timelines for each week from Monday to Sunday. No week may have more
+   than `driving_per_week`, and no two in a row more than `driving_per_two_weeks`.
 
-Rests pay them first, whether reductions are on or off. If none can pay one in time, a relief driver
-takes over while it can still be paid. The call is refused if even a rest straight after the first
-show's unloading would be too late, as it is for a deadline that has passed.
+The library makes neither check. If one fails, **one driver can't do both plans.** Give the next tour
+to another driver, or plan the two as one tour, which adds the relief that's needed.
+
+Rests pay brought debts first, whether reductions are on or off. If none can pay one in time, a relief
+driver takes over while it can still be paid without missing a weekly rest. The call is refused if even
+resting straight after the first show's unloading would be too late, as it is for a deadline that has
+passed. A deadline may be any 64-bit number, and a tour with no shows lists every debt as still owed.
 
 ## How it chooses
 
@@ -78,7 +96,11 @@ It keeps each stage crew waiting as little as it can, in the order of the shows.
 the fewest takeovers, then the fewest drives with two drivers, and then the fewest people hired. After
 those come the fewest minutes cut from weekly rests, the fewest left owing, and the fewest daily
 reductions. A tour is always planned without reductions too, and gets that plan unless they beat it.
-Brought debts count as left owing if they're unpaid, but never as cut.
+Brought debts count as left owing if they're unpaid, but never as cut. A tour is planned without them
+too, and if that plan is legal with them, they add no lateness or relief.
+
+The search isn't exhaustive, so **a reported lateness may be avoidable, even with no ferry.** That's
+rare, and the misses that are known are counted below.
 
 A second driver joins at a load-out, and leaves after a later unloading. [NOTES.md](NOTES.md) has the
 rules for reduced rests, and what the plan assumes, such as that every driver joins fully rested.
@@ -102,9 +124,11 @@ rather than return a plan that fails. It's proved that in any plan that's return
 - Each reduced weekly rest has one debt, with the minutes that were cut and their deadline.
 - A rest that's listed as paying a debt comes after any rest that caused it. It has room for the whole
   debt by the deadline, after its own minutes and any older debts that it pays.
-- A driver's unpaid debts would all be paid in time by one long daily rest, starting as the timeline
-  ends. **That rest isn't planned, and may clash with a weekly rest that falls due first.** For a
-  driver with no work, it starts when the first crew arrives. With no shows, a deadline is never late.
+- A driver's unpaid debts would all be paid in time by resting as the timeline ends: by a daily rest
+  that ends before the weekly rest is overdue, by a full weekly rest, or by the one straight after the
+  other. **That rest isn't planned, so see that the driver takes it.** For a driver with no work, it
+  starts when the first crew arrives, and no weekly rest falls due. With no shows, a deadline is never
+  late.
 - Waits aside, the truck's steps are the whole tour in order, and nothing else, as
   [journey.stet](journey.stet) states it. Each road takes its full time, and loading and unloading
   take theirs at the show's hall. Each crossing is a sailing of its own leg, with boarding just
@@ -120,17 +144,18 @@ rather than return a plan that fails. It's proved that in any plan that's return
 
 **All of that is about one tour by itself.** It assumes that each driver joins from a full weekly rest,
 with no driving in that week or the one before. Bringing debts carries over nothing else, so two legal
-plans in a row can still break a limit for a driver who does both.
+plans in a row can still break a limit for a driver who does both. Steps 6 and 7 above check for that.
 
-The proofs say nothing about a refusal, about whether a better plan exists, or about any C code,
+The proofs say nothing about a refused route, about whether a better plan exists, or about any C code,
 including `carry_debts`.
 
 ## What's only tested
 
 It's only tested that a plan is found, that its check passes, and that it has little lateness and
 relief. It's also only tested that the regular driver starts the tour, that each relief driver has the
-right `role`, and that a timeline begins and ends with work. So are calling from C, refusing
-contradictory tours and limits, and accepting debts that can be paid.
+right `role`, and that a timeline neither begins nor ends with a wait. So are calling from C, refusing
+contradictory tours and limits, refusing impossible routes quickly, accepting debts that can be paid,
+and adding no lateness or relief for debts that can wait.
 
 Of reduced rests, it's only tested that a tour fares no worse with them, that they're used as little
 as they can be, that debts are paid oldest first and by the first rest that can, that a rest is only
@@ -142,7 +167,8 @@ up to 14 shows, some with no loading or unloading, and times in steps of six hou
 minutes or a minute. On tours with any other numbers, a refusal is only compared with a coarse
 search. In 60 seasons of 40 shows, each show is compared with what this library's own plan for new
 drivers would make of it. Another 350 tours, with up to 30 legs and weeks of sailings, are made from
-a legal and punctual journey, and have to be planned on time.
+a legal and punctual journey, and have to be planned on time. So are 200 drives of two to four full
+shifts, with no time to spare, which may be no later than their journeys.
 
 **The search isn't exhaustive,** so those comparisons have fixed seeds, and name the 15 tours that
 get more relief than the least. Wider runs of the tours in tests/generated.tests, from seed 0, found
@@ -150,33 +176,43 @@ this:
 
 | Tours | Refused, though it has a plan | A show is later | Relief, where none is needed | More relief than needed |
 |-|-|-|-|-|
-| 40,000 long ones, in steps of six hours | 0 | 0 | 1 (seed 31086) | 573 (1.4%) |
-| 40,000 long ones, in steps of a minute | 0 | 0 | 1 (1357) | 837 (2.1%) |
+| 40,000 long ones, in steps of six hours | 0 | 0 | 1 (seed 31086) | 565 (1.4%) |
+| 40,000 long ones, in steps of a minute | 0 | 0 | 1 (1357) | 827 (2.1%) |
 | 400,000 runs with many ferries | 1 (119135) | 2 (57008, 293020) | 0 | 0 |
-| 4,000 that one driver has made | 0 | 0 | 6 (such as 969) | - |
+| 4,000 that one driver has made | 0 | 0 | 5 (such as 1220) | - |
 | 4,000 that two drivers have made | 0 | 0 | - | - |
+| 40,000 drives of two to four full shifts | 0 | 0 | - | - |
 
-Those have reductions off. With them on, the model tries every mark for every rest. Some 300 tours
-and 3,000 runs are compared with it, and the tests name the four that miss. Wider runs found this:
+A harder set, which isn't kept here, had 20,000 drives of two to five full shifts, some cut into roads
+of a few minutes. **Two were later than they need be,** by 540 and 2,700 minutes. Both had five
+shifts, short roads and ferries.
+
+Those have reductions off, apart from half of the full shifts. With them on, the model tries every mark
+for every rest. Some 300 tours and 3,000 runs are compared with it, and the tests name the two that
+miss. Wider runs found this:
 
 | Tours | Refused, though it has a plan | A show is later | More relief than needed | More cut, owing or reduced than needed |
 |-|-|-|-|-|
-| 5,000 short ones | 0 | 0 | 3 | 10 |
-| 1,500 long ones | 0 | 0 | 12 (0.8%) | 20 (1.3%) |
+| 5,000 short ones | 0 | 0 | 2 | 7 |
+| 1,500 long ones | 0 | 0 | 13 (0.9%) | 18 (1.2%) |
 | 200 of a band's, to the hour | 0 | 0 | 1 (seed 48) | 0 |
-| 100,000 runs with many ferries | 1 (47227) | 1 (31489) | 0 | 4 |
+| 100,000 runs with many ferries | 0 | 0 | 0 | 2 |
+
+Three of the short ones (546, 2014 and 2142) aren't counted, since the model's soonest way leads to no
+plan. The library plans two of them with a later show, and refuses the other a show sooner.
 
 With one to three brought debts, 340 tours and 3,000 runs are compared with it, half with reductions
-on, and the tests name the seven that miss. About 100 tours of a band's are given debts that only just
-fit their plans, and have to pay them all. Wider runs, with reductions on and off, found this. From a
-tenth to a third of each row are rightly refused for a debt that's due too soon.
+on, and the tests name the five that miss. About 100 tours of a band's are given debts that only just
+fit their plans, and have to pay them all. Another 600 are given debts that may be able to wait, and if
+so have to get no more lateness or relief. All of 10,000 passed. Wider runs against the model, with
+reductions on and off, found this. Many in each row are rightly refused for a debt that's due too soon.
 
 | Tours | Refused, though it has a plan | A show is later | More relief than needed | More cut, owing or reduced than needed |
 |-|-|-|-|-|
-| 5,500 short ones | 0 | 0 | 8 | 11 |
-| 1,900 long ones | 0 | 0 | 34 (1.8%) | 9 (0.5%) |
+| 5,500 short ones | 0 | 0 | 5 | 8 |
+| 1,900 long ones | 0 | 0 | 20 (1.1%) | 12 (0.6%) |
 | 230 of a band's, to the hour | 0 | 0 | 0 | 0 |
-| 45,000 runs with many ferries | 0 | 0 | 3 (seed 11584 needs none) | 33 |
+| 45,000 runs with many ferries | 0 | 0 | 4 (11584 and 40391 need none) | 17 |
 
 ## The files
 
@@ -190,6 +226,7 @@ tenth to a third of each row are rightly refused for a debt that's due too soon.
 | itinerary.stet, roster.stet | The checks, which read visits and timelines from the truck's steps |
 | course.stet, truck.stet | The tour as tasks, and what one does to the drivers' hours |
 | run.stet, reach.stet, schedule.stet, relief.stet, shortlist.stet | The search, between two halls and across the tour |
+| outlook.stet, probe.stet | What a crew needs to meet a deadline, and a search for one way that meets it, or for a leg that none gets past |
 | proofs/ | Lemmas |
 | tests/ | Drawn tours, their judge, the exhaustive model, the faults that it has found, and cases of reduced rests and brought debts |
-| hosts/c/ | The demo, the C tests and the large tours, which test/hosts.sh runs |
+| hosts/c/ | The demo, the C tests, the timed refusals and the large tours, which test/hosts.sh runs |

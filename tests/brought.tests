@@ -147,3 +147,22 @@ test "debts that can wait don't get the regular driver replaced" {
   expect roles(plan) == [:regular, :second_driver]
   expect plan.visits.count(visit => visit.has_second_driver) == 1
 }
+
+test "a long rest is weekly again, if a brought debt keeps it from paying the tour's own" {
+  var tour = bringing([(5000, 99999)], one_day_off + [11])
+  tour.shows[8].crew_arrives = at(11, 1)
+  tour.shows[8].load_out = at(11, 4)
+  plan = plan_for_one(tour)
+  expect rests(plan, :weekly).size == 1 and owing(plan) == [(5000, 99999), (960, 40320)]
+}
+
+test "two legal plans can leave their driver no weekly rest between them" {
+  later_days: List<Int> = [9, 10, 11, 12, 13, 14]
+  first = plan_for_one(tour_on(one_day_off))
+  expect owing(first) == [(960, 40320)]
+  next = plan_for_one(bringing(owing(first), later_days))
+
+  // This is the gap that README.md has the manager compare with a weekly rest.
+  expect first.drivers[0].spans.last()?.end == next.drivers[0].spans[0].start - 9 * 60
+  expect roles(punctual_plan(tour_on(one_day_off + later_days))) == [:regular, :takes_over]
+}
