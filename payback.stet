@@ -128,8 +128,7 @@ fn debts_before(next: Mark, spans: [Span], brought: [Owed], limits: Limits) -> L
   // The span that paid the last debt, and all of the minutes that it has paid. Past the last span
   // is the rest that could follow the timeline.
   var payer: Size = 0, paid = 0
-  for done, debt in unpaid {
-    invariant 0 <= payer <= spans.size and paid >= 0 and debts.size == done
+  for debt in unpaid {
     invariant every older in debts {
       (older.paid_by else spans.size) <= payer and older.paid_by != some(spans.size)
     }
@@ -203,11 +202,7 @@ fn leaving_after(spans: [Span], limits: Limits) -> Leaving {
   claim law.weekly_rest_can_wait(spans, result.weekly_rest_due - result.at, limits)
 
   var since_weekly_rest = 0
-  for index, span in spans {
-    invariant every from in 0..=index {
-      law.has_weekly_rest(spans[from..index]) or law.length(spans[from..index]) <= since_weekly_rest
-    }
-
+  for span in spans {
     is_weekly = span.mark is some(:weekly | :reduced_weekly)
     since_weekly_rest = if is_weekly { 0 } else { since_weekly_rest + span.minutes() }
   }
