@@ -1,13 +1,5 @@
 # Notes
 
-## Open questions
-The owner has settled the earlier ones. This one was decided without the owner.
-
-- **May a quick refusal name a later leg than it used to?** The ticket asks for the same one. But the
-  search sometimes blames a leg that a crew could get past, only to be stuck before its next rest. On
-  a route with over 250 sailings, the refusal now names the first leg that no crew can get past. The
-  two differed for 63 of 12,061 drawn refusals.
-
 ## Rules that must always hold
 1. Every minute of a driver's timeline is exactly one of driving, other work, break or rest.
 2. Loading and unloading never count as rest.

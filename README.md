@@ -43,7 +43,9 @@ every field.
 3. If the result is `failed`, it names the show and the leg at fault, and `tourplan_describe` puts
    that in words. It has no show if the limits or the debts are at fault. Being late isn't a failure,
    so **look at each visit's `late_by`.** If no way was found, look for a road that needs a stopping
-   place, and for **halls that allow no rest,** which can be enough to refuse a tour.
+   place, and for **halls that allow no rest,** which can be enough to refuse a tour. **Look beyond
+   the named leg too.** It may be the first that no crew can get past, or an earlier one where the
+   search got stuck.
 4. Read `drivers` for the timelines, `visits` for lateness and second drivers, and `steps` for where
    the truck is. Each rest has a `mark`, and each timeline lists its `debts`. **A debt with no
    `paid_by` is still owed** when that driver leaves. One with no `rest` was brought to the tour.
