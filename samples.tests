@@ -1,6 +1,6 @@
 // Short ways to write tours in tests.
 import ./timeline { Limits }
-import ./tour { Ferry, Leg, Place, Sailing, Show, Tour }
+import ./tour { Ferry, Leg, Owed, Place, Sailing, Show, Tour }
 
 pub const european = Limits {
   driving_between_breaks: 270,
@@ -58,4 +58,25 @@ pub fn show_on(day: Int, take route: List<Leg> = []) -> Show {
     load_out: at(day, 23, 30),
     loading: 60,
   }
+}
+
+// Each show has its own hall, 240 minutes from the last. It unloads at 09:00, and loads at 23:00.
+pub fn tour_on(days: List<Int>) -> Tour {
+  shows = List.filled_by(days.size, index => Show {
+    hall: index,
+    route: if index == 0 { [] } else { [road(240, index)] },
+    crew_arrives: at(days[index], 9),
+    unloading: 60,
+    load_out: at(days[index], 23),
+    loading: 60,
+  })
+
+  Tour { places: List.filled(days.size, Place { allows_rest: true }), shows }
+}
+
+pub const one_day_off: List<Int> = [0, 1, 2, 3, 5, 6, 7, 8]
+
+// Each debt has its minutes and its deadline.
+pub fn bringing(debts: List<(Int, Int)>, days: List<Int>) -> Tour {
+  Tour { ..tour_on(days), debts: debts.map(((minutes, due)) => Owed { minutes, due }) }
 }

@@ -1,25 +1,14 @@
 // Tours whose regular driver brings debts. The numbered cases are the owner's.
-import ./reductions { one_day_off, owing, punctual_plan, rest_at, rests, roles, tour_on }
+import ./helpers/plans { owing, plan_for_one, punctual_plan, rest_at, rests, roles, runs_with_two }
 import ../payback { Debt }
-import ../samples { at, european, reducing, road }
+import ../samples { at, bringing, european, one_day_off, reducing, road, tour_on }
 import ../timeline { Limits, Mark }
-import ../tour { Owed, Place, Problem, Tour }
+import ../tour { Place, Tour }
 import ../tourplan { Plan }
-
-// Each debt has its minutes and its deadline.
-pub fn bringing(debts: List<(Int, Int)>, days: List<Int>) -> Tour {
-  Tour { ..tour_on(days), debts: debts.map(((minutes, due)) => Owed { minutes, due }) }
-}
 
 // The day, the minutes and the mark of the rest that pays each of the regular driver's debts.
 fn payers(plan: Plan) -> List<(Int, Int, Mark?)?> {
   plan.drivers[0].debts.map(debt => rest_at(plan, debt.paid_by))
-}
-
-pub fn plan_for_one(tour: Tour, limits: Limits = reducing) -> Plan {
-  plan = punctual_plan(tour, limits)
-  expect roles(plan) == [:regular]
-  plan
 }
 
 test "1: a day at the hall pays all of a debt, or none of it" {
@@ -145,7 +134,7 @@ test "debts that can wait don't get the regular driver replaced" {
 
   plan = punctual_plan(tour, european)
   expect roles(plan) == [:regular, :second_driver]
-  expect plan.visits.count(visit => visit.has_second_driver) == 1
+  expect runs_with_two(plan) == 1
 }
 
 test "a long rest is weekly again, if a brought debt keeps it from paying the tour's own" {

@@ -1,10 +1,8 @@
 // Drives of several shifts, which more stopping places or sailings mustn't make later. The cases
 // are the owner's.
-import ./judge
-import ./reductions { punctual_plan, roles, tour_on }
-import ../samples { at, european, ferry, reducing, road, sailing }
+import ./helpers/plans { judged_plan, punctual_plan, roles }
+import ../samples { at, european, ferry, reducing, road, sailing, tour_on }
 import ../tour { Ferry, Leg, Show, Tour }
-import ../tourplan
 
 fn roads(minutes: List<Int>) -> List<Leg> { minutes.map(each => road(each, 1)) }
 
@@ -44,7 +42,5 @@ test "earlier sailings don't make a late truck later" {
   tour.shows[1].route =
     roads([90, 180]) + [hourly, road(150, 1), daily([2, 8, 14, 20], 60, 200)] + roads([240, 150])
 
-  plan = tourplan.plan(tour, limits)
-  judge.judge(tour, limits, plan)
-  expect plan.visits[1].late_by <= 920
+  expect judged_plan(tour, limits).visits[1].late_by <= 920
 }

@@ -1,10 +1,9 @@
 // Tours on which the model once beat the search, cut down to the shows that matter. Their numbers
 // are ticks of six hours, so a week is 28 of them.
-import ./judge
+import ./helpers/plans { judged_plan, lateness }
 import ../samples { lay_by, road, sailing, tour_of, truck_stop }
 import ../timeline { Limits }
 import ../tour { Ferry, Leg, Show }
-import ../tourplan
 
 const tick = 6 * 60
 
@@ -49,9 +48,8 @@ fn show(take route: List<Leg>, unloading: (Int, Int), loading: (Int, Int)) -> Sh
 
 // Returns the minutes of lateness in all, and the number of drivers.
 fn outcome(shows: List<Show>, limits: Limits) -> (Int, Int) {
-  plan = tourplan.plan(tour_of(shows), limits)
-  judge.judge(tour_of(shows), limits, plan)
-  (plan.visits.sum(visit => visit.late_by), plan.drivers.size)
+  plan = judged_plan(tour_of(shows), limits)
+  (lateness(plan).sum(), plan.drivers.size)
 }
 
 test "a long haul starts later, so that no weekly rest falls due on it" {

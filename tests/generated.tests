@@ -1,9 +1,9 @@
 // Plans generated tours, judges each plan by the rules in NOTES.md, and compares it with the
 // model's.
-import ./diary
-import ./dice { Dice }
-import ./judge
-import ./model { Relief, Verdict }
+import ./helpers/diary
+import ./helpers/dice { Dice }
+import ./helpers/judge
+import ./helpers/model { Relief, Verdict }
 import ../samples { european, reducing }
 import ../timeline { Limits }
 import ../tour { Owed, Place, Problem, Show, Tour }

@@ -1,7 +1,6 @@
 // Drivers who leave in debt, with a weekly rest falling due. The first four cases are the owner's.
-import ./brought { bringing, plan_for_one }
-import ./reductions { owing, punctual_plan, roles, tour_on }
-import ../samples { european, reducing }
+import ./helpers/plans { owing, plan_for_one, punctual_plan, roles }
+import ../samples { bringing, european, reducing, tour_on }
 import ../timeline { Limits }
 import ../tour { Problem, Tour }
 import ../tourplan

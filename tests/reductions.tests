@@ -1,57 +1,9 @@
 // Tours that use reduced rests. The numbered cases are the owner's.
-import ./judge
-import ../payback { Debt }
-import ../roster { Role }
-import ../samples { at, european, reducing, road }
-import ../timeline { Limits, Mark }
-import ../tour { Place, Problem, Show, Tour }
+import ./helpers/plans { debts, owing, punctual_plan, rest_at, rests, roles, runs_with_two }
+import ../samples { at, european, one_day_off, reducing, road, tour_on }
+import ../timeline { Limits }
+import ../tour { Problem, Show }
 import ../tourplan { Plan }
-
-// Each show has its own hall, 240 minutes from the last. It unloads at 09:00, and loads at 23:00.
-pub fn tour_on(days: List<Int>) -> Tour {
-  shows = List.filled_by(days.size, index => Show {
-    hall: index,
-    route: if index == 0 { [] } else { [road(240, index)] },
-    crew_arrives: at(days[index], 9),
-    unloading: 60,
-    load_out: at(days[index], 23),
-    loading: 60,
-  })
-
-  Tour { places: List.filled(days.size, Place { allows_rest: true }), shows }
-}
-
-pub const one_day_off: List<Int> = [0, 1, 2, 3, 5, 6, 7, 8]
-
-pub fn punctual_plan(tour: Tour, limits: Limits = reducing) -> Plan {
-  plan = tourplan.plan(tour, limits)
-  judge.judge(tour, limits, plan)
-  expect plan.visits.all(visit => visit.late_by == 0)
-  plan
-}
-
-pub fn roles(plan: Plan) -> List<Role> { plan.drivers.map(timeline => timeline.role) }
-
-fn doubled(plan: Plan) -> Int { plan.visits.count(visit => visit.has_second_driver) }
-
-// The start and the minutes of each of the drivers' rests that has this mark.
-pub fn rests(plan: Plan, mark: Mark) -> List<(Int, Int)> {
-  spans = plan.drivers.flat_map(timeline => timeline.spans)
-  spans.filter(span => span.mark == mark).map(span => (span.start, span.minutes()))
-}
-
-fn debts(plan: Plan) -> List<Debt> { plan.drivers.flat_map(timeline => timeline.debts) }
-
-// The minutes and the deadline of each debt that's left unpaid.
-pub fn owing(plan: Plan) -> List<(Int, Int)> {
-  debts(plan).filter(debt => debt.paid_by is none).map(debt => (debt.minutes, debt.due))
-}
-
-// The day, the minutes and the mark of one of the regular driver's spans.
-pub fn rest_at(plan: Plan, index: Size?) -> (Int, Int, Mark?)? {
-  span = plan.drivers[0].spans[try index]
-  (span.start / at(1, 0), span.minutes(), span.mark)
-}
 
 fn with_matinee(load_out: Int) -> Plan {
   var tour = tour_on([0, 1, 2])
@@ -65,7 +17,7 @@ test "1: an early load-out uses reductions before a second driver" {
   expect rests(reduced, :reduced_daily)[0] == (at(1, 10), 540)
 
   pair = with_matinee(at(1, 18, 59))
-  expect roles(pair) == [:regular, :second_driver] and doubled(pair) == 2
+  expect roles(pair) == [:regular, :second_driver] and runs_with_two(pair) == 2
   expect rests(pair, :reduced_daily) == []
 
   easy = with_matinee(at(1, 21))
@@ -84,7 +36,7 @@ test "2: a fourth short day needs a second driver" {
   expect rests(three, :reduced_daily) == [1, 2, 3].map(day => (at(day, 13), 600))
 
   four = with_crews_at_noon([0, 1, 2, 3, 4])
-  expect roles(four) == [:regular, :second_driver] and doubled(four) == 1
+  expect roles(four) == [:regular, :second_driver] and runs_with_two(four) == 1
 }
 
 test "3: a full rest after a longer shift is marked reduced" {

@@ -2,8 +2,8 @@
 // every start time for every piece of work, and every mark for every rest. It calls none of the
 // library's code.
 import ./card { Burden, Card, week }
-import ../timeline { Activity, Limits, Mark }
-import ../tour { Leg, Show, Tour }
+import ../../timeline { Activity, Limits, Mark }
+import ../../tour { Leg, Show, Tour }
 
 pub data Relief { takeovers: Int = 0, runs_with_two: Int = 0, hired: Int = 0 }
 

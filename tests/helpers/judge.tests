@@ -1,12 +1,12 @@
 // Judges a plan by the rules in NOTES.md, from the caller's side. It calls none of the library's
 // code.
 import ./card { Burden, Card }
-import ../itinerary { Job, Step }
-import ../payback { Debt }
-import ../roster { Timeline }
-import ../timeline { Limits, Mark, Span }
-import ../tour { Leg, Owed, Tour }
-import ../tourplan { Plan }
+import ../../itinerary { Job, Step }
+import ../../payback { Debt }
+import ../../roster { Timeline }
+import ../../timeline { Limits, Mark, Span }
+import ../../tour { Leg, Owed, Tour }
+import ../../tourplan { Plan }
 
 pub fn judge(tour: Tour, limits: Limits, plan: Plan) {
   for index in 1..plan.steps.size {

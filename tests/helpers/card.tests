@@ -1,7 +1,7 @@
 // A plain count of a driver's hours, for the model and the judge. It calls none of the library's
 // code.
-import ../timeline { Activity, Limits, Mark }
-import ../tour { Owed }
+import ../../timeline { Activity, Limits, Mark }
+import ../../tour { Owed }
 
 pub const week = 7 * 24 * 60
 

@@ -2,9 +2,9 @@
 import random { Rng }
 
 import ./card { week }
-import ../samples { at, lay_by, road, sailing, tour_of, truck_stop }
-import ../timeline { Limits }
-import ../tour { Ferry, Leg, Owed, Place, Sailing, Show, Tour }
+import ../../samples { at, lay_by, road, sailing, tour_of, truck_stop }
+import ../../timeline { Limits }
+import ../../tour { Ferry, Leg, Owed, Place, Sailing, Show, Tour }
 
 // Every time that's drawn is a whole number of ticks, which have to divide a week.
 pub type Dice { rng: Rng, pub readonly tick: Int }

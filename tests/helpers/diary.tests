@@ -3,9 +3,9 @@
 // code.
 import ./card { Card, week }
 import ./dice { Dice }
-import ../samples { road, sailing }
-import ../timeline { Activity, Limits }
-import ../tour { Ferry, Leg, Place, Show, Tour }
+import ../../samples { road, sailing }
+import ../../timeline { Activity, Limits }
+import ../../tour { Ferry, Leg, Place, Show, Tour }
 
 // What the crew does for some minutes. `drives` has the driver, and `idle` whether rest is allowed.
 type Doing = work | drives(Int) | idle(Bool)
