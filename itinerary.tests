@@ -10,9 +10,9 @@ fn island_steps() -> List<Step> {
   var steps = List<Step>()
   jobs: List<(Job, Int, Size)> = [
     (:unloading, at(0, 10), 0),
-    (:waiting, at(0, 23, 30), 0),
-    (:loading, at(1, 0, 30), 0),
-    (:road, at(1, 2, 30), 1),
+    (:waiting, at(0, 23), 0),
+    (:loading, at(1, 0), 0),
+    (:road, at(1, 2), 1),
     (:waiting, at(1, 3, 30), 1),
     (:boarding, at(1, 4), 1),
     (:crossing, at(1, 9), 0),
@@ -36,7 +36,7 @@ test "a late arrival is read from the steps" {
     arrives: at(1, 9, 15),
     unloading_starts: at(1, 9, 15),
     late_by: 15,
-    loading_starts: at(1, 23, 30),
+    loading_starts: at(1, 23),
     has_second_driver: false,
   }
 }
@@ -85,8 +85,8 @@ test "loading starts at the load-out" {
 test "boarding ends as the ferry departs" {
   var steps = island_steps()
   steps.swap(4, 5)
-  (steps[4].start, steps[4].end) = (at(1, 2, 30), at(1, 3))
-  (steps[5].start, steps[5].end) = (at(1, 3), at(1, 4))
+  (steps[4].start, steps[4].end) = (at(1, 2), at(1, 2, 30))
+  (steps[5].start, steps[5].end) = (at(1, 2, 30), at(1, 4))
   expect read_visits(island_tour(), steps) fails Mismatch { .. }
 }
 
@@ -127,7 +127,7 @@ test "the truck can't leave before the load-out, even if its drivers don't load"
   var tour = island_tour(), steps = island_steps()
   steps[1].end = steps[2].end
   steps.remove(2)
-  (tour.shows[0].load_out, tour.shows[0].loading) = (at(1, 0, 30), 0)
+  (tour.shows[0].load_out, tour.shows[0].loading) = (at(1, 0), 0)
   expect read_visits(tour, steps) succeeds
 
   tour.shows[0].load_out += 1

@@ -3,14 +3,14 @@ import ./samples { at, european, ferry, lay_by, road, sailing, show_on, tour_of 
 import ./tour { Leg }
 import ./truck { Driver, Move }
 
-// Whether a crew is stranded once it has loaded, from 23:30 to 00:30, at a hall with no rest.
+// Whether a crew is stranded once it has loaded, from 23:00 to midnight, at a hall with no rest.
 fn strands(route: List<Leg>, drivers: Int = 1, day: Int = 1, is_movable: Bool = false) -> Bool {
   var shows = [show_on(0), show_on(day, route)]
   shows[0].hall = lay_by
   tasks = course.runs_of(tour_of(shows))[1]
   second = if drivers == 2 { some(Driver { id: 1 }) } else { none }
   joined = Truck { free_at: 0, ready_at: 0, lead: Driver { id: 0 }, second }
-  loaded = joined.after(tasks[0], Move { start: at(0, 23, 30) }, european) else panic("it's legal")
+  loaded = joined.after(tasks[0], Move { start: at(0, 23) }, european) else panic("it's legal")
   is_stranded(loaded, tasks[1..], is_movable, european)
 }
 
@@ -22,13 +22,13 @@ test "the driving has to last until a place with rest" {
 }
 
 test "the shift has to last through a ferry, unless its cabin is a rest" {
-  // One driver's shift ends at 12:30, and landing takes 15 minutes.
-  expect not strands([ferry([sailing(at(1, 11), 600), sailing(at(1, 12), 15)])])
-  expect strands([ferry([sailing(at(1, 12), 16)])])
-  expect not strands([ferry([sailing(at(2, 0), 60), sailing(at(1, 12, 30), 660, true)])])
-  expect strands([ferry([sailing(at(1, 12, 31), 660, true)])])
+  // One driver's shift ends at noon, and landing takes 15 minutes.
+  expect not strands([ferry([sailing(at(1, 10, 30), 600), sailing(at(1, 11, 30), 15)])])
+  expect strands([ferry([sailing(at(1, 11, 30), 16)])])
+  expect not strands([ferry([sailing(at(2, 0), 60), sailing(at(1, 12), 660, true)])])
+  expect strands([ferry([sailing(at(1, 12, 1), 660, true)])])
 
-  short_night = [ferry([sailing(at(1, 12), 540, true)])]
+  short_night = [ferry([sailing(at(1, 11, 30), 540, true)])]
   expect strands(short_night) and not strands(short_night, drivers: 2)
 }
 

@@ -2,7 +2,7 @@ import ./course
 import ./samples { at, european, ferry, lay_by, road, sailing, show_on, tour_of }
 import ./tour { Ferry, Leg, Show }
 
-const loaded = at(1, 0, 30)
+const loaded = at(1, 0)
 
 // Returns the earliest way along a route for rested drivers, to a stage crew that's there on `day`.
 fn earliest(route: List<Leg>, day: Int, drivers: Int = 1, limits: Limits = european) -> Way? {

@@ -48,29 +48,25 @@ pub fn sailing(departs: Int, minutes: Int, has_cabin: Bool = false) -> Sailing {
   Sailing { departs, arrives: departs + minutes, has_cabin }
 }
 
-// A show that unloads from 09:00 to 10:00, and loads from 23:30 to 00:30.
+// A show that unloads from 09:00 to 10:00, and loads from 23:00 to midnight.
 pub fn show_on(day: Int, take route: List<Leg> = []) -> Show {
   Show {
     hall: route.last()?.to else truck_stop,
     route,
     crew_arrives: at(day, 9),
     unloading: 60,
-    load_out: at(day, 23, 30),
+    load_out: at(day, 23),
     loading: 60,
   }
 }
 
-// Each show has its own hall, 240 minutes from the last. It unloads at 09:00, and loads at 23:00.
+// Such a show on each of the days. Each has its own hall, 240 minutes from the last. A hall has its
+// show's index and allows rest, so these tours have no `lay_by`.
 pub fn tour_on(days: List<Int>) -> Tour {
-  shows = List.filled_by(days.size, index => Show {
-    hall: index,
-    route: if index == 0 { [] } else { [road(240, index)] },
-    crew_arrives: at(days[index], 9),
-    unloading: 60,
-    load_out: at(days[index], 23),
-    loading: 60,
-  })
-
+  shows = List.filled_by(
+    days.size,
+    index => show_on(days[index], if index == 0 { [] } else { [road(240, index)] }),
+  )
   Tour { places: List.filled(days.size, Place { allows_rest: true }), shows }
 }
 

@@ -4,8 +4,8 @@ import ./tour { Ferry }
 
 test "an overnight drive has a break, and the driver sleeps during the shows" {
   planned = basic_plan([show_on(0), show_on(1, [road(200), road(200)])])
-  expect planned.drivers.map(summary) == ["w60 r810 w60 d200 b45 d200 b65 w60 r810 w60"]
-  expect lateness(planned) == [0, 0] and planned.visits[1].arrives == at(1, 7, 55)
+  expect planned.drivers.map(summary) == ["w60 r780 w60 d200 b45 d200 b95 w60 r780 w60"]
+  expect lateness(planned) == [0, 0] and planned.visits[1].arrives == at(1, 7, 25)
 }
 
 test "an empty tour has a driver with nothing to do" {
@@ -24,7 +24,7 @@ test "a weekly rest is taken early if that's the only chance" {
 
   planned = basic_plan(shows)
   expect planned.drivers.size == 1 and lateness(planned).sum() == 0
-  expect summary(planned.drivers[0]).starts_with("w60 r810 w60 r3330 d60 w60")
+  expect summary(planned.drivers[0]).starts_with("w60 r780 w60 r3360 d60 w60")
 }
 
 test "a night in a cabin is a rest" {
@@ -42,7 +42,7 @@ test "a late truck is reported, and so is the load-out that it holds up" {
 test "a timeline begins with the first work" {
   shows = [0, 1, 2].map(day => Show { ..show_on(day), unloading: 0, loading: 0 })
   planned = basic_plan(shows + [show_on(3, [road(60)])])
-  expect summary(planned.drivers[0]) == "d60 w60 r810 w60"
+  expect summary(planned.drivers[0]) == "d60 w60 r780 w60"
 }
 
 test "a tour with no legal way says where it's stuck" {
@@ -54,7 +54,7 @@ test "a tour with no legal way says where it's stuck" {
 
   expect basic_plan([
     show_on(0),
-    show_on(1, [road(60), ferry([sailing(at(1, 1), 60)])]),
+    show_on(1, [road(60), ferry([sailing(at(1, 0, 30), 60)])]),
   ]) fails Problem { reason: :no_sailing, show: some(1), leg: some(1) }
   expect basic_plan([Show { ..show_on(0), loading: 2000 }]) fails Problem {
     reason: :beyond_limits,
@@ -66,31 +66,32 @@ test "a tour with no legal way says where it's stuck" {
 }
 
 test "a second driver is added at the minute that one would be late" {
-  // There are 510 minutes from leaving to the stage crew, and one driver needs 45 for a break.
-  alone = basic_plan([show_on(0), show_on(1, [road(270), road(195)])])
+  // There are 540 minutes from leaving to the stage crew, and one driver needs 45 for a break.
+  alone = basic_plan([show_on(0), show_on(1, [road(270), road(225)])])
   expect roles(alone) == [:regular] and lateness(alone) == [0, 0]
 
-  pair = basic_plan([show_on(0), show_on(1, [road(270), road(196)]), show_on(2, [road(60)])])
+  pair = basic_plan([show_on(0), show_on(1, [road(270), road(226)]), show_on(2, [road(60)])])
   expect roles(pair) == [:regular, :second_driver] and lateness(pair) == [0, 0, 0]
   expect doubled(pair) == [false, true, false]
 
   spans = pair.drivers[1].spans
-  expect spans[0].start == at(0, 23, 30) and spans[spans.size - 1].end == at(1, 10)
+  expect spans[0].start == at(0, 23) and spans[spans.size - 1].end == at(1, 10)
 }
 
 test "a second driver stays on for the next night" {
-  long = [road(250), road(250)].map(leg => leg)
+  long: List<Leg> = [road(265), road(265)]
   planned = basic_plan([show_on(0), show_on(1, long), show_on(2, long)])
   expect roles(planned) == [:regular, :second_driver] and doubled(planned) == [false, true, true]
 }
 
 test "a second driver needn't stay on for the rest after a long shift" {
-  second = Show { ..show_on(1, List.filled(3, road(270))), crew_arrives: at(1, 14), loading: 0 }
+  second = Show { ..show_on(1, List.filled(3, road(270))), crew_arrives: at(1, 13, 30), loading: 0 }
   expect doubled(basic_plan([show_on(0), second, show_on(2, [road(60)])])) == [false, true, false]
 }
 
 test "relief makes a late truck less late, but isn't added if it can't" {
-  far = basic_plan([show_on(0), show_on(1, [road(270), road(270)])])
+  early = Show { ..show_on(1, [road(270), road(270)]), crew_arrives: at(1, 8, 30) }
+  far = basic_plan([show_on(0), early])
   expect lateness(far) == [0, 30] and roles(far) == [:regular, :second_driver]
 
   boat = basic_plan([show_on(0), show_on(1, [ferry([sailing(at(1, 9), 60)])])])
@@ -99,9 +100,9 @@ test "relief makes a late truck less late, but isn't added if it can't" {
 
 test "a truck that's there, with drivers who have to rest before unloading, is late" {
   // Even two drivers have only a minute of their shift left.
-  route = [ferry([sailing(at(1, 1), 19 * 60 + 14)])]
-  planned = basic_plan([show_on(0), Show { ..show_on(1, route), crew_arrives: at(1, 21) }])
-  expect planned.visits[1].arrives == at(1, 20, 29)
+  route = [ferry([sailing(at(1, 0, 30), 19 * 60 + 14)])]
+  planned = basic_plan([show_on(0), Show { ..show_on(1, route), crew_arrives: at(1, 20, 30) }])
+  expect planned.visits[1].arrives == at(1, 19, 59)
   expect lateness(planned) == [0, 9 * 60 - 31]
 }
 
@@ -110,12 +111,12 @@ test "a relief driver takes over when a weekly rest falls due among nightly show
   planned = basic_plan(shows)
   expect roles(planned) == [:regular, :takes_over] and lateness(planned).sum() == 0
   expect planned.drivers[0].spans.last()?.end == at(5, 10)
-  expect planned.drivers[1].spans[0].start == at(5, 23, 30)
+  expect planned.drivers[1].spans[0].start == at(5, 23)
 }
 
 test "a second driver who makes room for a weekly rest saves a takeover" {
   // One driver would arrive in time, but too late for 45 hours of rest before the nightly shows.
-  var shows: List<Show> = [show_on(0), show_on(3, List.filled(3, road(230)))]
+  var shows: List<Show> = [show_on(0), show_on(3, List.filled(3, road(240)))]
   for day in 4..=8 { shows.push(show_on(day, [road(60)])) }
   planned = basic_plan(shows)
   expect roles(planned) == [:regular, :second_driver] and runs_with_two(planned) == 1
@@ -123,7 +124,7 @@ test "a second driver who makes room for a weekly rest saves a takeover" {
 
 test "shows may be at the same time, or at the last minute that a time can be" {
   tied = basic_plan([show_on(0), show_on(0, [road(60)])])
-  expect lateness(tied) == [0, 16 * 60 + 30]
+  expect lateness(tied) == [0, 16 * 60]
 
   last = 1_000_000_000
   far = Show { ..show_on(0, [road(60)]), crew_arrives: last - 60, load_out: last }
@@ -147,7 +148,7 @@ test "one driver leaves the depot later, rather than need a second to fit in a w
 
 test "a driver who is fresh from a cabin is still taken over, if the hall has no rest" {
   // The driver's counts are all 0, like a new one's, but the day at the hall would be a shift.
-  two_nights = Ferry { boarding: 30, landing: 0, sailings: [sailing(at(1, 1), 48 * 60, true)] }
+  two_nights = Ferry { boarding: 30, landing: 0, sailings: [sailing(at(1, 0, 30), 48 * 60, true)] }
   boat = Leg { to: lay_by, way: :ferry(two_nights) }
   quay = Show { ..show_on(3, [boat]), unloading: 0, loading: 0 }
   planned = basic_plan([show_on(0), quay, show_on(4, [road(60)])])
@@ -155,7 +156,7 @@ test "a driver who is fresh from a cabin is still taken over, if the hall has no
 }
 
 test "two second drivers are hired, rather than keep one through a short drive" {
-  long: List<Leg> = [road(250), road(250)]
+  long: List<Leg> = [road(265), road(265)]
   planned = basic_plan([show_on(0), show_on(1, long), show_on(2, [road(60)]), show_on(3, long)])
   expect roles(planned) == [:regular, :second_driver, :second_driver]
   expect doubled(planned) == [false, true, false, true]
@@ -186,15 +187,15 @@ test "a rest is stretched to meet a ferry, but leaves time for a break at the po
   planned =
     basic_plan([show_on(0), Show { ..show_on(2, route), crew_arrives: at(2, 15), loading: 0 }])
   expect planned.drivers.map(summary)
-    == ["w60 r810 w60 d270 r1425 d240 b45 w30 b30 w15 d240 b15 w60"]
+    == ["w60 r780 w60 d270 r1455 d240 b45 w30 b30 w15 d240 b15 w60"]
 }
 
 test "a night boat in the timetable doesn't hide the way that rests ashore" {
-  // Either way the driver is rested at 13:00, but only a rest ashore can go on for longer.
-  sailings = [sailing(at(1, 1), 60), sailing(at(1, 1), 720, true)]
+  // Either way the driver is rested at 12:30, but only a rest ashore can go on for longer.
+  sailings = [sailing(at(1, 0, 30), 60), sailing(at(1, 0, 30), 720, true)]
   boat = Leg { to: truck_stop, way: :ferry(Ferry { boarding: 30, landing: 0, sailings }) }
-  route = [boat, road(240, lay_by), ferry([sailing(at(2, 0), 60)])]
-  planned = basic_plan([show_on(0), Show { ..show_on(2, route), crew_arrives: at(2, 1, 15) }])
+  route = [boat, road(240, lay_by), ferry([sailing(at(1, 23, 30), 60)])]
+  planned = basic_plan([show_on(0), Show { ..show_on(2, route), crew_arrives: at(2, 0, 45) }])
   expect (lateness(planned), roles(planned)) == ([0, 0], [:regular])
 }
 
