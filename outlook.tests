@@ -1,27 +1,25 @@
-import ./samples { at, european, ferry, lay_by, reducing, road, sailing, show_on, tour_of }
+import ./sample_runs { fresh_crew, run_along }
+import ./samples { at, european, ferry, lay_by, reducing, road, sailing }
 import ./tour { Leg }
-import ./truck { Driver }
 
 const crew_arrives = at(5, 9)
 
 // How long before the stage crew arrives the truck has to set out.
-fn lead_time(route: List<Leg>, is_pair: Bool = false, limits: Limits = european) -> Int? {
-  tasks = course.runs_of(tour_of([show_on(0), show_on(5, route)]))[1]
-  second = if is_pair { some(Driver { id: 1 }) } else { none }
-  start = Truck { free_at: 0, ready_at: 0, lead: Driver { id: 0 }, second }
-  crew_arrives - try Outlook(start, tasks, crew_arrives, limits).latest_start(1)
+fn lead_time(route: List<Leg>, drivers: Int = 1, limits: Limits = european) -> Int? {
+  ahead = Outlook(fresh_crew(drivers), run_along(route, day: 5), crew_arrives, limits)
+  crew_arrives - try ahead.latest_start(1)
 }
 
 test "time is left for each rest that the driving needs, but not for breaks" {
   three = List.filled(3, road(270))
   expect lead_time([road(270), road(270)]) == 540
   expect lead_time(three) == 810 + 660 and lead_time(three, limits: reducing) == 810 + 540
-  expect lead_time(three, is_pair: true) == 810
-  expect lead_time(three + three, is_pair: true) == 1620 + 540
+  expect lead_time(three, drivers: 2) == 810
+  expect lead_time(three + three, drivers: 2) == 1620 + 540
 }
 
 test "no time is enough for a road or a shift that's too long" {
-  expect lead_time([road(271)], is_pair: true) is none
+  expect lead_time([road(271)], drivers: 2) is none
   expect lead_time([road(270, lay_by), road(270, lay_by), road(1)]) is none
 }
 

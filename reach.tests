@@ -1,16 +1,13 @@
-import ./course
-import ./samples { at, european, ferry, lay_by, road, sailing, show_on, tour_of }
+import ./sample_runs { fresh_crew, run_along }
+import ./samples { at, european, ferry, lay_by, road, sailing }
 import ./tour { Leg }
-import ./truck { Driver, Move }
+import ./truck { Move }
 
 // Whether a crew is stranded once it has loaded, from 23:00 to midnight, at a hall with no rest.
 fn strands(route: List<Leg>, drivers: Int = 1, day: Int = 1, is_movable: Bool = false) -> Bool {
-  var shows = [show_on(0), show_on(day, route)]
-  shows[0].hall = lay_by
-  tasks = course.runs_of(tour_of(shows))[1]
-  second = if drivers == 2 { some(Driver { id: 1 }) } else { none }
-  joined = Truck { free_at: 0, ready_at: 0, lead: Driver { id: 0 }, second }
-  loaded = joined.after(tasks[0], Move { start: at(0, 23) }, european) else panic("it's legal")
+  tasks = run_along(route, day, from: lay_by)
+  loaded = fresh_crew(drivers).after(tasks[0], Move { start: at(0, 23) }, european)
+    else panic("it's legal")
   is_stranded(loaded, tasks[1..], is_movable, european)
 }
 

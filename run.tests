@@ -1,15 +1,12 @@
-import ./course
-import ./samples { at, european, ferry, lay_by, road, sailing, show_on, tour_of }
+import ./sample_runs { fresh_crew, run_along }
+import ./samples { at, european, ferry, lay_by, road, sailing }
 import ./tour { Ferry, Leg, Show }
 
 const loaded = at(1, 0)
 
 // Returns the earliest way along a route for rested drivers, to a stage crew that's there on `day`.
 fn earliest(route: List<Leg>, day: Int, drivers: Int = 1, limits: Limits = european) -> Way? {
-  tasks = course.runs_of(tour_of([show_on(0), show_on(day, route)]))[1]
-  second = if drivers == 2 { some(Driver { id: 1 }) } else { none }
-  start = Truck { free_at: 0, ready_at: 0, lead: Driver { id: 0 }, second }
-  ways = soonest([start], tasks, limits) catch _ { return none }
+  ways = soonest([fresh_crew(drivers)], run_along(route, day), limits) catch _ { return none }
   ways[0]
 }
 
@@ -88,7 +85,7 @@ test "a late ferry is taken if there's nowhere to rest after it" {
 }
 
 fn obstacle_on(route: List<Leg>) -> Size? {
-  tasks = course.runs_of(tour_of([show_on(0), show_on(1, route)]))[1]
+  tasks = run_along(route)
   refuse_if_hopeless([new_crew(0)], tasks, tasks[0].earliest, european) catch stuck {
     return tasks[stuck.task].leg
   }

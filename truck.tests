@@ -1,4 +1,5 @@
 import ./course
+import ./sample_runs { run_along }
 import ./samples { at, european, ferry, lay_by, reducing, road, sailing, show_on, tour_of }
 import ./tour { Show }
 
@@ -20,7 +21,7 @@ test "a tour is cut at its load-outs" {
 
 test "a ferry is a wait, boarding, a crossing and landing" {
   night_boat = sailing(100, 700, true)
-  task = course.runs_of(tour_of([show_on(0), show_on(1, [ferry([night_boat])])]))[1][1]
+  task = run_along([ferry([night_boat])])[1]
   move = Move { start: 70, sailing: night_boat }
   expect steps_in(rested, task, move) == [
     (:waiting, 70, 0, none),
@@ -76,7 +77,7 @@ test "each driver has a choice of marks for a wait that could be reduced" {
 
 test "the wait at the port and the night in the cabin are marked separately" {
   night_boat = sailing(630, 540, true)
-  task = course.runs_of(tour_of([show_on(0), show_on(1, [ferry([night_boat])])]))[1][1]
+  task = run_along([ferry([night_boat])])[1]
   moves = having_worked(rested, 60)
     .other_markings(task, Move { start: 600, sailing: night_boat }, reducing)
   expect moves.map(move => (move.wait_marks.lead, move.cabin_marks.lead))
