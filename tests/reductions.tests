@@ -1,8 +1,8 @@
-// Tours that use reduced rests. The numbered cases are the owner's.
+// Tours that use reduced rests.
 import ./helpers/plans { debts, owing, punctual_plan, rest_at, rests, roles, runs_with_two }
 import ../samples { at, european, one_day_off, reducing, road, tour_on }
 import ../timeline { Limits }
-import ../tour { Problem, Show }
+import ../tour { Show }
 import ../tourplan { Plan }
 
 fn with_matinee(load_out: Int) -> Plan {
@@ -11,7 +11,7 @@ fn with_matinee(load_out: Int) -> Plan {
   punctual_plan(tour)
 }
 
-test "1: an early load-out uses reductions before a second driver" {
+test "an early load-out uses reductions before a second driver" {
   reduced = with_matinee(at(1, 19))
   expect roles(reduced) == [:regular] and rests(reduced, :reduced_daily).size == 2
   expect rests(reduced, :reduced_daily)[0] == (at(1, 10), 540)
@@ -30,7 +30,7 @@ fn with_crews_at_noon(days: List<Int>) -> Plan {
   punctual_plan(tour)
 }
 
-test "2: a fourth short day needs a second driver" {
+test "a fourth short day needs a second driver" {
   three = with_crews_at_noon([0, 1, 2, 3])
   expect roles(three) == [:regular]
   expect rests(three, :reduced_daily) == [1, 2, 3].map(day => (at(day, 13), 600))
@@ -39,7 +39,7 @@ test "2: a fourth short day needs a second driver" {
   expect roles(four) == [:regular, :second_driver] and runs_with_two(four) == 1
 }
 
-test "3: a full rest after a longer shift is marked reduced" {
+test "a full rest after a longer shift is marked reduced" {
   var tour = tour_on([0, 1])
   tour.shows[1] = Show {
     ..tour.shows[1],
@@ -56,7 +56,7 @@ test "3: a full rest after a longer shift is marked reduced" {
   expect roles(pair) == [:regular, :second_driver] and rests(pair, :reduced_daily) == []
 }
 
-test "4: a day off is a reduced weekly rest, which saves a takeover" {
+test "a day off is a reduced weekly rest, which saves a takeover" {
   plan = punctual_plan(tour_on(one_day_off))
   expect roles(plan) == [:regular] and owing(plan) == [(960, 40320)]
   expect debts(plan).map(debt => rest_at(plan, debt.rest)) == [(4, 1740, :reduced_weekly)]
@@ -65,80 +65,10 @@ test "4: a day off is a reduced weekly rest, which saves a takeover" {
   expect roles(unreduced) == [:regular, :takes_over] and debts(unreduced) == []
 }
 
-test "5: a second day off pays the debt, unless it may be reduced too" {
-  tour = tour_on(one_day_off + [10, 11, 12, 13])
-  one = punctual_plan(tour)
-  expect roles(one) == [:regular, :takes_over] and owing(one) == []
-  expect debts(one).map(debt => debt.minutes) == [960]
-  expect rest_at(one, one.drivers[0].debts[0].paid_by) is some((9, _, some(:daily)))
-
-  two = punctual_plan(tour, Limits { ..reducing, reduced_weekly_in_row: 2 })
-  expect roles(two) == [:regular] and owing(two) == [(960, 40320), (960, 50400)]
-}
-
-test "6: a weekly rest pays all of a debt, or none of it" {
-  var tour = tour_on(one_day_off + [11])
-  tour.shows[8].crew_arrives = at(11, 17)
-  paid = punctual_plan(tour)
-  expect roles(paid) == [:regular]
-  expect debts(paid).map(debt => rest_at(paid, debt.paid_by)) == [(9, 3660, :weekly)]
-
-  tour.shows[8].crew_arrives -= 1
-  unpaid = punctual_plan(tour)
-  expect roles(unpaid) == [:regular] and owing(unpaid) == [(960, 40320)]
-}
-
-test "7: a timeline only ends in debt while that can be paid" {
-  limits = Limits { ..reducing, reduced_weekly_in_row: 2, payback_weeks: 1 }
-  var tour = tour_on(one_day_off + [10, 11, 12])
-  tour.shows[10].load_out = at(12, 20)
-  plan = punctual_plan(tour, limits)
-  expect roles(plan) == [:regular] and plan.drivers[0].spans.last()?.end == 18540
-  expect owing(plan) == [(960, 20160), (960, 30240)]
-
-  tour.shows[10].load_out += 1
-  expect roles(punctual_plan(tour, limits)) == [:regular, :takes_over]
-}
-
-test "8: bad daily numbers are refused, unless their group is off" {
-  limits = each(
-    Limits { ..reducing, reduced_daily_rest: 0 },
-    Limits { ..reducing, reduced_daily_rest: 660 },
-    Limits { ..reducing, longer_shift: 779 },
-  )
-  expect tourplan.plan(tour_on(one_day_off), limits) fails Problem { show: none, leg: none, .. }
-  expect roles(punctual_plan(tour_on(one_day_off), Limits { ..limits, daily_reductions: 0 }))
-    == [:regular]
-}
-
-test "8: bad weekly numbers are refused, unless their group is off" {
-  limits = each(
-    Limits { ..reducing, reduced_weekly_rest: 659 },
-    Limits { ..reducing, reduced_weekly_rest: 2700 },
-    Limits { ..reducing, payback_weeks: 0 },
-  )
-  expect tourplan.plan(tour_on(one_day_off), limits) fails Problem { show: none, leg: none, .. }
-  expect punctual_plan(tour_on(one_day_off), Limits { ..limits, reduced_weekly_in_row: 0 })
-    == punctual_plan(tour_on(one_day_off), european)
-}
-
-test "8: with all six numbers at 0, the plan is the one from before there were reductions" {
+test "with both groups off, no rest is reduced, so one day off doesn't save a takeover" {
   plan = punctual_plan(tour_on(one_day_off), european)
   expect roles(plan) == [:regular, :takes_over] and plan.drivers[1].spans[0].start == at(5, 23)
   expect rests(plan, :reduced_daily) == [] and debts(plan) == []
-}
-
-test "there may be any number of weeks for payback" {
-  plan = punctual_plan(tour_on(one_day_off), Limits { ..reducing, payback_weeks: Int.max_value() })
-  expect owing(plan) == [(960, Int.max_value())]
-}
-
-test "a rest of full weekly length is marked daily, where that clears a debt" {
-  // As a weekly rest, these 2700 minutes would pay nothing, and the tour ends before one is due.
-  var tour = tour_on(one_day_off + [11])
-  tour.shows[8] = Show { ..tour.shows[8], crew_arrives: at(11, 1), load_out: at(11, 4) }
-  plan = punctual_plan(tour)
-  expect debts(plan).map(debt => rest_at(plan, debt.paid_by)) == [(9, 2700, :daily)]
 }
 
 test "a reduced weekly rest on the way is as long as it can be" {

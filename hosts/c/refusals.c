@@ -122,7 +122,7 @@ static void expect_refusal(const char *name, int number, Route route, int day, b
   }
 }
 
-// These cases are the owner's.
+// Each has two frequent ferries before its ending, with or without reductions and a debt.
 static void two_frequent_ferries(void) {
   Ending *endings[] = {long_road, ferry_that_has_gone, too_much_driving};
   for (int i = 0; i < 12; i++) {
@@ -132,7 +132,7 @@ static void two_frequent_ferries(void) {
     add_road(&route, TRUCK_STOP, 150);
     add_ferry(&route, TRUCK_STOP, 20, 20, 0, YEAR);
     endings[i / 4](&route);
-    expect_refusal("case", i, route, 3, i & 1, i & 2);
+    expect_refusal("two frequent ferries", i, route, 3, i & 1, i & 2);
   }
 }
 

@@ -1,9 +1,31 @@
-// Drivers who leave in debt, with a weekly rest falling due. The first four cases are the owner's.
+// When a driver may leave the truck with debts that are still owed.
 import ./helpers/plans { owing, plan_for_one, punctual_plan, roles }
-import ../samples { bringing, european, reducing, tour_on }
+import ../samples { at, bringing, european, one_day_off, reducing, tour_on }
 import ../timeline { Limits }
 import ../tour { Problem, Tour }
 import ../tourplan
+
+test "a timeline only ends in debt while that can be paid" {
+  limits = Limits { ..reducing, reduced_weekly_in_row: 2, payback_weeks: 1 }
+  var tour = tour_on(one_day_off + [10, 11, 12])
+  tour.shows[10].load_out = at(12, 20)
+  plan = punctual_plan(tour, limits)
+  expect roles(plan) == [:regular] and plan.drivers[0].spans.last()?.end == 18540
+  expect owing(plan) == [(960, 20160), (960, 30240)]
+
+  tour.shows[10].load_out += 1
+  expect roles(punctual_plan(tour, limits)) == [:regular, :takes_over]
+}
+
+test "the driver is relieved while a debt can still be paid, and nobody inherits it" {
+  limits = each(reducing, european)
+  due = at(3, 0) + 660 + 121
+  expect owing(plan_for_one(bringing([(121, due)], [0, 1, 2]), limits)) == [(121, due)]
+
+  plan = punctual_plan(bringing([(121, due - 1)], [0, 1, 2]), limits)
+  expect roles(plan) == [:regular, :takes_over] and plan.drivers[1].debts == []
+  expect owing(plan) == [(121, due - 1)]
+}
 
 fn has_one_takeover(tour: Tour, limits: Limits = reducing) -> Bool {
   roles(punctual_plan(tour, limits)) == [:regular, :takes_over]

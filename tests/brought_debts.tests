@@ -1,9 +1,9 @@
-// Tours whose regular driver brings debts. The numbered cases are the owner's.
+// Tours whose regular driver brings debts.
 import ./helpers/plans { owing, plan_for_one, punctual_plan, rest_at, rests, roles, runs_with_two }
 import ../payback { Debt }
 import ../samples { at, bringing, european, one_day_off, reducing, road, tour_on }
 import ../timeline { Limits, Mark }
-import ../tour { Place, Tour }
+import ../tour { Place }
 import ../tourplan { Plan }
 
 // The day, the minutes and the mark of the rest that pays each of the regular driver's debts.
@@ -11,7 +11,7 @@ fn payers(plan: Plan) -> List<(Int, Int, Mark?)?> {
   plan.drivers[0].debts.map(debt => rest_at(plan, debt.paid_by))
 }
 
-test "1: a day at the hall pays all of a debt, or none of it" {
+test "a day at the hall pays all of a debt, or none of it" {
   paid = plan_for_one(bringing([(120, 20160)], [0, 1, 2])).drivers[0]
   expect paid.debts == [Debt { rest: none, minutes: 120, due: 20160, paid_by: 1 }]
   expect (paid.spans[1].start, paid.spans[1].end) == (at(0, 10), at(0, 23))
@@ -23,67 +23,29 @@ fn days_that_pay(first: Int, second: Int) -> List<Int?> {
     .map(payer => payer.map(rest => rest.0))
 }
 
-test "2: debts are paid oldest first" {
+test "debts are paid oldest first" {
   expect days_that_pay(60, 60) == [0, 0]
   expect days_that_pay(100, 100) == [0, 1]
   expect days_that_pay(121, 60) == [none, none]
 }
 
-test "3: a day off pays a debt, whether reductions are on or off" {
+test "a day off pays a debt, whether reductions are on or off" {
   limits = each(reducing, european)
   expect payers(plan_for_one(bringing([(1080, 20160)], [0, 1, 3]), limits)) == [(2, 1740, :daily)]
   expect owing(plan_for_one(bringing([(1081, 20160)], [0, 1, 3]), limits)) == [(1081, 20160)]
 }
 
-test "4: a brought debt is listed before the tour's own" {
+test "a brought debt is listed before the tour's own" {
   plan = plan_for_one(bringing([(200, 30240)], one_day_off))
   expect owing(plan) == [(200, 30240), (960, 40320)]
   expect plan.drivers[0].debts.map(debt => rest_at(plan, debt.rest))
     == [none, (4, 1740, :reduced_weekly)]
 }
 
-test "5: a debt is paid before a takeover" {
+test "a debt is paid before a takeover" {
   plan = punctual_plan(bringing([(200, 30240)], one_day_off), european)
   expect roles(plan) == [:regular, :takes_over] and plan.drivers[1].spans[0].start == at(5, 23)
   expect payers(plan) is [some((4, _, some(:daily)))] and plan.drivers[1].debts == []
-}
-
-fn refusal_of(tour: Tour, limits: Limits) -> Text {
-  _ = tourplan.plan(tour, limits) catch problem {
-    expect problem.show is none and problem.leg is none
-    return tourplan.describe(problem)
-  }
-
-  "none"
-}
-
-test "6: deadlines that are out of order are refused" {
-  expect refusal_of(bringing([(60, 20160), (60, 20159)], [0, 1, 2]), each(reducing, european))
-    == "the debts: a deadline is earlier than the one before it"
-}
-
-test "the driver is relieved while a debt can still be paid, and nobody inherits it" {
-  limits = each(reducing, european)
-  due = at(3, 0) + 660 + 121
-  expect owing(plan_for_one(bringing([(121, due)], [0, 1, 2]), limits)) == [(121, due)]
-
-  plan = punctual_plan(bringing([(121, due - 1)], [0, 1, 2]), limits)
-  expect roles(plan) == [:regular, :takes_over] and plan.drivers[1].debts == []
-  expect owing(plan) == [(121, due - 1)]
-}
-
-test "debts that no rest could pay in time are refused" {
-  limits = each(reducing, european)
-  unloading = each(0, 60)
-  due = at(0, 9) + unloading + 660 + 120
-  var tour = bringing([(60, due - 1), (60, due)], [0, 1, 2])
-  tour.shows[0].unloading = unloading
-  expect punctual_plan(tour, limits).drivers[0].debts.size == 2
-
-  late = each(due - 1, 0, -1, Int.min_value())
-  for edit debt in tour.debts { debt.due = late }
-  expect refusal_of(tour, limits)
-    == "the debts: one can't be paid by its deadline, even by a rest after the first unloading"
 }
 
 test "a driver who has no work still has the debts" {

@@ -1,5 +1,5 @@
-// Tours on which the model once beat the search, cut down to the shows that matter. Their numbers
-// are ticks of six hours, so a week is 28 of them.
+// Tours under odd limits, whose best plans the model finds and a search could easily miss. Their
+// numbers are ticks of six hours, so a week is 28 of them.
 import ./helpers/plans { judged_plan, lateness }
 import ../samples { lay_by, road, sailing, tour_of, truck_stop }
 import ../timeline { Limits }
