@@ -6,6 +6,13 @@ import ../../samples { at, lay_by, road, sailing, tour_of, truck_stop }
 import ../../timeline { Limits }
 import ../../tour { Ferry, Leg, Owed, Place, Sailing, Show, Tour }
 
+pub const six_hours = 6 * 60
+
+// The first `count` seeds, and the `known` ones, which once showed a fault in the search.
+pub fn seeds(count: Size, known: List<Int> = []) -> List<Int> {
+  List.filled_by(count, seed => seed) + known
+}
+
 // Every time that's drawn is a whole number of ticks, which have to divide a week.
 pub type Dice { rng: Rng, pub readonly tick: Int }
 
@@ -18,7 +25,7 @@ fn Dice.ticks(edit self, low: Int, high: Int) -> Int { @between(low, high) * @ti
 pub fn Dice.limits(edit self) -> Limits {
   // With short ticks, a week allows any one route, since the model can't wait for weeks by the
   // minute.
-  is_short = @tick < 6 * 60
+  is_short = @tick < six_hours
   Limits {
     driving_between_breaks: @ticks(2, 4),
     full_break: @ticks(1, 2),
