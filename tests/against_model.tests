@@ -1,26 +1,184 @@
 // Plans drawn tours, judges each plan by the rules in NOTES.md, and compares it with the model's.
+// The search isn't exhaustive, so most of these tests have fixed seeds, and list exactly those that
+// it misses. README.md counts the misses in wider runs, which are the same tests with more seeds.
 import ./helpers/dice { Dice, seeds, six_hours }
-import ./helpers/model
+import ./helpers/model { Verdict }
 import ./helpers/verdicts { verdict_on }
 import ../samples { european, reducing }
 import ../timeline { Limits }
 import ../tour { Owed, Place, Show, Tour }
 
+const minute = 1
+const hour = 60
+
 // Expects the model's lateness at every show, a refusal only if it refuses, and no relief if it has
-// none. Returns whether the plan also has as little relief as the model's, and then as little
-// burden.
-fn has_least_relief(seed: Int, tour: Tour, limits: Limits, tick: Int) -> Bool {
-  found = verdict_on(tour, limits)
-  best = model.best(tour, limits, tick)
+// none. Otherwise a plan may have more relief or burden than the model's, but can't beat it.
+fn expect_near_best(seed: Int, found: Verdict, best: Verdict) {
+  expect (seed, found.lateness) == (seed, best.lateness)
   if found.relief is some(relief) and best.relief is some(least) and least.hired > 0 {
-    expect (seed, found.lateness) == (seed, best.lateness)
     expect (seed, relief.rank()) >= (seed, least.rank())
   } else {
-    expect (seed, found.lateness, found.relief) == (seed, best.lateness, best.relief)
+    expect (seed, found.relief) == (seed, best.relief)
   }
 
   if found.relief == best.relief { expect (seed, found.burden) >= (seed, best.burden) }
-  found == best
+}
+
+// Draws limits and then a tour from each seed, and expects its plan to be near the best. Returns
+// the seeds whose plans have more relief or burden than they need.
+fn misses(
+  tried: [Int],
+  tick: Int,
+  draw_limits: fn(edit Dice) -> Limits,
+  draw_tour: fn(edit Dice) -> Tour,
+) -> List<Int> {
+  tried.filter(seed => {
+    var dice = Dice(seed, tick)
+    limits = draw_limits(edit dice)
+    tour = draw_tour(edit dice)
+    (found, best) = (verdict_on(tour, limits), model.best(tour, limits, tick))
+    expect_near_best(seed, found, best)
+    found != best
+  })
+}
+
+test "a short tour has the least lateness, and then the least relief" {
+  set_time_limit(120s)
+  known = [2637, 4848, 17039, 18565, 19030, 27280]
+  expect misses(seeds(1000, known), six_hours, Dice.limits, Dice.short_tour) == []
+}
+
+// The known seeds need the dice as a short tour leaves them.
+fn two_shows(edit dice: Dice) -> Tour {
+  _ = dice.short_tour()
+  dice.tour(2, least_work: 1)
+}
+
+test "a late truck is as early as any one or two drivers could make it" {
+  set_time_limit(120s)
+  expect misses(seeds(1000, [2553, 9602, 9661, 13727]), six_hours, Dice.limits, two_shows) == []
+}
+
+// In a wider run, seed 31086 gets relief where none is needed.
+test "a long tour has the least lateness, and then the least relief" {
+  set_time_limit(120s)
+  known = [670, 1474, 1653, 4514, 4973, 10429, 19318, 21927, 23387, 37074, 37881, 38105, 38551]
+  expect misses(seeds(500, known), six_hours, Dice.limits, Dice.long_tour)
+    == [37, 91, 97, 265, 357, 444, 480]
+}
+
+// In a wider run, seed 1357 gets relief where none is needed.
+test "a tour in which every minute counts has the least lateness and relief" {
+  set_time_limit(120s)
+  expect misses(seeds(300, [397, 1023, 1773, 18050, 37881]), minute, Dice.limits, Dice.long_tour)
+    == [37, 58, 154, 220, 238, 251, 265]
+}
+
+// In a wider run, seed 119135 is refused though it has a plan, and 57008 and 293020 are later than
+// they need be.
+test "a run with many ferries and little rest has the least lateness and relief" {
+  set_time_limit(480s)
+  known = [
+    75811, 85602, 100569, 113308, 117827, 206637, 220174, 220499, 280130, 286439, 295740, 350828,
+  ]
+  expect misses(seeds(50_000, known), minute, Dice.limits, Dice.ferry_run) == []
+}
+
+fn short_weeks(edit dice: Dice) -> Limits {
+  var limits = dice.limits()
+  ticks = dice.between(2, 4)
+  limits.driving_per_week = ticks * dice.tick
+  limits.driving_per_two_weeks = dice.between(ticks, 2 * ticks) * dice.tick
+  limits
+}
+
+test "a haul that takes several weeks' hours has the least lateness and relief" {
+  set_time_limit(120s)
+  expect misses(seeds(400), six_hours, short_weeks, Dice.haul) == []
+}
+
+// A band's tour has real limits, and not drawn ones.
+fn band_misses(
+  tried: [Int],
+  tick: Int,
+  limits: Limits,
+  most_shows: Int,
+  most_days_off: Int,
+) -> List<Int> {
+  misses(
+    tried,
+    tick,
+    (edit _dice) => limits,
+    (edit dice) => dice.band_tour(dice.between(2, most_shows), most_days_off),
+  )
+}
+
+fn in_whole_hours(limits: Limits) -> Limits {
+  Limits { ..limits, driving_between_breaks: 4 * hour, full_break: hour }
+}
+
+test "a band's nightly shows have the least lateness and relief, to the quarter hour" {
+  set_time_limit(120s)
+  expect band_misses(seeds(60), hour / 4, european, most_shows: 12, most_days_off: 0) == [25]
+}
+
+test "a band's tour with days off has the least lateness and relief, to the hour" {
+  set_time_limit(120s)
+  limits = in_whole_hours(european)
+  expect band_misses(seeds(30), hour, limits, most_shows: 14, most_days_off: 2) == []
+}
+
+// For seeds 546, 2014 and 2142, the model's soonest way leads to no plan, so README.md doesn't
+// count them. The library plans two of them with a later show, and refuses the other a show sooner.
+test "with reductions, a short tour has the least lateness, relief and burden" {
+  set_time_limit(480s)
+  known = [345, 592, 634, 949, 2257]
+  expect misses(seeds(250, known), six_hours, Dice.reducing_limits, Dice.short_tour) == [116]
+}
+
+test "with reductions, a long tour has the least lateness, relief and burden" {
+  set_time_limit(120s)
+  expect misses(seeds(40), six_hours, Dice.reducing_limits, Dice.long_tour) == [11]
+}
+
+test "with reductions, a run with many ferries has the least lateness, relief and burden" {
+  set_time_limit(120s)
+  known = [18707, 35676, 49261, 68129, 75890]
+  expect misses(seeds(3000, known), minute, Dice.reducing_limits, Dice.ferry_run) == []
+}
+
+// In a wider run, seed 48 gets more relief than it needs.
+test "with reductions, a band's tour has the least lateness, relief and burden, to the hour" {
+  set_time_limit(120s)
+  limits = in_whole_hours(reducing)
+  expect band_misses(seeds(10), hour, limits, most_shows: 14, most_days_off: 1) == []
+}
+
+fn reducing_if_seed_is_odd(edit dice: Dice) -> Limits {
+  if dice.seed % 2 == 0 { dice.limits() } else { dice.reducing_limits() }
+}
+
+fn misses_with_debts(tried: [Int], tick: Int, draw_tour: fn(edit Dice) -> Tour) -> List<Int> {
+  misses(tried, tick, reducing_if_seed_is_odd, (edit dice) => {
+    tour = draw_tour(edit dice)
+    dice.with_debts(tour, 4 * tick)
+  })
+}
+
+test "with brought debts, a short tour has the least lateness, relief and burden" {
+  set_time_limit(480s)
+  expect misses_with_debts(seeds(300), six_hours, Dice.short_tour) == [125]
+}
+
+test "with brought debts, a long tour has the least lateness, relief and burden" {
+  set_time_limit(120s)
+  expect misses_with_debts(seeds(40), six_hours, Dice.long_tour) == [11]
+}
+
+// In a wider run, seeds 11584 and 40391 get relief where none is needed.
+test "with brought debts, a run with many ferries has the least lateness, relief and burden" {
+  set_time_limit(120s)
+  expect misses_with_debts(seeds(3000, [12605, 29416]), minute, Dice.ferry_run) == [176, 1276, 2132]
 }
 
 // If the tour is refused, the model can't get further after the same lateness.
@@ -37,173 +195,8 @@ test "every plan keeps the rules, and every refusal is needed" (seed: u32) {
   var dice = Dice(seed, six_hours)
   for _ in 0..5 {
     limits = dice.limits()
-    expect_no_needless_refusal(dice.tour(dice.between(1, 8), 0), limits, dice.tick)
+    expect_no_needless_refusal(dice.long_tour(), limits, dice.tick)
   }
-}
-
-test "a short tour has the least lateness, and then the least relief" {
-  set_time_limit(120s)
-  costlier = seeds(1000, [2637, 4848, 17039, 18565, 19030, 27280]).filter(seed => {
-    var dice = Dice(seed, six_hours)
-    limits = dice.limits()
-    not has_least_relief(seed, dice.tour(dice.between(2, 4), 1), limits, dice.tick)
-  })
-
-  expect costlier == []
-}
-
-test "a late truck is as early as any one or two drivers could make it" {
-  set_time_limit(120s)
-  costlier = seeds(1000, [2553, 9602, 9661, 13727]).filter(seed => {
-    var dice = Dice(seed, six_hours)
-    limits = dice.limits()
-    _ = dice.tour(dice.between(2, 4), 1)  // The test above has this one.
-    not has_least_relief(seed, dice.tour(2, 1), limits, dice.tick)
-  })
-
-  expect costlier == []
-}
-
-// These have up to eight shows, whose loading or unloading may take no time.
-fn costlier_long_tours(tried: [Int], tick: Int) -> List<Int> {
-  tried.filter(seed => {
-    var dice = Dice(seed, tick)
-    limits = dice.limits()
-    not has_least_relief(seed, dice.tour(dice.between(1, 8), 0), limits, tick)
-  })
-}
-
-test "a long tour has the least lateness, and then the least relief" {
-  set_time_limit(120s)
-  known = [670, 1474, 1653, 4514, 4973, 10429, 19318, 21927, 23387, 37074, 37881, 38105, 38551]
-  expect costlier_long_tours(seeds(500, known), six_hours) == [37, 91, 97, 265, 357, 444, 480]
-}
-
-test "a tour in which every minute counts has the least lateness and relief" {
-  set_time_limit(120s)
-  expect costlier_long_tours(seeds(300, [397, 1023, 1773, 18050, 37881]), 1)
-    == [37, 58, 154, 220, 238, 251, 265]
-}
-
-test "a run with many ferries and little rest has the least lateness and relief" {
-  set_time_limit(480s)
-  known = [
-    75811, 85602, 100569, 113308, 117827, 206637, 220174, 220499, 280130, 286439, 295740, 350828,
-  ]
-  costlier = seeds(50_000, known).filter(seed => {
-    var dice = Dice(seed, 1)
-    limits = dice.limits()
-    not has_least_relief(seed, dice.ferry_run(), limits, dice.tick)
-  })
-
-  expect costlier == []
-}
-
-test "a haul that takes several weeks' hours has the least lateness and relief" {
-  set_time_limit(120s)
-  costlier = seeds(400).filter(seed => {
-    var dice = Dice(seed, six_hours)
-    var limits = dice.limits()
-    ticks = dice.between(2, 4)
-    limits.driving_per_week = ticks * six_hours
-    limits.driving_per_two_weeks = dice.between(ticks, 2 * ticks) * six_hours
-    not has_least_relief(seed, dice.haul(), limits, dice.tick)
-  })
-
-  expect costlier == []
-}
-
-test "a band's nightly shows have the least lateness and relief, to the quarter hour" {
-  set_time_limit(120s)
-  costlier = seeds(60).filter(seed => {
-    var dice = Dice(seed, 15)
-    not has_least_relief(seed, dice.band_tour(dice.between(2, 12), 0), european, dice.tick)
-  })
-
-  expect costlier == [25]
-}
-
-test "a band's tour with days off has the least lateness and relief, to the hour" {
-  set_time_limit(120s)
-  limits = Limits { ..european, driving_between_breaks: 240, full_break: 60 }
-  costlier = seeds(30).filter(seed => {
-    var dice = Dice(seed, 60)
-    not has_least_relief(seed, dice.band_tour(dice.between(2, 14), 2), limits, dice.tick)
-  })
-
-  expect costlier == []
-}
-
-test "with reductions, a short tour has the least lateness, relief and burden" {
-  set_time_limit(480s)
-  costlier = seeds(250, [345, 592, 634, 949, 2257]).filter(seed => {
-    var dice = Dice(seed, six_hours)
-    limits = dice.reducing_limits()
-    not has_least_relief(seed, dice.tour(dice.between(2, 4), 1), limits, dice.tick)
-  })
-
-  expect costlier == [116]
-}
-
-test "with reductions, a long tour has the least lateness, relief and burden" {
-  set_time_limit(120s)
-  costlier = seeds(40).filter(seed => {
-    var dice = Dice(seed, six_hours)
-    limits = dice.reducing_limits()
-    not has_least_relief(seed, dice.tour(dice.between(1, 8), 0), limits, dice.tick)
-  })
-
-  expect costlier == [11]
-}
-
-test "with reductions, a run with many ferries has the least lateness, relief and burden" {
-  set_time_limit(120s)
-  costlier = seeds(3000, [18707, 35676, 49261, 68129, 75890]).filter(seed => {
-    var dice = Dice(seed, 1)
-    limits = dice.reducing_limits()
-    not has_least_relief(seed, dice.ferry_run(), limits, dice.tick)
-  })
-
-  expect costlier == []
-}
-
-test "with reductions, a band's tour has the least lateness, relief and burden, to the hour" {
-  set_time_limit(120s)
-  limits = Limits { ..reducing, driving_between_breaks: 240, full_break: 60 }
-  costlier = seeds(10).filter(seed => {
-    var dice = Dice(seed, 60)
-    not has_least_relief(seed, dice.band_tour(dice.between(2, 14), 1), limits, dice.tick)
-  })
-
-  expect costlier == []
-}
-
-// Reductions are on for the odd seeds.
-fn costlier_with_debts(tried: [Int], tick: Int, draw: fn(edit Dice) -> Tour) -> List<Int> {
-  tried.filter(seed => {
-    var dice = Dice(seed, tick)
-    limits = if seed % 2 == 0 { dice.limits() } else { dice.reducing_limits() }
-    tour = draw(edit dice)
-    not has_least_relief(seed, dice.with_debts(tour, 4 * tick), limits, tick)
-  })
-}
-
-test "with brought debts, a short tour has the least lateness, relief and burden" {
-  set_time_limit(480s)
-  expect costlier_with_debts(seeds(300), six_hours, (edit dice) => dice.tour(dice.between(2, 4), 1))
-    == [125]
-}
-
-test "with brought debts, a long tour has the least lateness, relief and burden" {
-  set_time_limit(120s)
-  expect costlier_with_debts(seeds(40), six_hours, (edit dice) => dice.tour(dice.between(1, 8), 0))
-    == [11]
-}
-
-test "with brought debts, a run with many ferries has the least lateness, relief and burden" {
-  set_time_limit(120s)
-  expect costlier_with_debts(seeds(3000, [12605, 29416]), 1, (edit dice) => dice.ferry_run())
-    == [176, 1276, 2132]
 }
 
 // Moves each number that would be refused to the nearest that isn't, or turns its group off if

@@ -81,7 +81,7 @@ fn expect_no_worse_than_unreduced(tour: Tour, limits: Limits) {
 fn expect_short_tour_no_worse(seed: Int) {
   var dice = Dice(seed, six_hours)
   limits = dice.reducing_limits()
-  tour = dice.tour(dice.between(2, 4), 1)
+  tour = dice.short_tour()
   expect_no_worse_than_unreduced(tour, limits)
   expect_no_worse_than_unreduced(dice.with_debts(tour, 4 * six_hours), limits)
 }
@@ -136,6 +136,7 @@ fn relief_when_punctual(seed: Int, drivers: Size) -> Relief? {
   found.relief
 }
 
+// In a wider run, a few seeds get relief all the same, such as 1220.
 test "a long route that one driver has made on time gets no relief" {
   set_time_limit(120s)
   costlier = seeds(250, [727, 918]).filter(seed => relief_when_punctual(seed, 1) != Relief {})

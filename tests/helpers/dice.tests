@@ -14,9 +14,9 @@ pub fn seeds(count: Size, known: List<Int> = []) -> List<Int> {
 }
 
 // Every time that's drawn is a whole number of ticks, which have to divide a week.
-pub type Dice { rng: Rng, pub readonly tick: Int }
+pub type Dice { rng: Rng, pub readonly seed: Int, pub readonly tick: Int }
 
-pub fn Dice.new(seed: Int, tick: Int) -> Dice { Dice { rng: random.new(seed), tick } }
+pub fn Dice.new(seed: Int, tick: Int) -> Dice { Dice { rng: random.new(seed), seed, tick } }
 
 pub fn Dice.between(edit self, low: Int, high: Int) -> Int { low + @rng.below(high - low + 1) }
 
@@ -94,6 +94,10 @@ pub fn Dice.tour(edit self, shows: Int, least_work: Int) -> Tour {
 
   tour
 }
+
+pub fn Dice.short_tour(edit self) -> Tour { @tour(@between(2, 4), least_work: 1) }
+
+pub fn Dice.long_tour(edit self) -> Tour { @tour(@between(1, 8), least_work: 0) }
 
 // Gives a tour up to three debts of at most `most` minutes. They fall due during the tour, or
 // within twice its length afterward.
