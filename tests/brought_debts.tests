@@ -3,7 +3,7 @@ import ./helpers/plans { owing, plan_for_one, punctual_plan, rest_at, rests, rol
 import ../payback { Debt }
 import ../samples { at, bringing, european, one_day_off, reducing, road, tour_on }
 import ../timeline { Limits, Mark }
-import ../tour { Place }
+import ../tour { Place, Show }
 import ../tourplan { Plan }
 
 // The day, the minutes and the mark of the rest that pays each of the regular driver's debts.
@@ -116,4 +116,23 @@ test "two legal plans can leave their driver no weekly rest between them" {
   // This is the gap that README.md has the manager compare with a weekly rest.
   expect first.drivers[0].spans.last()?.end == next.drivers[0].spans[0].start - 9 * 60
   expect roles(punctual_plan(tour_on(one_day_off + later_days))) == [:regular, :takes_over]
+}
+
+test "the time before the driver's first work pays nothing" {
+  var tour = bringing([(120, 10080)], [7, 8])
+  tour.shows[0] = Show { ..tour.shows[0], crew_arrives: 0, unloading: 0 }
+  relieved = punctual_plan(tour)
+  expect roles(relieved) == [:regular, :takes_over] and relieved.drivers[0].spans == []
+  expect relieved.drivers[0].debts == [Debt { rest: none, minutes: 120, due: 10080, paid_by: none }]
+
+  tour.debts[0].due = 20160
+  regular = plan_for_one(tour).drivers[0]
+  payer = regular.spans[regular.debts[0].paid_by else panic("a rest pays the debt")]
+  expect (payer.start, payer.end) == (at(8, 10), at(8, 23))
+}
+
+test "a tour with no shows lists a debt as still owed, even if its deadline has passed" {
+  regular = plan_for_one(bringing([(120, -1)], [])).drivers[0]
+  expect regular.spans == []
+  expect regular.debts == [Debt { rest: none, minutes: 120, due: -1, paid_by: none }]
 }

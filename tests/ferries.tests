@@ -1,7 +1,11 @@
 // Where the drivers wait and rest on routes with ferries.
-import ./helpers/plans { basic_plan, lateness, roles, summary }
-import ../samples { at, ferry, lay_by, road, sailing, show_on, truck_stop }
-import ../tour { Ferry, Leg, Show }
+import ./helpers/judge
+import ./helpers/plans { basic_plan, lateness, plan_for_one, punctual_plan, roles, summary }
+import ../samples {
+  at, european, ferry, lay_by, reducing, road, sailing, show_on, tour_of, truck_stop,
+}
+import ../timeline { Limits }
+import ../tour { Ferry, Leg, Show, Tour }
 
 test "a night in a cabin is a rest" {
   route = [road(240), ferry([sailing(at(1, 6), 720, true)]), road(120)]
@@ -56,4 +60,21 @@ test "one driver makes a route of four ferries, with two weeks to spare" {
   first = Show { ..show_on(31), crew_arrives: 45376, unloading: 102, load_out: 46117, loading: 0 }
   planned = basic_plan([first, show_on(48, route)])
   expect (lateness(planned), roles(planned)) == ([0, 0], [:regular])
+}
+
+// The truck waits at the first hall for two hours, and then sails straight to the second.
+fn with_cabin_for(minutes: Int) -> Tour {
+  night_boat = Ferry { boarding: 0, landing: 0, sailings: [sailing(at(1, 2), minutes, true)] }
+  island = show_on(1, [Leg { to: truck_stop, way: :ferry(night_boat) }])
+  tour_of([show_on(0), Show { ..island, crew_arrives: at(1, 13), load_out: at(2, 2) }])
+}
+
+fn reductions_for_one(tour: Tour, limits: Limits) -> Int {
+  judge.burden_of(tour, limits, plan_for_one(tour, limits)).reductions
+}
+
+test "a wait and a crossing don't add up to one rest" {
+  expect reductions_for_one(with_cabin_for(660), each(reducing, european)) == 0
+  expect reductions_for_one(with_cabin_for(659), reducing) == 1
+  expect roles(punctual_plan(with_cabin_for(659), european)) == [:regular, :second_driver]
 }

@@ -1,5 +1,5 @@
 // How a tour pays back what it cuts from its own weekly rests.
-import ./helpers/plans { debts, owing, punctual_plan, rest_at, roles }
+import ./helpers/plans { debts, owing, plan_for_one, punctual_plan, rest_at, roles }
 import ../samples { at, one_day_off, reducing, tour_on }
 import ../timeline { Limits }
 import ../tour { Show }
@@ -38,4 +38,14 @@ test "a rest of full weekly length is marked daily, where that clears a debt" {
   tour.shows[8] = Show { ..tour.shows[8], crew_arrives: at(11, 1), load_out: at(11, 4) }
   plan = punctual_plan(tour)
   expect debts(plan).map(debt => rest_at(plan, debt.paid_by)) == [(9, 2700, :daily)]
+}
+
+test "a debt's deadline goes by the week in which its rest starts" {
+  days: List<Int> = [2, 3, 4, 5, 7, 8, 9, 10]
+  from_sunday = plan_for_one(tour_on(days))
+  expect rest_at(from_sunday, debts(from_sunday)[0].rest) == (6, 1740, :reduced_weekly)
+  expect owing(from_sunday) == [(960, 40320)]
+
+  from_monday = plan_for_one(tour_on(days.map(day => day + 1)))
+  expect owing(from_monday) == [(960, 50400)]
 }

@@ -1,10 +1,11 @@
 // Calls that get no plan, and what they blame.
 import ./helpers/plans { basic_plan, lateness, punctual_plan, roles }
 import ../samples {
-  at, bringing, european, ferry, lay_by, one_day_off, reducing, road, sailing, show_on, tour_on,
+  at, bringing, european, ferry, lay_by, one_day_off, reducing, road, sailing, show_on, tour_of,
+  tour_on,
 }
 import ../timeline { Limits }
-import ../tour { Problem, Show, Tour }
+import ../tour { Ferry, Leg, Problem, Show, Tour }
 import ../tourplan
 
 test "bad daily numbers are refused, unless their group is off" {
@@ -94,4 +95,39 @@ test "a show isn't made late on purpose, even if that's the only legal way" {
 
   shows[1] = show_on(3, [road(60, lay_by)])
   expect lateness(basic_plan(shows)) == [0, 0, 0]
+}
+
+test "a call with five faults is refused for one at a time" {
+  var tour = bringing([(60, 1), (60, 0)], [0, 1])
+  tour.shows[1].route = [road(271, 1)]
+  tour.shows[1].load_out = at(1, 9, 59)
+  no_weeks = Limits { ..reducing, payback_weeks: 0 }
+  expect tourplan.plan(tour, no_weeks) fails Problem { reason: :bad_payback_weeks, .. }
+  expect tourplan.plan(tour, reducing) fails Problem { reason: :debts_out_of_order, .. }
+
+  tour.debts.remove(0)
+  expect tourplan.plan(tour, reducing) fails Problem { reason: :early_load_out, show: 1, .. }
+
+  tour.shows[1].load_out = at(1, 23)
+  expect tourplan.plan(tour, reducing) fails Problem { reason: :debt_due_too_soon, .. }
+
+  tour.debts.clear()
+  expect tourplan.plan(tour, reducing) fails Problem { reason: :beyond_limits, show: 1, leg: 0 }
+}
+
+// The ferry leaves each midnight for a year, and there's nowhere to rest on the way.
+fn behind_long_timetable(last_road: Int) -> Tour {
+  sailings = List.filled_by(365, day => sailing(at(day, 0), 600))
+  boat = Leg { to: lay_by, way: :ferry(Ferry { boarding: 15, landing: 15, sailings }) }
+  route = [road(270, lay_by), road(60, lay_by), boat, road(270, lay_by), road(last_road)]
+  tour_of([show_on(0), show_on(3, route)])
+}
+
+test "a refusal behind a long timetable names the leg that can't be passed" {
+  limits = each(reducing, european)
+  blocked = behind_long_timetable(last_road: 271)
+  expect tourplan.plan(blocked, limits) fails Problem { reason: :beyond_limits, show: 1, leg: 4 }
+
+  passable = behind_long_timetable(last_road: 30)
+  expect roles(punctual_plan(passable, limits)) == [:regular, :second_driver]
 }
