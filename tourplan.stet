@@ -6,7 +6,7 @@ import ./journey
 import ./law
 import ./payback
 import ./roster { Timeline }
-import ./schedule
+import ./search/schedule
 import ./timeline { Limits, Span }
 import ./tour { Leg, Owed, Problem, Show, Tour }
 

@@ -1,5 +1,5 @@
 // The relief that can be added at a load-out, and what it costs.
-import ./timeline { Limits }
+import ../timeline { Limits }
 import ./truck { Driver, Toll, Truck }
 
 // The relief that's been added so far. Costs are compared by their first field, then the next.

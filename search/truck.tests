@@ -1,7 +1,7 @@
 import ./course
 import ./sample_runs { run_along }
-import ./samples { at, european, ferry, lay_by, reducing, road, sailing, show_on, tour_of }
-import ./tour { Show }
+import ../samples { at, european, ferry, lay_by, reducing, road, sailing, show_on, tour_of }
+import ../tour { Show }
 
 const rested = Truck { free_at: 0, ready_at: 0, lead: Driver { id: 0, has_started: true } }
 

@@ -1,6 +1,6 @@
 import ./sample_runs { fresh_crew, run_along }
-import ./samples { at, european, ferry, lay_by, road, sailing }
-import ./tour { Ferry, Leg, Show }
+import ../samples { at, european, ferry, lay_by, road, sailing }
+import ../tour { Ferry, Leg, Show }
 
 const loaded = at(1, 0)
 

@@ -3,12 +3,12 @@
 part probe
 
 import ./course { Task }
-import ./hours { Hours, Weeks }
+import ../hours { Hours, Weeks }
 import ./outlook { Outlook, no_deadline }
 import ./reach
 import ./shortlist
-import ./timeline { Limits, minutes_per_week }
-import ./tour { Ferry, Sailing, Time }
+import ../timeline { Limits, minutes_per_week }
+import ../tour { Ferry, Sailing, Time }
 import ./truck { Driver, Driving, Marks, Move, Toll, Truck }
 
 // `width` is how many trucks are kept after each task. The search looks harder before it settles

@@ -1,6 +1,6 @@
 import ./sample_runs { fresh_crew, run_along }
-import ./samples { at, european, ferry, lay_by, reducing, road, sailing }
-import ./tour { Leg }
+import ../samples { at, european, ferry, lay_by, reducing, road, sailing }
+import ../tour { Leg }
 
 const crew_arrives = at(5, 9)
 

@@ -2,15 +2,15 @@
 // are carried from each hall to the next, since the hours that one run leaves decide what later
 // runs can do.
 import ./course { Task }
-import ./hours { Hours }
-import ./itinerary { Step }
+import ../hours { Hours }
+import ../itinerary { Step }
 import ./reach
 import ./relief { Cost, Crewing }
-import ./roster { ChosenMarks, Role }
+import ../roster { ChosenMarks, Role }
 import ./run { Way }
 import ./shortlist
-import ./timeline { Limits }
-import ./tour { Owed, Problem, Reason, Tour }
+import ../timeline { Limits }
+import ../tour { Owed, Problem, Reason, Tour }
 import ./truck { Driver, Move, Toll, Truck }
 
 // How many trucks are carried into each run. Reductions make many more of them worth carrying, so

@@ -1,6 +1,6 @@
 // Cuts a tour into runs, which are the work from one load-out to the end of the next unloading.
 // Drivers only join and leave between runs.
-import ./tour { Ferry, Leg, Show, Tour }
+import ../tour { Ferry, Leg, Show, Tour }
 
 // A ferry's sailings are in order of departure.
 pub type Work = unloading(Int) | loading(Int) | road(Int) | ferry(Ferry)

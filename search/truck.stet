@@ -1,11 +1,11 @@
 // The truck and its drivers between two tasks, and how a task changes them.
 import ./course { Task }
-import ./hours { Hours }
-import ./itinerary { Job, Step }
-import ./payback
-import ./roster
-import ./timeline { Limits, Mark, minutes_per_week }
-import ./tour { Sailing }
+import ../hours { Hours }
+import ../itinerary { Job, Step }
+import ../payback
+import ../roster
+import ../timeline { Limits, Mark, minutes_per_week }
+import ../tour { Sailing }
 
 // A driver's timeline begins with their first work, so a wait before that isn't theirs.
 pub data Driver {

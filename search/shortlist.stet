@@ -1,5 +1,5 @@
 // Keeps a search small, by dropping each candidate that an earlier one is about as good as.
-import ./timeline { Limits }
+import ../timeline { Limits }
 
 // The first slack to try after none, in minutes. It has to be small beside the limits.
 pub fn first_slack_for(limits: Limits) -> Int { (limits.full_break / 4).clamp(1, 10) }

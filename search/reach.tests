@@ -1,6 +1,6 @@
 import ./sample_runs { fresh_crew, run_along }
-import ./samples { at, european, ferry, lay_by, road, sailing }
-import ./tour { Leg }
+import ../samples { at, european, ferry, lay_by, road, sailing }
+import ../tour { Leg }
 import ./truck { Move }
 
 // Whether a crew is stranded once it has loaded, from 23:00 to midnight, at a hall with no rest.

@@ -1,7 +1,7 @@
 // Short ways to write a single run in the search's tests.
 import ./course { Task }
-import ./samples { show_on, tour_of, truck_stop }
-import ./tour { Leg, Show }
+import ../samples { show_on, tour_of, truck_stop }
+import ../tour { Leg, Show }
 import ./truck { Driver, Truck }
 
 // The run from the loading after a show on day 0 to the unloading for one on `day`.

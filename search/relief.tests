@@ -1,6 +1,6 @@
-import ./hours { Hours }
-import ./samples { reducing }
-import ./tour { Owed }
+import ../hours { Hours }
+import ../samples { reducing }
+import ../tour { Owed }
 
 // The second driver's weekly rest is due at once, and would pay this debt at minute 3300.
 fn with_second_owing(due: Int) -> Crewing {

@@ -3,8 +3,8 @@
 // truck that won't be in time, but it doesn't rule out one that could be.
 import ./course { Task }
 import ./reach
-import ./timeline { Limits }
-import ./tour { Ferry }
+import ../timeline { Limits }
+import ../tour { Ferry }
 import ./truck { Truck }
 
 // This is later than any run ends, and leaves room for sums.

@@ -1,7 +1,7 @@
 // Looks ahead along a run, to see whether a truck can get to its next chance of a rest.
 import ./course { Task }
-import ./timeline { Limits }
-import ./tour { Ferry, Sailing }
+import ../timeline { Limits }
+import ../tour { Ferry, Sailing }
 import ./truck { Truck }
 
 // Whether the shift has to run out during `tasks`, before there's anywhere to rest. This leaves out

@@ -1,4 +1,4 @@
-import ./samples { european }
+import ../samples { european }
 
 fn choose_low(costs: List<Int>, width: Size) -> List<Int> {
   choose(costs.size, width, 10, (a, b, slack) => costs[a] <= costs[b] + slack).map(at => costs[at])
