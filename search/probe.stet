@@ -150,26 +150,6 @@ fn without_weeks(limits: Limits) -> Limits {
   }
 }
 
-// Each kind of crossing, after each wait that's worth making.
-fn moves_on_demand(truck: Truck, task: Task, ferry: Ferry, limits: Limits) -> List<Move> {
-  var moves = List<Move>()
-  for start in starts_for(truck, task, limits) {
-    for kind in ferry.sailings {
-      // With no boarding, a break goes on through the crossing.
-      for boards in Set.of([max(truck.ready_at, start - kind.arrives), start]) {
-        // No timetable has a sailing that's later than any Time.
-        arrives = Time.of(boards + ferry.boarding + kind.arrives) else continue
-        moves.push(Move {
-          start: boards,
-          sailing: Sailing { ..kind, departs: arrives - kind.arrives, arrives },
-        })
-      }
-    }
-  }
-
-  moves
-}
-
 // Returns a task that stops even a crew that joins on the way. It joins as late in the run as will
 // show that, so that the sailings before then needn't be tried.
 fn last_obstacle(tasks: [Task], now: Int, limits: Limits) -> Size? {
