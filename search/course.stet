@@ -1,9 +1,9 @@
 // Cuts a tour into runs, which are the work from one load-out to the end of the next unloading.
 // Drivers only join and leave between runs.
-import ../tour { Ferry, Leg, Show, Tour }
+import ./service { Service }
+import ../tour { Leg, Show, Tour }
 
-// A ferry's sailings are in order of departure.
-pub type Work = unloading(Int) | loading(Int) | road(Int) | ferry(Ferry)
+pub type Work = unloading(Int) | loading(Int) | road(Int) | ferry(Service)
 
 // One piece of work. The truck may wait before it starts, but can't stop partway through.
 pub data Task {
@@ -13,10 +13,6 @@ pub data Task {
   // Whether a wait before the work can be a rest.
   allows_rest: Bool,
   earliest: Int = 0,
-  // The minutes of a ferry's fastest sailing. It's kept because a timetable can be long.
-  shortest_crossing: Int = 0,
-  // Whether a ferry leaves whenever the truck is ready, so that its sailings only give the lengths.
-  sails_on_demand: Bool = false,
   // These say where in the tour the task is from.
   show: Size,
   leg: Size? = none,
@@ -25,8 +21,12 @@ pub data Task {
 pub fn Task.least_minutes(self) -> Int {
   match @work {
     :unloading(minutes) | :loading(minutes) | :road(minutes) => minutes
-    :ferry(ferry) => ferry.boarding + @shortest_crossing + ferry.landing
+    :ferry(ferry) => ferry.least_minutes()
   }
+}
+
+pub fn Task.sailing_count(self) -> Size {
+  if @work is :ferry(ferry) { ferry.choices() } else { 0 }
 }
 
 // The first run is only the first show's unloading, and the last is only the last show's loading.
@@ -41,7 +41,6 @@ pub fn runs_of(tour: Tour) -> List<List<Task>> {
         from,
         to: leg.to,
         allows_rest,
-        shortest_crossing: shortest_crossing_on(leg),
         show: index,
         leg: leg_index,
       })
@@ -68,11 +67,6 @@ pub fn runs_of(tour: Tour) -> List<List<Task>> {
 fn work_on(leg: Leg) -> Work {
   match leg.way {
     :road(minutes) => :road(minutes)
-    :ferry(ferry) => :ferry(Ferry { ..ferry, sailings: ferry.sailings.sorted_by(it => it.departs) })
+    :ferry(ferry) => :ferry(Service(ferry))
   }
-}
-
-fn shortest_crossing_on(leg: Leg) -> Int {
-  :ferry(ferry) = leg.way else return 0
-  ferry.sailings.map(sailing => sailing.arrives - sailing.departs).min() else 0
 }

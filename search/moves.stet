@@ -1,54 +1,72 @@
 // The moves that are worth trying for a truck's next task: when it starts, who drives, and which
 // sailing it takes. They needn't be legal, since the truck refuses those that aren't.
 import ./course { Task }
+import ./service { Crossing, Timetable }
 import ./truck { Move, Truck }
 import ../hours { Hours }
 import ../timeline { Limits, minutes_per_week }
-import ../tour { Ferry, Sailing, Time }
+import ../tour { Sailing, Time }
 
-// Of the sailings after `latest_start`, this has just the first, to show that there are more.
-pub fn moves_for(truck: Truck, task: Task, latest_start: Int, limits: Limits) -> List<Move> {
+// The moves that start in time, and whether any were left out for starting later.
+pub data Choices { in_time: List<Move>, has_later: Bool }
+
+pub fn moves_for(truck: Truck, task: Task, latest_start: Int, limits: Limits) -> Choices {
   now = max(truck.ready_at, task.earliest)
-  match task.work {
+  var moves: List<Move> = match task.work {
     // The stage crew is there for the load-out, so it's never put off.
     :loading(_) | :unloading(0) => [Move { start: now }]
     :unloading(_) => starts_for(truck, task, limits).map(start => Move { start })
-    :road(_) => {
-      starts = starts_for(truck, task, limits)
-      var moves = List<Move>()
-      moves.reserve(2 * starts.size)
-      for start in starts {
-        moves.push(Move { start })
-        if truck.second is not none { moves.push(Move { start, second_drives: true }) }
-      }
+    :road(_) => drives(truck, starts_for(truck, task, limits))
+    :ferry(ferry) => match ferry.departures {
+      // A timetable may be too long to make a move for every sailing.
+      :timetabled(timetable) => return boardings(timetable, ferry.boarding, now, latest_start)
+      :on_demand(kinds) =>
+        boardings_on_demand(truck, kinds, ferry.boarding, starts_for(truck, task, limits))
+    }
+  }
 
-      moves
-    }
-    :ferry(ferry) if task.sails_on_demand => moves_on_demand(truck, task, ferry, limits)
-    :ferry(ferry) => {
-      later = ferry.sailings[
-        ferry.sailings.partition_point(each => each.departs - ferry.boarding < now)..
-      ]
-      in_time = later.partition_point(each => each.departs - ferry.boarding <= latest_start)
-      later.first_items(in_time + 1)
-        .map(sailing => Move { start: sailing.departs - ferry.boarding, sailing })
-    }
+  count = moves.size
+  moves.retain(move => move.start <= latest_start)
+  Choices { has_later: moves.size < count, in_time: moves }
+}
+
+// Each driver may take the wheel at each start.
+fn drives(truck: Truck, starts: [Int]) -> List<Move> {
+  var moves = List<Move>()
+  moves.reserve(2 * starts.size)
+  for start in starts {
+    moves.push(Move { start })
+    if truck.second is not none { moves.push(Move { start, second_drives: true }) }
+  }
+
+  moves
+}
+
+fn boardings(timetable: Timetable, boarding: Int, now: Int, latest_start: Int) -> Choices {
+  (first, last) = (now + boarding, latest_start + boarding)
+  sailings = timetable.departing(first, last)
+  Choices {
+    in_time: sailings.map(sailing => Move { start: sailing.departs - boarding, sailing }),
+    has_later: timetable.still_runs_at(max(first, last + 1)),
   }
 }
 
-// Each kind of crossing, after each wait that's worth making.
-fn moves_on_demand(truck: Truck, task: Task, ferry: Ferry, limits: Limits) -> List<Move> {
+// Each kind of crossing may be made at each start.
+fn boardings_on_demand(
+  truck: Truck,
+  kinds: [Crossing],
+  boarding: Int,
+  starts: [Int],
+) -> List<Move> {
   var moves = List<Move>()
-  for start in starts_for(truck, task, limits) {
-    for kind in ferry.sailings {
+  for start in starts {
+    for kind in kinds {
       // With no boarding, a break goes on through the crossing.
-      for boards in Set.of([max(truck.ready_at, start - kind.arrives), start]) {
+      for boards in Set.of([max(truck.ready_at, start - kind.minutes), start]) {
         // No timetable has a sailing that's later than any Time.
-        arrives = Time.of(boards + ferry.boarding + kind.arrives) else continue
-        moves.push(Move {
-          start: boards,
-          sailing: Sailing { ..kind, departs: arrives - kind.arrives, arrives },
-        })
+        arrives = Time.of(boards + boarding + kind.minutes) else continue
+        sailing = Sailing { departs: boards + boarding, arrives, has_cabin: kind.has_cabin }
+        moves.push(Move { start: boards, sailing })
       }
     }
   }

@@ -2,10 +2,8 @@
 // pools the drivers' hours, and leaves out breaks, waits and the weekly limits. So it can admit a
 // truck that won't be in time, but it doesn't rule out one that could be.
 import ./course { Task }
-import ./reach
-import ../timeline { Limits }
-import ../tour { Ferry }
 import ./truck { Truck }
+import ../timeline { Limits }
 
 // This is later than any run ends, and leaves room for sums.
 pub const no_deadline = Int.max_value() / 2
@@ -113,24 +111,14 @@ fn needs_before(task: Task, after: [Need], capacity: Capacity, limits: Limits) -
 
 // The latest that a task can start, if it's to be done by `end`.
 fn start_to_end_by(task: Task, end: Int) -> Int? {
-  if task.sails_on_demand { return end - task.least_minutes() }
-
   :ferry(ferry) = task.work else return end - task.least_minutes()
-  last = try reach.departing(ferry, 0, end).last_where(each => each.arrives + ferry.landing <= end)
-  last.departs - ferry.boarding
+  ferry.latest_boarding(end, _ => true)
 }
 
 // A crew that rests on the crossing only needs enough of its shift to board.
 fn need_for_cabin(task: Task, after: [Need], capacity: Capacity) -> Need? {
   :ferry(ferry) = task.work else return none
   end = try latest_of(after)
-  last = try reach.departing(ferry, 0, end).last_where(
-    each => each.has_cabin
-      and each.arrives - each.departs >= capacity.rest
-      and each.arrives + ferry.landing <= end
-  )
-  Need {
-    latest: if task.sails_on_demand { end } else { last.departs - ferry.boarding },
-    shift: ferry.boarding,
-  }
+  latest = try ferry.latest_boarding(end, crossing => crossing.offers_rest(capacity.rest))
+  Need { latest, shift: ferry.boarding }
 }

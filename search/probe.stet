@@ -20,7 +20,8 @@ fn probe(start: Truck, tasks: [Task], limits: Limits, deadline: Int = no_deadlin
   ahead = Outlook(start, tasks, deadline, limits)
   var forks: List<Fork> = [state.fork_at(0, ahead)]
   var seen = List.filled(tasks.size, List<Node>())
-  var moves_left = probe_moves + probe_moves_per_choice * tasks.sum(task => 1 + sailings_in(task))
+  var moves_left =
+    probe_moves + probe_moves_per_choice * tasks.sum(task => 1 + task.sailing_count())
   while edit forks.last() is some(fork) {
     parent = fork.node
     move = fork.moves.pop() else {
@@ -65,10 +66,6 @@ fn Node.without_totals(self) -> Node {
   node
 }
 
-fn sailings_in(task: Task) -> Size {
-  if task.work is :ferry(ferry) { ferry.sailings.size } else { 0 }
-}
-
 fn Search.fork_at(self, node: Size, ahead: Outlook) -> Fork {
   at = @nodes[node]
   task = @tasks[at.done]
@@ -82,8 +79,7 @@ fn Search.fork_at(self, node: Size, ahead: Outlook) -> Fork {
     latest = at.truck.free_at + min(latest - at.truck.free_at, ahead.longest_shift())
   }
 
-  moves = moves_for(at.truck, task, latest, @limits)
-  Fork { node, moves: moves.filter(move => move.start <= latest).reversed() }
+  Fork { node, moves: moves_for(at.truck, task, latest, @limits).in_time.reversed() }
 }
 
 // Two new drivers, who can do whatever others can.
@@ -132,13 +128,7 @@ fn refuse_if_hopeless(trucks: [Truck], tasks: [Task], now: Int, limits: Limits) 
 // The same task with no set time. What can't be done even so needn't be tried for every sailing.
 fn untimed(task: Task) -> Task {
   :ferry(ferry) = task.work else return Task { ..task, earliest: 0 }
-  kinds = Set.of(ferry.sailings.map(each => Sailing {
-    ..each,
-    departs: 0,
-    arrives: each.arrives - each.departs,
-  }))
-
-  Task { ..task, work: :ferry(Ferry { ..ferry, sailings: kinds.keys() }), sails_on_demand: true }
+  Task { ..task, work: :ferry(ferry.on_demand()) }
 }
 
 // The calendar is a set time too.

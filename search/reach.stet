@@ -1,8 +1,8 @@
 // Looks ahead along a run, to see whether a truck can get to its next chance of a rest.
 import ./course { Task }
-import ../timeline { Limits }
-import ../tour { Ferry, Sailing }
+import ./service { Crossing }
 import ./truck { Truck }
+import ../timeline { Limits }
 
 // Whether the shift has to run out during `tasks`, before there's anywhere to rest. This leaves out
 // breaks and the weeks' driving, so it can miss a stranded truck, but it doesn't blame one that
@@ -44,9 +44,12 @@ pub fn is_stranded(truck: Truck, tasks: [Task], is_movable: Bool, limits: Limits
         now += minutes
       }
       :ferry(ferry) => {
-        if is_movable or task.sails_on_demand { return false }
-        sailings = departing(ferry, now + ferry.boarding, rest_is_due)
-        if sailings.any(each => each.has_cabin and each.arrives - each.departs >= shortest_rest) {
+        // Unless both the shift and the sailings have set times, there's no telling how they meet.
+        if is_movable { return false }
+        :timetabled(timetable) = ferry.departures else return false
+
+        sailings = timetable.departing(now + ferry.boarding, rest_is_due)
+        if sailings.any(each => Crossing.of_sailing(each).offers_rest(shortest_rest)) {
           return false
         }
 
@@ -59,10 +62,4 @@ pub fn is_stranded(truck: Truck, tasks: [Task], is_movable: Bool, limits: Limits
   }
 
   false
-}
-
-// The sailings of a task's ferry that depart from `first` to `last`.
-pub fn departing(ferry: Ferry, first: Int, last: Int) -> [Sailing] {
-  later = ferry.sailings[ferry.sailings.partition_point(each => each.departs < first)..]
-  later[..later.partition_point(each => each.departs <= last)]
 }

@@ -1,7 +1,7 @@
 import ./sample_runs { fresh_crew, run_along }
+import ./truck { Move }
 import ../samples { at, european, ferry, lay_by, road, sailing }
 import ../tour { Leg }
-import ./truck { Move }
 
 // Whether a crew is stranded once it has loaded, from 23:00 to midnight, at a hall with no rest.
 fn strands(route: List<Leg>, drivers: Int = 1, day: Int = 1, is_movable: Bool = false) -> Bool {

@@ -1,6 +1,6 @@
 // The relief that can be added at a load-out, and what it costs.
-import ../timeline { Limits }
 import ./truck { Driver, Toll, Truck }
+import ../timeline { Limits }
 
 // The relief that's been added so far. Costs are compared by their first field, then the next.
 pub data Cost { takeovers: Int = 0, runs_with_two: Int = 0, hired: Size = 0 }

@@ -3,14 +3,13 @@
 part probe
 
 import ./course { Task }
-import ../hours { Hours, Weeks }
 import ./moves { has_set_time, moves_for, waits_to_keep }
 import ./outlook { Outlook, no_deadline }
 import ./reach
 import ./shortlist
-import ../timeline { Limits, minutes_per_week }
-import ../tour { Ferry, Sailing }
 import ./truck { Driver, Driving, Marks, Move, Toll, Truck }
+import ../hours { Hours, Weeks }
+import ../timeline { Limits, minutes_per_week }
 
 // `width` is how many trucks are kept after each task. The search looks harder before it settles
 // for being late, and harder still before it gives up on the run, or on the truck with the least
@@ -85,7 +84,9 @@ pub fn soonest(trucks: [Truck], tasks: [Task], limits: Limits) -> List<Way> fail
   // There are no trucks if nobody can do the loading.
   first = trucks.first() else fail Stuck { task: 0 }
   now = max(first.ready_at, tasks[0].earliest)
-  if tasks.sum(sailings_in) > many_sailings { refuse_if_hopeless(trucks, tasks, now, limits) }
+  if tasks.sum(Task.sailing_count) > many_sailings {
+    refuse_if_hopeless(trucks, tasks, now, limits)
+  }
 
   var found = first_found(trucks, tasks, now, limits)
 
@@ -214,14 +215,9 @@ fn sweep(
 // Adds each legal way for a node to do its next task.
 fn Search.expand(edit self, parent: Size, latest_start: Int, edit reached: List<Node>) {
   before = @nodes[parent]
-  task = @tasks[before.done]
-  for move in moves_for(before.truck, task, latest_start, @limits) {
-    if move.start > latest_start {
-      @was_hurried = true
-    } else {
-      @try_move(parent, move, edit reached)
-    }
-  }
+  choices = moves_for(before.truck, @tasks[before.done], latest_start, @limits)
+  if choices.has_later { @was_hurried = true }
+  for move in choices.in_time { @try_move(parent, move, edit reached) }
 }
 
 // Adds each legal way for a node to make one move.

@@ -1,8 +1,8 @@
 // Short ways to write a single run in the search's tests.
 import ./course { Task }
+import ./truck { Driver, Truck }
 import ../samples { show_on, tour_of, truck_stop }
 import ../tour { Leg, Show }
-import ./truck { Driver, Truck }
 
 // The run from the loading after a show on day 0 to the unloading for one on `day`.
 pub fn run_along(route: List<Leg>, day: Int = 1, from: Size = truck_stop) -> List<Task> {

@@ -2,16 +2,15 @@
 // are carried from each hall to the next, since the hours that one run leaves decide what later
 // runs can do.
 import ./course { Task }
-import ../hours { Hours }
-import ../itinerary { Step }
-import ./reach
 import ./relief { Cost, Crewing }
-import ../roster { ChosenMarks, Role }
 import ./run { Way }
 import ./shortlist
+import ./truck { Driver, Move, Toll, Truck }
+import ../hours { Hours }
+import ../itinerary { Step }
+import ../roster { ChosenMarks, Role }
 import ../timeline { Limits }
 import ../tour { Owed, Problem, Reason, Tour }
-import ./truck { Driver, Move, Toll, Truck }
 
 // How many trucks are carried into each run. Reductions make many more of them worth carrying, so
 // then the width is whatever gives about `choices_per_run` for all of the trucks together.
@@ -240,10 +239,10 @@ fn width_for(tasks: [Task], limits: Limits) -> Size {
 
   // Each task is a choice, and so is each sailing between the load-out and the next crew's arrival.
   (first, last) = (tasks[0].earliest, tasks[tasks.size - 1].earliest)
-  sailings = tasks.sum(task => if task.work is :ferry(ferry) {
-    reach.departing(ferry, first, last).size
-  } else {
-    0
+  sailings = tasks.sum(task => {
+    :ferry(ferry) = task.work else return 0
+    :timetabled(timetable) = ferry.departures else panic("a tour's ferries are real ones")
+    timetable.departing(first, last).size
   })
 
   (choices_per_run / (tasks.size + sailings)).clamp(least_width, most_width)
