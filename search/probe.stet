@@ -9,16 +9,16 @@ const probe_moves = 50_000
 const probe_moves_per_choice = 8
 
 // `no_way` means that every move was tried.
-type Probed = found(Way) | no_way | gave_up
+type Probed = found(Trip) | no_way | gave_up
 
 // A node, and the moves from it that are still to be tried, of which the last is next.
 data Fork { node: Size, moves: List<Move> }
 
 // Looks for any way through the tasks in which the last starts by `deadline`.
 fn probe(start: Truck, tasks: [Task], limits: Limits, deadline: Int = no_deadline) -> Probed {
-  var state = Search { tasks, limits, nodes: [Node { truck: start }] }
+  var tree = Tree(start, tasks, limits)
   ahead = Outlook(start, tasks, deadline, limits)
-  var forks: List<Fork> = [state.fork_at(0, ahead)]
+  var forks: List<Fork> = [fork_at(tree, 0, ahead)]
   var seen = List.filled(tasks.size, List<Node>())
   var moves_left =
     probe_moves + probe_moves_per_choice * tasks.sum(task => 1 + task.sailing_count())
@@ -32,25 +32,25 @@ fn probe(start: Truck, tasks: [Task], limits: Limits, deadline: Int = no_deadlin
     if moves_left == 0 { return :gave_up }
     moves_left -= 1
 
-    var reached = List<Node>(), in_use = state.nodes.size
-    state.try_move(parent, move, edit reached)
+    var reached = List<Node>(), in_use = tree.nodes.size
+    tree.try_move(parent, move, edit reached)
     for node in reverse reached {
       edit rivals = seen[node.done - 1]
-      if not ahead.admits(node.truck, node.done) or state.is_stranded(node) { continue }
+      if not ahead.admits(node.truck, node.done) or tree.is_stranded(node) { continue }
 
-      compared = if deadline == no_deadline { node } else { node.without_totals() }
+      compared = if deadline == no_deadline { node } else { without_totals(node) }
       if rivals.find_last_where(rival => rival.covers(compared, 0, limits)) is not none { continue }
       if rivals.size == probe_width { return :gave_up }
 
       rivals.push(compared)
-      state.nodes.push(node)
-      in_use = state.nodes.size
-      if node.done == tasks.size { return :found(state.way_to(0, in_use - 1)) }
-      forks.push(state.fork_at(in_use - 1, ahead))
+      tree.nodes.push(node)
+      in_use = tree.nodes.size
+      if node.done == tasks.size { return :found(tree.trip_to(0, in_use - 1)) }
+      forks.push(fork_at(tree, in_use - 1, ahead))
     }
 
     // A shift that was put off to no purpose has left its nodes behind.
-    state.nodes.truncate(in_use)
+    tree.nodes.truncate(in_use)
   }
 
   :no_way
@@ -58,17 +58,16 @@ fn probe(start: Truck, tasks: [Task], limits: Limits, deadline: Int = no_deadlin
 
 // The weeks' driving seldom decides whether a deadline is met, and would make a different truck of
 // each way to share out the earlier shifts. So would the toll. Ignoring them can lose a way.
-fn Node.without_totals(self) -> Node {
-  var node = self
+fn without_totals(take node: Node) -> Node {
   node.truck.toll = Toll {}
   node.truck.lead.hours.weeks = Weeks {}
   if edit node.truck.second is some(second) { second.hours.weeks = Weeks {} }
   node
 }
 
-fn Search.fork_at(self, node: Size, ahead: Outlook) -> Fork {
-  at = @nodes[node]
-  task = @tasks[at.done]
+fn fork_at(tree: Tree, node: Size, ahead: Outlook) -> Fork {
+  at = tree.nodes[node]
+  task = tree.tasks[at.done]
   var latest = ahead.latest_start(at.done) else return Fork { node, moves: [] }
 
   // A wait that can't be a rest, or lengthen an earlier one, has to fit in the shift.
@@ -79,7 +78,7 @@ fn Search.fork_at(self, node: Size, ahead: Outlook) -> Fork {
     latest = at.truck.free_at + min(latest - at.truck.free_at, ahead.longest_shift())
   }
 
-  Fork { node, moves: moves_for(at.truck, task, latest, @limits).in_time.reversed() }
+  Fork { node, moves: moves_for(at.truck, task, latest, tree.limits).in_time.reversed() }
 }
 
 // Two new drivers, who can do whatever others can.
@@ -101,9 +100,9 @@ fn soonest_probed(tasks: [Task], now: Int, limits: Limits) -> Int? {
   if probe(crew, tasks, limits, bound) is :found(_) { return bound }
 
   var best: Int? = none, deadline = no_deadline
-  while probe(crew, tasks, limits, deadline) is :found(way) {
-    best = way.last_start()
-    deadline = way.last_start() - 1
+  while probe(crew, tasks, limits, deadline) is :found(trip) {
+    best = trip.last_start()
+    deadline = trip.last_start() - 1
   }
 
   best

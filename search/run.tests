@@ -5,15 +5,15 @@ import ../tour { Ferry, Leg, Show }
 const loaded = at(1, 0)
 
 // Returns the earliest way along a route for rested drivers, to a stage crew that's there on `day`.
-fn earliest(route: List<Leg>, day: Int, drivers: Int = 1, limits: Limits = european) -> Way? {
-  ways = soonest([fresh_crew(drivers)], run_along(route, day), limits) catch _ { return none }
-  ways[0]
+fn earliest(route: List<Leg>, day: Int, drivers: Int = 1, limits: Limits = european) -> Trip? {
+  trips = soonest([fresh_crew(drivers)], run_along(route, day), limits) catch _ { return none }
+  trips[0]
 }
 
 // How long after leaving the truck can first unload, for a stage crew that's already waiting.
 fn minutes_for(route: List<Leg>, drivers: Int = 1, limits: Limits = european) -> Int? {
-  way = try earliest(route, 0, drivers, limits)
-  way.last_start() - loaded
+  trip = try earliest(route, 0, drivers, limits)
+  trip.last_start() - loaded
 }
 
 test "one driver takes only the breaks and rests that are due" {
@@ -70,8 +70,8 @@ test "a long crossing needs a cabin" {
 
 test "a rest is stretched so that the truck doesn't wait where it can't rest" {
   // The hall has no rest, and its crew arrives on the third morning.
-  way = earliest([road(200), road(200, lay_by)], 3) else panic("there's a way")
-  expect way.moves.map(move => move.start)[1..] == [loaded, at(3, 9) - 200, at(3, 9)]
+  trip = earliest([road(200), road(200, lay_by)], 3) else panic("there's a way")
+  expect trip.moves.map(move => move.start)[1..] == [loaded, at(3, 9) - 200, at(3, 9)]
 
   // Nor has the port, and the only ferry is on the second evening.
   route = [road(200), road(200, lay_by), ferry([sailing(at(2, 20), 60)])]
@@ -80,8 +80,8 @@ test "a rest is stretched so that the truck doesn't wait where it can't rest" {
 
 test "a late ferry is taken if there's nowhere to rest after it" {
   daily = List.filled_by(20, day => sailing(at(day, 6), 60))
-  way = earliest([ferry(daily, lay_by)], 6) else panic("there's a way")
-  expect way.moves[1].sailing == sailing(at(6, 6), 60) and way.last_start() == at(6, 9)
+  trip = earliest([ferry(daily, lay_by)], 6) else panic("there's a way")
+  expect trip.moves[1].sailing == sailing(at(6, 6), 60) and trip.last_start() == at(6, 9)
 }
 
 fn obstacle_on(route: List<Leg>) -> Size? {

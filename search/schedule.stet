@@ -3,8 +3,9 @@
 // runs can do.
 import ./course { Task }
 import ./relief { Cost, Crewing }
-import ./run { Way }
+import ./run
 import ./shortlist
+import ./tree { Trip }
 import ./truck { Driver, Move, Toll, Truck }
 import ../hours { Hours }
 import ../itinerary { Step }
@@ -38,11 +39,11 @@ fn Schedule.is_unbeatable(self) -> Bool {
 data Start { crewing: Crewing, stops: Int = 0, previous: Size? = none }
 
 // One way through a run.
-data Record { start: Start, way: Way }
+data Record { start: Start, trip: Trip }
 
-fn Record.stops(self) -> Int { @start.stops + @way.stops }
+fn Record.stops(self) -> Int { @start.stops + @trip.stops }
 
-fn Record.crewing(self) -> Crewing { Crewing { ..@start.crewing, truck: @way.truck } }
+fn Record.crewing(self) -> Crewing { Crewing { ..@start.crewing, truck: @trip.truck } }
 
 fn Record.rank(self, limits: Limits) -> (Cost, Toll, Int) {
   (@start.crewing.cost, @crewing().final_toll(limits), @stops())
@@ -146,13 +147,13 @@ fn cheapest(finishes: [Record], limits: Limits) -> Size? {
 
 // Returns the ways through a run that keep the stage crew waiting least.
 fn finish_run(starts: [Start], tasks: [Task], limits: Limits) -> List<Record> fails Problem {
-  ways = run.soonest(starts.map(start => start.crewing.truck), tasks, limits) catch stuck {
+  trips = run.soonest(starts.map(start => start.crewing.truck), tasks, limits) catch stuck {
     task = tasks[stuck.task]
     reason = if task.work is :ferry(_) { Reason.no_sailing } else { :beyond_limits }
     fail Problem { reason, show: task.show, leg: task.leg }
   }
 
-  ways.map(way => Record { start: starts[way.origin], way })
+  trips.map(trip => Record { start: starts[trip.origin], trip })
 }
 
 // A way to crew the next run, after the finish at that index. Candidates are compared once they're
@@ -275,7 +276,7 @@ fn replay(history: [Record], runs: [List<Task>], limits: Limits) -> Schedule {
     if truck.lead.id == roles.size { roles.push(:takes_over) }
     if truck.second?.id == roles.size { roles.push(:second_driver) }
 
-    for at, move in record.way.moves {
+    for at, move in record.trip.moves {
       truck.each_step(runs[index][at], move, step => {
         steps.push(step)
         chosen = move.marks_for(step)
@@ -292,7 +293,7 @@ fn replay(history: [Record], runs: [List<Task>], limits: Limits) -> Schedule {
   // Each run but the last ends with a show's unloading.
   lateness = List.filled_by(
     runs.size - 1,
-    index => history[index].way.last_start() - runs[index][runs[index].size - 1].earliest,
+    index => history[index].trip.last_start() - runs[index][runs[index].size - 1].earliest,
   )
   last = history[history.size - 1].crewing()
   Schedule { steps, roles, marks, lateness, cost: last.cost, toll: last.final_toll(limits) }

@@ -62,8 +62,7 @@ pub fn Service.choices(self) -> Size {
   }
 }
 
-// The latest that boarding can start for a crossing that `suits`, if landing is to be done by
-// `end`.
+// The latest that boarding can start for a crossing that `suits`, to have landed by `end`.
 pub fn Service.latest_boarding(self, end: Int, suits: fn(Crossing) -> Bool) -> Int? {
   arrival = end - @landing
   match @departures {
