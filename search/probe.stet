@@ -1,6 +1,12 @@
-// Follows one way through a run at a time, and backs up when it's stuck. Unlike the shortlists, it
-// tries no later sailing while an earlier one may do, so a long timetable costs it little.
-part of run
+// Follows one way through a run at a time, and backs up when it's stuck. Unlike a sweep, it tries
+// no later sailing while an earlier one may do, so a long timetable costs it little.
+import ./course { Task }
+import ./moves { moves_for }
+import ./outlook { Outlook, no_deadline }
+import ./tree { Node, Tree, Trip }
+import ./truck { Driver, Move, Toll, Truck }
+import ../hours { Hours, Weeks }
+import ../timeline { Limits }
 
 // A probe gives up once this many different trucks have done the same task, or it has made this
 // many moves and some more for each task and sailing.
@@ -9,13 +15,18 @@ const probe_moves = 50_000
 const probe_moves_per_choice = 8
 
 // `no_way` means that every move was tried.
-type Probed = found(Trip) | no_way | gave_up
+pub type Probed = found(Trip) | no_way | gave_up
 
 // A node, and the moves from it that are still to be tried, of which the last is next.
 data Fork { node: Size, moves: List<Move> }
 
 // Looks for any way through the tasks in which the last starts by `deadline`.
-fn probe(start: Truck, tasks: [Task], limits: Limits, deadline: Int = no_deadline) -> Probed {
+pub fn any_trip(
+  start: Truck,
+  tasks: [Task],
+  limits: Limits,
+  deadline: Int = no_deadline,
+) -> Probed {
   var tree = Tree(start, tasks, limits)
   ahead = Outlook(start, tasks, deadline, limits)
   var forks: List<Fork> = [fork_at(tree, 0, ahead)]
@@ -82,7 +93,7 @@ fn fork_at(tree: Tree, node: Size, ahead: Outlook) -> Fork {
 }
 
 // Two new drivers, who can do whatever others can.
-fn new_crew(now: Int, hours: Hours = Hours {}) -> Truck {
+pub fn new_crew(now: Int, hours: Hours = Hours {}) -> Truck {
   Truck {
     free_at: now,
     ready_at: now,
@@ -92,76 +103,18 @@ fn new_crew(now: Int, hours: Hours = Hours {}) -> Truck {
 }
 
 // The soonest that probes can get new drivers to start the last task, if they join at `now`.
-fn soonest_probed(tasks: [Task], now: Int, limits: Limits) -> Int? {
+pub fn soonest_last_start(tasks: [Task], now: Int, limits: Limits) -> Int? {
   crew = new_crew(now)
   bound = try outlook.soonest_deadline(crew, tasks, limits)
 
   // A tight deadline rules out the most, so it can find a way where a loose one gives up.
-  if probe(crew, tasks, limits, bound) is :found(_) { return bound }
+  if any_trip(crew, tasks, limits, bound) is :found(_) { return bound }
 
   var best: Int? = none, deadline = no_deadline
-  while probe(crew, tasks, limits, deadline) is :found(trip) {
+  while any_trip(crew, tasks, limits, deadline) is :found(trip) {
     best = trip.last_start()
     deadline = trip.last_start() - 1
   }
 
   best
-}
-
-// Fails at the first task that no crew can get past after `now`, if probes show that there's one.
-fn refuse_if_hopeless(trucks: [Truck], tasks: [Task], now: Int, limits: Limits) fails Stuck {
-  var end = tasks.size
-  while end > 0 and probe(new_crew(now), tasks[..end], limits) is not :found(_) {
-    obstacle = last_obstacle(tasks[..end].map(untimed), now, without_weeks(limits))
-      else last_obstacle(tasks[..end], now, limits)
-    end = obstacle else {
-      // The search has to show whether the tasks before a hopeless one can be done.
-      if end < tasks.size { _ = first_found(trucks, tasks[..end], now, limits) }
-      break
-    }
-  }
-
-  if end < tasks.size { fail Stuck { task: end } }
-}
-
-// The same task with no set time. What can't be done even so needn't be tried for every sailing.
-fn untimed(task: Task) -> Task {
-  :ferry(ferry) = task.work else return Task { ..task, earliest: 0 }
-  Task { ..task, work: :ferry(ferry.on_demand()) }
-}
-
-// The calendar is a set time too.
-fn without_weeks(limits: Limits) -> Limits {
-  Limits {
-    ..limits,
-    driving_per_week: minutes_per_week,
-    driving_per_two_weeks: 2 * minutes_per_week,
-  }
-}
-
-// Returns a task that stops even a crew that joins on the way. It joins as late in the run as will
-// show that, so that the sailings before then needn't be tried.
-fn last_obstacle(tasks: [Task], now: Int, limits: Limits) -> Size? {
-  for from in reverse 0..tasks.size {
-    match probe_any_crew(tasks[from..], now, limits) {
-      :found(_) => {}
-      :gave_up => return none
-      :no_way => {
-        var task = tasks.size - 1
-        while task > from and probe_any_crew(tasks[from..task], now, limits) is :no_way {
-          task -= 1
-        }
-
-        return task
-      }
-    }
-  }
-
-  none
-}
-
-// On the way, a crew that has begun its shift can beat a new one, by resting in a short crossing.
-fn probe_any_crew(tasks: [Task], now: Int, limits: Limits) -> Probed {
-  rested = probe(new_crew(now), tasks, limits)
-  if rested is :no_way { probe(new_crew(now, Hours { shift: 1 }), tasks, limits) } else { rested }
 }

@@ -1,15 +1,14 @@
 // Searches for the ways that one crew can do one run: where it waits, who drives, and which ferry
 // it takes. The search goes a task at a time, and keeps a shortlist of trucks after each.
-part probe
-
 import ./course { Task }
 import ./moves { moves_for }
+import ./obstacle
 import ./outlook { Outlook, no_deadline }
+import ./probe
 import ./shortlist
 import ./tree { Node, Tree, Trip }
-import ./truck { Driver, Driving, Move, Toll, Truck }
-import ../hours { Hours, Weeks }
-import ../timeline { Limits, minutes_per_week }
+import ./truck { Driving, Toll, Truck }
+import ../timeline { Limits }
 
 // `width` is how many trucks are kept after each task. The search looks harder before it settles
 // for being late, and harder still before it gives up on the run, or on the truck with the least
@@ -63,6 +62,14 @@ pub fn soonest(trucks: [Truck], tasks: [Task], limits: Limits) -> List<Trip> fai
   found
 }
 
+fn refuse_if_hopeless(trucks: [Truck], tasks: [Task], now: Int, limits: Limits) fails Stuck {
+  found = obstacle.find(tasks, now, limits) else return
+
+  // If no probe got that far, the search has to show whether it's stuck sooner.
+  if not found.was_reached { _ = first_found(trucks, tasks[..found.task], now, limits) }
+  fail Stuck { task: found.task }
+}
+
 fn soonest_of(trips: [Trip]) -> List<Trip> {
   best = trips.map(trip => trip.last_start()).min()
   trips.filter(trip => trip.last_start() == best)
@@ -74,7 +81,7 @@ fn first_found(trucks: [Truck], tasks: [Task], now: Int, limits: Limits) -> List
 
   // If shifts have to be full, the drivers may have just one way to share the roads, which a
   // shortlist can't tell from the others. So probes find the time to aim for.
-  if soonest_probed(tasks, now, limits) is some(deadline)
+  if probe.soonest_last_start(tasks, now, limits) is some(deadline)
       and search_all(trucks, tasks, deadline, :probing, limits) is :found(trips) {
     return trips
   }
@@ -124,7 +131,7 @@ fn search(
   outcome = sweep(origin, start, tasks, deadline, effort, limits)
   if outcome is not :found(_)
       and effort.probes
-      and probe(start, tasks, limits, deadline) is :found(trip) {
+      and probe.any_trip(start, tasks, limits, deadline) is :found(trip) {
     return :found([Trip { ..trip, origin }])
   }
 

@@ -1,6 +1,6 @@
 import ./sample_runs { fresh_crew, run_along }
 import ../samples { at, european, ferry, lay_by, road, sailing }
-import ../tour { Ferry, Leg, Show }
+import ../tour { Leg }
 
 const loaded = at(1, 0)
 
@@ -82,25 +82,4 @@ test "a late ferry is taken if there's nowhere to rest after it" {
   daily = List.filled_by(20, day => sailing(at(day, 6), 60))
   trip = earliest([ferry(daily, lay_by)], 6) else panic("there's a way")
   expect trip.moves[1].sailing == sailing(at(6, 6), 60) and trip.last_start() == at(6, 9)
-}
-
-fn obstacle_on(route: List<Leg>) -> Size? {
-  tasks = run_along(route)
-  refuse_if_hopeless([new_crew(0)], tasks, tasks[0].earliest, european) catch stuck {
-    return tasks[stuck.task].leg
-  }
-
-  none
-}
-
-test "probes blame the first leg that no crew can get past" {
-  expect obstacle_on([road(270), road(270)]) is none
-  expect obstacle_on([road(60), road(271), road(60), ferry([])]) == 1
-  expect obstacle_on(List.filled(6, road(200, lay_by)) + [road(271)]) == 4
-}
-
-test "probes don't blame a crossing that's only a rest after a shift" {
-  night = Ferry { boarding: 0, landing: 0, sailings: [sailing(at(1, 9), 540, true)] }
-  route = [Leg { to: lay_by, way: :ferry(night) }] + List.filled(5, road(270, lay_by))
-  expect obstacle_on([road(60)] + route) == 6
 }
