@@ -56,7 +56,7 @@ pub fn any_trip(
       rivals.push(compared)
       tree.nodes.push(node)
       in_use = tree.nodes.size
-      if node.done == tasks.size { return :found(tree.trip_to(0, in_use - 1)) }
+      if node.done == tasks.size { return :found(tree.trip_to(in_use - 1)) }
       forks.push(fork_at(tree, in_use - 1, ahead))
     }
 

@@ -1,207 +1,152 @@
-// Searches for the ways that one crew can do one run: where it waits, who drives, and which ferry
-// it takes. The search goes a task at a time, and keeps a shortlist of trucks after each.
+// Decides which searches of one run are tried, and in what order. A sweep finds a choice of trips,
+// and a probe finds just one, which a sweep may have missed.
 import ./course { Task }
-import ./moves { moves_for }
 import ./obstacle
-import ./outlook { Outlook, no_deadline }
 import ./probe
-import ./shortlist
-import ./tree { Node, Tree, Trip }
-import ./truck { Driving, Toll, Truck }
+import ./sweep
+import ./tree { Trip }
+import ./truck { Truck }
 import ../timeline { Limits }
 
-// `width` is how many trucks are kept after each task. The search looks harder before it settles
-// for being late, and harder still before it gives up on the run, or on the truck with the least
-// relief. If it `looks_ahead`, it keeps no truck that's bound to miss the deadline, but then it
-// can't tell where a run is stuck. If it `probes`, it does that where the shortlists find no way.
-table Effort | width: Size | looks_ahead: Bool | probes: Bool {
-  usual      | 32          | true              | false
-  probing    | 96          | true              | true
-  late       | 96          | true              | false
-  last       | 256         | true              | true
-  blind      | 96          | false             | false
-  last_blind | 256         | false             | false
-}
+// How many trucks a sweep keeps after each task. It's wide before the search settles for being
+// late, and widest before it gives up on the run, or on the truck with the least relief.
+const narrow = 32
+const wide = 96
+const widest = 256
 
-// The search tries every sailing from every truck before it gives up. With more than this many,
-// that's slow, so probes look for a hopeless task first.
+// Sweeps try every sailing from every truck before they give up. With more than this many, that's
+// slow, so probes look for an obstacle first.
 const many_sailings = 250
+
+// A trip, and the index of the truck that it starts from.
+pub data Found { origin: Size, trip: Trip }
 
 // No way was found past the task at this index, however late.
 pub data Stuck { task: Size }
 
-// `found` has at least one way. `too_late` means that a later deadline might have one, and `stuck`
-// that none would.
-type Outcome = found(List<Trip>) | too_late | stuck(Size)
+// Any of the trucks may do the tasks, of which the first can start at `begins`.
+data Run { trucks: [Truck], tasks: [Task], begins: Int, limits: Limits }
 
-// Finds the ways to start a run's last task soonest, from any of several trucks, of which the first
-// has the least relief. It fails with the furthest task that any of them got stuck at.
-pub fn soonest(trucks: [Truck], tasks: [Task], limits: Limits) -> List<Trip> fails Stuck {
+// Finds the trips that start a run's last task soonest, from any of several trucks, of which the
+// first has the least relief.
+pub fn soonest(trucks: [Truck], tasks: [Task], limits: Limits) -> List<Found> fails Stuck {
   // There are no trucks if nobody can do the loading.
   first = trucks.first() else fail Stuck { task: 0 }
-  now = max(first.ready_at, tasks[0].earliest)
-  if tasks.sum(Task.sailing_count) > many_sailings {
-    refuse_if_hopeless(trucks, tasks, now, limits)
-  }
+  run = Run { trucks, tasks, begins: max(first.ready_at, tasks[0].earliest), limits }
+  if tasks.sum(Task.sailing_count) > many_sailings { run.refuse_if_blocked() }
 
-  var found = first_found(trucks, tasks, now, limits)
-
-  // A loose deadline lets slow ways crowd the shortlists, so it's tightened until none is sooner.
-  while found[0].last_start() > tasks[tasks.size - 1].earliest {
-    deadline = found[0].last_start() - 1
-    :found(sooner) = search_all(trucks, tasks, deadline, :late, limits) else break
-    found = sooner
-  }
-
-  // If the first truck's ways were only crowded out, relief would be added for nothing.
-  if not found.any(trip => trip.origin == 0)
-      and search(0, trucks[0], tasks, found[0].last_start(), :last, limits) is :found(trips) {
-    found = soonest_of(trips + found)
-  }
-
+  var found = run.get_through()
+  run.cut_lateness(edit found)
+  run.avoid_relief(edit found)
   found
 }
 
-fn refuse_if_hopeless(trucks: [Truck], tasks: [Task], now: Int, limits: Limits) fails Stuck {
-  found = obstacle.find(tasks, now, limits) else return
+// Fails if probes show a task that no crew can get past.
+fn Run.refuse_if_blocked(self) fails Stuck {
+  blocked = obstacle.find(@tasks, @begins, @limits) else return
 
-  // If no probe got that far, the search has to show whether it's stuck sooner.
-  if not found.was_reached { _ = first_found(trucks, tasks[..found.task], now, limits) }
-  fail Stuck { task: found.task }
-}
-
-fn soonest_of(trips: [Trip]) -> List<Trip> {
-  best = trips.map(trip => trip.last_start()).min()
-  trips.filter(trip => trip.last_start() == best)
-}
-
-fn first_found(trucks: [Truck], tasks: [Task], now: Int, limits: Limits) -> List<Trip> fails Stuck {
-  on_time = max(now, tasks[tasks.size - 1].earliest)
-  if search_all(trucks, tasks, on_time, :usual, limits) is :found(trips) { return trips }
-
-  // If shifts have to be full, the drivers may have just one way to share the roads, which a
-  // shortlist can't tell from the others. So probes find the time to aim for.
-  if probe.soonest_last_start(tasks, now, limits) is some(deadline)
-      and search_all(trucks, tasks, deadline, :probing, limits) is :found(trips) {
-    return trips
+  // If no probe got that far, the tasks before it are searched, to fail at any that's stuck.
+  if not blocked.was_reached {
+    _ = Run { ..self, tasks: @tasks[..blocked.task] }.get_through()
   }
 
-  // Lateness is allowed a little at a time, so that hopeless ways don't crowd the shortlists.
-  var allowance = 0, effort = Effort.blind
+  fail Stuck { task: blocked.task }
+}
+
+// Returns the first trips that are found, which may be later than they need be.
+fn Run.get_through(self) -> List<Found> fails Stuck {
+  @on_time() else @by_probed_deadline() else @however_late()
+}
+
+fn Run.on_time(self) -> List<Found>? { @sweep_by(@punctual_deadline(), narrow) }
+
+// If shifts have to be full, the drivers may have just one way to share the roads, which a
+// shortlist can't tell from the others. So probes find the time to aim for.
+fn Run.by_probed_deadline(self) -> List<Found>? {
+  deadline = try probe.soonest_last_start(@tasks, @begins, @limits)
+  @from_each_truck(truck => @sweep_or_probe(truck, deadline, wide))
+}
+
+// Lateness is allowed a little at a time, so that hopeless ways don't crowd the shortlists.
+fn Run.however_late(self) -> List<Found> fails Stuck {
+  var allowance = 0, width: Size = wide
   loop {
-    match take search_all(trucks, tasks, on_time + allowance, effort, limits) {
+    swept = @sweep_blindly_by(@punctual_deadline() + allowance, width) catch stuck {
+      if width == widest { fail stuck }
+      width = widest
+      continue
+    }
+
+    if swept is some(found) { return found }
+    allowance = max(60, allowance * 3)
+  }
+}
+
+// A loose deadline lets slow ways crowd the shortlists, so it's tightened until none is sooner.
+fn Run.cut_lateness(self, edit found: List<Found>) {
+  while last_start(found) > @tasks[@tasks.size - 1].earliest {
+    found = @sweep_by(last_start(found) - 1, wide) else break
+  }
+}
+
+// If the first truck's trips were only crowded out, relief would be added for nothing.
+fn Run.avoid_relief(self, edit found: List<Found>) {
+  if found.any(each => each.origin == 0) { return }
+
+  trips = @sweep_or_probe(@trucks[0], last_start(found), widest)
+  if trips.is_empty() { return }
+  found = trips.map(trip => Found { origin: 0, trip }) + found
+  keep_soonest(edit found)
+}
+
+fn Run.punctual_deadline(self) -> Int { max(@begins, @tasks[@tasks.size - 1].earliest) }
+
+fn Run.sweep_by(self, deadline: Int, width: Size) -> List<Found>? {
+  @from_each_truck(truck => sweep.looking_ahead(truck, @tasks, deadline, width, @limits))
+}
+
+// Returns none if a later deadline might have a trip. If every truck is stuck, it fails with the
+// furthest task that any of them got to.
+fn Run.sweep_blindly_by(self, deadline: Int, width: Size) -> List<Found>? fails Stuck {
+  var stuck_at = List<Size>()
+  found = @from_each_truck(truck => {
+    match take sweep.blindly(truck, @tasks, deadline, width, @limits) {
       :found(trips) => return trips
-      :too_late => allowance = max(60, allowance * 3)
-      :stuck(_) if effort is :blind => effort = :last_blind
-      :stuck(task) => fail Stuck { task }
+      :too_late => {}
+      :stuck(task) => stuck_at.push(task)
     }
-  }
+
+    []
+  })
+
+  if stuck_at.size == @trucks.size and stuck_at.max() is some(task) { fail Stuck { task } }
+  found
 }
 
-// Searches from each truck, and keeps the ways that start the last task soonest.
-fn search_all(
-  trucks: [Truck],
-  tasks: [Task],
-  deadline: Int,
-  effort: Effort,
-  limits: Limits,
-) -> Outcome {
-  var found = List<Trip>(), furthest: Size = 0, is_hopeless = true
-  for origin, truck in trucks {
-    match take search(origin, truck, tasks, deadline, effort, limits) {
-      :found(trips) => found.append(trips)
-      :too_late => is_hopeless = false
-      :stuck(task) => furthest = max(furthest, task)
-    }
+fn Run.sweep_or_probe(self, truck: Truck, deadline: Int, width: Size) -> List<Trip> {
+  trips = sweep.looking_ahead(truck, @tasks, deadline, width, @limits)
+  if trips.is_empty() and probe.any_trip(truck, @tasks, @limits, deadline) is :found(trip) {
+    return [trip]
   }
 
-  if not found.is_empty() { return :found(soonest_of(found)) }
-  if is_hopeless { :stuck(furthest) } else { :too_late }
+  trips
 }
 
-// Finds ways in which the last task starts by `deadline`.
-fn search(
-  origin: Size,
-  start: Truck,
-  tasks: [Task],
-  deadline: Int,
-  effort: Effort,
-  limits: Limits,
-) -> Outcome {
-  outcome = sweep(origin, start, tasks, deadline, effort, limits)
-  if outcome is not :found(_)
-      and effort.probes
-      and probe.any_trip(start, tasks, limits, deadline) is :found(trip) {
-    return :found([Trip { ..trip, origin }])
+// Returns the soonest of all of the trucks' trips, or none if they have none.
+fn Run.from_each_truck(self, trips_from: fn(Truck) -> List<Trip>) -> List<Found>? {
+  var found = List<Found>()
+  for origin, truck in @trucks {
+    for trip in take trips_from(truck) { found.push(Found { origin, trip }) }
   }
 
-  outcome
+  keep_soonest(edit found)
+  if found.is_empty() { none } else { found }
 }
 
-// The same, by shortlists alone.
-fn sweep(
-  origin: Size,
-  start: Truck,
-  tasks: [Task],
-  deadline: Int,
-  effort: Effort,
-  limits: Limits,
-) -> Outcome {
-  var tree = Tree(start, tasks, limits)
-  ahead = Outlook(start, tasks, deadline, limits)
-  var frontier: List<Size> = [0]
-  var latest_start = deadline - tasks[..tasks.size - 1].sum(task => task.least_minutes())
-  var reached = List<Node>()
-
-  // Whether the deadline has ruled out any move.
-  var was_hurried = false
-  for index, task in tasks {
-    reached.clear()
-    for parent in frontier {
-      choices = moves_for(tree.nodes[parent].truck, task, latest_start, limits)
-      if choices.has_later { was_hurried = true }
-      for move in choices.in_time { tree.try_move(parent, move, edit reached) }
-    }
-
-    if reached.is_empty() {
-      return if was_hurried { :too_late } else { :stuck(index) }
-    }
-
-    if effort.looks_ahead {
-      reached.retain(node => ahead.admits(node.truck, node.done))
-      if reached.is_empty() { return :too_late }
-    }
-
-    // Stranded trucks would crowd out the others. If all are, they go on to show where it happens.
-    if not reached.all(node => tree.is_stranded(node)) {
-      reached.retain(node => not tree.is_stranded(node))
-    }
-
-    frontier = best_of(reached, effort.width, limits).map(at => tree.add(reached[at]))
-    latest_start += task.least_minutes()
-  }
-
-  :found(frontier.map(end => tree.trip_to(origin, end)))
+fn keep_soonest(edit found: List<Found>) {
+  best = found.map(each => each.trip.last_start()).min()
+  found.retain(each => each.trip.last_start() == best)
 }
 
-// Nodes are large, so these are sorted in their place, and settle most comparisons.
-data Entry { at: Size, driving: Driving }
-
-fn rank_of(node: Node) -> (Int, Toll, Int, Int) {
-  (node.truck.free_at, node.truck.toll, node.stops, node.truck.strain())
-}
-
-// Returns the shortlist, as indexes in `reached`. The earliest truck is always on it.
-fn best_of(reached: [Node], width: Size, limits: Limits) -> List<Size> {
-  var entries =
-    List.filled_by(reached.size, at => Entry { at, driving: reached[at].truck.driving() })
-  entries.sort_by(entry => rank_of(reached[entry.at]))
-  kept = shortlist.choose(
-    reached.size,
-    width,
-    shortlist.first_slack_for(limits),
-    (a, b, slack) => entries[a].driving.is_within(entries[b].driving, slack)
-      and reached[entries[a].at].covers(reached[entries[b].at], slack, limits),
-  )
-  kept.map(index => entries[index].at)
-}
+// Only the soonest trips are kept, so they all start the last task at the same time.
+fn last_start(found: [Found]) -> Int { found[0].trip.last_start() }

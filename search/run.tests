@@ -6,8 +6,8 @@ const loaded = at(1, 0)
 
 // Returns the earliest way along a route for rested drivers, to a stage crew that's there on `day`.
 fn earliest(route: List<Leg>, day: Int, drivers: Int = 1, limits: Limits = european) -> Trip? {
-  trips = soonest([fresh_crew(drivers)], run_along(route, day), limits) catch _ { return none }
-  trips[0]
+  found = soonest([fresh_crew(drivers)], run_along(route, day), limits) catch _ { return none }
+  found[0].trip
 }
 
 // How long after leaving the truck can first unload, for a stage crew that's already waiting.

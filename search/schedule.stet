@@ -147,13 +147,13 @@ fn cheapest(finishes: [Record], limits: Limits) -> Size? {
 
 // Returns the ways through a run that keep the stage crew waiting least.
 fn finish_run(starts: [Start], tasks: [Task], limits: Limits) -> List<Record> fails Problem {
-  trips = run.soonest(starts.map(start => start.crewing.truck), tasks, limits) catch stuck {
+  found = run.soonest(starts.map(start => start.crewing.truck), tasks, limits) catch stuck {
     task = tasks[stuck.task]
     reason = if task.work is :ferry(_) { Reason.no_sailing } else { :beyond_limits }
     fail Problem { reason, show: task.show, leg: task.leg }
   }
 
-  trips.map(trip => Record { start: starts[trip.origin], trip })
+  found.map(each => Record { start: starts[each.origin], trip: each.trip })
 }
 
 // A way to crew the next run, after the finish at that index. Candidates are compared once they're

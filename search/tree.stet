@@ -6,9 +6,8 @@ import ./reach
 import ./truck { Marks, Move, Truck }
 import ../timeline { Limits }
 
-// A way through the whole run, with a move for each task. `origin` is the index of the truck that
-// it starts from.
-pub data Trip { origin: Size, truck: Truck, moves: List<Move>, stops: Int }
+// A way through the whole run, with a move for each task, and the truck after the last.
+pub data Trip { truck: Truck, moves: List<Move>, stops: Int }
 
 pub fn Trip.last_start(self) -> Int { @moves[@moves.size - 1].start }
 
@@ -57,9 +56,9 @@ pub fn Tree.is_stranded(self, node: Node) -> Bool {
   reach.is_stranded(node.truck, @tasks[node.done..], node.movable > 0, @limits)
 }
 
-pub fn Tree.trip_to(self, origin: Size, end: Size) -> Trip {
+pub fn Tree.trip_to(self, end: Size) -> Trip {
   (_, moves) = @trace_back(end, @nodes[end].done)
-  Trip { origin, truck: @nodes[end].truck, moves, stops: @nodes[end].stops }
+  Trip { truck: @nodes[end].truck, moves, stops: @nodes[end].stops }
 }
 
 // Adds to `reached` each legal way for a node to make one move. Those aren't in the tree yet, but
