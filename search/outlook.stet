@@ -1,6 +1,7 @@
 // Works back from a deadline, to find what a crew needs at each point of a run to meet it. This
 // pools the drivers' hours, and leaves out breaks, waits and the weekly limits. So it can admit a
 // truck that won't be in time, but it doesn't rule out one that could be.
+import ./capacity { Capacity }
 import ./course { Task }
 import ./truck { Truck }
 import ../timeline { Limits }
@@ -11,15 +12,12 @@ pub const no_deadline = Int.max_value() / 2
 // One way to go on: be free by `latest`, with this much left of the shift and of its driving.
 data Need { latest: Int, shift: Int = 0, driving: Int = 0 }
 
-// The most that a crew's shift can hold, and the least rest after it.
-data Capacity { shift: Int, driving: Int, rest: Int }
-
 // `needs[i]` has the ways to go on after i tasks.
 pub type Outlook { capacity: Capacity, needs: List<List<Need>> }
 
 // The truck is about to start the tasks, and has to start the last by `deadline`.
 pub fn Outlook.new(truck: Truck, tasks: [Task], deadline: Int, limits: Limits) -> Outlook {
-  capacity = capacity_of(truck, limits)
+  capacity = Capacity.of_any_shift(truck, limits)
   var needs = List.filled(tasks.size + 1, List<Need>())
   needs[tasks.size].push(Need { latest: deadline + tasks[tasks.size - 1].least_minutes() })
   for index, task in reverse tasks {
@@ -31,12 +29,12 @@ pub fn Outlook.new(truck: Truck, tasks: [Task], deadline: Int, limits: Limits) -
 
 // Whether a truck that has `done` that many tasks may still meet the deadline.
 pub fn Outlook.admits(self, truck: Truck, done: Size) -> Bool {
-  hours = truck.lead.hours
-  driven = hours.driven_in_shift + (truck.second?.hours.driven_in_shift else 0)
+  shift_left = @capacity.shift - truck.lead.hours.shift
+  driving_left = @capacity.driving_left(truck)
   @needs[done].any(
     need => truck.free_at <= need.latest
-      and hours.shift + need.shift <= @capacity.shift
-      and driven + need.driving <= @capacity.driving
+      and need.shift <= shift_left
+      and need.driving <= driving_left
   )
 }
 
@@ -62,30 +60,6 @@ pub fn soonest_deadline(truck: Truck, tasks: [Task], limits: Limits) -> Int? {
 }
 
 fn latest_of(needs: [Need]) -> Int? { needs.max_by(need => need.latest)?.latest }
-
-fn capacity_of(truck: Truck, limits: Limits) -> Capacity {
-  var most = Capacity {
-    shift: limits.shift,
-    driving: limits.driving_per_shift,
-    rest: limits.daily_rest,
-  }
-
-  is_pair = truck.second is not none
-  if is_pair { most.driving *= 2 }
-
-  // A second driver who has just left still counts for that shift, and the rest after it.
-  if is_pair or truck.lead.hours.is_crew_shift() {
-    most.shift = max(most.shift, limits.crew_shift)
-    most.rest = min(most.rest, limits.crew_daily_rest)
-  }
-
-  if limits.daily_reductions > 0 {
-    most.shift = max(most.shift, limits.longer_shift)
-    most.rest = min(most.rest, limits.reduced_daily_rest)
-  }
-
-  most
-}
 
 fn needs_before(task: Task, after: [Need], capacity: Capacity, limits: Limits) -> List<Need> {
   driving = if task.work is :road(minutes) { minutes } else { 0 }

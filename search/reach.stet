@@ -1,4 +1,5 @@
 // Looks ahead along a run, to see whether a truck can get to its next chance of a rest.
+import ./capacity { Capacity }
 import ./course { Task }
 import ./service { Crossing }
 import ./truck { Truck }
@@ -11,25 +12,11 @@ pub fn is_stranded(truck: Truck, tasks: [Task], is_movable: Bool, limits: Limits
   if not truck.lead.has_started { return false }
 
   hours = truck.lead.hours
-  var driving_left = limits.driving_per_shift - hours.driven_in_shift
-  var longest_shift: Int = limits.shift, shortest_rest: Int = limits.daily_rest
-  if truck.second is some(second) {
-    driving_left += limits.driving_per_shift - second.hours.driven_in_shift
-  }
-
-  if not hours.was_alone {
-    longest_shift = max(longest_shift, limits.crew_shift)
-    shortest_rest = min(shortest_rest, limits.crew_daily_rest)
-  }
-
-  if hours.can_reduce(limits) {
-    longest_shift = max(longest_shift, limits.longer_shift)
-    shortest_rest = min(shortest_rest, limits.reduced_daily_rest)
-  }
-
+  capacity = Capacity.of_present_shift(truck, limits)
+  var driving_left = capacity.driving_left(truck)
   var now = truck.free_at
   rest_is_due =
-    now + min(longest_shift - hours.shift, limits.between_weekly_rests - hours.since_weekly_rest)
+    now + min(capacity.shift - hours.shift, limits.between_weekly_rests - hours.since_weekly_rest)
   for task in tasks {
     if task.allows_rest { return false }
 
@@ -49,7 +36,7 @@ pub fn is_stranded(truck: Truck, tasks: [Task], is_movable: Bool, limits: Limits
         :timetabled(timetable) = ferry.departures else return false
 
         sailings = timetable.departing(now + ferry.boarding, rest_is_due)
-        if sailings.any(each => Crossing.of_sailing(each).offers_rest(shortest_rest)) {
+        if sailings.any(each => Crossing.of_sailing(each).offers_rest(capacity.rest)) {
           return false
         }
 
