@@ -1,6 +1,7 @@
 // Joins runs into a whole tour, with the least lateness, then relief, and then toll. Several ways
 // are carried from each hall to the next, since the hours that one run leaves decide what later
 // runs can do.
+import ./compare
 import ./course { Task }
 import ./relief { Cost, Crewing }
 import ./run
@@ -187,7 +188,7 @@ fn next_starts(
     each => (
       each.crewing.cost,
       each.loaded.toll,
-      each.loaded.strain(),
+      compare.strain(each.loaded),
       finishes[each.finish].stops(),
     )
   )
@@ -199,7 +200,8 @@ fn next_starts(
       (a, b, slack) => {
         // Dropping one of the cheapest may cost needless relief, so they get much less slack.
         is_cheapest = candidates[b].crewing.cost == candidates[0].crewing.cost
-        candidates[a].loaded.covers(
+        compare.covers(
+          candidates[a].loaded,
           candidates[b].loaded,
           if is_cheapest { slack / 8 } else { slack },
           limits,
@@ -214,7 +216,7 @@ fn next_starts(
   // driver who has started is no match for them, however fresh.
   for takeover in takeovers {
     is_matched = kept.any(
-      each => each.loaded.covers(takeover.loaded, 0, limits)
+      each => compare.covers(each.loaded, takeover.loaded, 0, limits)
         and each.loaded.lead.has_started == takeover.loaded.lead.has_started
     )
     if not is_matched { kept.push(takeover) }

@@ -1,11 +1,12 @@
 // Goes through a run a task at a time, and keeps a shortlist of trucks after each. Unlike a probe,
 // it ends with a choice of trips, but the only one that would do may have been crowded out.
+import ./compare { CrewDriving }
 import ./course { Task }
 import ./moves { moves_for }
 import ./outlook { Outlook }
 import ./shortlist
 import ./tree { Node, Tree, Trip }
-import ./truck { Driving, Toll, Truck }
+import ./truck { Toll, Truck }
 import ../timeline { Limits }
 
 // `found` has at least one trip. `too_late` means that a later deadline might have one. `stuck`
@@ -77,22 +78,22 @@ fn sweep(
 }
 
 // Nodes are large, so these are sorted in their place, and settle most comparisons.
-data Entry { at: Size, driving: Driving }
+data Entry { at: Size, driving: CrewDriving }
 
 fn rank_of(node: Node) -> (Int, Toll, Int, Int) {
-  (node.truck.free_at, node.truck.toll, node.stops, node.truck.strain())
+  (node.truck.free_at, node.truck.toll, node.stops, compare.strain(node.truck))
 }
 
 // Returns the shortlist, as indexes in `reached`. The earliest truck is always on it.
 fn best_of(reached: [Node], width: Size, limits: Limits) -> List<Size> {
   var entries =
-    List.filled_by(reached.size, at => Entry { at, driving: reached[at].truck.driving() })
+    List.filled_by(reached.size, at => Entry { at, driving: CrewDriving(reached[at].truck) })
   entries.sort_by(entry => rank_of(reached[entry.at]))
   kept = shortlist.choose(
     reached.size,
     width,
     shortlist.first_slack_for(limits),
-    (a, b, slack) => entries[a].driving.is_within(entries[b].driving, slack)
+    (a, b, slack) => entries[a].driving.may_cover(entries[b].driving, slack)
       and reached[entries[a].at].covers(reached[entries[b].at], slack, limits),
   )
   kept.map(index => entries[index].at)

@@ -1,5 +1,6 @@
 // The moves that a search has made through one run, as a tree. Sweeps and probes both grow one.
 // Where a move has to wait for a set time, the shift before it may be postponed instead.
+import ./compare
 import ./course { Task }
 import ./moves { has_set_time, waits_to_keep }
 import ./reach
@@ -34,7 +35,7 @@ pub fn Node.covers(self, other: Node, slack: Int, limits: Limits) -> Bool {
     (is_movable or other.movable == 0) and (is_week_movable or other.movable_in_week == 0)
   (toll, other_toll) = (@truck.toll, other.truck.toll)
   (is_as_movable or slack > 0)
-    and @truck.covers(other.truck, slack, limits, is_movable, is_week_movable)
+    and compare.covers(@truck, other.truck, slack, limits, is_movable, is_week_movable)
     and toll.minutes_cut <= other_toll.minutes_cut + slack
     and (toll.reductions - other_toll.reductions) * limits.full_break <= slack
 }

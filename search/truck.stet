@@ -2,9 +2,8 @@
 import ./course { Task }
 import ../hours { Hours }
 import ../itinerary { Job, Step }
-import ../payback
 import ../roster
-import ../timeline { Limits, Mark, minutes_per_week }
+import ../timeline { Limits, Mark }
 import ../tour { Sailing }
 
 // A driver's timeline begins with their first work, so a wait before that isn't theirs.
@@ -189,96 +188,4 @@ fn Driver.take_step(edit self, step: Step, chosen: Mark?, edit toll: Toll, limit
 pub fn Toll.count_leaving(edit self, driver: Driver, limits: Limits) {
   @left_owing += driver.hours.minutes_owed()
   if driver.hours.is_long_shift(limits) { @reductions += 1 }
-}
-
-// Whether this truck is as well placed as another at the same point of the tour, give or take
-// `slack` minutes on each count. It only guides the search, so being wrong can't break a limit.
-pub fn Truck.covers(
-  self,
-  other: Truck,
-  slack: Int,
-  limits: Limits,
-  is_movable: Bool = false,
-  is_week_movable: Bool = false,
-) -> Bool {
-  head_start = other.free_at - @free_at
-  if head_start < -slack { return false }
-
-  // A shift that can't be moved runs on while an early truck waits for a ferry or a stage crew.
-  // So does the time since a weekly rest.
-  shift = if is_movable { slack } else { slack - head_start }
-  since_weekly_rest = if is_week_movable { slack } else { slack - head_start }
-  margin = Margin { slack, shift, since_weekly_rest, week: @week(), other_week: other.week() }
-  match (@second, other.second) {
-    (none, none) => margin.allows(@lead.hours, other.lead.hours, limits)
-    (some(mine), some(theirs)) => {
-      margin.allows(@lead.hours, other.lead.hours, limits)
-        and margin.allows(mine.hours, theirs.hours, limits)
-    }
-    else => false
-  }
-}
-
-// The drivers' counts in which trucks differ most often. A truck only covers another if these do.
-pub type Driving { counts: [Int; 6] }
-
-pub fn Truck.driving(self) -> Driving {
-  (lead, second) = (@lead.hours, (@second else @lead).hours)
-  Driving {
-    counts: [
-      lead.driven_since_break,
-      lead.driven_in_shift,
-      lead.weeks.driven_in(@week()),
-      second.driven_since_break,
-      second.driven_in_shift,
-      second.weeks.driven_in(@week()),
-    ],
-  }
-}
-
-pub fn Driving.is_within(self, other: Driving, slack: Int) -> Bool {
-  var excess = 0
-  for index in 0..@counts.size { excess = max(excess, @counts[index] - other.counts[index]) }
-  excess <= slack
-}
-
-fn Truck.week(self) -> Int { @free_at / minutes_per_week }
-
-// How much more tired one driver may be than another, and which calendar week each is in.
-data Margin { slack: Int, shift: Int, since_weekly_rest: Int, week: Int, other_week: Int }
-
-// For slack to outweigh a reduction, it has to be as long as a daily rest. For a reduced weekly
-// rest, it has to be as long as the time between weekly rests.
-fn Margin.allows(self, hours: Hours, other: Hours, limits: Limits) -> Bool {
-  (weeks, other_weeks) = (hours.weeks, other.weeks)
-  hours.driven_in_shift <= other.driven_in_shift + @slack
-    and hours.driven_since_break <= other.driven_since_break + @slack
-    and hours.shift <= other.shift + @shift
-    and hours.since_weekly_rest <= other.since_weekly_rest + @since_weekly_rest
-    and weeks.driven_in(@week) <= other_weeks.driven_in(@other_week) + @slack
-    and weeks.driven_in(@week - 1) <= other_weeks.driven_in(@other_week - 1) + @slack
-    and (hours.driven_since_break == 0 or hours.pause + @slack >= other.pause)
-    and (other.was_alone or not hours.was_alone or hours.shift <= @slack)
-    // A crew that has begun its shift can take a shorter rest than one that hasn't.
-    and (hours.is_crew_shift() or not other.is_crew_shift() or @slack > 0)
-    // So can a driver with a reduction left.
-    and (hours.shift > 0 or other.shift == 0 or not other.can_reduce(limits) or @slack > 0)
-    and (hours.reductions - other.reductions) * limits.daily_rest <= @slack
-    and (hours.reduced_in_row - other.reduced_in_row) * limits.between_weekly_rests <= @slack
-    and payback.is_as_light(hours.owed, other.owed, @slack)
-}
-
-// A rough total of the drivers' hours, which puts a truck ahead of those that it covers.
-pub fn Truck.strain(self) -> Int {
-  week = @week()
-  @lead.strain(week) + if @second is some(second) { second.strain(week) } else { 0 }
-}
-
-fn Driver.strain(self, week: Int) -> Int {
-  @hours.driven_since_break
-    + @hours.driven_in_shift
-    + @hours.shift
-    + @hours.since_weekly_rest
-    + @hours.weeks.driven_in(week)
-    + @hours.weeks.driven_in(week - 1)
 }
