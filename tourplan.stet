@@ -6,7 +6,7 @@ import ./journey
 import ./law
 import ./payback
 import ./roster { Timeline }
-import ./search/schedule
+import ./search/proposal
 import ./timeline { Limits, Span }
 import ./tour { Leg, Owed, Problem, Show, Tour }
 
@@ -69,28 +69,28 @@ export fn plan(tour: Tour, limits: Limits) -> Plan fails Problem {
   limits.validate()
   tour.validate()
   payback.check_deadlines(tour, limits)
-  proposal = schedule.propose(tour, limits)
+  proposed = proposal.choose(tour, limits)
 
   // The search isn't proved, so its steps are checked against the tour and the limits.
-  visits = itinerary.read_visits(tour, proposal.steps) catch wrong {
+  visits = itinerary.read_visits(tour, proposed.steps) catch wrong {
     panic("the search's step {wrong.step} doesn't fit the tour")
   }
 
   drivers = roster.draw_up(
-    proposal.steps, proposal.roles, limits, proposal.marks, tour.debts,
+    proposed.steps, proposed.roles, limits, proposed.marks, tour.debts,
   ) catch unfit {
     panic("the search gave driver {unfit.driver} an illegal timeline")
   }
 
-  proof cabins_are_in_timetable(tour, proposal.steps)
+  proof cabins_are_in_timetable(tour, proposed.steps)
   prove every driver, timeline in drivers {
     has_each_minute_once(timeline.spans) and works_while_loading(tour, visits, timeline.spans)
   } by {
     minutes_are_in_one_span(timeline.spans)
-    loading_is_work(tour, proposal.steps, visits, driver, timeline)
+    loading_is_work(tour, proposed.steps, visits, driver, timeline)
   }
 
-  Plan { steps: proposal.steps, drivers, visits }
+  Plan { steps: proposed.steps, drivers, visits }
 }
 
 // No brought debt is lost, changed, repeated, or passed to a relief driver.

@@ -12,7 +12,7 @@ import ../hours { Hours }
 import ../itinerary { Step }
 import ../roster { ChosenMarks, Role }
 import ../timeline { Limits }
-import ../tour { Owed, Problem, Reason, Tour }
+import ../tour { Owed, Problem, Reason }
 
 // How many trucks are carried into each run. Reductions make many more of them worth carrying, so
 // then the width is whatever gives about `choices_per_run` for all of the trucks together.
@@ -28,12 +28,8 @@ pub data Schedule {
   lateness: List<Int> = [],
   cost: Cost = Cost {},
   toll: Toll = Toll {},
-}
-
-fn Schedule.rank(self) -> ([Int], Cost, Toll) { (@lateness, @cost, @toll) }
-
-fn Schedule.is_unbeatable(self) -> Bool {
-  @lateness.all(minutes => minutes == 0) and @cost == Cost {} and @toll == Toll {}
+  // The regular driver's share of the minutes that the toll counts as left owing.
+  regular_owes: Int = 0,
 }
 
 // The truck and its drivers as a run begins, and the record of the run before it.
@@ -50,91 +46,29 @@ fn Record.rank(self, limits: Limits) -> (Cost, Toll, Int) {
   (@start.crewing.cost, @crewing().final_toll(limits), @stops())
 }
 
-// The tour and the limits have to be valid. Ways that use reductions can crowd out better ones that
-// don't, so a tour is always searched without them too.
-pub fn propose(tour: Tour, limits: Limits) -> Schedule fails Problem {
-  claim if succeeds { result.roles.first() is some(:regular) }
-
-  if not limits.allows_reductions() { return best_under(tour, limits) }
-
-  plain = best_under(tour, limits.without_reductions()) catch problem {
-    return best_under(tour, limits) catch other { fail furthest(other, problem) }
-  }
-
-  if plain.is_unbeatable() { return plain }
-
-  reduced = best_under(tour, limits) catch _ { return plain }
-  if reduced.rank() < plain.rank() { reduced } else { plain }
-}
-
-// A show isn't to blame if either search got past it.
-fn furthest(first: Problem, second: Problem) -> Problem {
-  if (first.show, second.show) is (some(a), some(b)) and b > a { second } else { first }
-}
-
-// Ways that pay brought debts can crowd out better ones that leave them owing, so a tour is
-// searched without them first.
-fn best_under(tour: Tour, limits: Limits) -> Schedule fails Problem {
-  claim if succeeds { result.roles.first() is some(:regular) }
-
-  if tour.debts.is_empty() { return search(tour, tour.debts, limits) }
-
-  debt_free = search(tour, [], limits) catch _ { return search(tour, tour.debts, limits) }
-  unchanged = debt_free.bringing(tour.debts, limits) else return search(tour, tour.debts, limits)
-  if unchanged.toll == debt_free.toll { return unchanged }
-
-  paying = search(tour, tour.debts, limits, unchanged.cost) catch _ { return unchanged }
-  if unchanged.rank() < paying.rank() { unchanged } else { paying }
-}
-
-// The same steps for a regular driver who brings debts, or none if they'd be paid too late.
-fn Schedule.bringing(self, debts: [Owed], limits: Limits) -> Schedule? {
-  claim if result is some(changed) { changed.roles == @roles }
-
-  var marks = @marks, before = Hours {}, hours = Hours { owed: debts }
-  worked = @steps.filter(step => step.driver == 0 or step.co_driver == 0)
-  for step in worked {
-    key = (Size(0), step.start)
-    _ = before.count(roster.span_of(step, 0, before, marks.get(key), limits), limits)
-
-    // A long rest that was daily to pay one of the tour's own debts may now have to be weekly.
-    if marks.get(key) != hours.other_mark(step.start, step.end, limits) {
-      _ = marks.swap_remove(key)
-    }
-
-    if not hours.count(roster.span_of(step, 0, hours, marks.get(key), limits), limits) {
-      return none
-    }
-  }
-
-  if worked.last() is some(last) and not hours.can_leave(last.end, limits) { return none }
-
-  left_owing = @toll.left_owing - before.minutes_owed() + hours.minutes_owed()
-  Schedule { ..self, marks, toll: Toll { ..@toll, left_owing } }
-}
-
-// If there's a schedule `to_match`, little time is spent on ways that have more relief.
-fn search(tour: Tour, debts: [Owed], limits: Limits, to_match: Cost? = none) -> Schedule
+// Searches a tour's runs once, for a regular driver who brings `debts`. If there's relief
+// `to_match`, little time is spent on ways that have more.
+pub fn search(runs: [List<Task>], debts: [Owed], limits: Limits, to_match: Cost?) -> Schedule
     fails Problem {
   claim if succeeds { result.roles.first() is some(:regular) }
 
-  first_show = tour.shows.first() else return Schedule { steps: [], roles: [:regular] }
-  begins = first_show.crew_arrives
-  runs = course.runs_of(tour)
+  if runs.is_empty() { return Schedule { steps: [], roles: [:regular] } }
 
-  var records = List<Record>()
+  begins = runs[0][0].earliest
   regular = Driver { id: 0, hours: Hours { owed: debts }, brought_debts: not debts.is_empty() }
-
   truck = Truck { free_at: begins, ready_at: begins, lead: regular }
+
   var starts: List<Start> = [Start { crewing: Crewing { truck } }]
+  var records = List<Record>()
   for index, tasks in runs[..runs.size - 1] {
     finishes = finish_run(starts, tasks, limits)
     starts = next_starts(finishes, runs[index + 1], limits, to_match, edit records)
   }
 
-  finishes = finish_run(starts, runs[runs.size - 1], limits)
+  last_run = runs[runs.size - 1]
+  finishes = finish_run(starts, last_run, limits)
   best = cheapest(finishes, limits)
-    else fail Problem { reason: :beyond_limits, show: tour.shows.size - 1 }
+    else fail Problem { reason: :beyond_limits, show: last_run[0].show }
   replay(history_of(finishes[best], records), runs, limits)
 }
 
@@ -273,6 +207,7 @@ fn replay(history: [Record], runs: [List<Task>], limits: Limits) -> Schedule {
   claim result.roles.first() is some(:regular)
 
   var steps = List<Step>(), roles: List<Role> = [:regular], marks: ChosenMarks = Map()
+  var regular_owes = 0
   for index, record in history {
     var truck = record.start.crewing.truck
     if truck.lead.id == roles.size { roles.push(:takes_over) }
@@ -290,6 +225,8 @@ fn replay(history: [Record], runs: [List<Task>], limits: Limits) -> Schedule {
 
       truck = truck.after(runs[index][at], move, limits) else panic("the search made this move")
     }
+
+    if truck.lead.id == 0 { regular_owes = truck.lead.hours.minutes_owed() }
   }
 
   // Each run but the last ends with a show's unloading.
@@ -298,5 +235,6 @@ fn replay(history: [Record], runs: [List<Task>], limits: Limits) -> Schedule {
     index => history[index].trip.last_start() - runs[index][runs[index].size - 1].earliest,
   )
   last = history[history.size - 1].crewing()
-  Schedule { steps, roles, marks, lateness, cost: last.cost, toll: last.final_toll(limits) }
+  toll = last.final_toll(limits)
+  Schedule { steps, roles, marks, lateness, cost: last.cost, toll, regular_owes }
 }
