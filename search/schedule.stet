@@ -62,7 +62,8 @@ pub fn search(runs: [List<Task>], debts: [Owed], limits: Limits, to_match: Cost?
   var records = List<Record>()
   for index, tasks in runs[..runs.size - 1] {
     finishes = finish_run(starts, tasks, limits)
-    starts = next_starts(finishes, runs[index + 1], limits, to_match, edit records)
+    chosen = choose_candidates(finishes, runs[index + 1], limits, to_match)
+    starts = record_starts(chosen, finishes, edit records)
   }
 
   last_run = runs[runs.size - 1]
@@ -95,80 +96,86 @@ fn finish_run(starts: [Start], tasks: [Task], limits: Limits) -> List<Record> fa
 // loaded, since the day at the hall makes many of them alike.
 data Candidate { finish: Size, crewing: Crewing, loaded: Truck }
 
-// Chooses the starts for the run that has `tasks`, and records the finishes that they follow.
-fn next_starts(
+fn Candidate.rank(self, finishes: [Record]) -> (Cost, Toll, Int, Int) {
+  (@crewing.cost, @loaded.toll, compare.strain(@loaded), finishes[@finish].stops())
+}
+
+// Until new drivers start work, a wait costs them nothing. So a driver who has started is no match
+// for them, however fresh.
+fn Candidate.is_match_for(self, other: Candidate, limits: Limits) -> Bool {
+  compare.covers(@loaded, other.loaded, 0, limits)
+    and @loaded.lead.has_started == other.loaded.lead.has_started
+}
+
+// Returns the candidates that are worth carrying into the run that has `tasks`. The first has the
+// least relief.
+fn choose_candidates(
   finishes: [Record],
   tasks: [Task],
   limits: Limits,
   to_match: Cost?,
-  edit records: List<Record>,
-) -> List<Start> {
-  travels = tasks.any(task => task.leg is not none)
-  var takeovers = List<Candidate>()
-  if cheapest(finishes, limits) is some(best) {
-    takeovers = finishes[best].crewing()
-      .taken_over(travels, limits)
-      .flat_map(crewing => loadings(best, crewing, tasks[0], limits))
+) -> List<Candidate> {
+  takeovers = with_new_lead(finishes, tasks, limits)
+  var candidates = takeovers + with_same_lead(finishes, tasks, limits)
+  candidates.sort_by(each => each.rank(finishes))
+
+  var kept = shortlist_of(candidates, width_for(tasks, limits), limits)
+  if to_match is some(most) { kept.retain(each => each.crewing.cost <= most) }
+
+  // New drivers can do whatever others can, so with them on the list, the run is only late or
+  // impossible if relief can't help it.
+  for takeover in takeovers {
+    if not kept.any(each => each.is_match_for(takeover, limits)) { kept.push(takeover) }
   }
 
-  var candidates = copy takeovers
+  kept
+}
+
+// New drivers are alike whichever finish they follow, so they only follow the cheapest.
+fn with_new_lead(finishes: [Record], tasks: [Task], limits: Limits) -> List<Candidate> {
+  best = cheapest(finishes, limits) else return []
+  finishes[best].crewing()
+    .taken_over(has_route(tasks), limits)
+    .flat_map(crewing => loadings(best, crewing, tasks[0], limits))
+}
+
+fn with_same_lead(finishes: [Record], tasks: [Task], limits: Limits) -> List<Candidate> {
+  var candidates = List<Candidate>()
   for index, finish in finishes {
-    for crewing in finish.crewing().keeping_lead(travels, limits) {
+    for crewing in finish.crewing().keeping_lead(has_route(tasks), limits) {
       candidates.append(loadings(index, crewing, tasks[0], limits))
     }
   }
 
-  candidates.sort_by(
-    each => (
-      each.crewing.cost,
-      each.loaded.toll,
-      compare.strain(each.loaded),
-      finishes[each.finish].stops(),
-    )
+  candidates
+}
+
+fn has_route(tasks: [Task]) -> Bool { tasks.any(task => task.leg is not none) }
+
+// Returns a candidate for each legal way for these drivers to mark the day at the hall, and then
+// load.
+fn loadings(finish: Size, crewing: Crewing, loading: Task, limits: Limits) -> List<Candidate> {
+  move = Move { start: max(crewing.truck.ready_at, loading.earliest) }
+  moves = [move] + crewing.truck.other_markings(loading, move, limits)
+  moves
+    .filter_map(marked => crewing.truck.after(loading, marked, limits))
+    .map(loaded => Candidate { finish, crewing, loaded })
+}
+
+// The candidates are in order of rank.
+fn shortlist_of(candidates: [Candidate], width: Size, limits: Limits) -> List<Candidate> {
+  kept = shortlist.choose(
+    candidates.size,
+    width,
+    shortlist.first_slack_for(limits),
+    (a, b, slack) => {
+      // Dropping one of the cheapest may cost needless relief, so they get much less slack.
+      is_cheapest = candidates[b].crewing.cost == candidates[0].crewing.cost
+      allowed = if is_cheapest { slack / 8 } else { slack }
+      compare.covers(candidates[a].loaded, candidates[b].loaded, allowed, limits)
+    },
   )
-  var kept = shortlist
-    .choose(
-      candidates.size,
-      width_for(tasks, limits),
-      shortlist.first_slack_for(limits),
-      (a, b, slack) => {
-        // Dropping one of the cheapest may cost needless relief, so they get much less slack.
-        is_cheapest = candidates[b].crewing.cost == candidates[0].crewing.cost
-        compare.covers(
-          candidates[a].loaded,
-          candidates[b].loaded,
-          if is_cheapest { slack / 8 } else { slack },
-          limits,
-        )
-      },
-    )
-    .map(index => candidates[index])
-  if to_match is some(most) { kept.retain(each => each.crewing.cost <= most) }
-
-  // New drivers can do whatever others can, so with them on the list, the run is only late or
-  // impossible if relief can't help it. Until they start work, a wait costs them nothing, so a
-  // driver who has started is no match for them, however fresh.
-  for takeover in takeovers {
-    is_matched = kept.any(
-      each => compare.covers(each.loaded, takeover.loaded, 0, limits)
-        and each.loaded.lead.has_started == takeover.loaded.lead.has_started
-    )
-    if not is_matched { kept.push(takeover) }
-  }
-
-  var starts = List<Start>()
-  for index, each in kept {
-    // The run tries each of a start's loadings.
-    if kept[..index].any(other => other.finish == each.finish and other.crewing == each.crewing) {
-      continue
-    }
-
-    finish = finishes[each.finish]
-    starts.push(Start { crewing: each.crewing, stops: finish.stops(), previous: records.size })
-    records.push(finish)
-  }
-
-  starts
+  kept.map(index => candidates[index])
 }
 
 fn width_for(tasks: [Task], limits: Limits) -> Size {
@@ -185,14 +192,25 @@ fn width_for(tasks: [Task], limits: Limits) -> Size {
   (choices_per_run / (tasks.size + sailings)).clamp(least_width, most_width)
 }
 
-// Returns a candidate for each legal way for these drivers to mark the day at the hall, and then
-// load.
-fn loadings(finish: Size, crewing: Crewing, loading: Task, limits: Limits) -> List<Candidate> {
-  move = Move { start: max(crewing.truck.ready_at, loading.earliest) }
-  moves = [move] + crewing.truck.other_markings(loading, move, limits)
-  moves
-    .filter_map(marked => crewing.truck.after(loading, marked, limits))
-    .map(loaded => Candidate { finish, crewing, loaded })
+// Returns the starts that the candidates stand for, and records the finishes that they follow.
+fn record_starts(
+  chosen: [Candidate],
+  finishes: [Record],
+  edit records: List<Record>,
+) -> List<Start> {
+  var starts = List<Start>()
+  for index, each in chosen {
+    // The run tries each of a start's loadings, so candidates that differ only in that share one.
+    if chosen[..index].any(other => other.finish == each.finish and other.crewing == each.crewing) {
+      continue
+    }
+
+    finish = finishes[each.finish]
+    starts.push(Start { crewing: each.crewing, stops: finish.stops(), previous: records.size })
+    records.push(finish)
+  }
+
+  starts
 }
 
 // Returns a record for each run, from the first to `last`.
