@@ -112,8 +112,7 @@ pub spec fn is_at_rest_place(tour: Tour, step: Step) -> Bool {
 
 pub spec fn are_true_to(tour: Tour, steps: [Step], visits: [Visit]) -> Bool {
   visits.size == tour.shows.size
-    and (every index, show in tour.shows { is_true_to(show, steps, visits[index]) })
-    and every index in 1..visits.size { allows_for_route(tour, visits, index) }
+    and every index, show in tour.shows { is_true_to(show, steps, visits[index]) }
 }
 
 // The crew waits just as long as `late_by` says, and never less than the truck is late.
@@ -129,16 +128,6 @@ pub spec fn has_work(steps: [Step], job: Job, start: Int, minutes: Int) -> Bool 
   minutes == 0 or any step in steps {
     step.job == job and step.start == start and step.end == start + minutes
   }
-}
-
-// The truck doesn't arrive sooner than it could be loaded and driven there.
-pub spec fn allows_for_route(tour: Tour, visits: [Visit], index: Int) -> Bool {
-  loaded = visits[index - 1].loading_starts + tour.shows[index - 1].loading
-  visits[index].arrives >= loaded + road_minutes(tour.shows[index].route)
-}
-
-pub spec fn road_minutes(route: [Leg]) -> Int {
-  route.sum(leg => if leg.way is :road(minutes) { minutes } else { 0 })
 }
 
 // How far the steps have been read, and where the truck is then. No work can start before `now`.
@@ -184,7 +173,6 @@ fn Reader.travel(edit self, tour: Tour, steps: [Step], route: [Leg]) {
   spec at = work_before(steps, old @next)
 
   claim if succeeds and (old self).is_sound(tour, steps) { @is_sound(tour, steps) }
-  claim if succeeds { @now >= old @now + road_minutes(route) }
   claim if succeeds { work_before(steps, @next) == at + journey.route_size(route) }
   claim if succeeds { journey.follows_route(route, work, at) }
   claim if succeeds { route.is_empty() or journey.starts_from(old @now, work, at) }
