@@ -1,6 +1,6 @@
 // What the hours limits mean, for claims. Each is stated about every stretch of a timeline, with no
 // running counts, so that it shares nothing with the code that it judges.
-import ./payback { Debt }
+import ./payback { Debt, NextRest }
 import ./timeline { Limits, Mark, Span, minutes_per_week }
 import ./tour { Owed, Show, Tour }
 
@@ -188,8 +188,7 @@ pub spec fn repays(spans: [Span], brought: [Owed], debts: [Debt], limits: Limits
     and (are_in_time(debts, spans, :daily, limits) or are_in_time(debts, spans, :weekly, limits))
 }
 
-// `next` is the rest that the driver would start as the timeline ends.
-pub spec fn are_in_time(debts: [Debt], spans: [Span], next: Mark, limits: Limits) -> Bool {
+pub spec fn are_in_time(debts: [Debt], spans: [Span], next: NextRest, limits: Limits) -> Bool {
   every index, debt in debts {
     is_in_time(debt, paid_with(debts[..index + 1], debt.paid_by), spans, next, limits)
   }
@@ -226,7 +225,7 @@ pub spec fn is_in_time(
   debt: Debt,
   minutes: Int,
   spans: [Span],
-  next: Mark,
+  next: NextRest,
   limits: Limits,
 ) -> Bool {
   payer = debt.paid_by else return can_pay_afterward(minutes, debt.due, spans, next, limits)
@@ -243,7 +242,7 @@ pub spec fn can_pay_afterward(
   minutes: Int,
   due: Int,
   spans: [Span],
-  next: Mark,
+  next: NextRest,
   limits: Limits,
 ) -> Bool {
   last = spans.last() else return true
@@ -268,7 +267,7 @@ pub spec fn can_pay_brought(tour: Tour, limits: Limits) -> Bool {
 }
 
 // No weekly rest falls due for a driver who hasn't worked.
-pub spec fn can_pay_after(first: Show, brought: [Owed], next: Mark, limits: Limits) -> Bool {
+pub spec fn can_pay_after(first: Show, brought: [Owed], next: NextRest, limits: Limits) -> Bool {
   leaves = first.crew_arrives + first.unloading
   every index, debt in brought {
     minutes = brought[..index + 1].sum(each => each.minutes)

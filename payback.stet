@@ -41,14 +41,19 @@ pub fn count_paid(owed: [Owed], mark: Mark, start: Int, end: Int, limits: Limits
   owed.size
 }
 
+// The full rest that a driver would start on leaving the truck.
+pub type NextRest = daily | weekly
+
 // When a driver would leave the truck, and the latest that the next weekly rest can then start.
 pub data Leaving { at: Int, weekly_rest_due: Int }
 
 // When that many minutes of debt would have been paid, if the driver starts with the `next` rest.
 // What a daily one has no time for is left to a weekly one straight after it.
-fn Leaving.paid_at(self, next: Mark, minutes: Int, limits: Limits) -> Int {
-  ends = @at + own_minutes(next, limits) + minutes
-  if next is :weekly or ends <= @weekly_rest_due { ends } else { ends + limits.weekly_rest }
+fn Leaving.paid_at(self, next: NextRest, minutes: Int, limits: Limits) -> Int {
+  if next is :weekly { return @at + limits.weekly_rest + minutes }
+
+  ends = @at + limits.daily_rest + minutes
+  if ends <= @weekly_rest_due { ends } else { ends + limits.weekly_rest }
 }
 
 // Whether resting from then would pay everything in time.
@@ -56,7 +61,7 @@ pub fn Leaving.can_pay(self, owed: [Owed], limits: Limits) -> Bool {
   @pays_all(:daily, owed, limits) or @pays_all(:weekly, owed, limits)
 }
 
-fn Leaving.pays_all(self, next: Mark, owed: [Owed], limits: Limits) -> Bool {
+fn Leaving.pays_all(self, next: NextRest, owed: [Owed], limits: Limits) -> Bool {
   var minutes = 0
   for debt in owed {
     minutes += debt.minutes
@@ -109,13 +114,18 @@ pub fn debts_in(spans: [Span], brought: [Owed], limits: Limits) -> List<Debt>? {
 
   claim if result is some(all) { law.repays(spans, brought, all, limits) }
 
-  debts_before(:daily, spans, brought, limits) else debts_before(:weekly, spans, brought, limits)
+  debts_given_next_rest(:daily, spans, brought, limits)
+    else debts_given_next_rest(:weekly, spans, brought, limits)
 }
 
 // The same, for a driver who would start the `next` rest as the timeline ends.
-fn debts_before(next: Mark, spans: [Span], brought: [Owed], limits: Limits) -> List<Debt>? {
+fn debts_given_next_rest(
+  next: NextRest,
+  spans: [Span],
+  brought: [Owed],
+  limits: Limits,
+) -> List<Debt>? {
   proved require law.marks_rests(spans, limits) and law.is_seamless(spans)
-  proved require next is :daily | :weekly
 
   claim if result is some(all) { law.repays(spans, brought, all, limits) }
 
