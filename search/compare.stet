@@ -46,9 +46,9 @@ data Margin { slack: Int, shift: Int, since_weekly_rest: Int, week: Int, other_w
 // For slack to outweigh a reduction, it has to be as long as a daily rest. For a reduced weekly
 // rest, it has to be as long as the time between weekly rests.
 fn Margin.allows(self, hours: Hours, other: Hours, limits: Limits) -> Bool {
-  Driving(hours, @week).excess_over(Driving(other, @other_week)) <= @slack
-    and hours.shift <= other.shift + @shift
+  hours.shift <= other.shift + @shift
     and hours.since_weekly_rest <= other.since_weekly_rest + @since_weekly_rest
+    and Driving(hours, @week).excess_over(Driving(other, @other_week)) <= @slack
     and hours.weeks.driven_in(@week - 1) <= other.weeks.driven_in(@other_week - 1) + @slack
     and (hours.driven_since_break == 0 or hours.pause + @slack >= other.pause)
     and (other.was_alone or not hours.was_alone or hours.shift <= @slack)
