@@ -1,18 +1,29 @@
 # tourplan
 
-A library for C programs that lays out a tour truck's driving, breaks and sleep between concerts.
-You give it the shows, road legs, stopping places, ferry times and limits on drivers' hours. It
-returns each driver's timeline, uses reduced rests if you allow them, adds relief drivers where the
-truck would still be late, and says how late it is at each show. Maps and hotel bookings stay with you.
+tourplan is a library for C programs that lays out a tour truck's driving, breaks and sleep between
+concerts. You give it the shows, the roads and ferries between them, the places to stop, and the limits
+on drivers' hours. It returns a timeline for each driver, and says how late the truck is at each show.
+Maps and hotel bookings stay with you.
+
+One **regular driver** starts the tour. Where that driver can't be on time, the plan adds **relief.**
+That's either a second driver, who joins at a load-out and leaves after a later unloading, or a new
+driver who takes the truck over.
+
+You can also allow **reductions,** which are tried before relief. A daily reduction lengthens a shift,
+shortens the rest after it, or both. A reduced weekly rest leaves a **debt** of the minutes that were
+cut, and a longer rest has to pay that back by a deadline.
 
 ## Try it
 
-    stet release tourplan.stet --lib c -o dist/c
+These commands build the library and run the demo, in a few seconds. They need `stet` and a C compiler.
+
+    stet build tourplan.stet --lib c -o dist/c
     cc -O2 -iquote dist/c hosts/c/demo.c dist/c/tourplan_rt.c dist/c/tourplan_try.c \
       dist/c/libtourplan.a -pthread -o dist/demo
     dist/demo
 
-It prints this, and then [the timelines](hosts/c/demo.txt), which have two reduced rests and a debt:
+The demo plans ten shows. It prints this, and then [the timelines](hosts/c/demo.txt), which have two
+reduced rests and a debt:
 
     Shows
       Amsterdam  arrives Mon 09:00
@@ -26,46 +37,44 @@ It prints this, and then [the timelines](hosts/c/demo.txt), which have two reduc
       Aarhus     arrives Sun 04:30
       Flensburg  arrives Mon 03:00
 
-## Calling it
+To make a library for shipping, use `stet release` in place of `stet build`. That runs the proofs and
+the tests first, **which takes a few minutes.**
+
+## Planning a tour
 
 Start from [hosts/c/demo.c](hosts/c/demo.c). The generated header, dist/c/tourplan.h, describes
 every field.
 
-1. Fill in a `tourplan_Tour` and a `tourplan_Limits`. All times are minutes, **counted from the
-   midnight that starts a Monday,** since driving is limited by the calendar week. Use one clock for
-   the whole tour. Mark a hall `allows_rest` if the driver can sleep there or in a hotel by it.
-   Reduced rests are off unless you set `daily_reductions` or `reduced_weekly_in_row`, and the two
-   numbers after each. [hosts/c/touring.h](hosts/c/touring.h) has their usual values.
-   The tour's `debts` are those that its regular driver brings, and can be left empty.
-2. Call `tourplan_try_plan`. A status other than `tourplan_RETURNED` means that a number was out of
+1. Fill in a `tourplan_Tour` with the places, the shows, and the route to each show. All times are
+   minutes, **counted from the midnight that starts a Monday,** since driving is limited by the
+   calendar week. Use one clock for the whole tour. Mark a hall `allows_rest` if the driver can sleep
+   there or in a hotel by it. Leave `debts` empty, unless the regular driver brings some.
+2. Fill in a `tourplan_Limits`. Reductions come in two groups, daily and weekly. They're off unless you
+   set `daily_reductions` or `reduced_weekly_in_row`, and the two numbers after each.
+   [hosts/c/touring.h](hosts/c/touring.h) has the European limits, with and without reductions.
+3. Call `tourplan_try_plan`. A status other than `tourplan_RETURNED` means that a number was out of
    range, that memory ran out, or that the library found a fault of its own. The plain
-   `tourplan_plan` aborts the process for those.
-3. If the result is `failed`, it names the show and the leg at fault, and `tourplan_describe` puts
-   that in words. It has no show if the limits or the debts are at fault. Being late isn't a failure,
-   so **look at each visit's `late_by`.** If no way was found, look for a road that needs a stopping
-   place, and for **halls that allow no rest,** which can be enough to refuse a tour. **Look beyond
-   the named leg too.** It may be the first that no crew can get past, or an earlier one where the
-   search got stuck.
-4. Read `drivers` for the timelines, `visits` for lateness and second drivers, and `steps` for where
-   the truck is. Each rest has a `mark`, and each timeline lists its `debts`. **A debt with no
-   `paid_by` is still owed** when that driver leaves. One with no `rest` was brought to the tour.
-   Where there's no loading or unloading, a timeline may begin or end with a break, riding beside the
-   other driver.
-5. Free the plan with its heap, or by `tourplan_drop_Plan` if it had none.
+   `tourplan_plan` aborts the process for those. The library keeps no state, so several threads can
+   plan at once.
+4. If the result is `failed`, the tour was refused. The result names a show and a leg, and
+   `tourplan_describe` puts that in words. It has no show if the limits or the debts are at fault. If
+   no way was found, look for a road that needs a stopping place, and for **halls that allow no
+   rest,** which can be enough to refuse a tour. **Look beyond the named leg too.** It may be the first
+   that no crew can get past, or an earlier one where the search got stuck.
+5. Otherwise, read the plan's `visits`, which say when the truck gets to each show, and whether it
+   needs a second driver. Being late isn't a failure, so **look at each visit's `late_by`.**
+6. Read `drivers` for the timelines, and `steps` for where the truck is. Each rest has a `mark` that
+   says what kind it is, and each timeline lists its `debts`. **A debt with no `paid_by` is still
+   owed** when that driver leaves. One with no `rest` was brought to the tour. Where there's no loading
+   or unloading, a timeline may begin or end with a break, riding beside the other driver.
+7. Free the plan with its heap, or by `tourplan_drop_Plan` if it had none.
 
-The library keeps no state, so threads can plan at once. A tour of 60 shows and 630 legs takes about
-0.2 s, and one of 1,000 shows about 4 s. With reductions on they take about 1 s and 19 s, and 60 shows
-with an hourly ferry on every route take about 2 s. Brought debts can double those times, since the
-tour may be searched twice. With reductions on, the 60 shows and 630 legs take under 2 s with up to
-100 debts, 4 s with 1,000, and 11 s with 3,000.
-
-An impossible route is usually refused in well under a second, even if its ferries have a year of
-sailings. It can still take minutes and gigabytes if the only trouble is that several such ferries
-never connect, with nowhere to rest between them. Of 4,400 drawn refusals, three took over 5 s.
+[NOTES.md](NOTES.md) has the finer rules, such as when a wait counts as a rest.
 
 ## Passing debts to the next tour
 
-`carry_debts` in [hosts/c/touring.h](hosts/c/touring.h) does steps 2 to 4.
+A driver who ends a tour in debt can bring those debts to the next one. `carry_debts` in
+[hosts/c/touring.h](hosts/c/touring.h) does steps 2 to 4.
 
 1. Find the timeline of whoever will be the next tour's regular driver. That needn't be the first one.
 2. Copy the `minutes` and `due` of each debt that has no `paid_by`, in order, into a `tourplan_Owed`.
@@ -94,18 +103,16 @@ passed. A deadline may be any 64-bit number, and a tour with no shows lists ever
 
 ## How it chooses
 
-It keeps each stage crew waiting as little as it can, in the order of the shows. Then it prefers
-the fewest takeovers, then the fewest drives with two drivers, and then the fewest people hired. After
-those come the fewest minutes cut from weekly rests, the fewest left owing, and the fewest daily
-reductions. A tour is always planned without reductions too, and gets that plan unless they beat it.
-Brought debts count as left owing if they're unpaid, but never as cut. A tour is planned without them
-too, and if that plan is legal with them, they add no lateness or relief.
+The library keeps each stage crew waiting as little as it can, in the order of the shows. Then it
+prefers the fewest takeovers, then the fewest drives with two drivers, and then the fewest people hired.
+After those come the fewest minutes cut from weekly rests, the fewest left owing, and the fewest daily
+reductions. Brought debts count as left owing if they're unpaid, but never as cut.
+
+A tour is always planned without reductions too, and gets that plan unless they beat it. It's also
+planned without its brought debts, and if that plan is legal with them, they add no lateness or relief.
 
 The search isn't exhaustive, so **a reported lateness may be avoidable, even with no ferry.** That's
-rare, and the misses that are known are counted below.
-
-A second driver joins at a load-out, and leaves after a later unloading. [NOTES.md](NOTES.md) has the
-rules for reduced rests, and what the plan assumes, such as that every driver joins fully rested.
+rare, and the [known misses](#known-misses-and-slow-cases) are counted below.
 
 ## What's proved
 
@@ -146,77 +153,64 @@ rather than return a plan that fails. It's proved that in any plan that's return
 
 **All of that is about one tour by itself.** It assumes that each driver joins from a full weekly rest,
 with no driving in that week or the one before. Bringing debts carries over nothing else, so two legal
-plans in a row can still break a limit for a driver who does both. Steps 6 and 7 above check for that.
+plans in a row can still break a limit for a driver who does both. The last two steps for passing
+debts check for that.
 
 The proofs say nothing about a refused route, about whether a better plan exists, or about any C code,
 including `carry_debts`.
 
 ## What's only tested
 
-It's only tested that a plan is found, that its check passes, and that it has little lateness and
-relief. It's also only tested that the regular driver starts the tour, that each relief driver has the
-right `role`, and that a timeline neither begins nor ends with a wait. So are calling from C, refusing
-contradictory tours and limits, refusing impossible routes quickly, accepting debts that can be paid,
-and adding no lateness or relief for debts that can wait.
+These things are tested, and not proved:
 
-Of reduced rests, it's only tested that a tour fares no worse with them, that they're used as little
-as they can be, that debts are paid oldest first and by the first rest that can, that a rest is only
-marked reduced daily if its shift used a reduction, and when a rest of full weekly length may be daily.
+- A plan is found, passes its check, and has little lateness and relief.
+- The regular driver starts the tour, each relief driver has the right `role`, and a timeline neither
+  begins nor ends with a wait.
+- Contradictory tours and limits are refused, and impossible routes are refused quickly.
+- A tour fares no worse with reductions, and uses them as little as it can.
+- A rest is only marked reduced daily if its shift used a reduction. One of full weekly length is only
+  marked daily if it pays more that way.
+- Debts that can be paid are accepted. They're paid oldest first, by the first rest that can, and those
+  that can wait add no lateness or relief.
+- The library can be called from C.
 
-Some 2,900 drawn tours, and 50,000 single runs between two halls, are compared with an exhaustive
-model, for each show's lateness, the amount of relief, and where a refused tour gets stuck. They have
-up to 14 shows, some with no loading or unloading, and times in steps of six hours, an hour, 15
-minutes or a minute. On tours with any other numbers, a refusal is only compared with a coarse
-search. In 60 seasons of 40 shows, each show is compared with what this library's own plan for new
-drivers would make of it. Another 350 tours, with up to 30 legs and weeks of sailings, are made from
-a legal and punctual journey, and have to be planned on time. So are 200 drives of two to four full
-shifts, with no time to spare, which may be no later than their journeys.
+The tests draw thousands of small tours, and compare each plan with that of a slow model, which tries
+every choice. Tours that are too large for the model are checked in other ways. For example, some are
+made from a legal and punctual journey, and have to be planned on time.
 
-**The search isn't exhaustive,** so those comparisons have fixed seeds, and name the 15 tours that
-get more relief than the least. Wider runs of the tours in tests/generated.tests, from seed 0, found
-this:
+## Known misses and slow cases
 
-| Tours | Refused, though it has a plan | A show is later | Relief, where none is needed | More relief than needed |
-|-|-|-|-|-|
-| 40,000 long ones, in steps of six hours | 0 | 0 | 1 (seed 31086) | 565 (1.4%) |
-| 40,000 long ones, in steps of a minute | 0 | 0 | 1 (1357) | 827 (2.1%) |
-| 400,000 runs with many ferries | 1 (119135) | 2 (57008, 293020) | 0 | 0 |
-| 4,000 that one driver has made | 0 | 0 | 5 (such as 1220) | - |
-| 4,000 that two drivers have made | 0 | 0 | - | - |
-| 40,000 drives of two to four full shifts | 0 | 0 | - | - |
-
-A harder set, which isn't kept here, had 20,000 drives of two to five full shifts, some cut into roads
-of a few minutes. **Two were later than they need be,** by 540 and 2,700 minutes. Both had five
-shifts, short roads and ferries.
-
-Those have reductions off, apart from half of the full shifts. With them on, the model tries every mark
-for every rest. Some 300 tours and 3,000 runs are compared with it, and the tests name the two that
-miss. Wider runs found this:
+This is how often the search missed the best plan, in far larger samples than the tests run. A dash
+means that it wasn't counted.
 
 | Tours | Refused, though it has a plan | A show is later | More relief than needed | More cut, owing or reduced than needed |
 |-|-|-|-|-|
-| 5,000 short ones | 0 | 0 | 2 | 7 |
-| 1,500 long ones | 0 | 0 | 13 (0.9%) | 18 (1.2%) |
-| 200 of a band's, to the hour | 0 | 0 | 1 (seed 48) | 0 |
-| 100,000 runs with many ferries | 0 | 0 | 0 | 2 |
+| 80,000 of up to eight shows | 0 | 0 | 1,392 (1.7%) | - |
+| 6,700 with reductions | 0 | 0 | 16 | 25 |
+| 7,630 with brought debts | 0 | 0 | 25 | 20 |
+| 545,000 single routes with many ferries | 1 | 2 | 4 | 19 |
+| 68,000 made from a known journey | 0 | 2 | 5 | - |
 
-Three of the short ones (546, 2014 and 2142) aren't counted, since the model's soonest way leads to no
-plan. The library plans two of them with a later show, and refuses the other a show sooner.
+Nine of those tours got relief though they needed none. The two late shows in the last row were 540 and
+2,700 minutes later than they need be, after five full shifts of short roads and ferries. Many of the
+tours with debts were rightly refused, for a debt that was due too soon.
 
-With one to three brought debts, 340 tours and 3,000 runs are compared with it, half with reductions
-on, and the tests name the five that miss. About 100 tours of a band's are given debts that only just
-fit their plans, and have to pay them all. Another 600 are given debts that may be able to wait, and if
-so have to get no more lateness or relief. All of 10,000 passed. Wider runs against the model, with
-reductions on and off, found this. Many in each row are rightly refused for a debt that's due too soon.
+A tour of 60 shows and 630 legs takes about 0.2 s to plan, and one of 1,000 shows about 4 s. With
+reductions on, they take about 1 s and 19 s. These cases are slower:
 
-| Tours | Refused, though it has a plan | A show is later | More relief than needed | More cut, owing or reduced than needed |
-|-|-|-|-|-|
-| 5,500 short ones | 0 | 0 | 5 | 8 |
-| 1,900 long ones | 0 | 0 | 20 (1.1%) | 12 (0.6%) |
-| 230 of a band's, to the hour | 0 | 0 | 0 | 0 |
-| 45,000 runs with many ferries | 0 | 0 | 4 (11584 and 40391 need none) | 17 |
+- **Brought debts** can double the time, since the tour may be searched twice. With reductions on, the
+  60 shows take about 2 s with up to 100 debts, 4 s with 1,000, and 11 s with 3,000.
+- **Frequent ferries** add choices. With reductions on, 60 shows with an hourly ferry on every route
+  take about 3 s, or up to 6 s with a large debt. Four half-hourly ferries in a gap of six months take
+  about 10 s and 500 MB.
+- **An impossible route** is usually refused in well under a second, even if its ferries have a year of
+  sailings. But it **can take minutes and gigabytes** if the only trouble is that several such ferries
+  never connect, with nowhere to rest between them. Of 4,400 drawn refusals, three took over 5 s.
 
-## The files
+## Working on it
+
+`stet prove` proves the claims, and `stet test --scripts` runs the tests and the C programs, which takes
+a few minutes. The search in search/ proposes the truck's steps, and the files at the top check them.
 
 | File | What it has |
 |-|-|
@@ -226,9 +220,25 @@ reductions on and off, found this. Many in each row are rightly refused for a de
 | payback.stet | The debts that are brought or come from reduced weekly rests, and the rests that pay them |
 | journey.stet | What it means to make the tour, and to report each show truly |
 | itinerary.stet, roster.stet | The checks, which read visits and timelines from the truck's steps |
-| course.stet, truck.stet | The tour as tasks, and what one does to the drivers' hours |
-| run.stet, reach.stet, schedule.stet, relief.stet, shortlist.stet | The search, between two halls and across the tour |
-| outlook.stet, probe.stet | What a crew needs to meet a deadline, and a search for one way that meets it, or for a leg that none gets past |
 | proofs/ | Lemmas |
-| tests/ | Drawn tours, their judge, the exhaustive model, the faults that it has found, and cases of reduced rests and brought debts |
+| tests/ | Tests of whole plans by subject, comparisons with the model, and properties of drawn tours |
+| samples.tests, tests/helpers/ | Ways to build and draw tours and to read plans, the judge, and the model |
 | hosts/c/ | The demo, the C tests, the timed refusals and the large tours, which test/hosts.sh runs |
+
+law.stet, journey.stet and the tests' card, judge, model and diary resemble the code on purpose. Don't
+merge any of them with what it checks, or one slip would change both.
+
+The search cuts a tour into **runs,** each from a load-out to the end of the next unloading. Read its
+files from the top down:
+
+| File in search/ | What it has |
+|-|-|
+| proposal.stet | The choice among searches with and without reductions and brought debts |
+| schedule.stet, relief.stet | One search from hall to hall, and the relief that can join at each |
+| run.stet | The order in which the searches of one run are tried |
+| sweep.stet, probe.stet | Those searches, of which one keeps a shortlist, and the other follows a way at a time |
+| obstacle.stet | The leg to blame when no crew can get through |
+| tree.stet, moves.stet | The moves that have been made, with any postponed shifts, and those worth trying next |
+| outlook.stet, reach.stet, capacity.stet | Bounds that rule out a truck which can't meet a deadline or get to a rest |
+| shortlist.stet, compare.stet | Which trucks are worth keeping |
+| course.stet, service.stet, truck.stet | The runs' tasks, their ferries, and what a task does to the drivers' hours |

@@ -162,6 +162,8 @@ fn is_needlessly_late(seed: Int) -> Bool {
   not (verdict_on(tour, limits).lateness is [0, late_by] and late_by <= known)
 }
 
+// A wider run had no misses. README.md's two came from 20,000 harder drives, which aren't kept
+// here. Those had up to five shifts, and some had roads of a few minutes.
 test "a drive of several full shifts is no later than two drivers have made it" {
   set_time_limit(240s)
   expect seeds(200).filter(is_needlessly_late) == []
